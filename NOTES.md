@@ -1,0 +1,46 @@
+# Notes
+
+## Open questions
+The brief is silent on these, so each has an answer for now.
+- **Is the host the setter?** Not necessarily. The host runs a round, and every player in it, the host too, may set puzzles and try the others'.
+- **May a fold follow a punch?** Yes, as with real paper. Each fold and each punch is one step.
+- **Are attempts that miss ranked?** They're revealed and listed after the matches, but get no place.
+- **Is it a secret that someone has made an attempt at all?** Yes, and so is the length of the setter's method. Players tell the host that they're done by a switch of their own.
+- **Can the limit on attempts be dodged?** It limits what's handed in. Nothing stops a player from working a puzzle out with real paper, or on the screen for setting one.
+
+## Rules that always hold
+**The paper**
+- A fold follows a grid line inside the folded sheet, and turns over every layer on one side of it.
+- A punch pierces every layer beneath it, and no others.
+- A puzzle's holes are the ones that its setter's method makes, so every puzzle can be solved.
+- Any legal method that makes exactly the same holes counts, however it differs from the setter's.
+
+**A round**
+- Only the host closes a round. Once it's closed, nothing in it changes.
+- Only its players set puzzles and make attempts, each in their own name.
+- Nobody attempts their own puzzle, or gets more attempts than the round allows, even by leaving and coming back.
+- A puzzle or an attempt is never changed or taken back.
+- A matching method is never ranked below a longer one, and equally long ones share a place.
+
+**Who sees what**
+- A visitor sees the sign-in form and the practice puzzles.
+- Anyone with an account can host a round, or join one by its invitation link. Without the link, they can't tell that it exists.
+- A player sees the round's players, its puzzles' holes, and their own methods.
+- Until the round closes, nobody learns anything else of another's methods or attempts. Then every player sees them all.
+- The host also sees the invitation link, and can remove players. The host sees no secret early.
+- Staff and admins look after accounts. In a round, they're like anyone else.
+
+## Other rules
+- A sheet is 4, 6 or 8 squares wide. A method has up to 6 folds, and from 1 to 6 punches.
+- A flap may be wider than what it lands on. There are no diagonal folds, and no unfolding partway.
+- A punch has to cut something, so it's refused where a hole already goes through every layer.
+- A pattern that's turned or mirrored is a different pattern.
+- The host chooses from 1 to 10 attempts for each puzzle when the round starts, and can't change that.
+- A player sets up to 3 puzzles in a round, and a round has up to 30 players.
+- An illegal method, or one that the player has already tried, is refused and costs no attempt.
+- After a match, a player may use their other attempts to look for a shorter method.
+- A player can leave an open round, but its host can't. The puzzles and attempts of someone who has left or been removed stay, and are revealed with the rest.
+- Removing a player replaces the invitation link, so that they can't come back by it.
+- Closing is refused once if a puzzle has been posted, or the number of players has changed, since the host looked.
+- Each puzzle gives 2 points to everyone who has a matching method, the setter too, and 1 more to those who have the shortest. Equal totals share a place.
+- The host of a closed round can start one next round, which begins with the same players.
