@@ -1,0 +1,58 @@
+// A method is a list of folds and punches. This says which are legal, and what holes they make.
+import ./pattern { Pattern, SheetSize }
+import ./sheet { Edge, Sheet }
+
+pub const max_folds = 6
+pub const max_punches = 6
+
+// Lines and squares are counted from the top left of the sheet as it's folded at that step. The
+// first square is 0, and line 1 follows it.
+pub type Step = fold(edge: Edge, line: Int) | punch(x: Int, y: Int)
+
+pub table Illegal  | reason: Str {
+  no_punch         | "Punch at least one hole."
+  too_many_folds   | "The paper is too thick for another fold."
+  too_many_punches | "That's more punches than a method may have."
+  fold_off_sheet   | "A fold has to follow a grid line inside the folded sheet."
+  punch_off_sheet  | "A punch has to land on the folded sheet."
+  nothing_to_punch | "There's already a hole through every layer there."
+}
+
+pub fn fold_count(steps: [Step]) -> Int { steps.count(step => step is :fold(_, _)) }
+pub fn punch_count(steps: [Step]) -> Int { steps.count(step => step is :punch(_, _)) }
+
+fn apply(edit paper: Sheet, step: Step) {
+  claim paper.size == old paper.size
+
+  match step {
+    :fold(edge, line) => {
+      if not paper.can_fold(edge, line) { fail Illegal.fold_off_sheet }
+      paper.fold(edge, line)
+    }
+    :punch(x, y) => {
+      if not (0 <= x < paper.width() and 0 <= y < paper.height()) { fail Illegal.punch_off_sheet }
+      if paper.stack_at(x, y).is_pierced_through() { fail Illegal.nothing_to_punch }
+      paper.punch(x, y)
+    }
+  }
+}
+
+// The sheet, still folded, after some or all of a method's steps.
+pub fn sheet_after(size: SheetSize, steps: [Step]) -> Sheet {
+  claim if succeeds { result.size == size }
+
+  if fold_count(steps) > max_folds { fail Illegal.too_many_folds }
+  if punch_count(steps) > max_punches { fail Illegal.too_many_punches }
+  var paper = Sheet(size)
+  for step in steps { apply(edit paper, step) }
+  paper
+}
+
+// Carries out a whole method, and opens the sheet.
+pub fn unfold(size: SheetSize, steps: [Step]) -> Pattern {
+  claim if succeeds { result.size == size }
+  claim if succeeds { fold_count(steps) <= 6 and 1 <= punch_count(steps) <= 6 }
+
+  if punch_count(steps) == 0 { fail Illegal.no_punch }
+  sheet_after(size, steps).opened()
+}
