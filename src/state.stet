@@ -1,8 +1,10 @@
-// What the server saves, and the rules that it follows. Rows are held in memory, and each change is
-// synced to a log on disk before the reply is sent.
+// What the server saves. rules.stet says how it may change, and access.stet who may see it.
+part rules
+
 import server/members
 import server/saved_state
 import server/store
+import ../share/limits { max_players }
 import ./roles { Role }
 
 // A form shows the message that follows each `where`.
@@ -18,13 +20,35 @@ pub data Round {
   title: Title,
   host_id: Text,
   attempt_limit: AttemptLimit,  // for each player at each puzzle
+  invitation: Text,             // the code in the link by which people join
   started_at: Moment,
+  closed_at: Moment? = none,
+}
+
+pub fn Round.is_open(self) -> Bool { @closed_at is none }
+
+pub data RoundIndexes { invitation: store.Index<Text> }
+
+pub RoundIndexes is store.Indexes<Text, Round> {
+  fn add_keys(edit self, _id: Text, round: Round) { @invitation.add_unique(round.invitation) }
+}
+
+// `is_done` is the player's own word to the host. It says nothing about their attempts.
+pub data Player { is_done: Bool = false }
+
+pub data PlayerIndexes { user: store.Index<Text> }
+
+pub PlayerIndexes is store.Indexes<(Text, Text), Player> {
+  fn add_keys(edit self, key: (Text, Text), _player: Player) { @user.add(key.1) }
 }
 
 pub type State {
   // By user id. Show these to others, and not email addresses.
   pub names: store.Table<Text, UserName> = store.Table(),
-  pub rounds: store.Table<Text, Round> = store.Table(),  // by id
+  pub rounds: store.Table<Text, Round, store.InMemory, RoundIndexes> = store.Table(),
+
+  // By round id and user id.
+  pub players: store.Table<(Text, Text), Player, store.InMemory, PlayerIndexes> = store.Table(),
 }
 
 pub State is store.Tables
@@ -40,28 +64,4 @@ pub const store_options: saved_state.Options = saved_state.Options {
     // the rest, so say that in your README.
     top_role: Role.admin.rank(),
   },
-}
-
-pub State is saved_state.Stored {
-  keeps_members = true
-  keeps_jobs = true
-  staff_role = Role.staff.rank()  // The lowest rank for an export that takes `Staff`.
-
-  // This runs after every change, whichever mutation, job or sign-up made it. If a rule is broken,
-  // nothing is saved. To add a rule, copy one of these, and test it in state.tests.
-  fn rules(before: State, after: State, edit tx: saved_state.Tx) {
-    // A new table won't compile until it's listed here. Give it a rule, or write `name: _`.
-    State { names, rounds } = after
-
-    only_own_name = names.all_changes(before.names, (member_id, _, _) => member_id == tx.user_id)
-    tx.guard_rule(
-      "only staff can set someone else's name",
-      only_own_name or tx.role >= Role.staff.rank(),
-    )
-
-    only_host = rounds.all_old_rows(before.rounds, round => round.host_id == tx.user_id)
-      and rounds.all_new_values(before.rounds, round => round.host_id, id => id == tx.user_id)
-    kept_only_host = tx.keeps_rule("only its host starts or changes a round", only_host)
-    proved require kept_only_host
-  }
 }

@@ -1,29 +1,75 @@
-// These tests break each rule in `State.rules` on purpose. The mutations never do, so nothing else
-// would notice if a rule were weakened or removed. The same works for a rule that you add.
+// These tests break each rule in rules.stet on purpose. The mutations never do, so nothing else
+// would notice if a rule were weakened or removed.
 
-// Returns whether the rules let `user_id` make this edit, starting from a State in which Ann hosts
-// a round.
+fn round_by(host_id: Str, invitation: Str) -> Round {
+  Round { title: "Friday", host_id, attempt_limit: 2, invitation, started_at: Moment.epoch() }
+}
+
+// Ann hosts the rounds "open" and "closed", and Bo and Cy play in both.
+fn sample_state() -> State {
+  var db = State {}
+  for round_id in ["open", "closed"] {
+    db.rounds.insert(round_id, round_by("ann", round_id))
+    for user_id in ["ann", "bo", "cy"] { db.players.insert((round_id, user_id), Player {}) }
+  }
+
+  close(edit db, "closed")
+  db
+}
+
+fn close(edit db: State, id: Str) {
+  _ = db.rounds.update(id, round => { round.closed_at = Moment.epoch() })
+}
+
+// Returns whether the rules let `user_id` make this edit to the sample.
 fn is_allowed(user_id: Str, role: Int = 0, make_edit: fn(edit State)) -> Bool {
-  var before = State {}
-  before.rounds.insert("friday", round_by("ann"))
+  before = sample_state()
   var after = copy before, tx = saved_state.fake_tx(user_id, Moment.epoch(), role)
   make_edit(edit after)
   saved_state.run_rules(before, after, edit tx)
-  tx.broken_rule is none  // It's an Error, whose text() is the rule's message, or else its name.
+  tx.broken_rule is none
 }
 
 test "only staff can set someone else's name" {
-  expect is_allowed("ann", current => current.names.put("ann", "Ann"))
-  expect not is_allowed("bo", current => current.names.put("ann", "Ann"))
-  expect is_allowed("bo", Role.staff.rank(), current => current.names.put("ann", "Ann"))
+  expect is_allowed("ann", db => db.names.put("ann", "Ann"))
+  expect not is_allowed("bo", db => db.names.put("ann", "Ann"))
+  expect is_allowed("bo", Role.staff.rank(), db => db.names.put("ann", "Ann"))
 }
 
-fn round_by(host_id: Str) -> Round {
-  Round { title: "Friday", host_id, attempt_limit: 2, started_at: Moment.epoch() }
+test "only its host starts, changes or closes a round" {
+  expect is_allowed("bo", db => db.rounds.put("new", round_by("bo", "new")))
+  expect not is_allowed("bo", db => db.rounds.put("new", round_by("ann", "new")))
+  expect not is_allowed("bo", db => db.rounds.put("open", round_by("bo", "open")))
+  expect is_allowed("ann", db => close(edit db, "open"))
+  expect not is_allowed("bo", each(0, Role.admin.rank()), db => close(edit db, "open"))
 }
 
-test "only its host starts or changes a round" {
-  expect is_allowed("bo", db => db.rounds.put("new", round_by("bo")))
-  expect not is_allowed("bo", db => db.rounds.put("new", round_by("ann")))
-  expect not is_allowed("bo", db => db.rounds.put("friday", round_by("bo")))
+test "a closed round and its players never change" {
+  expect not is_allowed("ann", db => db.rounds.put("closed", round_by("ann", "closed")))
+  expect is_allowed("di", db => db.players.put(("open", "di"), Player {}))
+  expect not is_allowed("di", db => db.players.put(("closed", "di"), Player {}))
+  expect not is_allowed("ann", db => db.players.remove(("closed", "bo")))
+}
+
+test "a round keeps its limit on attempts" {
+  more = Round { ..round_by("ann", "open"), attempt_limit: 3 }
+  expect not is_allowed("ann", db => db.rounds.put("open", more))
+  expect not is_allowed("ann", db => db.rounds.remove("open"))
+}
+
+test "only the host adds or removes someone else, and nobody says that another is done" {
+  expect is_allowed(each("ann", "bo"), db => db.players.remove(("open", "bo")))
+  expect not is_allowed("cy", db => db.players.remove(("open", "bo")))
+  expect not is_allowed("cy", db => db.players.put(("open", "di"), Player {}))
+  expect is_allowed("bo", db => db.players.put(("open", "bo"), Player { is_done: true }))
+  expect not is_allowed("ann", db => db.players.put(("open", "bo"), Player { is_done: true }))
+}
+
+test "a round has room for 30 players" {
+  newcomers = each(27, 28)
+  is_let_in = is_allowed("ann", db => {
+    for i in 0..newcomers { db.players.put(("open", "{i}"), Player {}) }
+  })
+
+  expect is_let_in == (newcomers == 27)
 }

@@ -1,0 +1,2 @@
+// The limits on a round, which the server holds and the page explains.
+pub const max_players = 30

@@ -1,0 +1,66 @@
+// The rules that every change has to follow, whichever mutation, job or sign-up makes it. If one is
+// broken, nothing is saved. A `proved require` also has `stet prove` show that none ever breaks it.
+part of state
+
+pub State is saved_state.Stored {
+  keeps_members = true
+  keeps_jobs = true
+  staff_role = Role.staff.rank()  // The lowest rank for an export that takes `Staff`.
+
+  fn rules(before: State, after: State, edit tx: saved_state.Tx) {
+    // A new table won't compile until it's listed here.
+    State { names, rounds: _, players: _ } = after
+
+    only_own_name = names.all_changes(before.names, (member_id, _, _) => member_id == tx.user_id)
+    tx.guard_rule(
+      "only staff can set someone else's name",
+      only_own_name or tx.role >= Role.staff.rank(),
+    )
+
+    round_rules(before, after, edit tx)
+    player_rules(before, after, edit tx)
+  }
+}
+
+fn State.is_closed(self, round_id: Str) -> Bool {
+  @rounds.get(round_id) is some(round) and round.closed_at is not none
+}
+
+fn round_rules(before: State, after: State, edit tx: saved_state.Tx) {
+  only_host = after.rounds.all_old_rows(before.rounds, round => round.host_id == tx.user_id)
+    and after.rounds.all_new_values(before.rounds, round => round.host_id, id => id == tx.user_id)
+  kept_only_host = tx.keeps_rule("only its host starts, changes or closes a round", only_host)
+  proved require kept_only_host
+
+  stays_closed = after.rounds.all_old_rows(before.rounds, round => round.closed_at is none)
+    and after.players.all_changes(before.players, (key, _, _) => not before.is_closed(key.0))
+  kept_stays_closed = tx.keeps_rule("a closed round and its players never change", stays_closed)
+  proved require kept_stays_closed
+
+  same_limit = after.rounds.all_changes(before.rounds, (_, old_round, new_round) => {
+    old_round is none or old_round?.attempt_limit == new_round?.attempt_limit
+  })
+
+  kept_same_limit = tx.keeps_rule("a round keeps its limit on attempts", same_limit)
+  proved require kept_same_limit
+}
+
+fn player_rules(before: State, after: State, edit tx: saved_state.Tx) {
+  own_or_hosts = after.players.all_changes(before.players, (key, _, player) => {
+    (round_id, user_id) = key
+    is_host = after.rounds.get(round_id)?.host_id == tx.user_id
+    user_id == tx.user_id or (is_host and player?.is_done != true)
+  })
+
+  kept_own_or_hosts = tx.keeps_rule(
+    "only the host adds or removes someone else, and nobody says that another is done",
+    own_or_hosts,
+  )
+  proved require kept_own_or_hosts
+
+  has_room = after.players.all_changes(before.players, (key, old_player, _) => {
+    old_player is not none or after.players.count_under(key.0) <= max_players
+  })
+
+  tx.guard_rule("a round isn't overfilled", has_room, message: "This round is full.")
+}
