@@ -1,2 +1,3 @@
 // The limits on a round, which the server holds and the page explains.
 pub const max_players = 30
+pub const max_puzzles_each = 3

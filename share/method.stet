@@ -56,3 +56,23 @@ pub fn unfold(size: SheetSize, steps: [Step]) -> Pattern {
   if punch_count(steps) == 0 { fail Illegal.no_punch }
   sheet_after(size, steps).opened()
 }
+
+// Legal steps, with the holes that they make. No other kind can be built, saved or sent.
+pub data Method { steps: List<Step>, pattern: Pattern } where makes(steps, pattern)
+
+fn makes(steps: [Step], pattern: Pattern) -> Bool {
+  (unfold(pattern.size, steps) catch _ { return false }) == pattern
+}
+
+pub fn Method.new(size: SheetSize, steps: [Step]) -> Method {
+  claim if succeeds { result.steps == steps and result.pattern.size == size }
+
+  Method { steps, pattern: unfold(size, steps) }
+}
+
+// Only the holes matter, and not how they were made.
+pub fn Method.solves(self, wanted: Pattern) -> Bool {
+  claim result == (@pattern.holes == wanted.holes)
+
+  @pattern == wanted
+}

@@ -32,6 +32,14 @@ test "a method has up to six folds, and from one to six punches" {
   expect unfold(8, folds + punches + [Step.punch(1, 1)]) fails Illegal.too_many_punches
 }
 
+test "a pattern that's mirrored, or has a hole too many or too few, isn't a solution" {
+  wanted = drawn("oo../..../..../....")
+  expect Method(4, [:fold(:left, 1), :punch(0, 0)]).solves(wanted)
+  expect not Method(4, [:punch(2, 0), :punch(3, 0)]).solves(wanted)
+  expect not Method(4, [:punch(0, 0)]).solves(wanted)
+  expect not Method(4, [:punch(0, 0), :punch(1, 0), :punch(2, 0)]).solves(wanted)
+}
+
 // ## A plain model
 // This keeps a pile of numbered squares at each place, and moves them as hands would. It only knows
 // how to lift the left edge, so it turns the paper round to lift any other.

@@ -9,7 +9,7 @@ pub State is saved_state.Stored {
 
   fn rules(before: State, after: State, edit tx: saved_state.Tx) {
     // A new table won't compile until it's listed here.
-    State { names, rounds: _, players: _ } = after
+    State { names, rounds: _, players: _, puzzles: _, methods: _ } = after
 
     only_own_name = names.all_changes(before.names, (member_id, _, _) => member_id == tx.user_id)
     tx.guard_rule(
@@ -19,11 +19,25 @@ pub State is saved_state.Stored {
 
     round_rules(before, after, edit tx)
     player_rules(before, after, edit tx)
+    puzzle_rules(before, after, edit tx)
+    method_rules(before, after, edit tx)
   }
 }
 
 fn State.is_closed(self, round_id: Str) -> Bool {
   @rounds.get(round_id) is some(round) and round.closed_at is not none
+}
+
+fn State.is_playing(self, round_id: Str, user_id: Str) -> Bool {
+  @players.has((round_id, user_id))
+    and @rounds.get(round_id) is some(round)
+    and round.closed_at is none
+}
+
+// A claim in main.stet keeps everything but the rules from calling this.
+fn unsealed(row: Private<List<Method>>?) -> List<Method> {
+  sealed = row else return []
+  sealed.read(private_rows.read_as(sealed.owner)) else []
 }
 
 fn round_rules(before: State, after: State, edit tx: saved_state.Tx) {
@@ -63,4 +77,68 @@ fn player_rules(before: State, after: State, edit tx: saved_state.Tx) {
   })
 
   tx.guard_rule("a round isn't overfilled", has_room, message: "This round is full.")
+}
+
+fn puzzle_rules(before: State, after: State, edit tx: saved_state.Tx) {
+  by_player = after.puzzles.all_changes(before.puzzles, (_, old_puzzle, new_puzzle) => {
+    old_puzzle is none
+      and new_puzzle is some(puzzle)
+      and puzzle.setter_id == tx.user_id
+      and before.is_playing(puzzle.round_id, tx.user_id)
+  })
+
+  kept_by_player =
+    tx.keeps_rule("a puzzle is posted for good, by a player in an open round", by_player)
+  proved require kept_by_player
+
+  is_solvable = after.puzzles.all_changes(before.puzzles, (id, _, new_puzzle) => {
+    puzzle = new_puzzle else return true
+    methods = unsealed(after.methods.get((id, puzzle.setter_id)))
+    methods.size == 1 and methods[0].pattern == puzzle.pattern
+  })
+
+  kept_solvable =
+    tx.keeps_rule("a puzzle has the holes that its setter's method makes", is_solvable)
+  proved require kept_solvable
+
+  within_share = after.puzzles.all_new_values(
+    before.puzzles,
+    puzzle => (puzzle.round_id, puzzle.setter_id),
+    key => after.puzzles.count_by(it => it.round_and_setter, key) <= max_puzzles_each,
+  )
+
+  kept_within_share = tx.keeps_rule("nobody sets more than their share of puzzles", within_share)
+  proved require kept_within_share
+}
+
+fn method_rules(before: State, after: State, edit tx: saved_state.Tx) {
+  by_player = after.methods.all_changes(before.methods, (key, _, row) => {
+    (puzzle_id, user_id) = key
+    user_id == tx.user_id
+      and row?.owner == user_id
+      and after.puzzles.get(puzzle_id) is some(puzzle)
+      and before.is_playing(puzzle.round_id, user_id)
+  })
+
+  kept_by_player =
+    tx.keeps_rule("a method is handed in by its own player, in an open round", by_player)
+  proved require kept_by_player
+
+  only_added = after.methods.all_changes(before.methods, (_, old_row, new_row) => {
+    (earlier, now) = (unsealed(old_row), unsealed(new_row))
+    earlier.size <= now.size and now[..earlier.size] == earlier
+  })
+
+  kept_only_added = tx.keeps_rule("a method is never changed or taken back", only_added)
+  proved require kept_only_added
+
+  within_limit = after.methods.all_changes(before.methods, (key, _, row) => {
+    puzzle = after.puzzles.get(key.0) else return false
+    round = after.rounds.get(puzzle.round_id) else return false
+    unsealed(row).size <= if key.1 == puzzle.setter_id { 1 } else { round.attempt_limit }
+  })
+
+  kept_within_limit =
+    tx.keeps_rule("nobody attempts their own puzzle, or has too many attempts", within_limit)
+  proved require kept_within_limit
 }

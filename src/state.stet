@@ -2,9 +2,13 @@
 part rules
 
 import server/members
+import server/private_rows { Private }
 import server/saved_state
 import server/store
-import ../share/limits { max_players }
+import ../share/limits { max_players, max_puzzles_each }
+import ../share/method { Method }
+import ../share/paper_color { PaperColor }
+import ../share/pattern { Pattern }
 import ./roles { Role }
 
 // A form shows the message that follows each `where`.
@@ -42,6 +46,24 @@ pub PlayerIndexes is store.Indexes<(Text, Text), Player> {
   fn add_keys(edit self, key: (Text, Text), _player: Player) { @user.add(key.1) }
 }
 
+// This is all that the other players may know of a puzzle while its round is open.
+pub data Puzzle {
+  round_id: Text,
+  setter_id: Text,
+  title: Title,
+  color: PaperColor,
+  pattern: Pattern,
+}
+
+pub data PuzzleIndexes { round: store.Index<Text>, round_and_setter: store.Index<(Text, Text)> }
+
+pub PuzzleIndexes is store.Indexes<Text, Puzzle> {
+  fn add_keys(edit self, _id: Text, puzzle: Puzzle) {
+    @round.add(puzzle.round_id)
+    @round_and_setter.add((puzzle.round_id, puzzle.setter_id))
+  }
+}
+
 pub type State {
   // By user id. Show these to others, and not email addresses.
   pub names: store.Table<Text, UserName> = store.Table(),
@@ -49,6 +71,11 @@ pub type State {
 
   // By round id and user id.
   pub players: store.Table<(Text, Text), Player, store.InMemory, PlayerIndexes> = store.Table(),
+  pub puzzles: store.Table<Text, Puzzle, store.InMemory, PuzzleIndexes> = store.Table(),
+
+  // The game's secrets, by puzzle id and user id. A setter's row has the method that made the
+  // puzzle, and anyone else's has their attempts in order.
+  pub methods: store.Table<(Text, Text), Private<List<Method>>> = store.Table(),
 }
 
 pub State is store.Tables
