@@ -1,8 +1,39 @@
 // Who may see and do what. Queries and mutations get their rows from these functions, and don't
 // test the user themselves.
+import calls
 import server/backend { User }
 import ./state { Round, State }
 
-pub fn own_rounds(db: State, user: User) -> List<Round> {
-  db.rounds.all().values().filter(round => round.host_id == user.id)
+pub type Action = look | play | leave | host
+
+// Says why one of a round's players may not do something. The first row that matches wins.
+table refusal(action: Action, is_host: Bool, is_open: Bool) -> Str? {
+  :look  | _     | _     => none
+  _      | _     | false => "This round has been closed."
+  :host  | false | _     => "Only the host can do that."
+  :leave | true  | _     => "A host can't leave their own round."
+  _      | _     | _     => none
+}
+
+// The page asks this too, so that it offers a player only what the server would allow.
+pub fn may(user: User, round: Round, action: Action) -> Bool {
+  refusal(action, round.host_id == user.id, round.is_open()) is none
+}
+
+// Returns the round if `user` may do `action` in it. A stranger can't tell that it exists.
+pub fn round(db: State, user: User, id: Str, action: Action) -> Round {
+  if not db.players.has((id, user.id)) { fail not_yours() }
+  saved = db.rounds.get(id) else fail not_yours()
+  if refusal(action, saved.host_id == user.id, saved.is_open()) is some(reason) {
+    fail calls.forbidden(reason)
+  }
+
+  saved
+}
+
+fn not_yours() -> calls.CallError { calls.not_found("That isn't in any of your rounds.") }
+
+// The rounds that someone plays in, newest first.
+pub fn round_ids(db: State, user: User) -> List<Text> {
+  db.players.all_with_key(it => it.user, user.id).reversed().keys().map(key => key.0)
 }

@@ -1,8 +1,62 @@
 // Starting a round, and looking at one.
-import server/backend { User }
+import unicode
+import server/backend { Tx, User }
 import ./access
-import ./state { State }
+import ./account
+import ./state { Player, Round, State }
 
-export query mine(user: User, db: State) -> List<Text> {
-  access.own_rounds(db, user).map(round => Text(round.title))
+pub data Settings { title: state.Title, attempt_limit: state.AttemptLimit }
+
+// Returns the new round's id.
+export mutation start(user: User, edit db: State, edit tx: Tx, settings: Settings) -> Text {
+  Settings { title, attempt_limit } = settings
+  (id, invitation) = (tx.new_id(), tx.new_id())
+  db.rounds.insert(id, Round {
+    title,
+    host_id: user.id,
+    attempt_limit,
+    invitation,
+    started_at: tx.now,
+  })
+
+  db.players.insert((id, user.id), Player {})
+  id
+}
+
+pub data ShownPlayer { key id: Text, name: Text, is_host: Bool, is_me: Bool, is_done: Bool }
+
+pub data ShownRound {
+  key id: Text,
+  title: Text,
+  host: Text,
+  attempt_limit: Int,
+  started_at: Moment,
+  closed_at: Moment?,
+  players: List<ShownPlayer>,
+}
+
+export query show(user: User, db: State, id: Text) -> ShownRound {
+  round = access.round(db, user, id, :look)
+  ShownRound {
+    id,
+    title: round.title,
+    host: account.name_of(db, round.host_id),
+    attempt_limit: round.attempt_limit,
+    started_at: round.started_at,
+    closed_at: round.closed_at,
+    players: shown_players(db, user, id, round),
+  }
+}
+
+// The host comes first, and then the others by name.
+fn shown_players(db: State, user: User, round_id: Str, round: Round) -> List<ShownPlayer> {
+  players = db.players.all().under(round_id).to_list().map((((_, id), player)) => ShownPlayer {
+    id,
+    name: account.name_of(db, id),
+    is_host: id == round.host_id,
+    is_me: id == user.id,
+    is_done: player.is_done,
+  })
+
+  players.sorted_by(player => (not player.is_host, unicode.lower(player.name)))
 }

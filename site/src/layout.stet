@@ -1,18 +1,63 @@
 // What the screens share.
+import avatar { Avatar }
+import icons { Icon }
+import widgets/dialog
+import widgets/menus
+import widgets/toasts
+import ../../src/account
 import ./sign_in { SignInAgain }
 
 // Goes around every screen.
-pub view Layout(children: view()) {
+pub view Frame(children: view()) {
   <title>"Fold, Punch and Send"</title>
   if Server.session_ended { <SignInAgain/> }
 
-  // Put any header in here too. An invisible screen keeps its typing and its scroll position.
-  <div class.signed-out={Server.session_ended}>
-    <main class="flow narrow">children()</main>
-  </div>
+  // An invisible screen keeps its typing and its scroll position.
+  <div class.signed-out={Server.session_ended}>children()</div>
+  <dialog.ConfirmDialog/>
+  <toasts.ToastList/>
 
   // The last title wins, and the screen's may be private.
   if Server.session_ended { <title>"Sign in again"</title> }
+}
+
+// For the screens that a visitor can open too.
+pub view Layout(children: view()) in Frame {
+  <div class="shell">
+    <header><Brand/></header>
+    <main class="flow">children()</main>
+  </div>
+}
+
+// For the screens that need an account.
+pub view PlayerLayout(children: view()) in Frame {
+  live name = await Server.account.my_name()
+
+  task live { await Server.follow_changes() }
+
+  <div class="shell">
+    <header>
+      <Brand/>
+      <div class="row end">
+        <menus.Menu class="ghost" aria-label="Your account">
+          view label() {
+            <Avatar name={@name}/> <span class="wide-only">{@name}</span>
+          }
+          <menus.MenuLink href="/account">"Account"</menus.MenuLink>
+          <menus.MenuItem on.click={Server.sign_out("/")}>"Sign out"</menus.MenuItem>
+        </menus.Menu>
+      </div>
+    </header>
+    <main class="flow">children()</main>
+  </div>
+}
+
+view Brand() {
+  <a class="brand" href="/"><Icon name={icons.origami}/>"Fold, Punch and Send"</a>
+}
+
+pub view BackLink(label: Str, ...a) {
+  <a class="back" ...><Icon name={icons.chevron_left}/>{label}</a>
 }
 
 // An input and its label. If what's typed is refused, Stet puts the reason after the label, inside

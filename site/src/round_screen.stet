@@ -1,0 +1,23 @@
+// One round, with its puzzles and its players.
+import ../../src/rounds
+import ./layout { BackLink, PlayerLayout }
+import ./players_panel { PlayersPanel }
+
+view RoundScreen(id: Text) at "/rounds/{id}" in PlayerLayout {
+  live round = await Server.rounds.show(id)
+
+  <title>{@round.title}</title>
+  <header>
+    <hgroup>
+      <BackLink href="/" label="Your rounds"/>
+      <h1>{@round.title}</h1>
+      <p>
+        "Hosted by {@round.host} · {@round.attempt_limit.with_noun("attempt", "attempts")} at each puzzle"
+      </p>
+    </hgroup>
+  </header>
+  <div class="with-sidebar">
+    <div class="stack"></div>
+    <aside class="stack"><PlayersPanel round={@round}/></aside>
+  </div>
+}

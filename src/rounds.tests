@@ -1,0 +1,45 @@
+import test_tabs { css }
+import server/scenarios { TestClient, anonymous }
+import ./account { joined, signed_in }
+import ./main { play }
+
+with scenarios
+
+// Starts a round that allows three attempts, and returns its id.
+pub fn started_by(host: TestClient, title: state.Title = "Friday folds") -> Text {
+  host.send(Server.rounds.start(Settings { title, attempt_limit: 3 }))
+}
+
+test "a host starts a round, once its settings make sense" with test_tabs {
+  play(() => {
+    tab = joined("ann").open_tab("/")
+    expect tab.is_visible("No round is open")
+    tab.click("Host a round")
+    tab.type("Round's name", "Friday folds")
+    tab.type("Attempts at each puzzle", "11")
+    tab.click("Start the round")
+    expect tab.is_visible("Allow from 1 to 10 attempts.")
+    tab.type("Attempts at each puzzle", "5")
+    tab.click("Start the round")
+    expect tab.texts(css("h1")) == ["Friday folds"]
+    expect tab.is_visible("Hosted by ann · 5 attempts at each puzzle")
+    expect tab.texts(css(".players .name")) == ["ann"]
+  })
+}
+
+test "the first screen lists only one's own rounds, newest first" with test_tabs {
+  play(() => {
+    (ann, bo) = (joined("ann"), joined("bo"))
+    _ = (started_by(ann, "First"), started_by(bo, "Bo's"), started_by(ann, "Second"))
+    expect ann.open_tab("/").texts(css(".tile h3")) == ["Second", "First"]
+  })
+}
+
+test "nobody outside a round can look at it, even an admin" {
+  play(() => {
+    looking = Server.rounds.show(started_by(joined("ann")))
+    expect joined("mal").send(looking) fails e and e.kind is :not_found
+    expect signed_in("admin").send(looking) fails e and e.kind is :not_found
+    expect anonymous().send(looking) fails e and e.kind is :signed_out
+  })
+}
