@@ -30,6 +30,9 @@ main > form.card { max-width: 28rem }
 .players li { display: flex; align-items: center; gap: .5rem; margin: 0 }
 .players .name { flex: 1 }
 
+.invitation { width: 100%; max-width: 28rem; margin: 3rem auto; padding: 2.5rem 2rem; align-items: center; justify-items: center; text-align: center }
+.invitation > svg { width: 3rem; height: 3rem; color: var(--primary-text) }
+
 .sign-in { width: 100%; max-width: 24rem; margin-inline: auto }
 .signed-out { visibility: hidden }
 .sign-in-again { width: 26rem; border: 0; background: none; box-shadow: none }

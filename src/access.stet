@@ -20,9 +20,13 @@ pub fn may(user: User, round: Round, action: Action) -> Bool {
   refusal(action, round.host_id == user.id, round.is_open()) is none
 }
 
+pub fn is_player(db: State, user: User, round_id: Str) -> Bool {
+  db.players.has((round_id, user.id))
+}
+
 // Returns the round if `user` may do `action` in it. A stranger can't tell that it exists.
 pub fn round(db: State, user: User, id: Str, action: Action) -> Round {
-  if not db.players.has((id, user.id)) { fail not_yours() }
+  if not is_player(db, user, id) { fail not_yours() }
   saved = db.rounds.get(id) else fail not_yours()
   if refusal(action, saved.host_id == user.id, saved.is_open()) is some(reason) {
     fail calls.forbidden(reason)
@@ -36,4 +40,10 @@ fn not_yours() -> calls.CallError { calls.not_found("That isn't in any of your r
 // The rounds that someone plays in, newest first.
 pub fn round_ids(db: State, user: User) -> List<Text> {
   db.players.all_with_key(it => it.user, user.id).reversed().keys().map(key => key.0)
+}
+
+// Whoever has an invitation's code may find its round, and that round's id.
+pub fn invited_round(db: State, code: Str) -> (Text, Round) {
+  db.rounds.find(it => it.invitation, code)
+    else fail calls.not_found("This invitation doesn't work. Ask the host for a new link.")
 }

@@ -13,6 +13,9 @@ test "each route keeps users apart" with scenarios {
   access_test.run(play, set_up_users, [
     :shared("/_calls/account/join"),
     :shared("/_calls/reset/*"),
+    // An invitation works for whoever has it.
+    :shared_input("/_calls/players/invitation", "code"),
+    :shared_input("/_calls/players/join", "code"),
   ])
 }
 

@@ -33,10 +33,14 @@ pub data ShownRound {
   started_at: Moment,
   closed_at: Moment?,
   players: List<ShownPlayer>,
+  may_host: Bool,
+  may_leave: Bool,
+  invitation: Text?,
 }
 
 export query show(user: User, db: State, id: Text) -> ShownRound {
   round = access.round(db, user, id, :look)
+  may_host = access.may(user, round, :host)
   ShownRound {
     id,
     title: round.title,
@@ -45,6 +49,9 @@ export query show(user: User, db: State, id: Text) -> ShownRound {
     started_at: round.started_at,
     closed_at: round.closed_at,
     players: shown_players(db, user, id, round),
+    may_host,
+    may_leave: access.may(user, round, :leave),
+    invitation: if may_host { round.invitation } else { none },
   }
 }
 

@@ -5,6 +5,7 @@ import ./account
 import ./account_mail
 import ./home
 import ./people
+import ./players
 import ./reset
 import ./rounds
 import ./state { database }
@@ -21,6 +22,7 @@ pub fn add(edit router: backend.Router) {
   account.add_routes(edit router)
   home.add_routes(edit router)
   people.add_routes(edit router)
+  players.add_routes(edit router)
   reset.add_routes(edit router)
   rounds.add_routes(edit router)
   backend.add_sign_out(edit router, database)

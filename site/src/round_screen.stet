@@ -1,7 +1,7 @@
 // One round, with its puzzles and its players.
 import ../../src/rounds
 import ./layout { BackLink, PlayerLayout }
-import ./players_panel { PlayersPanel }
+import ./players_panel { InvitationPanel, PlayersPanel }
 
 view RoundScreen(id: Text) at "/rounds/{id}" in PlayerLayout {
   live round = await Server.rounds.show(id)
@@ -18,6 +18,9 @@ view RoundScreen(id: Text) at "/rounds/{id}" in PlayerLayout {
   </header>
   <div class="with-sidebar">
     <div class="stack"></div>
-    <aside class="stack"><PlayersPanel round={@round}/></aside>
+    <aside class="stack">
+      <PlayersPanel round={@round}/>
+      if @round.invitation is some(code) { <InvitationPanel code={code}/> }
+    </aside>
   </div>
 }

@@ -1,0 +1,51 @@
+// Joining a round by its invitation link, and leaving it.
+import calls
+import server/backend { Tx, User }
+import ./access
+import ./account
+import ./state { Player, State }
+
+// `round_id` is only given to someone who is already in the round.
+pub data Invitation { title: Text, host: Text, is_open: Bool, round_id: Text? }
+
+export query invitation(user: User, db: State, code: Text) -> Invitation {
+  (id, round) = access.invited_round(db, code)
+  Invitation {
+    title: round.title,
+    host: account.name_of(db, round.host_id),
+    is_open: round.is_open(),
+    round_id: if access.is_player(db, user, id) { id } else { none },
+  }
+}
+
+// Returns the round's id. A rule refuses this if the round is full.
+export mutation join(user: User, edit db: State, code: Text) -> Text {
+  (id, round) = access.invited_round(db, code)
+  if access.is_player(db, user, id) { return id }
+  if not round.is_open() { fail calls.forbidden("This round has been closed.") }
+  db.players.insert((id, user.id), Player {})
+  id
+}
+
+export mutation leave(user: User, edit db: State, round_id: Text) {
+  _ = access.round(db, user, round_id, :leave)
+  db.players.remove((round_id, user.id))
+}
+
+// The player knows the invitation link, so that's replaced.
+export mutation remove(user: User, edit db: State, edit tx: Tx, round_id: Text, player_id: Text) {
+  var round = access.round(db, user, round_id, :host)
+  if player_id == round.host_id { fail calls.forbidden("A host can't leave their own round.") }
+  if not db.players.has((round_id, player_id)) {
+    fail calls.not_found("They aren't in this round.")
+  }
+
+  db.players.remove((round_id, player_id))
+  round.invitation = tx.new_id()
+  db.rounds.put(round_id, round)
+}
+
+export mutation set_done(user: User, edit db: State, round_id: Text, is_done: Bool) {
+  _ = access.round(db, user, round_id, :play)
+  db.players.put((round_id, user.id), Player { is_done })
+}

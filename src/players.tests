@@ -1,0 +1,104 @@
+import test_tabs { css, open_tab }
+import server/scenarios { TestClient, becomes_true, wait }
+import ./account { join_by_form, joined }
+import ./main { play }
+import ./rounds { started_by }
+
+with scenarios
+
+// Ann hosts a round that allows three attempts, and Bo and Cy have joined it.
+pub data Party { ann: TestClient, bo: TestClient, cy: TestClient, round_id: Text }
+
+pub fn new_party() -> Party {
+  (ann, bo, cy) = (joined("ann"), joined("bo"), joined("cy"))
+  round_id = started_by(ann)
+  joining = Server.players.join(code_of(ann, round_id))
+  _ = (cy.send(joining), bo.send(joining))
+  Party { ann, bo, cy, round_id }
+}
+
+pub fn code_of(host: TestClient, round_id: Str) -> Text {
+  host.send(Server.rounds.show(round_id)).invitation else panic("only a host has the code")
+}
+
+pub fn player_id(player: TestClient, round_id: Str) -> Text {
+  everyone = player.send(Server.rounds.show(round_id)).players
+  everyone.first_where(it => it.is_me)?.id else panic("they aren't listed")
+}
+
+test "a newcomer follows the host's link, makes an account and joins" with test_tabs {
+  play(() => {
+    zoe = joined("zoe")
+    round_id = started_by(zoe)
+    (hosts, code) = (zoe.open_tab("/rounds/{round_id}"), code_of(zoe, round_id))
+    hosts.click("Copy the link")
+    link = hosts.value("Invitation link")
+    expect link.starts_with("http") and link.ends_with("/join/{code}") and hosts.copied() == link
+
+    tab = open_tab("/join/{code}", browser: "bo's")
+    join_by_form(tab, "bo")
+    expect tab.is_visible("zoe invites you to")
+    tab.click("Join the round")
+    expect tab.texts(css(".players .name")) == ["zoe", "bo"]
+    expect not tab.is_visible("Copy the link") and not tab.is_visible("Remove bo")
+    expect becomes_true(5s, () => hosts.is_visible("Remove bo"))
+  })
+}
+
+test "a wrong code finds nothing, and joining twice changes nothing" {
+  play(() => {
+    Party { ann, bo, round_id, .. } = new_party()
+    expect joined("mal").send(Server.players.join(round_id)) fails e and e.kind is :not_found
+    bo.send(Server.players.set_done(round_id, true))
+    before = bo.send(Server.rounds.show(round_id))
+    expect bo.send(Server.players.join(code_of(ann, round_id))) == round_id
+    expect bo.send(Server.rounds.show(round_id)) == before and before.invitation is none
+  })
+}
+
+test "the host sees who says that they're done" with test_tabs {
+  play(() => {
+    Party { ann, bo, round_id, .. } = new_party()
+    (hosts, tab) = (ann.open_tab("/rounds/{round_id}"), bo.open_tab("/rounds/{round_id}"))
+    done = css(".players li:has(.success) .name")
+    tab.click("I'm done with this round")
+    expect becomes_true(5s, () => hosts.texts(done) == ["bo"])
+    wait(1s)
+    tab.click("I'm done with this round")
+    expect becomes_true(5s, () => hosts.count(done) == 0)
+  })
+}
+
+test "a player who is removed loses the round, and their link stops working" with test_tabs {
+  play(() => {
+    Party { ann, bo, round_id, .. } = new_party()
+    (tab, old_code) = (ann.open_tab("/rounds/{round_id}"), code_of(ann, round_id))
+    tab.click("Remove bo")
+    tab.click("Remove")
+    expect tab.texts(css(".players .name")) == ["ann", "cy"]
+    expect bo.send(Server.rounds.show(round_id)) fails e and e.kind is :not_found
+    expect bo.send(Server.players.set_done(round_id, true)) fails e and e.kind is :not_found
+    expect bo.send(Server.players.join(old_code)) fails e and e.message.contains("Ask the host")
+  })
+}
+
+test "a player leaves, and goes back to their rounds" with test_tabs {
+  play(() => {
+    Party { bo, round_id, .. } = new_party()
+    tab = bo.open_tab("/rounds/{round_id}")
+    tab.click("Leave this round")
+    tab.click("Leave")
+    expect tab.address() == "/" and tab.is_visible("No round is open")
+  })
+}
+
+test "only the host removes a player, and the host has to stay" {
+  play(() => {
+    Party { ann, bo, cy, round_id } = new_party()
+    expect bo.send(Server.players.remove(round_id, player_id(cy, round_id))) fails e
+      and e.message == "Only the host can do that."
+    expect ann.send(Server.players.remove(round_id, player_id(ann, round_id))) fails e
+      and e.kind is :forbidden
+    expect ann.send(Server.players.leave(round_id)) fails e and e.kind is :forbidden
+  })
+}
