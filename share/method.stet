@@ -21,7 +21,7 @@ pub table Illegal  | reason: Str {
 pub fn fold_count(steps: [Step]) -> Int { steps.count(step => step is :fold(_, _)) }
 pub fn punch_count(steps: [Step]) -> Int { steps.count(step => step is :punch(_, _)) }
 
-fn apply(edit paper: Sheet, step: Step) {
+pub fn apply(edit paper: Sheet, step: Step) {
   claim paper.size == old paper.size
 
   match step {

@@ -4,9 +4,17 @@
 @palette { color: #b8452b; gray: warm }
 
 :root {
+  --mat: #1f4a43;
   --radius: 10px;
   --font-heading: "Iowan Old Style", "Palatino Linotype", Palatino, Charter, Georgia, serif;
 }
+
+.paper-butter { --paper: #fbe7a8; --paper-ink: #a8700f }
+.paper-coral { --paper: #ffcab3; --paper-ink: #b8492a }
+.paper-rose { --paper: #fbd0de; --paper-ink: #b03f68 }
+.paper-lilac { --paper: #dfd3f8; --paper-ink: #6e51b8 }
+.paper-sky { --paper: #c6e4f9; --paper-ink: #2f70a8 }
+.paper-mint { --paper: #d0efcf; --paper-ink: #3f8a4d }
 
 h1 { font-size: 2rem }
 h1, h2, h3, hgroup, .name, .tile { overflow-wrap: anywhere }
@@ -25,6 +33,25 @@ main > form.card { max-width: 28rem }
 .cards > li { display: grid; margin: 0 }
 .tile { display: flex; flex-direction: column; align-items: start; gap: .25rem; padding: .875rem; color: inherit; text-decoration: none; transition: translate .15s, border-color .15s }
 .tile:hover { translate: 0 -2px; border-color: var(--primary) }
+
+/* A desk has an opened sheet and a workbench, which has the mat and the list of steps. */
+.desk, .workbench { display: grid; grid-template-columns: minmax(0, 1fr); gap: 1rem; align-items: start }
+@media (min-width: 44rem) { .workbench { grid-template-columns: minmax(0, 1fr) 17.5rem } }
+@media (min-width: 64rem) {
+  .desk { grid-template-columns: 18rem minmax(0, 1fr) }
+}
+@media (width < 64rem) { .preview .open-sheet { max-width: 13rem; margin-inline: auto } }
+
+figure { margin: 0 }
+figcaption { margin-top: .5rem; color: var(--muted-foreground); font-size: .85rem; text-align: center }
+.tools, .swatches { --gap: .375rem }
+.steps { display: grid; gap: .25rem; margin: 0; padding-inline-start: 1.5rem }
+.steps li { margin: 0 }
+.steps li::marker { color: var(--muted-foreground) }
+.swatch { width: 2rem; height: 2rem; border: 1px solid var(--paper-ink); border-radius: 50%; background: var(--paper) }
+.swatch[aria-pressed=true] { box-shadow: 0 0 0 2px var(--card), 0 0 0 4px var(--foreground) }
+.swatches { justify-content: space-between }
+.preview .segmented { display: grid; grid-auto-flow: column; width: 100% }
 
 .players { display: grid; gap: .5rem; padding: 0; list-style: none }
 .players li { display: flex; align-items: center; gap: .5rem; margin: 0 }

@@ -9,6 +9,7 @@ import ./join_screen
 import ./people_screen
 import ./reset_screens
 import ./round_screen
+import ./set_screen
 import ./sign_in { SignInForm }
 
 // The page's settings, which an ordinary app leaves as they are.

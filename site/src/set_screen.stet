@@ -1,0 +1,63 @@
+// Where a player makes a puzzle, and sees its holes as they go.
+import ../../share/method { Step }
+import ../../share/paper_color { PaperColor }
+import ../../share/pattern { SheetSize }
+import ../../src/rounds
+import ./layout { BackLink, PlayerLayout }
+import ./open_sheet { OpenSheet }
+import ./stages
+import ./workbench { Workbench }
+
+const sizes: List<SheetSize> = [4, 6, 8]
+
+view SetScreen(round_id: Text) at "/rounds/{round_id}/set" in PlayerLayout {
+  live round = await Server.rounds.show(round_id)
+
+  <title>"Set a puzzle"</title>
+  <header>
+    <hgroup>
+      <BackLink href="/rounds/{round_id}" label={@round.title}/>
+      <h1>"Set a puzzle"</h1>
+      <p>"Your friends will see only the holes. Your steps stay secret until the round closes."</p>
+    </hgroup>
+  </header>
+  <PuzzleMaker/>
+}
+
+view PuzzleMaker() {
+  var size: SheetSize = 6
+  var color = PaperColor.butter
+  var steps = List<Step>()
+
+  <div class="desk">
+    <div class="card stack preview">
+      <h2>"Opened out"</h2>
+      <OpenSheet made={stages.of(@size, @steps)[@steps.size].paper.opened()} color={@color}/>
+      <div class="segmented" role="group" aria-label="Size">
+        for choice in sizes {
+          <button
+            aria-pressed={choice == @size}
+            disabled={choice != @size and not @steps.is_empty()}
+            on.click={@size = choice}
+          >
+            "{choice} × {choice}"
+          </button>
+        }
+      </div>
+      if not @steps.is_empty() {
+        <small class="muted">"To change the size, clear your steps."</small>
+      }
+      <div class="row swatches" role="group" aria-label="Paper">
+        for choice in PaperColor.all {
+          <button
+            class="plain swatch paper-{choice.name}"
+            aria-label={choice.label}
+            aria-pressed={choice == @color}
+            on.click={@color = choice}
+          ></button>
+        }
+      </div>
+    </div>
+    <Workbench key={@size} size={@size} color={@color} steps={edit @steps}></Workbench>
+  </div>
+}

@@ -1,0 +1,100 @@
+// Where a method is put together, by a setter or a solver. It only ever adds legal steps.
+import icons { Icon }
+import extra/undo
+import widgets/shortcuts
+import ../../share/method { Step, fold_count, max_folds, max_punches, punch_count }
+import ../../share/paper_color { PaperColor }
+import ../../share/pattern { SheetSize }
+import ./folded_sheet { FoldedSheet }
+import ./stages
+
+type Command = undo | redo | clear
+
+const commands = [
+  shortcuts.Command { id: Command.undo, label: "Undo", keys: "mod+z" },
+  shortcuts.Command { id: Command.redo, label: "Redo", keys: "mod+shift+z" },
+]
+
+// `children` goes below the list of steps, and has the button that hands them in.
+pub view Workbench(size: SheetSize, color: PaperColor, edit steps: List<Step>, children: view()) {
+  var history = undo.History<List<Step>>.new()
+  var listener = shortcuts.Listener()
+  var is_animated = false
+
+  fn add(step: Step) {
+    // A second press may arrive before the sheet has been drawn again.
+    _ = method.sheet_after(size, @steps + [step]) catch _ { return }
+    @history.change(edit @steps, it => it.push(step))
+    @is_animated = true
+  }
+
+  fn run(command: Command) {
+    @is_animated = false
+    match command {
+      :undo => @history.undo(edit @steps)
+      :redo => @history.redo(edit @steps)
+      :clear => @history.change(edit @steps, it => it.clear())
+    }
+  }
+
+  <div
+    class="workbench"
+    on.keydown={if @listener.press(event, commands) is some(command) { run(command) }}
+  >
+    <figure>
+      <FoldedSheet
+        size={size}
+        steps={@steps}
+        color={color}
+        is_animated={@is_animated}
+        may_fold={fold_count(@steps) < max_folds}
+        may_punch={punch_count(@steps) < max_punches}
+        on.step={add(value)}
+      />
+      <figcaption>
+        "Press an arrow to fold along its line, or a square to punch it. The numbers count layers."
+      </figcaption>
+    </figure>
+    <div class="card stack">
+      <hgroup>
+        <h2>"Your steps"</h2>
+        <p role="status">
+          "{fold_count(@steps)} of {max_folds} folds · {punch_count(@steps)} of {max_punches} punches"
+        </p>
+      </hgroup>
+      <div class="row tools">
+        <button
+          type="button"
+          class="small"
+          disabled={not @history.can_undo()}
+          on.click={run(:undo)}
+        >
+          <Icon name={icons.undo_2}/>"Undo"
+        </button>
+        <button
+          type="button"
+          class="small"
+          disabled={not @history.can_redo()}
+          on.click={run(:redo)}
+        >
+          <Icon name={icons.redo_2}/>"Redo"
+        </button>
+        <button type="button" class="small" disabled={@steps.is_empty()} on.click={run(:clear)}>
+          "Clear"
+        </button>
+      </div>
+      if @steps.is_empty() {
+        <p class="muted">"The sheet is flat. Each fold and each punch is one step."</p>
+      } else {
+        <StepList size={size} steps={@steps}/>
+      }
+      children()
+    </div>
+  </div>
+}
+
+pub view StepList(size: SheetSize, steps: List<Step>) {
+  <ol class="steps">
+    for i, stage in stages.of(size, steps)[1..] key i { <li>{stage.words}</li> }
+  </ol>
+}

@@ -1,0 +1,70 @@
+// Folding and punching, on the screen for setting a puzzle.
+import test_tabs { BrowserTab, css }
+import server/scenarios
+import ./account { joined }
+import ./drawings { folded_picture, open_picture, take_steps }
+import ./main { play }
+import ./rounds { started_by }
+
+with scenarios, test_tabs
+
+fn new_sheet(size: Str) -> BrowserTab {
+  ann = joined("ann")
+  tab = ann.open_tab("/rounds/{started_by(ann)}/set")
+  tab.click(size)
+  tab
+}
+
+test "the diagram shows layers and holes, and the preview opens them out" {
+  play(() => {
+    tab = new_sheet("4 × 4")
+    take_steps(tab, ["Fold 1 column from the right", "Punch column 3, row 1"])
+    expect folded_picture(tab) == "11o/112/112/112"
+    take_steps(tab, ["Fold 1 row from the top", "Punch column 1, row 1"])
+    expect folded_picture(tab) == "o2*/112/112"
+    expect open_picture(tab, ".preview") == "o.oo/o.../..../...."
+    expect tab.texts(css(".steps li")) == [
+      "Fold 1 column from the right",
+      "Punch column 3, row 1",
+      "Fold 1 row from the top",
+      "Punch column 1, row 1",
+    ]
+  })
+}
+
+test "steps can be undone, redone and cleared" {
+  play(() => {
+    tab = new_sheet("4 × 4")
+    take_steps(tab, ["Fold 2 rows from the bottom", "Punch column 2, row 1", "Undo"])
+    expect folded_picture(tab) == "2222/2222" and tab.is_disabled("8 × 8")
+    take_steps(tab, ["Redo", "Clear"])
+    expect folded_picture(tab) == "1111/1111/1111/1111"
+    tab.press_in("Undo", "ctrl+z")
+    expect folded_picture(tab) == "2o22/2222"
+
+    // The old steps might not fit a sheet of another size.
+    take_steps(tab, ["Clear", "8 × 8"])
+    expect tab.is_disabled("Undo")
+  })
+}
+
+test "no step is taken that the server would refuse" {
+  play(() => {
+    tab = new_sheet("8 × 8")
+    for _ in 0..6 { tab.click("Fold 1 column from the left") }
+    expect tab.count(css(".arrow")) == 0
+    for _ in 0..2 { tab.press_in("Punch column 1, row 1", "enter") }
+    expect tab.is_visible("6 of 6 folds · 1 of 6 punches")
+    for row in 2..=7 { tab.press_in("Punch column 1, row {row}", "enter") }
+    expect tab.is_visible("6 of 6 folds · 6 of 6 punches")
+  })
+}
+
+test "the arrow keys move over the sheet, and stop at its edge" {
+  play(() => {
+    tab = new_sheet("4 × 4")
+    tab.focus("Punch column 1, row 1")
+    for key in ["up", "right", "right", "down", "enter"] { tab.press(key) }
+    expect open_picture(tab, ".preview") == "..../..o./..../...."
+  })
+}
