@@ -33,6 +33,11 @@ main > form.card { max-width: 28rem }
 .cards > li { display: grid; margin: 0 }
 .tile { display: flex; flex-direction: column; align-items: start; gap: .25rem; padding: .875rem; color: inherit; text-decoration: none; transition: translate .15s, border-color .15s }
 .tile:hover { translate: 0 -2px; border-color: var(--primary) }
+.puzzle-cards { --tile-width: min(11.5rem, 40vw) }
+.tile > .open-sheet { margin-bottom: .5rem }
+.tile > p { flex: 1; margin-bottom: .25rem }
+.new-puzzle { align-items: center; justify-content: center; min-height: 15rem; border: 2px dashed var(--border); border-radius: calc(var(--radius) * 1.5); text-align: center }
+.new-puzzle > svg { width: 2rem; height: 2rem; color: var(--primary-text) }
 
 /* A desk has an opened sheet and a workbench, which has the mat and the list of steps. */
 .desk, .workbench { display: grid; grid-template-columns: minmax(0, 1fr); gap: 1rem; align-items: start }

@@ -2,6 +2,9 @@
 // test the user themselves.
 import calls
 import server/backend { User }
+import server/private_rows
+import ../share/limits { max_puzzles_each }
+import ../share/method { Method }
 import ./state { Round, State }
 
 pub type Action = look | play | leave | host
@@ -46,4 +49,18 @@ pub fn round_ids(db: State, user: User) -> List<Text> {
 pub fn invited_round(db: State, code: Str) -> (Text, Round) {
   db.rounds.find(it => it.invitation, code)
     else fail calls.not_found("This invitation doesn't work. Ask the host for a new link.")
+}
+
+// ## Puzzles and methods
+
+pub fn puzzles_left(db: State, user: User, round_id: Str) -> Int {
+  max_puzzles_each - db.puzzles.count_by(it => it.round_and_setter, (round_id, user.id))
+}
+
+// The user's attempts at a puzzle, or their method if they set it.
+pub fn own_methods(db: State, user: User, puzzle_id: Str) -> List<Method> {
+  claim result.is_empty() or db.methods.row((puzzle_id, user.id))?.owner == user.id
+
+  sealed = db.methods.get((puzzle_id, user.id)) else return []
+  sealed.read(private_rows.read_as(user.id)) else []
 }

@@ -33,6 +33,7 @@ pub data ShownRound {
   started_at: Moment,
   closed_at: Moment?,
   players: List<ShownPlayer>,
+  puzzles_left: Int,  // for this player to set
   may_host: Bool,
   may_leave: Bool,
   invitation: Text?,
@@ -49,6 +50,7 @@ export query show(user: User, db: State, id: Text) -> ShownRound {
     started_at: round.started_at,
     closed_at: round.closed_at,
     players: shown_players(db, user, id, round),
+    puzzles_left: if round.is_open() { access.puzzles_left(db, user, id) } else { 0 },
     may_host,
     may_leave: access.may(user, round, :leave),
     invitation: if may_host { round.invitation } else { none },

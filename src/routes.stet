@@ -6,6 +6,7 @@ import ./account_mail
 import ./home
 import ./people
 import ./players
+import ./puzzles
 import ./reset
 import ./rounds
 import ./state { database }
@@ -23,6 +24,7 @@ pub fn add(edit router: backend.Router) {
   home.add_routes(edit router)
   people.add_routes(edit router)
   players.add_routes(edit router)
+  puzzles.add_routes(edit router)
   reset.add_routes(edit router)
   rounds.add_routes(edit router)
   backend.add_sign_out(edit router, database)

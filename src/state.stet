@@ -80,6 +80,10 @@ pub type State {
 
 pub State is store.Tables
 
+pub fn State.puzzles_in(self, round_id: Str) -> List<(Text, Puzzle)> {
+  @puzzles.all_with_key(it => it.round, round_id).to_list()
+}
+
 pub const database = saved_state.Database<State>.new()
 
 // Users sign in with an email address that they've shown is theirs. Their session is in a cookie.

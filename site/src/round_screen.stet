@@ -1,10 +1,13 @@
 // One round, with its puzzles and its players.
+import ../../src/puzzles
 import ../../src/rounds
 import ./layout { BackLink, PlayerLayout }
 import ./players_panel { InvitationPanel, PlayersPanel }
+import ./puzzle_tiles { PuzzleTiles }
 
 view RoundScreen(id: Text) at "/rounds/{id}" in PlayerLayout {
   live round = await Server.rounds.show(id)
+  live posted = await Server.puzzles.list(id)
 
   <title>{@round.title}</title>
   <header>
@@ -17,7 +20,9 @@ view RoundScreen(id: Text) at "/rounds/{id}" in PlayerLayout {
     </hgroup>
   </header>
   <div class="with-sidebar">
-    <div class="stack"></div>
+    <div class="stack">
+      <PuzzleTiles round={@round} posted={@posted}/>
+    </div>
     <aside class="stack">
       <PlayersPanel round={@round}/>
       if @round.invitation is some(code) { <InvitationPanel code={code}/> }

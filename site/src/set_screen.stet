@@ -1,9 +1,12 @@
 // Where a player makes a puzzle, and sees its holes as they go.
-import ../../share/method { Step }
+import icons { Icon }
+import router
+import ../../share/method { Step, punch_count }
 import ../../share/paper_color { PaperColor }
 import ../../share/pattern { SheetSize }
+import ../../src/puzzles { Design }
 import ../../src/rounds
-import ./layout { BackLink, PlayerLayout }
+import ./layout { BackLink, Field, PlayerLayout }
 import ./open_sheet { OpenSheet }
 import ./stages
 import ./workbench { Workbench }
@@ -21,10 +24,13 @@ view SetScreen(round_id: Text) at "/rounds/{round_id}/set" in PlayerLayout {
       <p>"Your friends will see only the holes. Your steps stay secret until the round closes."</p>
     </hgroup>
   </header>
-  <PuzzleMaker/>
+  if @round.puzzles_left == 0 {
+    <p class="alert warning">"You can't set another puzzle in this round."</p>
+  }
+  <PuzzleMaker round_id={round_id}/>
 }
 
-view PuzzleMaker() {
+view PuzzleMaker(round_id: Text) {
   var size: SheetSize = 6
   var color = PaperColor.butter
   var steps = List<Step>()
@@ -58,6 +64,23 @@ view PuzzleMaker() {
         }
       </div>
     </div>
-    <Workbench key={@size} size={@size} color={@color} steps={edit @steps}></Workbench>
+    <Workbench key={@size} size={@size} color={@color} steps={edit @steps}>
+      <PostForm round_id={round_id} design={Design { size: @size, color: @color, steps: @steps }}/>
+    </Workbench>
   </div>
+}
+
+view PostForm(round_id: Text, design: Design) {
+  <form
+    on.submit={
+      _ = await Server.puzzles.post(round_id, design, form)
+      router.push("/rounds/{round_id}")
+    }
+  >
+    <Field label="Puzzle's name" name="title" autocomplete="off" required/>
+    <button class="primary" disabled={punch_count(design.steps) == 0}>
+      <Icon name={icons.send}/>"Send to the round"
+    </button>
+    <small class="muted">"Once it's sent, it can't be changed."</small>
+  </form>
 }

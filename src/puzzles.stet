@@ -1,0 +1,87 @@
+// Posting a puzzle, and what each player sees of a round's puzzles.
+import calls
+import server/backend { Tx, User }
+import server/private_rows { Private }
+import ../share/method { Method, Step }
+import ../share/paper_color { PaperColor }
+import ../share/pattern { Pattern, SheetSize }
+import ./access
+import ./account
+import ./state { Puzzle, State }
+
+// The server works out the holes itself, so a caller only sends the steps.
+pub data Design { size: SheetSize, color: PaperColor, steps: List<Step> }
+
+// Returns the new puzzle's id.
+export mutation post(
+  user: User,
+  edit db: State,
+  edit tx: Tx,
+  round_id: Text,
+  design: Design,
+  title: state.Title,
+) -> Text {
+  _ = access.round(db, user, round_id, :play)
+  if access.puzzles_left(db, user, round_id) <= 0 {
+    fail calls.forbidden("You've set all the puzzles that you can in this round.")
+  }
+
+  solution = legal_method(design.size, design.steps)
+  id = tx.new_id()
+  db.puzzles.insert(id, Puzzle {
+    round_id,
+    setter_id: user.id,
+    title,
+    color: design.color,
+    pattern: solution.pattern,
+  })
+
+  db.methods.insert((id, user.id), Private(user.id, [solution]))
+  id
+}
+
+// Refuses the call if the steps aren't legal, and says why.
+pub fn legal_method(size: SheetSize, steps: [Step]) -> Method {
+  Method(size, steps) catch illegal { fail calls.invalid(illegal.reason) }
+}
+
+// How far the user has got with a puzzle. `steps` is the length of their shortest match.
+pub type Progress = mine | untried | missed(attempts_left: Int) | solved(steps: Int)
+
+pub data ShownPuzzle {
+  key id: Text,
+  title: Text,
+  setter: Text,
+  color: PaperColor,
+  pattern: Pattern,
+  progress: Progress,
+}
+
+// Gives them in the order that they were posted.
+export query list(user: User, db: State, round_id: Text) -> List<ShownPuzzle> {
+  round = access.round(db, user, round_id, :look)
+  db.puzzles_in(round_id).map(((id, puzzle)) => shown(db, user, id, puzzle, round.attempt_limit))
+}
+
+fn shown(db: State, user: User, id: Str, puzzle: Puzzle, attempt_limit: Int) -> ShownPuzzle {
+  ShownPuzzle {
+    id,
+    title: puzzle.title,
+    setter: account.name_of(db, puzzle.setter_id),
+    color: puzzle.color,
+    pattern: puzzle.pattern,
+    progress: if puzzle.setter_id == user.id {
+      :mine
+    } else {
+      progress(puzzle.pattern, access.own_methods(db, user, id), attempt_limit)
+    },
+  }
+}
+
+fn progress(wanted: Pattern, attempts: [Method], attempt_limit: Int) -> Progress {
+  if attempts.is_empty() { return :untried }
+  match attempts.filter(it => it.solves(wanted)).map(it => it.steps.size).min() {
+    some(steps) => :solved(steps)
+    none => :missed(attempt_limit - attempts.size)
+  }
+}
