@@ -1,4 +1,5 @@
 // A method is a list of folds and punches. This says which are legal, and what holes they make.
+import json { Json }
 import ./pattern { Pattern, SheetSize }
 import ./sheet { Edge, Sheet }
 
@@ -59,6 +60,9 @@ pub fn unfold(size: SheetSize, steps: [Step]) -> Pattern {
 
 // Legal steps, with the holes that they make. No other kind can be built, saved or sent.
 pub data Method { steps: List<Step>, pattern: Pattern } where makes(steps, pattern)
+
+// Whoever may see a method may see all of it.
+pub Method is Json
 
 fn makes(steps: [Step], pattern: Pattern) -> Bool {
   (unfold(pattern.size, steps) catch _ { return false }) == pattern

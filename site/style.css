@@ -58,6 +58,12 @@ figcaption { margin-top: .5rem; color: var(--muted-foreground); font-size: .85re
 .swatches { justify-content: space-between }
 .preview .segmented { display: grid; grid-auto-flow: column; width: 100% }
 
+.attempt-cards { --tile-width: 10rem }
+.attempt { display: grid; gap: .125rem; width: 100%; height: auto; justify-content: stretch; text-align: start }
+.attempt > .open-sheet { margin-bottom: .375rem }
+.unfolded > .open-sheet { max-width: 50dvh; margin-inline: auto }
+.workbench form > button { width: 100% }
+
 .players { display: grid; gap: .5rem; padding: 0; list-style: none }
 .players li { display: flex; align-items: center; gap: .5rem; margin: 0 }
 .players .name { flex: 1 }

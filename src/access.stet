@@ -5,7 +5,7 @@ import server/backend { User }
 import server/private_rows
 import ../share/limits { max_puzzles_each }
 import ../share/method { Method }
-import ./state { Round, State }
+import ./state { Puzzle, Round, State }
 
 pub type Action = look | play | leave | host
 
@@ -52,6 +52,19 @@ pub fn invited_round(db: State, code: Str) -> (Text, Round) {
 }
 
 // ## Puzzles and methods
+
+// Returns the puzzle and its round, if `user` may do `action` there.
+pub fn puzzle(db: State, user: User, id: Str, action: Action) -> (Puzzle, Round) {
+  saved = db.puzzles.get(id) else fail not_yours()
+  its_round = round(db, user, saved.round_id, action)
+  (saved, its_round)
+}
+
+pub fn puzzle_to_attempt(db: State, user: User, id: Str) -> (Puzzle, Round) {
+  (saved, its_round) = puzzle(db, user, id, :play)
+  if saved.setter_id == user.id { fail calls.forbidden("You can't attempt your own puzzle.") }
+  (saved, its_round)
+}
 
 pub fn puzzles_left(db: State, user: User, round_id: Str) -> Int {
   max_puzzles_each - db.puzzles.count_by(it => it.round_and_setter, (round_id, user.id))

@@ -63,6 +63,26 @@ export query list(user: User, db: State, round_id: Text) -> List<ShownPuzzle> {
   db.puzzles_in(round_id).map(((id, puzzle)) => shown(db, user, id, puzzle, round.attempt_limit))
 }
 
+// A puzzle, with the user's own work on it.
+pub data Desk {
+  puzzle: ShownPuzzle,
+  round_id: Text,
+  round_title: Text,
+  attempt_limit: Int,
+  own_methods: List<Method>,
+}
+
+export query desk(user: User, db: State, id: Text) -> Desk {
+  (puzzle, round) = access.puzzle(db, user, id, :look)
+  Desk {
+    puzzle: shown(db, user, id, puzzle, round.attempt_limit),
+    round_id: puzzle.round_id,
+    round_title: round.title,
+    attempt_limit: round.attempt_limit,
+    own_methods: access.own_methods(db, user, id),
+  }
+}
+
 fn shown(db: State, user: User, id: Str, puzzle: Puzzle, attempt_limit: Int) -> ShownPuzzle {
   ShownPuzzle {
     id,

@@ -7,6 +7,7 @@ import ./account_screen
 import ./home_screen
 import ./join_screen
 import ./people_screen
+import ./puzzle_screen
 import ./reset_screens
 import ./round_screen
 import ./set_screen

@@ -3,12 +3,18 @@ import ../../share/paper_color { PaperColor }
 import ../../share/pattern { Mark, Pattern }
 
 // With `wanted`, the holes that are missing or extra are marked.
-pub view OpenSheet(made: Pattern, color: PaperColor, wanted: Pattern? = none) {
+pub view OpenSheet(
+  made: Pattern,
+  color: PaperColor,
+  wanted: Pattern? = none,
+  is_unfolding: Bool = false,
+) {
   live marks = pattern.compare(wanted else made, made)
   live side = made.size * 10
 
   <svg
     class="open-sheet paper-{color.name}"
+    class.unfolding={is_unfolding}
     viewBox="-{made.size} -{made.size} {made.size * 12} {made.size * 12}"
     role="img"
     aria-label={in_words(made.size, @marks)}
@@ -30,6 +36,17 @@ view Hole(mark: Mark, x: Int, y: Int) {
   if mark is :extra {
     <path class="cross" d="M{x} {y}m-1.2 -1.2l2.4 2.4m0 -2.4l-2.4 2.4"/>
   }
+}
+
+pub view Legend() {
+  <div class="row legend">
+    for mark in Mark.all {
+      name = name_of(mark) else continue
+      <span>
+        <svg viewBox="-4 -4 8 8" aria-hidden="true"><Hole mark={mark} x={0} y={0}/></svg>{name}
+      </span>
+    }
+  </div>
 }
 
 fn in_words(size: Int, marks: [Mark]) -> Text {

@@ -1,0 +1,125 @@
+import tasks
+import test_tabs { css }
+import server/scenarios { TestClient, kill, start, wait }
+import ./account { joined }
+import ./drawings { folded_picture, open_picture, take_steps }
+import ./main { play }
+import ./players { Party, code_of, new_party }
+import ./puzzles { corners_in_3, corners_in_4, posted_by }
+
+with scenarios
+
+pub fn one_punch(x: Int, y: Int = 0) -> List<Step> { [:punch(x, y)] }
+
+fn attempts_made(player: TestClient, puzzle_id: Str) -> Int {
+  player.send(Server.puzzles.desk(puzzle_id)).own_methods.size
+}
+
+test "an attempt's missing and extra holes are marked, and the next can build on it"
+    with test_tabs {
+  play(() => {
+    Party { ann, bo, round_id, .. } = new_party()
+    tab = bo.open_tab("/puzzles/{posted_by(ann, round_id)}")
+    expect open_picture(tab, ".preview") == "o..o/..../..../o..o"
+      and tab.is_visible("4 holes, and no others")
+    take_steps(tab, ["Fold 1 row from the top", "Punch column 4, row 1", "Unfold it"])
+    expect tab.texts(css("dialog h2")) == ["3 missing, 1 extra"]
+    expect open_picture(tab, "dialog") == "?..o/...x/..../?..?"
+
+    take_steps(tab, ["Back to the puzzle", "Clear"])
+    expect tab.is_visible("You have 2 attempts left.") and tab.is_visible("Attempt 1 · 2 steps")
+    expect open_picture(tab, ".attempt") == "?..o/...x/..../?..?"
+    take_steps(tab, ["Attempt 1", "Start from these steps"])
+    expect folded_picture(tab) == "222o/1111/1111"
+    tab.click("Friday folds")
+    expect tab.texts(css(".tile .badge")) == ["2 attempts left"]
+  })
+}
+
+test "a method that isn't the setter's counts, and a player's shortest is the one shown"
+    with test_tabs {
+  play(() => {
+    Party { ann, bo, round_id, .. } = new_party()
+    id = posted_by(ann, round_id)
+    bo.send(Server.attempts.make(id, corners_in_4))
+    bo.send(Server.attempts.make(id, one_punch(0)))
+    tab = bo.open_tab("/puzzles/{id}")
+    take_steps(tab, [
+      "Fold 2 rows from the top",
+      "Fold 2 columns from the right",
+      "Punch column 1, row 2",
+      "Unfold it",
+    ])
+    expect tab.texts(css("dialog h2")) == ["Exact match"]
+    take_steps(tab, ["Back to the puzzle", "Friday folds"])
+    expect tab.texts(css(".tile .badge")) == ["Solved in 3 steps"]
+  })
+}
+
+test "attempts run out, and neither a restart nor joining again brings them back" with test_tabs {
+  play(() => {
+    Party { ann, bo, round_id, .. } = new_party()
+    id = posted_by(ann, round_id)
+    for x in 0..3 { bo.send(Server.attempts.make(id, one_punch(x))) }
+    bo.send(Server.players.leave(round_id))
+    kill()
+    start([])
+    _ = bo.send(Server.players.join(code_of(ann, round_id)))
+    expect bo.send(Server.attempts.make(id, corners_in_3)) fails e
+      and e.message == "You've used all your attempts at this puzzle."
+
+    tab = bo.open_tab("/puzzles/{id}")
+    expect tab.is_visible("You've used all your attempts") and not tab.is_visible("Unfold it")
+    tab.click("Friday folds")
+    expect tab.texts(css(".tile .badge")) == ["Not solved"]
+  })
+}
+
+test "of eight attempts that are sent at once, three are taken" {
+  play(() => {
+    Party { ann, bo, round_id, .. } = new_party()
+    id = posted_by(ann, round_id)
+    replies = simulate(only: [], () => {
+      tasks.map_index(8, i => bo.post_call(Server.attempts.make(id, one_punch(i % 4, y: i / 4))))
+    })
+
+    expect replies.count(reply => reply.status() == 200) == 3 and attempts_made(bo, id) == 3
+  })
+}
+
+test "an attempt is counted once, whatever the network does" with test_tabs {
+  play(() => {
+    Party { ann, bo, round_id, .. } = new_party()
+    id = posted_by(ann, round_id)
+    tab = bo.open_tab("/puzzles/{id}")
+    tab.click("Punch column 1, row 1")
+    tab.set_network(each(:lost_request(1), :lost_reply(1), :repeat(5s)))
+    tab.click("Unfold it")
+    wait(45s)
+    expect attempts_made(bo, id) == 1 and tab.texts(css("dialog h2")) == ["3 missing, 0 extra"]
+  })
+}
+
+test "illegal or repeated steps cost no attempt" {
+  play(() => {
+    Party { ann, bo, round_id, .. } = new_party()
+    id = posted_by(ann, round_id)
+    bo.send(Server.attempts.make(id, one_punch(0)))
+    expect bo.send(Server.attempts.make(id, one_punch(0))) fails e
+      and e.message.contains("already tried")
+    expect bo.send(Server.attempts.make(id, one_punch(4))) fails e
+      and e.message == "A punch has to land on the folded sheet."
+    expect attempts_made(bo, id) == 1
+  })
+}
+
+test "neither its setter nor a stranger can attempt a puzzle" {
+  play(() => {
+    Party { ann, round_id, .. } = new_party()
+    (id, stranger) = (posted_by(ann, round_id), joined("mal"))
+    expect ann.send(Server.attempts.make(id, corners_in_3)) fails e
+      and e.message == "You can't attempt your own puzzle."
+    expect stranger.send(Server.attempts.make(id, corners_in_3)) fails e and e.kind is :not_found
+    expect stranger.send(Server.puzzles.desk(id)) fails e and e.kind is :not_found
+  })
+}
