@@ -1,4 +1,5 @@
-// Starting a round, and looking at one.
+// Starting a round, closing it, and looking at one.
+import calls { Seen }
 import unicode
 import server/backend { Tx, User }
 import ./access
@@ -23,6 +24,28 @@ export mutation start(user: User, edit db: State, edit tx: Tx, settings: Setting
   id
 }
 
+// What a host goes by when they close a round.
+pub data Lineup { round_id: Text, player_count: Int, puzzle_count: Int }
+
+fn lineup(db: State, round_id: Str) -> Lineup {
+  Lineup {
+    round_id,
+    player_count: db.players.count_under(round_id),
+    puzzle_count: db.puzzles.count_by(it => it.round, round_id),
+  }
+}
+
+export mutation close(user: User, edit db: State, edit tx: Tx, seen: Seen<Lineup>) {
+  id = seen.value.round_id
+  var round = access.round(db, user, id, :host)
+  seen.check_unchanged(
+    lineup(db, id),
+    message: "The puzzles or players have changed since you looked.",
+  )
+  round.closed_at = tx.now
+  db.rounds.put(id, round)
+}
+
 pub data ShownPlayer { key id: Text, name: Text, is_host: Bool, is_me: Bool, is_done: Bool }
 
 pub data ShownRound {
@@ -30,8 +53,8 @@ pub data ShownRound {
   title: Text,
   host: Text,
   attempt_limit: Int,
-  started_at: Moment,
-  closed_at: Moment?,
+  is_open: Bool,
+  lineup: Lineup,
   players: List<ShownPlayer>,
   puzzles_left: Int,  // for this player to set
   may_host: Bool,
@@ -47,8 +70,8 @@ export query show(user: User, db: State, id: Text) -> ShownRound {
     title: round.title,
     host: account.name_of(db, round.host_id),
     attempt_limit: round.attempt_limit,
-    started_at: round.started_at,
-    closed_at: round.closed_at,
+    is_open: round.is_open(),
+    lineup: lineup(db, id),
     players: shown_players(db, user, id, round),
     puzzles_left: if round.is_open() { access.puzzles_left(db, user, id) } else { 0 },
     may_host,

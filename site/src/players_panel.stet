@@ -14,7 +14,7 @@ pub view PlayersPanel(round: ShownRound) {
     <ul class="players" tabindex="-1">
       for player in round.players { <PlayerRow round={round} player={player}/> }
     </ul>
-    if round.closed_at is none { <DoneSwitch round={round}/> }
+    if round.is_open { <DoneSwitch round={round}/> }
     if round.may_leave {
       <button class="ghost small" on.click={await leave(round.id)}>"Leave this round"</button>
     }
@@ -26,7 +26,7 @@ view PlayerRow(round: ShownRound, player: ShownPlayer) {
     <Avatar name={player.name}/>
     <span class="name">{player.name}</span>
     if player.is_host { <span class="badge">"Host"</span> }
-    if player.is_done and round.closed_at is none { <span class="badge success">"Done"</span> }
+    if player.is_done and round.is_open { <span class="badge success">"Done"</span> }
     if round.may_host and not player.is_host {
       <button
         class="ghost icon small"

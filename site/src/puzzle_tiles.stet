@@ -12,7 +12,7 @@ pub view PuzzleTiles(round: ShownRound, posted: List<ShownPuzzle>) {
           <OpenSheet made={puzzle.pattern} color={puzzle.color}/>
           <h3>{puzzle.title}</h3>
           <p class="muted">"From {puzzle.setter}"</p>
-          <ProgressBadge progress={puzzle.progress} is_open={round.closed_at is none}/>
+          <ProgressBadge progress={puzzle.progress} is_open={round.is_open}/>
         </a>
       </li>
     }

@@ -4,6 +4,7 @@ import ../../src/rounds
 import ./layout { BackLink, PlayerLayout }
 import ./players_panel { InvitationPanel, PlayersPanel }
 import ./puzzle_tiles { PuzzleTiles }
+import ./round_buttons { CloseButton }
 
 view RoundScreen(id: Text) at "/rounds/{id}" in PlayerLayout {
   live round = await Server.rounds.show(id)
@@ -18,6 +19,8 @@ view RoundScreen(id: Text) at "/rounds/{id}" in PlayerLayout {
         "Hosted by {@round.host} · {@round.attempt_limit.with_noun("attempt", "attempts")} at each puzzle"
       </p>
     </hgroup>
+    if not @round.is_open { <span class="badge">"Closed"</span> }
+    if @round.may_host { <CloseButton round={@round}/> }
   </header>
   <div class="with-sidebar">
     <div class="stack">

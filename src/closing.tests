@@ -1,0 +1,89 @@
+import calls { Seen }
+import test_tabs { css }
+import server/scenarios { TestClient, wait }
+import ./account { joined }
+import ./main { play }
+import ./players { Party, code_of, new_party, player_id }
+import ./puzzles { corners_in_3, posted_by }
+import ./rounds { Lineup }
+import ./attempts
+
+with scenarios
+
+pub fn lineup_seen_by(player: TestClient, round_id: Str) -> Seen<Lineup> {
+  Seen.of(player.send(Server.rounds.show(round_id)).lineup)
+}
+
+pub fn close(host: TestClient, round_id: Str) {
+  host.send(Server.rounds.close(lineup_seen_by(host, round_id)))
+}
+
+test "the host is told who is still playing, and closes the round" with test_tabs {
+  play(() => {
+    Party { ann, bo, round_id, .. } = new_party()
+    bo.send(Server.players.set_done(round_id, true))
+    tab = ann.open_tab("/rounds/{round_id}")
+    tab.click("Close the round")
+    expect tab.has_text(css("dialog"), "Still playing: cy.")
+    tab.click("Close and reveal")
+    expect tab.is_visible("Closed")
+    for label in ["Close the round", "Set a puzzle", "Copy the link", "Remove bo"] {
+      expect not tab.is_visible(label)
+    }
+  })
+}
+
+test "only the host can close a round" with test_tabs {
+  play(() => {
+    Party { bo, round_id, .. } = new_party()
+    expect not bo.open_tab("/rounds/{round_id}").is_visible("Close the round")
+    expect close(bo, round_id) fails e and e.message == "Only the host can do that."
+  })
+}
+
+test "a round isn't closed over a puzzle or a player that the host hasn't seen" {
+  play(() => {
+    Party { ann, bo, round_id, .. } = new_party()
+    seen = lineup_seen_by(ann, round_id)
+    _ = if each(true, false) {
+      posted_by(bo, round_id)
+    } else {
+      joined("di").send(Server.players.join(code_of(ann, round_id)))
+    }
+
+    expect ann.send(Server.rounds.close(seen)) fails e and e.code == "changed_elsewhere"
+    close(ann, round_id)
+  })
+}
+
+test "a closed round refuses every change, and says why" {
+  play(() => {
+    Party { ann, bo, round_id, .. } = new_party()
+    (id, code) = (posted_by(ann, round_id), code_of(ann, round_id))
+    close(ann, round_id)
+    why = "This round has been closed."
+    expect bo.send(Server.attempts.make(id, corners_in_3)) fails e and e.message == why
+    expect posted_by(bo, round_id) fails e and e.message == why
+    expect joined("di").send(Server.players.join(code)) fails e and e.message == why
+    expect bo.send(Server.players.leave(round_id)) fails e and e.message == why
+    expect bo.send(Server.players.set_done(round_id, true)) fails e and e.message == why
+    expect ann.send(Server.players.remove(round_id, player_id(bo, round_id))) fails e
+      and e.message == why
+    expect close(ann, round_id) fails e and e.message == why
+  })
+}
+
+test "an attempt that's still on its way when the round closes is refused" with test_tabs {
+  play(() => {
+    Party { ann, bo, round_id, .. } = new_party()
+    id = posted_by(ann, round_id)
+    tab = bo.open_tab("/puzzles/{id}")
+    tab.click("Punch column 1, row 1")
+    tab.set_network(:late_request(1s))
+    tab.click("Unfold it")
+    close(ann, round_id)
+    wait(5s)
+    expect tab.has_text(css("body"), "This round has been closed.")
+    expect bo.send(Server.puzzles.desk(id)).own_methods.is_empty()
+  })
+}
