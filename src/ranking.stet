@@ -1,0 +1,63 @@
+// How a puzzle's methods are ranked and scored, once its round has closed.
+import ../share/method { Method }
+import ../share/pattern { Pattern }
+import ../share/scoring { points_for_match, points_for_shortest }
+
+// `attempt_number` counts from 1, and is none for the setter's method.
+pub data Entry { author_id: Text, attempt_number: Int?, method: Method }
+
+// Only a method that matches gets a place.
+pub data Ranked { entry: Entry, place: Int? }
+
+// Lists the matches and then the misses, each by fewest steps.
+pub fn rank(wanted: Pattern, entries: [Entry]) -> List<Ranked> {
+  claim is_permutation(result.map(it => it.entry), entries)
+  claim every it in result {
+    (it.place is not none) == (it.entry.method.pattern.holes == wanted.holes)
+  }
+
+  // First place goes to every match that no other match is shorter than.
+  claim every it in result {
+    (it.place == 1)
+      == (it.entry.method.solves(wanted) and every other in entries {
+        not other.method.solves(wanted) or other.method.steps.size >= it.entry.method.steps.size
+      })
+  }
+
+  // Nobody is placed behind a method that's as long as theirs, or level with a longer one.
+  claim every a in result {
+    every b in result {
+      if a.place is some(a_place) and b.place is some(b_place) {
+        (a_place < b_place) == (a.entry.method.steps.size < b.entry.method.steps.size)
+      }
+    }
+  }
+
+  in_order = entries.sorted_by(entry => (not entry.method.solves(wanted), entry.method.steps.size))
+  in_order.map(entry => Ranked { entry, place: place(entry.method, wanted, entries) })
+}
+
+fn place(own: Method, wanted: Pattern, entries: [Entry]) -> Int? {
+  if not own.solves(wanted) { return none }
+  1 + entries.count(it => it.method.solves(wanted) and it.method.steps.size < own.steps.size)
+}
+
+// What one person earns from one puzzle.
+pub type Award = nothing | matched | shortest
+
+pub table Award.points(self) -> Int {
+  :nothing  => 0
+  :matched  => points_for_match
+  :shortest => points_for_match + points_for_shortest
+}
+
+pub fn award(ranked: [Ranked], author_id: Str) -> Award {
+  claim (result is :nothing)
+    == every it in ranked { it.entry.author_id != author_id or it.place is none }
+  claim (result is :shortest)
+    == any it in ranked { it.entry.author_id == author_id and it.place == 1 }
+
+  own = ranked.filter(it => it.entry.author_id == author_id)
+  if own.any(it => it.place == 1) { return :shortest }
+  if own.any(it => it.place is not none) { :matched } else { :nothing }
+}
