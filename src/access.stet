@@ -77,3 +77,20 @@ pub fn own_methods(db: State, user: User, puzzle_id: Str) -> List<Method> {
   sealed = db.methods.get((puzzle_id, user.id)) else return []
   sealed.read(private_rows.read_as(user.id)) else []
 }
+
+// Everyone's methods for a puzzle, each with their user id. Until its round has closed, or if the
+// user doesn't play in that, there are none.
+pub fn revealed_methods(db: State, user: User, puzzle_id: Str) -> List<(Text, List<Method>)> {
+  claim result.is_empty()
+    or (db.puzzles.row(puzzle_id) is some(asked)
+      and db.players.row((asked.round_id, user.id)) is not none
+      and db.rounds.row(asked.round_id) is some(its_round)
+      and its_round.closed_at is not none)
+
+  saved = db.puzzles.get(puzzle_id) else return []
+  if not (is_player(db, user, saved.round_id) and db.is_closed(saved.round_id)) { return [] }
+  db.methods.all().under(puzzle_id).values().map(sealed => {
+    methods: List<Method> = sealed.read(private_rows.read_as(sealed.owner)) else []
+    (copy sealed.owner, methods)
+  })
+}

@@ -24,10 +24,6 @@ pub State is saved_state.Stored {
   }
 }
 
-fn State.is_closed(self, round_id: Str) -> Bool {
-  @rounds.get(round_id) is some(round) and round.closed_at is not none
-}
-
 fn State.is_playing(self, round_id: Str, user_id: Str) -> Bool {
   @players.has((round_id, user_id))
     and @rounds.get(round_id) is some(round)

@@ -80,6 +80,12 @@ pub type State {
 
 pub State is store.Tables
 
+pub fn State.is_closed(self, round_id: Str) -> Bool {
+  claim result == (@rounds.row(round_id) is some(saved) and saved.closed_at is not none)
+
+  @rounds.get(round_id) is some(round) and not round.is_open()
+}
+
 pub fn State.puzzles_in(self, round_id: Str) -> List<(Text, Puzzle)> {
   @puzzles.all_with_key(it => it.round, round_id).to_list()
 }

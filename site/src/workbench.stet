@@ -93,7 +93,7 @@ pub view Workbench(size: SheetSize, color: PaperColor, edit steps: List<Step>, c
   </div>
 }
 
-pub view StepList(size: SheetSize, steps: List<Step>) {
+view StepList(size: SheetSize, steps: List<Step>) {
   <ol class="steps">
     for i, stage in stages.of(size, steps)[1..] key i { <li>{stage.words}</li> }
   </ol>

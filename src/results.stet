@@ -1,0 +1,37 @@
+// What a round's players see once it has closed.
+import server/backend { User }
+import ../share/method { Method }
+import ./access
+import ./account
+import ./ranking { Entry, Ranked }
+import ./state { Puzzle, State }
+
+// `attempt_number` is none for the setter's method, and `place` is none for a miss.
+pub data RevealedMethod { author: Text, attempt_number: Int?, place: Int?, method: Method }
+
+// Gives every method for a puzzle, best first, or none of them while its round is open.
+export query methods(user: User, db: State, puzzle_id: Text) -> List<RevealedMethod> {
+  (puzzle, _) = access.puzzle(db, user, puzzle_id, :look)
+  ranked_methods(db, user, puzzle_id, puzzle).map(ranked => RevealedMethod {
+    author: account.name_of(db, ranked.entry.author_id),
+    attempt_number: ranked.entry.attempt_number,
+    place: ranked.place,
+    method: ranked.entry.method,
+  })
+}
+
+fn ranked_methods(db: State, user: User, puzzle_id: Str, puzzle: Puzzle) -> List<Ranked> {
+  ranking.rank(puzzle.pattern, entries(puzzle, access.revealed_methods(db, user, puzzle_id)))
+}
+
+fn entries(puzzle: Puzzle, by_author: [(Text, List<Method>)]) -> List<Entry> {
+  var all = List<Entry>()
+  for (author_id, their_methods) in by_author {
+    for i, method in their_methods {
+      attempt_number: Int? = if author_id == puzzle.setter_id { none } else { i + 1 }
+      all.push(Entry { author_id, attempt_number, method })
+    }
+  }
+
+  all
+}
