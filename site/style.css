@@ -64,6 +64,9 @@ figcaption { margin-top: .5rem; color: var(--muted-foreground); font-size: .85re
 .unfolded > .open-sheet { max-width: 50dvh; margin-inline: auto }
 .workbench form > button { width: 100% }
 
+.standings h2 { display: flex; align-items: center; gap: .5rem; font-family: var(--font-heading); font-size: 1.5rem }
+.standings h2 svg { width: 1.75rem; height: 1.75rem; color: #c8920a }
+
 .players { display: grid; gap: .5rem; padding: 0; list-style: none }
 .players li { display: flex; align-items: center; gap: .5rem; margin: 0 }
 .players .name { flex: 1 }

@@ -4,6 +4,7 @@ import ../share/method { Method }
 import ./access
 import ./account
 import ./ranking { Entry, Ranked }
+import ./standings { Standing }
 import ./state { Puzzle, State }
 
 // `attempt_number` is none for the setter's method, and `place` is none for a miss.
@@ -18,6 +19,25 @@ export query methods(user: User, db: State, puzzle_id: Text) -> List<RevealedMet
     place: ranked.place,
     method: ranked.entry.method,
   })
+}
+
+// There are none while the round is open.
+export query final_standings(user: User, db: State, round_id: Text) -> List<Standing> {
+  if access.round(db, user, round_id, :look).is_open() { return [] }
+  rankings = db.puzzles_in(round_id).map(((id, puzzle)) => ranked_methods(db, user, id, puzzle))
+
+  // Someone who has left may still have methods here.
+  var everyone = Set.of(db.player_ids(round_id))
+  for ranked in rankings {
+    for it in ranked { everyone.add(it.entry.author_id) }
+  }
+
+  var all = List<Standing>()
+  for id in everyone {
+    all.push(Standing(id, account.name_of(db, id), rankings.map(it => ranking.award(it, id))))
+  }
+
+  standings.placed(all)
 }
 
 fn ranked_methods(db: State, user: User, puzzle_id: Str, puzzle: Puzzle) -> List<Ranked> {

@@ -86,6 +86,10 @@ pub fn State.is_closed(self, round_id: Str) -> Bool {
   @rounds.get(round_id) is some(round) and not round.is_open()
 }
 
+pub fn State.player_ids(self, round_id: Str) -> List<Text> {
+  @players.all().under(round_id).keys().map(key => key.1)
+}
+
 pub fn State.puzzles_in(self, round_id: Str) -> List<(Text, Puzzle)> {
   @puzzles.all_with_key(it => it.round, round_id).to_list()
 }

@@ -1,14 +1,17 @@
 // One round, with its puzzles and its players.
 import ../../src/puzzles
+import ../../src/results
 import ../../src/rounds
 import ./layout { BackLink, PlayerLayout }
 import ./players_panel { InvitationPanel, PlayersPanel }
 import ./puzzle_tiles { PuzzleTiles }
 import ./round_buttons { CloseButton }
+import ./standings_table { StandingsTable }
 
 view RoundScreen(id: Text) at "/rounds/{id}" in PlayerLayout {
   live round = await Server.rounds.show(id)
   live posted = await Server.puzzles.list(id)
+  live standings = await Server.results.final_standings(id)
 
   <title>{@round.title}</title>
   <header>
@@ -24,6 +27,14 @@ view RoundScreen(id: Text) at "/rounds/{id}" in PlayerLayout {
   </header>
   <div class="with-sidebar">
     <div class="stack">
+      if not @round.is_open {
+        if @posted.is_empty() {
+          <p class="empty">"This round closed before anyone set a puzzle."</p>
+        } else {
+          <StandingsTable standings={@standings}/>
+          <h2>"Open a puzzle to see how everyone did it"</h2>
+        }
+      }
       <PuzzleTiles round={@round} posted={@posted}/>
     </div>
     <aside class="stack">

@@ -1,0 +1,50 @@
+import test_tabs { css }
+import server/scenarios
+import ./attempts { one_punch }
+import ./closing { close }
+import ./main { play }
+import ./players { Party, new_party }
+import ./puzzles { corners_in_3, corners_in_4, posted_by }
+import ./results
+
+with scenarios, test_tabs
+
+test "the standings add up every puzzle, and keep a player who has left" {
+  play(() => {
+    Party { ann, bo, cy, round_id } = new_party()
+    (anns, bos) = (posted_by(ann, round_id), posted_by(bo, round_id, steps: one_punch(2)))
+    cy.send(Server.attempts.make(anns, corners_in_4))
+    cy.send(Server.attempts.make(anns, corners_in_3))
+    cy.send(Server.attempts.make(bos, one_punch(2)))
+    bo.send(Server.attempts.make(anns, corners_in_4))
+    ann.send(Server.attempts.make(bos, one_punch(1)))
+    bo.send(Server.players.leave(round_id))
+    expect ann.send(Server.results.final_standings(round_id)).is_empty()
+
+    close(ann, round_id)
+    tab = ann.open_tab("/rounds/{round_id}")
+    expect tab.is_visible("cy wins the round")
+    expect tab.texts(css("tr:has(.place) td")).chunks(5).map(row => row.join(" "))
+      == ["1 cy 2 2 6", "2 bo 2 1 5", "3 ann 1 0 2"]
+  })
+}
+
+test "equal totals share the win, and someone who did nothing is listed last" {
+  play(() => {
+    Party { ann, bo, cy, round_id } = new_party()
+    cy.send(Server.attempts.make(posted_by(bo, round_id), corners_in_4))
+    close(ann, round_id)
+    tab = ann.open_tab("/rounds/{round_id}")
+    expect tab.is_visible("bo and cy share the win") and tab.texts(css(".place")) == ["1", "1", "3"]
+  })
+}
+
+test "a round that had no puzzles has no winner" {
+  play(() => {
+    Party { ann, round_id, .. } = new_party()
+    close(ann, round_id)
+    tab = ann.open_tab("/rounds/{round_id}")
+    expect tab.is_visible("This round closed before anyone set a puzzle.")
+      and tab.count(css(".place")) == 0
+  })
+}
