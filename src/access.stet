@@ -7,15 +7,17 @@ import ../share/limits { max_puzzles_each }
 import ../share/method { Method }
 import ./state { Puzzle, Round, State }
 
-pub type Action = look | play | leave | host
+pub type Action = look | play | leave | host | start_next
 
 // Says why one of a round's players may not do something. The first row that matches wins.
 table refusal(action: Action, is_host: Bool, is_open: Bool) -> Str? {
-  :look  | _     | _     => none
-  _      | _     | false => "This round has been closed."
-  :host  | false | _     => "Only the host can do that."
-  :leave | true  | _     => "A host can't leave their own round."
-  _      | _     | _     => none
+  :look                | _     | _     => none
+  :host or :start_next | false | _     => "Only the host can do that."
+  :start_next          | true  | true  => "Close this round first."
+  :start_next          | true  | false => none
+  _                    | _     | false => "This round has been closed."
+  :leave               | true  | true  => "A host can't leave their own round."
+  _                    | _     | true  => none
 }
 
 // The page asks this too, so that it offers a player only what the server would allow.

@@ -5,7 +5,7 @@ import ./account { joined }
 import ./main { play }
 import ./players { Party, code_of, new_party, player_id }
 import ./puzzles { corners_in_3, posted_by }
-import ./rounds { Lineup }
+import ./rounds { Lineup, Settings }
 import ./attempts
 
 with scenarios
@@ -85,5 +85,38 @@ test "an attempt that's still on its way when the round closes is refused" with 
     wait(5s)
     expect tab.has_text(css("body"), "This round has been closed.")
     expect bo.send(Server.puzzles.desk(id)).own_methods.is_empty()
+  })
+}
+
+test "the host plays again with the same players and no puzzles" with test_tabs {
+  play(() => {
+    Party { ann, bo, round_id, .. } = new_party()
+    _ = posted_by(ann, round_id)
+    bo.send(Server.players.set_done(round_id, true))
+    close(ann, round_id)
+    hosts = ann.open_tab("/rounds/{round_id}")
+    hosts.click("Play again")
+    hosts.type("Round's name", "Rematch")
+    hosts.click("Start the round")
+
+    tab = bo.open_tab("/rounds/{round_id}")
+    tab.click("Go to the next round")
+    expect tab.texts(css("h1")) == ["Rematch"] and tab.address() == hosts.address()
+    expect tab.texts(css(".players .name")) == ["ann", "bo", "cy"]
+    expect tab.is_visible("Nobody has set one yet.") and not tab.is_visible("Done")
+  })
+}
+
+test "only the host starts a next round, after closing, and just once" {
+  play(() => {
+    Party { ann, bo, round_id, .. } = new_party()
+    again = Server.rounds.start_next(round_id, Settings { title: "Rematch", attempt_limit: 2 })
+    expect ann.send(again) fails e and e.message == "Close this round first."
+    close(ann, round_id)
+    expect not bo.send(Server.rounds.show(round_id)).may_start_next
+    expect bo.send(again) fails e and e.message == "Only the host can do that."
+    bo.send(Server.players.leave(ann.send(again)))
+    expect ann.send(again) fails e and e.message == "The next round has already been started."
+    expect bo.send(Server.rounds.show(round_id)).next_id is none
   })
 }

@@ -10,17 +10,38 @@ pub data Settings { title: state.Title, attempt_limit: state.AttemptLimit }
 
 // Returns the new round's id.
 export mutation start(user: User, edit db: State, edit tx: Tx, settings: Settings) -> Text {
+  add_round(edit db, edit tx, settings, [user.id], none)
+}
+
+// Starts a round with a closed one's players, and returns its id. That's only allowed once, so
+// someone who leaves the new round can't be brought back again and again.
+export mutation start_next(
+  user: User,
+  edit db: State,
+  edit tx: Tx,
+  previous_id: Text,
+  settings: Settings,
+) -> Text {
+  _ = access.round(db, user, previous_id, :start_next)
+  if db.next_round_id(previous_id) is not none {
+    fail calls.forbidden("The next round has already been started.")
+  }
+
+  player_ids = db.player_ids(previous_id)
+  add_round(edit db, edit tx, settings, player_ids, previous_id)
+}
+
+fn add_round(
+  edit db: State,
+  edit tx: Tx,
+  settings: Settings,
+  player_ids: [Text],
+  previous_id: Text?,
+) -> Text {
   Settings { title, attempt_limit } = settings
   (id, invitation) = (tx.new_id(), tx.new_id())
-  db.rounds.insert(id, Round {
-    title,
-    host_id: user.id,
-    attempt_limit,
-    invitation,
-    started_at: tx.now,
-  })
-
-  db.players.insert((id, user.id), Player {})
+  db.rounds.insert(id, Round { title, host_id: tx.user_id, attempt_limit, invitation, previous_id })
+  for player_id in player_ids { db.players.insert((id, player_id), Player {}) }
   id
 }
 
@@ -59,12 +80,15 @@ pub data ShownRound {
   puzzles_left: Int,  // for this player to set
   may_host: Bool,
   may_leave: Bool,
+  may_start_next: Bool,
   invitation: Text?,
+  next_id: Text?,
 }
 
 export query show(user: User, db: State, id: Text) -> ShownRound {
   round = access.round(db, user, id, :look)
   may_host = access.may(user, round, :host)
+  next_id = db.next_round_id(id)
   ShownRound {
     id,
     title: round.title,
@@ -76,7 +100,9 @@ export query show(user: User, db: State, id: Text) -> ShownRound {
     puzzles_left: if round.is_open() { access.puzzles_left(db, user, id) } else { 0 },
     may_host,
     may_leave: access.may(user, round, :leave),
+    may_start_next: access.may(user, round, :start_next) and next_id is none,
     invitation: if may_host { round.invitation } else { none },
+    next_id: if next_id is some(next) and access.is_player(db, user, next) { next } else { none },
   }
 }
 

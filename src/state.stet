@@ -25,16 +25,19 @@ pub data Round {
   host_id: Text,
   attempt_limit: AttemptLimit,  // for each player at each puzzle
   invitation: Text,             // the code in the link by which people join
-  started_at: Moment,
+  previous_id: Text? = none,    // the round whose players it began with
   closed_at: Moment? = none,
 }
 
 pub fn Round.is_open(self) -> Bool { @closed_at is none }
 
-pub data RoundIndexes { invitation: store.Index<Text> }
+pub data RoundIndexes { invitation: store.Index<Text>, previous: store.Index<Text> }
 
 pub RoundIndexes is store.Indexes<Text, Round> {
-  fn add_keys(edit self, _id: Text, round: Round) { @invitation.add_unique(round.invitation) }
+  fn add_keys(edit self, _id: Text, round: Round) {
+    @invitation.add_unique(round.invitation)
+    if round.previous_id is some(id) { @previous.add_unique(id) }
+  }
 }
 
 // `is_done` is the player's own word to the host. It says nothing about their attempts.
@@ -84,6 +87,11 @@ pub fn State.is_closed(self, round_id: Str) -> Bool {
   claim result == (@rounds.row(round_id) is some(saved) and saved.closed_at is not none)
 
   @rounds.get(round_id) is some(round) and not round.is_open()
+}
+
+pub fn State.next_round_id(self, round_id: Str) -> Text? {
+  (id, _) = try @rounds.find(it => it.previous, round_id)
+  id
 }
 
 pub fn State.player_ids(self, round_id: Str) -> List<Text> {

@@ -2,7 +2,7 @@
 // would notice if a rule were weakened or removed.
 
 fn round_by(host_id: Str, invitation: Str) -> Round {
-  Round { title: "Friday", host_id, attempt_limit: 2, invitation, started_at: Moment.epoch() }
+  Round { title: "Friday", host_id, attempt_limit: 2, invitation }
 }
 
 // Ann hosts the rounds "open" and "closed", and Bo and Cy play in both. Each round has a puzzle of

@@ -1,8 +1,10 @@
 // The host's buttons at the top of a round.
 import calls
 import icons { Icon }
+import router
 import widgets/dialog
 import ../../src/rounds { ShownRound }
+import ./round_form { RoundForm }
 
 pub view CloseButton(round: ShownRound) {
   live decision = calls.deciding_on(round.lineup)
@@ -32,4 +34,28 @@ fn warning(round: ShownRound) -> Text {
   }
 
   "{who} Closing ends all attempts and reveals every method. It can't be undone."
+}
+
+pub view NextRoundButton(round: ShownRound) {
+  var is_starting = false
+
+  if round.next_id is some(id) {
+    <a class="button primary" href="/rounds/{id}">"Go to the next round"</a>
+  }
+  if round.may_start_next {
+    <button class="primary" on.click={@is_starting = true}>
+      <Icon name={icons.repeat}/>"Play again"
+    </button>
+  }
+  if @is_starting {
+    <RoundForm
+      heading="Play again"
+      note="Everyone in this round will be in the next one."
+      on.start={
+        id = await Server.rounds.start_next(round.id, value)
+        router.push("/rounds/{id}")
+      }
+      on.close={@is_starting = false}
+    />
+  }
 }

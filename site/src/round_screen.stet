@@ -5,7 +5,7 @@ import ../../src/rounds
 import ./layout { BackLink, PlayerLayout }
 import ./players_panel { InvitationPanel, PlayersPanel }
 import ./puzzle_tiles { PuzzleTiles }
-import ./round_buttons { CloseButton }
+import ./round_buttons { CloseButton, NextRoundButton }
 import ./standings_table { StandingsTable }
 
 view RoundScreen(id: Text) at "/rounds/{id}" in PlayerLayout {
@@ -24,6 +24,7 @@ view RoundScreen(id: Text) at "/rounds/{id}" in PlayerLayout {
     </hgroup>
     if not @round.is_open { <span class="badge">"Closed"</span> }
     if @round.may_host { <CloseButton round={@round}/> }
+    <NextRoundButton round={@round}/>
   </header>
   <div class="with-sidebar">
     <div class="stack">
