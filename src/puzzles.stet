@@ -48,6 +48,10 @@ pub fn legal_method(size: SheetSize, steps: [Step]) -> Method {
 // How far the user has got with a puzzle. `steps` is the length of their shortest match.
 pub type Progress = mine | untried | missed(attempts_left: Int) | solved(steps: Int)
 
+pub fn Progress.is_still_solvable(self) -> Bool {
+  self is :untried or (self is :missed(left) and left > 0)
+}
+
 pub data ShownPuzzle {
   key id: Text,
   title: Text,

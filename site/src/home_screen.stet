@@ -1,14 +1,17 @@
 // The first screen lists the rounds that someone plays in.
 import icons { Icon }
+import locale
 import router
 import ../../src/home { RoundCard }
 import ../../src/rounds
 import ./layout { PlayerLayout }
+import ./open_sheet { OpenSheet }
 import ./round_form { RoundForm }
 
 view HomeScreen() at "/" in PlayerLayout {
   live my_rounds = await Server.home.my_rounds()
   live open_rounds = @my_rounds.filter(round => round.closed_at is none)
+  live closed_rounds = @my_rounds.filter(round => round.closed_at is not none)
   var is_starting = false
 
   <header>
@@ -23,9 +26,10 @@ view HomeScreen() at "/" in PlayerLayout {
       <p>"Host one and send its link to your friends, or ask a friend for theirs."</p>
     </div>
   } else {
-    <ul class="cards round-cards">
-      for round in @open_rounds { <li><OpenRound round={round}/></li> }
-    </ul>
+    <RoundTiles cards={@open_rounds}/>
+  }
+  if not @closed_rounds.is_empty() {
+    <section><h2>"Finished rounds"</h2><RoundTiles cards={@closed_rounds}/></section>
   }
   if @is_starting {
     <RoundForm
@@ -40,13 +44,37 @@ view HomeScreen() at "/" in PlayerLayout {
   }
 }
 
-view OpenRound(round: RoundCard) {
-  <a class="card tile" href="/rounds/{round.id}" aria-label={round.title}>
-    <h3>{round.title}</h3>
-    <p class="muted">{byline(round)}</p>
-  </a>
+view RoundTiles(cards: List<RoundCard>) {
+  <ul class="cards round-cards">
+    for round in cards {
+      <li>
+        <a class="card tile" href="/rounds/{round.id}" aria-label={round.title}>
+          <div class="previews">
+            for puzzle in round.newest_puzzles {
+              <div><OpenSheet made={puzzle.pattern} color={puzzle.color}/></div>
+            }
+            if round.newest_puzzles.is_empty() { "No puzzles" }
+          </div>
+          <h3>{round.title}</h3>
+          <p class="muted">
+            "Hosted by {round.host} · {round.player_count.with_noun("player", "players")}"
+          </p>
+          <RoundBadge round={round}/>
+        </a>
+      </li>
+    }
+  </ul>
 }
 
-fn byline(round: RoundCard) -> Text {
-  "Hosted by {round.host} · {round.player_count.with_noun("player", "players")}"
+view RoundBadge(round: RoundCard) {
+  if round.closed_at is some(moment) {
+    day = locale.local_date(moment) else return
+    <span class="badge">"Closed on {locale.date(day)}"</span>
+  } else if round.puzzles_to_solve > 0 {
+    <span class="badge primary">
+      "{round.puzzles_to_solve.with_noun("puzzle", "puzzles")} to solve"
+    </span>
+  } else {
+    <span class="badge">"Nothing to solve for now"</span>
+  }
 }

@@ -1,0 +1,39 @@
+import test_tabs { css }
+import server/scenarios
+import ./attempts { one_punch }
+import ./closing { close }
+import ./drawings { open_picture }
+import ./main { play }
+import ./players { Party, new_party }
+import ./puzzles { corners_in_3, posted_by }
+
+with scenarios, test_tabs
+
+test "a round's card counts the puzzles that can still be solved, and shows the newest" {
+  play(() => {
+    Party { ann, bo, cy, round_id } = new_party()
+    _ = posted_by(bo, round_id)
+    bo.send(Server.attempts.make(posted_by(ann, round_id), corners_in_3))
+    bo.send(Server.attempts.make(posted_by(ann, round_id), one_punch(0)))
+    used_up = posted_by(ann, round_id)
+    for x in 0..3 { bo.send(Server.attempts.make(used_up, one_punch(x))) }
+    _ = posted_by(cy, round_id, steps: one_punch(1))
+
+    tab = bo.open_tab("/")
+    expect tab.is_visible("Hosted by ann · 3 players")
+    expect tab.texts(css(".tile .badge")) == ["2 puzzles to solve"]
+      and tab.count(css(".open-sheet")) == 3
+    expect open_picture(tab, ".previews > :first-child") == ".o../..../..../...."
+  })
+}
+
+test "a closed round moves to the finished ones" {
+  play(() => {
+    Party { ann, bo, round_id, .. } = new_party()
+    _ = posted_by(ann, round_id)
+    close(ann, round_id)
+    tab = bo.open_tab("/")
+    expect tab.is_visible("No round is open") and tab.texts(css("section h3")) == ["Friday folds"]
+    expect tab.texts(css(".tile .badge")) == ["Closed on Mar 1, 2027"]
+  })
+}
