@@ -77,7 +77,7 @@ pub fn own_methods(db: State, user: User, puzzle_id: Str) -> List<Method> {
   claim result.is_empty() or db.methods.row((puzzle_id, user.id))?.owner == user.id
 
   sealed = db.methods.get((puzzle_id, user.id)) else return []
-  sealed.read(private_rows.read_as(user.id)) else []
+  sealed.read(private_rows.read_as(user.id)) else panic("a row is saved under its owner's id")
 }
 
 // Everyone's methods for a puzzle, each with their user id. Until its round has closed, or if the

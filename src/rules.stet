@@ -17,12 +17,103 @@ pub State is saved_state.Stored {
       only_own_name or tx.role >= Role.staff.rank(),
     )
 
-    round_rules(before, after, edit tx)
-    player_rules(before, after, edit tx)
-    puzzle_rules(before, after, edit tx)
-    method_rules(before, after, edit tx)
+    kept_only_host = tx.keeps_rule(
+      "only its host starts, changes or closes a round",
+      only_host_changes_round(before, after, tx.user_id),
+    )
+    proved require kept_only_host
+
+    kept_closed = tx.keeps_rule(
+      "a closed round and its players never change",
+      closed_round_stays(before, after),
+    )
+    proved require kept_closed
+
+    kept_limit =
+      tx.keeps_rule("a round keeps its limit on attempts", attempt_limit_stays(before, after))
+    proved require kept_limit
+
+    kept_players = tx.keeps_rule(
+      "only the host adds or removes someone else, and nobody says that another is done",
+      players_are_own_or_hosts(before, after, tx.user_id),
+    )
+    proved require kept_players
+
+    tx.guard_rule(
+      "a round isn't overfilled",
+      round_has_room(before, after),
+      message: "This round is full.",
+    )
+
+    kept_posting = tx.keeps_rule(
+      "a puzzle is posted for good, by a player in an open round",
+      puzzle_is_by_player(before, after, tx.user_id),
+    )
+    proved require kept_posting
+
+    kept_solvable = tx.keeps_rule(
+      "a puzzle has the holes that its setter's method makes",
+      puzzle_is_solvable(before, after),
+    )
+    proved require kept_solvable
+
+    kept_share = tx.keeps_rule(
+      "nobody sets more than their share of puzzles",
+      puzzles_are_within_share(before, after),
+    )
+    proved require kept_share
+
+    kept_authors = tx.keeps_rule(
+      "a method is handed in by its own player, in an open round",
+      method_is_by_player(before, after, tx.user_id),
+    )
+    proved require kept_authors
+
+    kept_history =
+      tx.keeps_rule("a method is never changed or taken back", methods_only_grow(before, after))
+    proved require kept_history
+
+    kept_attempts = tx.keeps_rule(
+      "nobody attempts their own puzzle, or has too many attempts",
+      attempts_are_within_limit(before, after),
+    )
+    proved require kept_attempts
   }
 }
+
+// ## Rounds and players
+
+fn only_host_changes_round(before: State, after: State, caller_id: Str) -> Bool {
+  after.rounds.all_old_rows(before.rounds, round => round.host_id == caller_id)
+    and after.rounds.all_new_values(before.rounds, round => round.host_id, id => id == caller_id)
+}
+
+fn closed_round_stays(before: State, after: State) -> Bool {
+  after.rounds.all_old_rows(before.rounds, round => round.closed_at is none)
+    and after.players.all_changes(before.players, (key, _, _) => not before.is_closed(key.0))
+}
+
+fn attempt_limit_stays(before: State, after: State) -> Bool {
+  after.rounds.all_changes(before.rounds, (_, old_round, new_round) => {
+    old_round is none or old_round?.attempt_limit == new_round?.attempt_limit
+  })
+}
+
+fn players_are_own_or_hosts(before: State, after: State, caller_id: Str) -> Bool {
+  after.players.all_changes(before.players, (key, _, player) => {
+    (round_id, user_id) = key
+    is_host = after.rounds.get(round_id)?.host_id == caller_id
+    user_id == caller_id or (is_host and player?.is_done != true)
+  })
+}
+
+fn round_has_room(before: State, after: State) -> Bool {
+  after.players.all_changes(before.players, (key, old_player, _) => {
+    old_player is not none or after.players.count_under(key.0) <= max_players
+  })
+}
+
+// ## Puzzles and methods
 
 fn State.is_playing(self, round_id: Str, user_id: Str) -> Bool {
   @players.has((round_id, user_id))
@@ -36,105 +127,52 @@ fn unsealed(row: Private<List<Method>>?) -> List<Method> {
   sealed.read(private_rows.read_as(sealed.owner)) else []
 }
 
-fn round_rules(before: State, after: State, edit tx: saved_state.Tx) {
-  only_host = after.rounds.all_old_rows(before.rounds, round => round.host_id == tx.user_id)
-    and after.rounds.all_new_values(before.rounds, round => round.host_id, id => id == tx.user_id)
-  kept_only_host = tx.keeps_rule("only its host starts, changes or closes a round", only_host)
-  proved require kept_only_host
-
-  stays_closed = after.rounds.all_old_rows(before.rounds, round => round.closed_at is none)
-    and after.players.all_changes(before.players, (key, _, _) => not before.is_closed(key.0))
-  kept_stays_closed = tx.keeps_rule("a closed round and its players never change", stays_closed)
-  proved require kept_stays_closed
-
-  same_limit = after.rounds.all_changes(before.rounds, (_, old_round, new_round) => {
-    old_round is none or old_round?.attempt_limit == new_round?.attempt_limit
-  })
-
-  kept_same_limit = tx.keeps_rule("a round keeps its limit on attempts", same_limit)
-  proved require kept_same_limit
-}
-
-fn player_rules(before: State, after: State, edit tx: saved_state.Tx) {
-  own_or_hosts = after.players.all_changes(before.players, (key, _, player) => {
-    (round_id, user_id) = key
-    is_host = after.rounds.get(round_id)?.host_id == tx.user_id
-    user_id == tx.user_id or (is_host and player?.is_done != true)
-  })
-
-  kept_own_or_hosts = tx.keeps_rule(
-    "only the host adds or removes someone else, and nobody says that another is done",
-    own_or_hosts,
-  )
-  proved require kept_own_or_hosts
-
-  has_room = after.players.all_changes(before.players, (key, old_player, _) => {
-    old_player is not none or after.players.count_under(key.0) <= max_players
-  })
-
-  tx.guard_rule("a round isn't overfilled", has_room, message: "This round is full.")
-}
-
-fn puzzle_rules(before: State, after: State, edit tx: saved_state.Tx) {
-  by_player = after.puzzles.all_changes(before.puzzles, (_, old_puzzle, new_puzzle) => {
+fn puzzle_is_by_player(before: State, after: State, caller_id: Str) -> Bool {
+  after.puzzles.all_changes(before.puzzles, (_, old_puzzle, new_puzzle) => {
     old_puzzle is none
       and new_puzzle is some(puzzle)
-      and puzzle.setter_id == tx.user_id
-      and before.is_playing(puzzle.round_id, tx.user_id)
+      and puzzle.setter_id == caller_id
+      and before.is_playing(puzzle.round_id, caller_id)
   })
+}
 
-  kept_by_player =
-    tx.keeps_rule("a puzzle is posted for good, by a player in an open round", by_player)
-  proved require kept_by_player
-
-  is_solvable = after.puzzles.all_changes(before.puzzles, (id, _, new_puzzle) => {
+fn puzzle_is_solvable(before: State, after: State) -> Bool {
+  after.puzzles.all_changes(before.puzzles, (id, _, new_puzzle) => {
     puzzle = new_puzzle else return true
     methods = unsealed(after.methods.get((id, puzzle.setter_id)))
     methods.size == 1 and methods[0].pattern == puzzle.pattern
   })
+}
 
-  kept_solvable =
-    tx.keeps_rule("a puzzle has the holes that its setter's method makes", is_solvable)
-  proved require kept_solvable
-
-  within_share = after.puzzles.all_new_values(
+fn puzzles_are_within_share(before: State, after: State) -> Bool {
+  after.puzzles.all_new_values(
     before.puzzles,
     puzzle => (puzzle.round_id, puzzle.setter_id),
     key => after.puzzles.count_by(it => it.round_and_setter, key) <= max_puzzles_each,
   )
-
-  kept_within_share = tx.keeps_rule("nobody sets more than their share of puzzles", within_share)
-  proved require kept_within_share
 }
 
-fn method_rules(before: State, after: State, edit tx: saved_state.Tx) {
-  by_player = after.methods.all_changes(before.methods, (key, _, row) => {
+fn method_is_by_player(before: State, after: State, caller_id: Str) -> Bool {
+  after.methods.all_changes(before.methods, (key, _, row) => {
     (puzzle_id, user_id) = key
-    user_id == tx.user_id
+    user_id == caller_id
       and row?.owner == user_id
       and after.puzzles.get(puzzle_id) is some(puzzle)
       and before.is_playing(puzzle.round_id, user_id)
   })
+}
 
-  kept_by_player =
-    tx.keeps_rule("a method is handed in by its own player, in an open round", by_player)
-  proved require kept_by_player
-
-  only_added = after.methods.all_changes(before.methods, (_, old_row, new_row) => {
+fn methods_only_grow(before: State, after: State) -> Bool {
+  after.methods.all_changes(before.methods, (_, old_row, new_row) => {
     (earlier, now) = (unsealed(old_row), unsealed(new_row))
     earlier.size <= now.size and now[..earlier.size] == earlier
   })
+}
 
-  kept_only_added = tx.keeps_rule("a method is never changed or taken back", only_added)
-  proved require kept_only_added
-
-  within_limit = after.methods.all_changes(before.methods, (key, _, row) => {
+fn attempts_are_within_limit(before: State, after: State) -> Bool {
+  after.methods.all_changes(before.methods, (key, _, row) => {
     puzzle = after.puzzles.get(key.0) else return false
     round = after.rounds.get(puzzle.round_id) else return false
     unsealed(row).size <= if key.1 == puzzle.setter_id { 1 } else { round.attempt_limit }
   })
-
-  kept_within_limit =
-    tx.keeps_rule("nobody attempts their own puzzle, or has too many attempts", within_limit)
-  proved require kept_within_limit
 }

@@ -18,7 +18,7 @@ pub view AttemptTile(number: Int, attempt: Method, wanted: Pattern, color: Paper
     aria-description={verdict(attempt, wanted)}
     ...
   >
-    <OpenSheet made={attempt.pattern} color={color} wanted={wanted}/>
+    <OpenSheet made={attempt.pattern} color={color} wanted={copy wanted}/>
     <strong class.success={attempt.solves(wanted)}>{verdict(attempt, wanted)}</strong>
     <span class="muted">"Attempt {number} · {attempt.steps.size.with_noun("step", "steps")}"</span>
   </button>
@@ -44,7 +44,7 @@ pub view AttemptDialog(
           }
         </p>
       </hgroup>
-      <OpenSheet made={attempt.pattern} color={color} wanted={wanted} is_unfolding={true}/>
+      <OpenSheet made={attempt.pattern} color={color} wanted={copy wanted} is_unfolding={true}/>
       if not attempt.solves(wanted) { <Legend/> }
       <div class="row">
         children()

@@ -47,7 +47,7 @@ pub view Revealed(methods: List<RevealedMethod>, wanted: Pattern, color: PaperCo
     </data_table.Table>
     if methods.get(@chosen) is some(it) {
       <Replay key={@chosen} heading="{it.author}'s steps" shown={it.method} color={color}>
-        <OpenSheet made={it.method.pattern} color={color} wanted={wanted}/>
+        <OpenSheet made={it.method.pattern} color={color} wanted={copy wanted}/>
         if it.place is none { <Legend/> }
       </Replay>
     }
