@@ -42,9 +42,10 @@ pub fn round(db: State, user: User, id: Str, action: Action) -> Round {
 
 fn not_yours() -> calls.CallError { calls.not_found("That isn't in any of your rounds.") }
 
-// The rounds that someone plays in, newest first.
-pub fn round_ids(db: State, user: User) -> List<Text> {
-  db.players.all_with_key(it => it.user, user.id).reversed().keys().map(key => key.0)
+// The rounds that someone plays in, newest first, each with its id.
+pub fn own_rounds(db: State, user: User) -> List<(Text, Round)> {
+  keys = db.players.all_with_key(it => it.user, user.id).reversed().keys()
+  keys.map(((id, _)) => (copy id, db.rounds.get(id) else panic("a round is never removed")))
 }
 
 // Whoever has an invitation's code may find its round, and that round's id.

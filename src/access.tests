@@ -1,9 +1,14 @@
 import server/access_test { Customer }
-import server/scenarios { anonymous }
+import server/scenarios { TestClient, anonymous }
 import server/two_worlds
 import ./account { joined, signed_in }
+import ./attempts { one_punch }
+import ./closing { close }
 import ./main { play }
 import ./people { invited }
+import ./players { Party, code_of, new_party, player_id }
+import ./puzzles { Design, corners_in_3, corners_in_4, posted_by }
+import ./rounds { Settings, started_by }
 
 // This fails if a user can see or change what's another's, or use what's only for staff. It finds
 // each export by itself, so keep it when you replace the example. If the app is meant to share
@@ -19,9 +24,8 @@ test "each route keeps users apart" with scenarios {
   ])
 }
 
-// The test above lets a `:shared` route send anything. This one plays a scene twice, changing only
-// a secret, and fails if any route then sends an outsider something different. Copy it for each
-// thing that your app hides, such as a private title or a bid.
+// Each of the next three plays a scene twice, changing only a secret, and fails if any route then
+// sends an outsider something different.
 test "only staff can tell what a member's email address is" with scenarios {
   set_time_limit(5m)
   two_worlds.run(play, worlds => {
@@ -34,6 +38,66 @@ test "only staff can tell what a member's email address is" with scenarios {
     )
   })
 }
+
+test "nobody else can tell how a puzzle was made, or in how many steps" with scenarios {
+  set_time_limit(5m)
+  two_worlds.run(
+    play,
+    worlds => {
+      Party { ann, bo, cy, round_id } = new_party()
+      _ = worlds.secretly_either(
+        owner: bo,
+        outsiders: [ann, cy, signed_in("admin")],
+        () => bo.post_call(
+          Server.puzzles.post(
+            round_id,
+            Design { size: 4, color: :sky, steps: corners_in_3 },
+            "Corners",
+          )
+        ),
+        () => bo.post_call(
+          Server.puzzles.post(
+            round_id,
+            Design { size: 4, color: :sky, steps: corners_in_4 },
+            "Corners",
+          )
+        ),
+      )
+
+      // In one world these are the setter's very steps, and that mustn't show.
+      cy.send(Server.attempts.make(cy.send(Server.puzzles.list(round_id))[0].id, corners_in_3))
+      _ = posted_by(ann, round_id, steps: corners_in_3)
+    },
+    except: [closing_route],
+  )
+}
+
+test "nobody else can tell that an attempt was made, even the host who set the puzzle"
+    with scenarios {
+  set_time_limit(5m)
+  two_worlds.run(
+    play,
+    worlds => {
+      Party { ann, bo, cy, round_id: earlier_id } = new_party()
+      _ = posted_by(ann, earlier_id)
+      close(ann, earlier_id)
+      round_id =
+        ann.send(Server.rounds.start_next(earlier_id, Settings { title: "Next", attempt_limit: 3 }))
+      attempting = Server.attempts.make(posted_by(ann, round_id), corners_in_3)
+      _ = worlds.secretly(
+        owner: bo,
+        outsiders: [ann, cy, signed_in("admin")],
+        () => bo.post_call(attempting),
+      )
+      cy.send(attempting)
+      _ = posted_by(cy, round_id)
+    },
+    except: [closing_route],
+  )
+}
+
+// Closing is meant to reveal everything.
+const closing_route = "POST /_calls/rounds/close"
 
 // List what a lower role may use after `except`, so that a route that's added later is refused too.
 const only_for_admins = """
@@ -48,11 +112,35 @@ fn set_up_users(name: Str) -> Customer {
   expect signed_out.post("/_calls/sign_out", "").status() == 204
   ((clerk, _), (leaver, leaver_id)) =
     (invited("clerk-{name}", :staff), invited("left-{name}", :staff))
+  friend = joined("friend-{name}")
+  play_two_rounds(user, friend, leaver, name)
   Customer {
-    people: [user],
+    people: [user, friend],
     staff: [copy admin, copy clerk],  // They may see every user's data.
     staff_only: ["/_calls/people/*"],
     refused: [(signed_out, "/_calls/account/my_name"), (clerk, only_for_admins)],
     leavers: [(leaver, admin.new_call(Server.people.set_disabled(leaver_id, true)))],
   }
+}
+
+// This sends each of the game's mutations, and leaves one round closed and one open.
+fn play_two_rounds(host: TestClient, friend: TestClient, other: TestClient, name: Str) {
+  first = started_by(host, "{name}'s first")
+  for guest in [copy friend, copy other] {
+    _ = guest.send(Server.players.join(code_of(host, first)))
+  }
+
+  friend.send(Server.attempts.make(posted_by(host, first, title: "{name}'s old"), corners_in_3))
+  close(host, first)
+
+  next = host.send(Server.rounds.start_next(first, Settings {
+    title: "{name}'s next",
+    attempt_limit: 10,
+  }))
+
+  friend.send(Server.players.leave(next))
+  _ = friend.send(Server.players.join(code_of(host, next)))
+  host.send(Server.players.remove(next, player_id(friend, next)))
+  _ = friend.send(Server.players.join(code_of(host, next)))
+  friend.send(Server.attempts.make(posted_by(host, next, title: "{name}'s new"), one_punch(0)))
 }

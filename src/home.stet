@@ -3,7 +3,7 @@ import server/backend { User }
 import ./access
 import ./account
 import ./puzzles { ShownPuzzle }
-import ./state { State }
+import ./state { Round, State }
 
 const max_previews = 3
 
@@ -18,12 +18,11 @@ pub data RoundCard {
 }
 
 export query my_rounds(user: User, db: State) -> List<RoundCard> {
-  access.round_ids(db, user).map(id => card(db, user, id))
+  access.own_rounds(db, user).map(((id, round)) => card(db, user, id, round))
 }
 
-fn card(db: State, user: User, id: Str) -> RoundCard {
-  round = access.round(db, user, id, :look)
-  posted = puzzles.list(user, db, id).reversed()
+pub fn card(db: State, user: User, id: Str, round: Round) -> RoundCard {
+  posted = puzzles.all_shown(db, user, id, round).reversed()
   RoundCard {
     id,
     title: round.title,

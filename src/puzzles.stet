@@ -7,7 +7,7 @@ import ../share/paper_color { PaperColor }
 import ../share/pattern { Pattern, SheetSize }
 import ./access
 import ./account
-import ./state { Puzzle, State }
+import ./state { Puzzle, Round, State }
 
 // The server works out the holes itself, so a caller only sends the steps.
 pub data Design { size: SheetSize, color: PaperColor, steps: List<Step> }
@@ -63,7 +63,10 @@ pub data ShownPuzzle {
 
 // Gives them in the order that they were posted.
 export query list(user: User, db: State, round_id: Text) -> List<ShownPuzzle> {
-  round = access.round(db, user, round_id, :look)
+  all_shown(db, user, round_id, access.round(db, user, round_id, :look))
+}
+
+pub fn all_shown(db: State, user: User, round_id: Str, round: Round) -> List<ShownPuzzle> {
   db.puzzles_in(round_id).map(((id, puzzle)) => shown(db, user, id, puzzle, round.attempt_limit))
 }
 

@@ -12,7 +12,12 @@ pub data RevealedMethod { author: Text, attempt_number: Int?, place: Int?, metho
 
 // Gives every method for a puzzle, best first, or none of them while its round is open.
 export query methods(user: User, db: State, puzzle_id: Text) -> List<RevealedMethod> {
-  (puzzle, _) = access.puzzle(db, user, puzzle_id, :look)
+  claim if succeeds and not result.is_empty() {
+    db.puzzles.row(puzzle_id) is some(asked) and db.is_closed(asked.round_id)
+  }
+
+  (puzzle, round) = access.puzzle(db, user, puzzle_id, :look)
+  if round.is_open() { return [] }
   ranked_methods(db, user, puzzle_id, puzzle).map(ranked => RevealedMethod {
     author: account.name_of(db, ranked.entry.author_id),
     attempt_number: ranked.entry.attempt_number,
@@ -23,6 +28,8 @@ export query methods(user: User, db: State, puzzle_id: Text) -> List<RevealedMet
 
 // There are none while the round is open.
 export query final_standings(user: User, db: State, round_id: Text) -> List<Standing> {
+  claim if succeeds and not result.is_empty() { db.is_closed(round_id) }
+
   if access.round(db, user, round_id, :look).is_open() { return [] }
   rankings = db.puzzles_in(round_id).map(((id, puzzle)) => ranked_methods(db, user, id, puzzle))
 
