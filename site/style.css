@@ -67,6 +67,9 @@ figcaption { margin-top: .5rem; color: var(--muted-foreground); font-size: .85re
 .standings h2 { display: flex; align-items: center; gap: .5rem; font-family: var(--font-heading); font-size: 1.5rem }
 .standings h2 svg { width: 1.75rem; height: 1.75rem; color: #c8920a }
 
+.hint { flex-wrap: nowrap }
+.hint svg { flex: none; color: var(--primary-text) }
+
 .players { display: grid; gap: .5rem; padding: 0; list-style: none }
 .players li { display: flex; align-items: center; gap: .5rem; margin: 0 }
 .players .name { flex: 1 }

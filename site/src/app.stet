@@ -7,11 +7,12 @@ import ./account_screen
 import ./home_screen
 import ./join_screen
 import ./people_screen
+import ./practice_screen
 import ./puzzle_screen
 import ./reset_screens
 import ./round_screen
 import ./set_screen
-import ./sign_in { SignInForm }
+import ./welcome { Welcome }
 
 // The page's settings, which an ordinary app leaves as they are.
 const config = site.Config {}
@@ -21,7 +22,7 @@ const config = site.Config {}
 view ErrorPage(error: CallError) at else in Layout {
   // If a session has just ended, the layout is already offering a sign-in.
   if error.kind is :signed_out and not Server.session_ended {
-    <SignInForm/>
+    <Welcome/>
   } else {
     <h1>{error.message}</h1>
     <a href="/">"Go to your rounds"</a>

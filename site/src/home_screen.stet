@@ -7,6 +7,7 @@ import ../../src/rounds
 import ./layout { PlayerLayout }
 import ./open_sheet { OpenSheet }
 import ./round_form { RoundForm }
+import ./welcome { HowToPlay }
 
 view HomeScreen() at "/" in PlayerLayout {
   live my_rounds = await Server.home.my_rounds()
@@ -31,6 +32,7 @@ view HomeScreen() at "/" in PlayerLayout {
   if not @closed_rounds.is_empty() {
     <section><h2>"Finished rounds"</h2><RoundTiles cards={@closed_rounds}/></section>
   }
+  if @my_rounds.is_empty() { <section><h2>"How to play"</h2><HowToPlay/></section> }
   if @is_starting {
     <RoundForm
       heading="Host a round"

@@ -1,6 +1,7 @@
 // What the screens share.
 import avatar { Avatar }
 import icons { Icon }
+import router
 import widgets/dialog
 import widgets/menus
 import widgets/toasts
@@ -24,7 +25,7 @@ pub view Frame(children: view()) {
 // For the screens that a visitor can open too.
 pub view Layout(children: view()) in Frame {
   <div class="shell">
-    <header><Brand/></header>
+    <header><Navigation/></header>
     <main class="flow">children()</main>
   </div>
 }
@@ -37,7 +38,7 @@ pub view PlayerLayout(children: view()) in Frame {
 
   <div class="shell">
     <header>
-      <Brand/>
+      <Navigation/>
       <div class="row end">
         <menus.Menu class="ghost" aria-label="Your account">
           view label() {
@@ -52,8 +53,16 @@ pub view PlayerLayout(children: view()) in Frame {
   </div>
 }
 
-view Brand() {
+view Navigation() {
   <a class="brand" href="/"><Icon name={icons.origami}/>"Fold, Punch and Send"</a>
+  <nav>
+    <a href="/" aria-current={if router.segments().is_empty() { "page" }}>
+      <Icon name={icons.mails}/>"Rounds"
+    </a>
+    <a href="/practice" aria-current={if router.segments().first() == "practice" { "page" }}>
+      <Icon name={icons.lightbulb}/>"Practice"
+    </a>
+  </nav>
 }
 
 pub view BackLink(label: Str, ...a) {
