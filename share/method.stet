@@ -80,3 +80,8 @@ pub fn Method.solves(self, wanted: Pattern) -> Bool {
 
   @pattern == wanted
 }
+
+// The length of the shortest method that matches, if any does.
+pub fn fewest_steps(methods: [Method], wanted: Pattern) -> Int? {
+  methods.filter(it => it.solves(wanted)).map(it => Int(it.steps.size)).min()
+}

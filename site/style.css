@@ -19,6 +19,7 @@
 h1 { font-size: 2rem }
 h1, h2, h3, hgroup, .name, .tile { overflow-wrap: anywhere }
 .brand { font-family: var(--font-heading) }
+.own-name { max-width: 12rem; overflow: hidden; text-overflow: ellipsis; white-space: nowrap }
 main > form.card { max-width: 28rem }
 
 .back { display: inline-flex; align-items: center; gap: .15rem; color: var(--muted-foreground); text-decoration: none }
@@ -35,7 +36,8 @@ main > form.card { max-width: 28rem }
 .tile:hover { translate: 0 -2px; border-color: var(--primary) }
 .puzzle-cards { --tile-width: min(11.5rem, 40vw) }
 .tile > .open-sheet { margin-bottom: .5rem }
-.tile > p { flex: 1; margin-bottom: .25rem }
+.tile > h3 { margin: 0; font-family: var(--font-heading); font-size: 1.2rem; line-height: 1.2 }
+.tile > p { flex: 1; margin: 0 0 .375rem }
 .new-puzzle { align-items: center; justify-content: center; min-height: 15rem; border: 2px dashed var(--border); border-radius: calc(var(--radius) * 1.5); text-align: center }
 .new-puzzle > svg { width: 2rem; height: 2rem; color: var(--primary-text) }
 
@@ -64,6 +66,9 @@ figcaption { margin-top: .5rem; color: var(--muted-foreground); font-size: .85re
 .unfolded > .open-sheet { max-width: 50dvh; margin-inline: auto }
 .workbench form > button { width: 100% }
 
+.ranking :is(th, td) { padding-inline: .5rem }
+.entrant { display: grid; gap: 0; text-align: start; white-space: normal; overflow-wrap: anywhere }
+.entrant small { color: var(--muted-foreground); font-weight: 400 }
 .standings h2 { display: flex; align-items: center; gap: .5rem; font-family: var(--font-heading); font-size: 1.5rem }
 .standings h2 svg { width: 1.75rem; height: 1.75rem; color: #c8920a }
 

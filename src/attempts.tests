@@ -51,7 +51,9 @@ test "a method that isn't the setter's counts, and a player's shortest is the on
       "Unfold it",
     ])
     expect tab.texts(css("dialog h2")) == ["Exact match"]
-    take_steps(tab, ["Back to the puzzle", "Friday folds"])
+    tab.click("Back to the puzzle")
+    expect tab.is_visible("You've solved this in 3 steps.")
+    tab.click("Friday folds")
     expect tab.texts(css(".tile .badge")) == ["Solved in 3 steps"]
   })
 }

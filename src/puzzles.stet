@@ -107,7 +107,7 @@ fn shown(db: State, user: User, id: Str, puzzle: Puzzle, attempt_limit: Int) -> 
 
 fn progress(wanted: Pattern, attempts: [Method], attempt_limit: Int) -> Progress {
   if attempts.is_empty() { return :untried }
-  match attempts.filter(it => it.solves(wanted)).map(it => it.steps.size).min() {
+  match method.fewest_steps(attempts, wanted) {
     some(steps) => :solved(steps)
     none => :missed(attempt_limit - attempts.size)
   }

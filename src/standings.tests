@@ -24,8 +24,11 @@ test "the standings add up every puzzle, and keep a player who has left" {
     close(ann, round_id)
     tab = ann.open_tab("/rounds/{round_id}")
     expect tab.is_visible("cy wins the round")
-    expect tab.texts(css("tr:has(.place) td")).chunks(5).map(row => row.join(" "))
-      == ["1 cy 2 2 6", "2 bo 2 1 5", "3 ann 1 0 2"]
+    expect tab.texts(css("tr:has(.place) td")).chunks(3).map(row => row.join(" ")) == [
+      "1 cy 2 matched · 2 shortest 6",
+      "2 bo 2 matched · 1 shortest 5",
+      "3 ann 1 matched · 0 shortest 2",
+    ]
   })
 }
 

@@ -1,17 +1,17 @@
 // A user's own account.
 import ../../src/account
-import ./layout { Field, PlayerLayout }
+import ./layout { Field, Layout }
 
-view AccountScreen() at "/account" in PlayerLayout {
+view AccountScreen() at "/account" in Layout {
+  live name = await Server.account.my_name()
   live is_staff = await Server.account.is_staff()
   var is_changed = false
 
   <title>"Your account"</title>
-  <nav class="row">
-    <a href="/">"Back"</a>
-    if @is_staff { <a href="/people">"People"</a> }
-  </nav>
-  <h1>"Your account"</h1>
+  <header>
+    <hgroup><h1>"Your account"</h1><p>"Your friends see you as {@name}."</p></hgroup>
+    if @is_staff { <a class="button" href="/people">"People"</a> }
+  </header>
   <form
     class="card"
     on.submit={

@@ -4,12 +4,12 @@ import locale
 import router
 import ../../src/home { RoundCard }
 import ../../src/rounds
-import ./layout { PlayerLayout }
+import ./layout { Layout }
 import ./open_sheet { OpenSheet }
 import ./round_form { RoundForm }
 import ./welcome { HowToPlay }
 
-view HomeScreen() at "/" in PlayerLayout {
+view HomeScreen() at "/" in Layout {
   live my_rounds = await Server.home.my_rounds()
   live open_rounds = @my_rounds.filter(round => round.closed_at is none)
   live closed_rounds = @my_rounds.filter(round => round.closed_at is not none)

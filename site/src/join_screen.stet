@@ -2,9 +2,9 @@
 import icons { Icon }
 import router
 import ../../src/players
-import ./layout { PlayerLayout }
+import ./layout { Layout }
 
-view JoinScreen(code: Text) at "/join/{code}" in PlayerLayout {
+view JoinScreen(code: Text) at "/join/{code}" in Layout {
   live invitation = await Server.players.invitation(code)
 
   <title>"Join {@invitation.title}"</title>

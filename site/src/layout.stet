@@ -9,12 +9,24 @@ import ../../src/account
 import ./sign_in { SignInAgain }
 
 // Goes around every screen.
-pub view Frame(children: view()) {
+pub view Layout(children: view()) {
+  live name = await Server.account.name_if_signed_in()
+
+  task live { await Server.follow_changes() }
+
   <title>"Fold, Punch and Send"</title>
   if Server.session_ended { <SignInAgain/> }
 
   // An invisible screen keeps its typing and its scroll position.
-  <div class.signed-out={Server.session_ended}>children()</div>
+  <div class="shell" class.signed-out={Server.session_ended}>
+    <header>
+      <Navigation/>
+      <div class="row end">
+        if @name is some(name) { <AccountMenu name={name}/> }
+      </div>
+    </header>
+    <main class="flow">children()</main>
+  </div>
   <dialog.ConfirmDialog/>
   <toasts.ToastList/>
 
@@ -22,35 +34,15 @@ pub view Frame(children: view()) {
   if Server.session_ended { <title>"Sign in again"</title> }
 }
 
-// For the screens that a visitor can open too.
-pub view Layout(children: view()) in Frame {
-  <div class="shell">
-    <header><Navigation/></header>
-    <main class="flow">children()</main>
-  </div>
-}
-
-// For the screens that need an account.
-pub view PlayerLayout(children: view()) in Frame {
-  live name = await Server.account.my_name()
-
-  task live { await Server.follow_changes() }
-
-  <div class="shell">
-    <header>
-      <Navigation/>
-      <div class="row end">
-        <menus.Menu class="ghost" aria-label="Your account">
-          view label() {
-            <Avatar name={@name}/> <span class="wide-only">{@name}</span>
-          }
-          <menus.MenuLink href="/account">"Account"</menus.MenuLink>
-          <menus.MenuItem on.click={Server.sign_out("/")}>"Sign out"</menus.MenuItem>
-        </menus.Menu>
-      </div>
-    </header>
-    <main class="flow">children()</main>
-  </div>
+view AccountMenu(name: Str) {
+  <menus.Menu class="ghost" aria-label="Your account">
+    view label() {
+      <Avatar name={name}/>
+      <span class="wide-only own-name">{name}</span>
+    }
+    <menus.MenuLink href="/account">"Account"</menus.MenuLink>
+    <menus.MenuItem on.click={Server.sign_out("/")}>"Sign out"</menus.MenuItem>
+  </menus.Menu>
 }
 
 view Navigation() {

@@ -8,7 +8,7 @@ rect { fill: var(--paper); filter: drop-shadow(0 .5px 1px #0008) }
 
 .legend { justify-content: center; font-size: .85rem }
 .legend span { display: inline-flex; align-items: center; gap: .25rem }
-.legend svg { width: 1.25rem; height: 1.25rem }
+.legend svg { width: 1.25rem; height: 1.25rem; border-radius: 4px; background: white }
 
 /* The sheet opens across and then down, and only then shows its holes. */
 @media (prefers-reduced-motion: no-preference) {

@@ -2,13 +2,13 @@
 import ../../src/attempts
 import ../../src/puzzles { ShownPuzzle }
 import ../../src/results
-import ./layout { BackLink, PlayerLayout }
+import ./layout { BackLink, Layout }
 import ./open_sheet { OpenSheet }
 import ./replay { Replay }
 import ./revealed { Revealed }
 import ./solver { Solver }
 
-view PuzzleScreen(id: Text) at "/puzzles/{id}" in PlayerLayout {
+view PuzzleScreen(id: Text) at "/puzzles/{id}" in Layout {
   live desk = await Server.puzzles.desk(id)
   live all_methods = await Server.results.methods(id)
   live puzzle = @desk.puzzle

@@ -16,35 +16,37 @@ pub view Revealed(methods: List<RevealedMethod>, wanted: Pattern, color: PaperCo
   var chosen = 0
   live rows = List.filled_by(methods.size, i => row(i, methods[i], wanted))
   live columns = [
-    data_table.column("place", "Place", sortable: false),
+    data_table.column("place", "Place", sortable: false, width: 56),
     data_table.column("author", "Method", sortable: false),
-    data_table.column("steps", "Steps", sortable: false, numeric: true),
+    data_table.column("steps", "Steps", sortable: false, width: 56),
   ]
   live table = data_table.table(@rows, it => "{it.index}", @columns, is_paged: false)
 
   <div class="desk revealed">
-    <data_table.Table
-      table={@table}
-      label="Methods, by fewest steps"
-      cards={false}
-      style.max-height="34rem"
-    >
-      view cell(record, field) {
-        match field {
-          "place" => <Place place={record.place}/>
-          "author" => {
-            <button
-              class="plain row-link"
-              aria-current={if record.index == @chosen { "true" }}
-              on.click={@chosen = record.index}
-            >
-              <strong>{record.author}</strong>" "<small>{record.note}</small>
-            </button>
+    <div class="card ranking">
+      <data_table.Table
+        table={@table}
+        label="Methods, by fewest steps"
+        cards={false}
+        style.max-height="34rem"
+      >
+        view cell(record, field) {
+          match field {
+            "place" => <Place place={record.place}/>
+            "author" => {
+              <button
+                class="plain row-link entrant"
+                aria-current={if record.index == @chosen { "true" }}
+                on.click={@chosen = record.index}
+              >
+                <strong>{record.author}</strong>" "<small>{record.note}</small>
+              </button>
+            }
+            else => "{record.steps}"
           }
-          else => "{record.steps}"
         }
-      }
-    </data_table.Table>
+      </data_table.Table>
+    </div>
     if methods.get(@chosen) is some(it) {
       <Replay key={@chosen} heading="{it.author}'s steps" shown={it.method} color={color}>
         <OpenSheet made={it.method.pattern} color={color} wanted={copy wanted}/>

@@ -10,7 +10,6 @@ pub view CloseButton(round: ShownRound) {
   live decision = calls.deciding_on(round.lineup)
 
   <button
-    class="primary"
     on.click={
       if await dialog.confirm(
         "Close this round?",

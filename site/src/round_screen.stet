@@ -2,13 +2,13 @@
 import ../../src/puzzles
 import ../../src/results
 import ../../src/rounds
-import ./layout { BackLink, PlayerLayout }
+import ./layout { BackLink, Layout }
 import ./players_panel { InvitationPanel, PlayersPanel }
 import ./puzzle_tiles { PuzzleTiles }
 import ./round_buttons { CloseButton, NextRoundButton }
 import ./standings_table { StandingsTable }
 
-view RoundScreen(id: Text) at "/rounds/{id}" in PlayerLayout {
+view RoundScreen(id: Text) at "/rounds/{id}" in Layout {
   live round = await Server.rounds.show(id)
   live posted = await Server.puzzles.list(id)
   live standings = await Server.results.final_standings(id)

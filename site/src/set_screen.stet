@@ -6,14 +6,14 @@ import ../../share/paper_color { PaperColor }
 import ../../share/pattern { SheetSize }
 import ../../src/puzzles { Design }
 import ../../src/rounds
-import ./layout { BackLink, Field, PlayerLayout }
+import ./layout { BackLink, Field, Layout }
 import ./open_sheet { OpenSheet }
 import ./stages
 import ./workbench { Workbench }
 
 const sizes: List<SheetSize> = [4, 6, 8]
 
-view SetScreen(round_id: Text) at "/rounds/{round_id}/set" in PlayerLayout {
+view SetScreen(round_id: Text) at "/rounds/{round_id}/set" in Layout {
   live round = await Server.rounds.show(round_id)
 
   <title>"Set a puzzle"</title>

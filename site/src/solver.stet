@@ -34,6 +34,9 @@ pub view Solver(
         <p>{wanted.hole_count().with_noun("hole", "holes")}", and no others"</p>
       </hgroup>
       <OpenSheet made={wanted} color={color}/>
+      if method.fewest_steps(attempts, wanted) is some(best) {
+        <p class="alert success">"You've solved this in {best.with_noun("step", "steps")}."</p>
+      }
     </div>
     if @may_try {
       <Workbench size={wanted.size} color={color} steps={edit @steps}>

@@ -7,22 +7,25 @@ import ./revealed { Place }
 
 pub view StandingsTable(standings: List<Standing>) {
   live columns = [
-    data_table.column("place", "Place", sortable: false),
-    data_table.column("name", "Player", sortable: false),
-    data_table.column("matched", "Matched", sortable: false, numeric: true),
-    data_table.column("shortest", "Shortest", sortable: false, numeric: true),
-    data_table.column("points", "Points", sortable: false, numeric: true),
+    data_table.column("place", "Place", sortable: false, width: 56),
+    data_table.column("name", "Player", sortable: false, cell_class: "wrap"),
+    data_table.column("points", "Points", sortable: false, width: 60),
   ]
   live table = data_table.table(standings, it => it.player_id, @columns, is_paged: false)
 
-  <div class="card stack standings">
+  <div class="card stack ranking standings">
     <h2><Icon name={icons.trophy}/>{headline(standings)}</h2>
     <data_table.Table table={@table} label="Standings" cards={false}>
       view cell(standing, field) {
         match field {
           "place" => <Place place={standing.place}/>
-          "points" => <strong>"{standing.points}"</strong>
-          else => "{@table.cell_text(standing, field)}"
+          "name" => {
+            <div class="entrant">
+              <strong>{standing.name}</strong>" "
+              <small>"{standing.matched} matched · {standing.shortest} shortest"</small>
+            </div>
+          }
+          else => <strong>"{standing.points}"</strong>
         }
       }
     </data_table.Table>

@@ -52,7 +52,7 @@ pub view Workbench(size: SheetSize, color: PaperColor, edit steps: List<Step>, c
         on.step={add(value)}
       />
       <figcaption>
-        "Press an arrow to fold along its line, or a square to punch it. The numbers count layers."
+        "Press an arrow to fold along its line, or a square to punch it. Numbers count the layers, and a dotted ring is a hole in only some of them."
       </figcaption>
     </figure>
     <div class="card stack">
