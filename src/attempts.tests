@@ -102,6 +102,18 @@ test "an attempt is counted once, whatever the network does" with test_tabs {
   })
 }
 
+test "an attempt is saved once, even if the server crashes or its disk fails" {
+  set_time_limit(2m)
+  play(() => {
+    Party { ann, bo, round_id, .. } = new_party()
+    id = posted_by(ann, round_id)
+    same_call = bo.with_header("idempotency-key", "first-attempt")
+    _ = simulate(() => same_call.post_call(Server.attempts.make(id, corners_in_3)))
+    same_call.send(Server.attempts.make(id, corners_in_3))
+    expect attempts_made(bo, id) == 1
+  })
+}
+
 test "illegal or repeated steps cost no attempt" {
   play(() => {
     Party { ann, bo, round_id, .. } = new_party()

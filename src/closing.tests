@@ -1,4 +1,5 @@
 import calls { Seen }
+import tasks
 import test_tabs { css }
 import server/scenarios { TestClient, wait }
 import ./account { joined }
@@ -7,6 +8,7 @@ import ./players { Party, code_of, new_party, player_id }
 import ./puzzles { corners_in_3, posted_by }
 import ./rounds { Lineup, Settings }
 import ./attempts
+import ./results
 
 with scenarios
 
@@ -85,6 +87,26 @@ test "an attempt that's still on its way when the round closes is refused" with 
     wait(5s)
     expect tab.has_text(css("body"), "This round has been closed.")
     expect bo.send(Server.puzzles.desk(id)).own_methods.is_empty()
+  })
+}
+
+test "attempts that race the closing are revealed just if they were accepted" {
+  set_time_limit(2m)
+  play(() => {
+    Party { ann, bo, cy, round_id } = new_party()
+    id = posted_by(ann, round_id)
+    (closing, attempting) =
+      (Server.rounds.close(lineup_seen_by(ann, round_id)), Server.attempts.make(id, corners_in_3))
+    replies = simulate(only: [], () => tasks.map_index(3, i => match i {
+      0 => bo.post_call(attempting)
+      1 => ann.post_call(closing)
+      else => cy.post_call(attempting)
+    }))
+
+    authors = ann.send(Server.results.methods(id)).map(it => it.author)
+    expect authors.has("ann")
+    expect replies[0].status() == if authors.has("bo") { 200 } else { 403 }
+    expect replies[2].status() == if authors.has("cy") { 200 } else { 403 }
   })
 }
 

@@ -68,3 +68,31 @@ test "the arrow keys move over the sheet, and stop at its edge" {
     expect open_picture(tab, ".preview") == "..../..o./..../...."
   })
 }
+
+test "squares and arrows are drawn where their labels say" {
+  play(() => {
+    tab = new_sheet("4 × 4")
+    (x, y) = center(tab, "Punch column 2, row 3")
+    side = center(tab, "Punch column 3, row 3").0 - x
+    expect side > 20.0 and is_at(tab, "Punch column 2, row 4", x, y + side)
+
+    // The paper that isn't lifted stays put, so that square becomes the top left one.
+    take_steps(tab, ["Fold 1 column from the left", "Fold 2 rows from the top"])
+    expect is_at(tab, "Punch column 1, row 1", x, y)
+    expect is_at(tab, "Fold 1 column from the left", x + 0.5 * side, y - side)
+    expect is_at(tab, "Fold 1 column from the right", x + 1.5 * side, y + 2.0 * side)
+    expect is_at(tab, "Fold 1 row from the top", x - side, y + 0.5 * side)
+    expect is_at(tab, "Fold 1 row from the bottom", x + 3.0 * side, y + 0.5 * side)
+  })
+}
+
+// In pixels from the mat's top left corner.
+fn center(tab: BrowserTab, label: Str) -> (F64, F64) {
+  (mat, box) = (tab.bounding_box(css(".mat")), tab.bounding_box(label))
+  (box.x + box.width / 2.0 - mat.x, box.y + box.height / 2.0 - mat.y)
+}
+
+fn is_at(tab: BrowserTab, label: Str, x: F64, y: F64) -> Bool {
+  found = center(tab, label)
+  (found.0 - x).abs() < 1.0 and (found.1 - y).abs() < 1.0
+}
