@@ -22,27 +22,73 @@ h1, h2, h3, hgroup, .name, .tile { overflow-wrap: anywhere }
 .own-name { max-width: 12rem; overflow: hidden; text-overflow: ellipsis; white-space: nowrap }
 main > form.card { max-width: 28rem }
 
-.back { display: inline-flex; align-items: center; gap: .15rem; color: var(--muted-foreground); text-decoration: none }
+.back {
+  display: inline-flex;
+  align-items: center;
+  gap: .15rem;
+  color: var(--muted-foreground);
+  text-decoration: none;
+}
+
 .back:hover { color: var(--primary-text) }
 
-.with-sidebar { display: grid; grid-template-columns: minmax(0, 1fr); gap: 1.5rem; align-items: start }
+.with-sidebar {
+  display: grid;
+  grid-template-columns: minmax(0, 1fr);
+  gap: 1.5rem;
+  align-items: start;
+}
+
 @media (min-width: 56rem) { .with-sidebar { grid-template-columns: minmax(0, 1fr) 20rem } }
 
 /* Rounds and puzzles are listed as tiles. */
-.cards { display: grid; grid-template-columns: repeat(auto-fill, minmax(var(--tile-width), 1fr)); gap: 1rem; padding: 0; list-style: none }
+.cards {
+  display: grid;
+  grid-template-columns: repeat(auto-fill, minmax(var(--tile-width), 1fr));
+  gap: 1rem;
+  padding: 0;
+  list-style: none;
+}
+
 .round-cards { --tile-width: min(18rem, 100%) }
 .cards > li { display: grid; margin: 0 }
-.tile { display: flex; flex-direction: column; align-items: start; gap: .25rem; padding: .875rem; color: inherit; text-decoration: none; transition: translate .15s, border-color .15s }
+
+.tile {
+  display: flex;
+  flex-direction: column;
+  align-items: start;
+  gap: .25rem;
+  padding: .875rem;
+  color: inherit;
+  text-decoration: none;
+  transition: translate .15s, border-color .15s;
+}
+
 .tile:hover { translate: 0 -2px; border-color: var(--primary) }
 .puzzle-cards { --tile-width: min(11.5rem, 40vw) }
 .tile > .open-sheet { margin-bottom: .5rem }
 .tile > h3 { margin: 0; font-family: var(--font-heading); font-size: 1.2rem; line-height: 1.2 }
 .tile > p { flex: 1; margin: 0 0 .375rem }
-.new-puzzle { align-items: center; justify-content: center; min-height: 15rem; border: 2px dashed var(--border); border-radius: calc(var(--radius) * 1.5); text-align: center }
+
+.new-puzzle {
+  align-items: center;
+  justify-content: center;
+  min-height: 15rem;
+  border: 2px dashed var(--border);
+  border-radius: calc(var(--radius) * 1.5);
+  text-align: center;
+}
+
 .new-puzzle > svg { width: 2rem; height: 2rem; color: var(--primary-text) }
 
 /* A desk has an opened sheet and a workbench, which has the mat and the list of steps. */
-.desk, .workbench { display: grid; grid-template-columns: minmax(0, 1fr); gap: 1rem; align-items: start }
+.desk, .workbench {
+  display: grid;
+  grid-template-columns: minmax(0, 1fr);
+  gap: 1rem;
+  align-items: start;
+}
+
 @media (min-width: 44rem) { .workbench { grid-template-columns: minmax(0, 1fr) 17.5rem } }
 @media (min-width: 64rem) {
   .desk { grid-template-columns: 18rem minmax(0, 1fr) }
@@ -50,18 +96,42 @@ main > form.card { max-width: 28rem }
 @media (width < 64rem) { .preview .open-sheet { max-width: 13rem; margin-inline: auto } }
 
 figure { margin: 0 }
-figcaption { margin-top: .5rem; color: var(--muted-foreground); font-size: .85rem; text-align: center }
+
+figcaption {
+  margin-top: .5rem;
+  color: var(--muted-foreground);
+  font-size: .85rem;
+  text-align: center;
+}
+
 .tools, .swatches { --gap: .375rem }
 .steps { display: grid; gap: .25rem; margin: 0; padding-inline-start: 1.5rem }
 .steps li { margin: 0 }
 .steps li::marker { color: var(--muted-foreground) }
-.swatch { width: 2rem; height: 2rem; border: 1px solid var(--paper-ink); border-radius: 50%; background: var(--paper) }
+
+.swatch {
+  width: 2rem;
+  height: 2rem;
+  border: 1px solid var(--paper-ink);
+  border-radius: 50%;
+  background: var(--paper);
+}
+
 .swatch[aria-pressed=true] { box-shadow: 0 0 0 2px var(--card), 0 0 0 4px var(--foreground) }
 .swatches { justify-content: space-between }
 .preview .segmented { display: grid; grid-auto-flow: column; width: 100% }
 
 .attempt-cards { --tile-width: 10rem }
-.attempt { display: grid; gap: .125rem; width: 100%; height: auto; justify-content: stretch; text-align: start }
+
+.attempt {
+  display: grid;
+  gap: .125rem;
+  width: 100%;
+  height: auto;
+  justify-content: stretch;
+  text-align: start;
+}
+
 .attempt > .open-sheet { margin-bottom: .375rem }
 .unfolded > .open-sheet { max-width: 50dvh; margin-inline: auto }
 .workbench form > button { width: 100% }
@@ -69,7 +139,15 @@ figcaption { margin-top: .5rem; color: var(--muted-foreground); font-size: .85re
 .ranking :is(th, td) { padding-inline: .5rem }
 .entrant { display: grid; gap: 0; text-align: start; white-space: normal; overflow-wrap: anywhere }
 .entrant small { color: var(--muted-foreground); font-weight: 400 }
-.standings h2 { display: flex; align-items: center; gap: .5rem; font-family: var(--font-heading); font-size: 1.5rem }
+
+.standings h2 {
+  display: flex;
+  align-items: center;
+  gap: .5rem;
+  font-family: var(--font-heading);
+  font-size: 1.5rem;
+}
+
 .standings h2 svg { width: 1.75rem; height: 1.75rem; color: #c8920a }
 
 .hint { flex-wrap: nowrap }
@@ -79,7 +157,15 @@ figcaption { margin-top: .5rem; color: var(--muted-foreground); font-size: .85re
 .players li { display: flex; align-items: center; gap: .5rem; margin: 0 }
 .players .name { flex: 1 }
 
-.invitation { width: 100%; max-width: 28rem; margin: 3rem auto; padding: 2.5rem 2rem; align-items: center; justify-items: center; text-align: center }
+.invitation {
+  width: 100%;
+  max-width: 28rem;
+  margin: 3rem auto;
+  padding: 2.5rem 2rem;
+  text-align: center;
+}
+
+.invitation > * { place-self: center }
 .invitation > svg { width: 3rem; height: 3rem; color: var(--primary-text) }
 
 .sign-in { width: 100%; max-width: 24rem; margin-inline: auto }

@@ -33,7 +33,16 @@
 
 .square[aria-disabled=true] { cursor: default }
 .square:focus-visible { z-index: 1; outline: 3px solid #2b2118; outline-offset: -3px }
-.square span { position: absolute; top: 3%; left: 6%; font-size: .7rem; font-weight: 600; line-height: 1.1 }
+
+.square span {
+  position: absolute;
+  top: 3%;
+  left: 6%;
+  font-size: .7rem;
+  font-weight: 600;
+  line-height: 1.1;
+}
+
 .square::after { content: ""; position: absolute; inset: 23%; border-radius: 50% }
 .partly-pierced::after { border: 2px dotted #2b2118 }
 .pierced::after { background: var(--mat); box-shadow: inset 0 2px 4px #000a }
@@ -54,7 +63,14 @@
 .arrow.from-top { rotate: 90deg }
 .arrow.from-bottom { rotate: -90deg }
 
-.aim { z-index: 1; border: 0 dashed #2b2118; background: #ffffff80; pointer-events: none; visibility: hidden }
+.aim {
+  z-index: 1;
+  border: 0 dashed #2b2118;
+  background: #ffffff80;
+  pointer-events: none;
+  visibility: hidden;
+}
+
 .aim.from-left { border-right-width: 3px }
 .aim.from-right { border-left-width: 3px }
 .aim.from-top { border-bottom-width: 3px }
@@ -65,11 +81,22 @@
 @media (hover: hover) {
   .arrow:hover { background: white; color: var(--mat) }
   .arrow:hover + .aim { visibility: visible }
-  .square:not([aria-disabled=true]):hover::after { background: color-mix(in srgb, var(--mat) 35%, transparent) }
+
+  .square:not([aria-disabled=true]):hover::after {
+  background: color-mix(in srgb, var(--mat) 35%, transparent);
+}
+
 }
 
 /* A flap swings over its crease, and then fades into the squares that it has landed on. */
-.flap { z-index: 2; background: var(--paper); box-shadow: 0 0 10px #0007; opacity: 0; pointer-events: none }
+.flap {
+  z-index: 2;
+  background: var(--paper);
+  box-shadow: 0 0 10px #0007;
+  opacity: 0;
+  pointer-events: none;
+}
+
 .flap.from-left { --lifted: rotateY(-180deg); transform-origin: left }
 .flap.from-right { --lifted: rotateY(180deg); transform-origin: right }
 .flap.from-top { --lifted: rotateX(180deg); transform-origin: top }

@@ -7,7 +7,7 @@ import ../../src/rounds
 import ./layout { Layout }
 import ./open_sheet { OpenSheet }
 import ./round_form { RoundForm }
-import ./welcome { HowToPlay }
+import ./welcome { HowToPlay, SampleSheets }
 
 view HomeScreen() at "/" in Layout {
   live my_rounds = await Server.home.my_rounds()
@@ -32,7 +32,12 @@ view HomeScreen() at "/" in Layout {
   if not @closed_rounds.is_empty() {
     <section><h2>"Finished rounds"</h2><RoundTiles cards={@closed_rounds}/></section>
   }
-  if @my_rounds.is_empty() { <section><h2>"How to play"</h2><HowToPlay/></section> }
+  if @my_rounds.is_empty() {
+    <div class="card columns">
+      <SampleSheets/>
+      <div class="stack"><h2>"How to play"</h2><HowToPlay/></div>
+    </div>
+  }
   if @is_starting {
     <RoundForm
       heading="Host a round"

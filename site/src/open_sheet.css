@@ -1,6 +1,20 @@
-.open-sheet { display: block; width: 100%; height: auto; border-radius: var(--radius); background: var(--mat) }
+.open-sheet {
+  display: block;
+  width: 100%;
+  height: auto;
+  border-radius: var(--radius);
+  background: var(--mat);
+}
+
 rect { fill: var(--paper); filter: drop-shadow(0 .5px 1px #0008) }
-.grid { stroke: var(--paper-ink); stroke-opacity: .3; stroke-width: 1px; vector-effect: non-scaling-stroke }
+
+.grid {
+  stroke: var(--paper-ink);
+  stroke-opacity: .3;
+  stroke-width: 1px;
+  vector-effect: non-scaling-stroke;
+}
+
 .hole-matched { fill: var(--mat) }
 .hole-missing { fill: white; stroke: #1846c4; stroke-width: .8; stroke-dasharray: 1.4 .8 }
 .hole-extra { fill: #c21d1d }

@@ -7,11 +7,7 @@ import ./warm_ups { WarmUp }
 pub view Welcome() {
   <div class="welcome">
     <div class="stack">
-      <div class="fan" aria-hidden="true">
-        for warm_up in [WarmUp.ticket, WarmUp.snowflake, WarmUp.comet] {
-          <div><OpenSheet made={warm_up.solution().pattern} color={warm_up.color}/></div>
-        }
-      </div>
+      <SampleSheets/>
       <h1>"Here are the holes. Where were the folds?"</h1>
       <HowToPlay/>
     </div>
@@ -23,6 +19,14 @@ pub view Welcome() {
       }
       <SignInForm/>
     </div>
+  </div>
+}
+
+pub view SampleSheets() {
+  <div class="fan" aria-hidden="true">
+    for warm_up in [WarmUp.ticket, WarmUp.snowflake, WarmUp.comet] {
+      <div><OpenSheet made={warm_up.solution().pattern} color={warm_up.color}/></div>
+    }
   </div>
 }
 
