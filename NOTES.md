@@ -44,3 +44,4 @@ The brief is silent on these, so each has an answer for now.
 - Closing is refused once if a puzzle has been posted, or the number of players has changed, since the host looked.
 - Each puzzle gives 2 points to everyone who has a matching method, the setter too, and 1 more to those who have the shortest. Equal totals share a place.
 - The host of a closed round can start one next round, which begins with the same players.
+- Steps that haven't been handed in, and attempts at the practice puzzles, last only while their screen is open.
