@@ -48,9 +48,11 @@ test "any revealed method can be followed step by step" {
     expect tab.is_visible("bo's steps") and folded_picture(tab) == "o4/44"
     tab.click("Fold 2 columns from the right")
     expect folded_picture(tab) == "22/22/22/22"
+    tab.click("Start with a flat sheet")
 
     tab.click(css(".row-link", text: "bo Attempt 1 · 4 missing, 1 extra"))
     expect open_picture(tab, ".workbench") == "?x.?/..../..../?..?"
+    expect folded_picture(tab) == "1o11/1111/1111/1111"
     tab.click("Play the steps")
     expect folded_picture(tab) == "1111/1111/1111/1111"
     wait(2s)

@@ -86,6 +86,16 @@ test "squares and arrows are drawn where their labels say" {
   })
 }
 
+test "pointing at an arrow shades the flap that it would lift" {
+  play(() => {
+    tab = new_sheet("4 × 4")
+    tab.hover("Fold 1 column from the right")
+    shade = tab.bounding_box(css(".arrow:hover + .aim"))
+    corner = tab.bounding_box("Punch column 4, row 1")
+    expect (shade.x, shade.y, shade.width) == (corner.x, corner.y, corner.width)
+  })
+}
+
 // In pixels from the mat's top left corner.
 fn center(tab: BrowserTab, label: Str) -> (F64, F64) {
   (mat, box) = (tab.bounding_box(css(".mat")), tab.bounding_box(label))
