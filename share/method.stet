@@ -1,5 +1,6 @@
 // A method is a list of folds and punches. This says which are legal, and what holes they make.
 import json { Json }
+import ./paper_spec { is_legal, is_legal_start, makes_holes, may_follow, square_after }
 import ./pattern { Pattern, SheetSize }
 import ./sheet { Edge, Sheet }
 
@@ -24,6 +25,11 @@ pub fn punch_count(steps: [Step]) -> Int { steps.count(step => step is :punch(_,
 
 pub fn apply(edit paper: Sheet, step: Step) {
   claim paper.size == old paper.size
+  claim succeeds == any n in 0..paper.holes.size { (old paper).square(n).allows(step) }
+  claim if fails { paper == old paper }
+  claim if succeeds {
+    every n in 0..paper.holes.size { paper.square(n) == (old paper).square(n).after(step) }
+  }
 
   match step {
     :fold(edge, line) => {
@@ -41,11 +47,27 @@ pub fn apply(edit paper: Sheet, step: Step) {
 // The sheet, still folded, after some or all of a method's steps.
 pub fn sheet_after(size: SheetSize, steps: [Step]) -> Sheet {
   claim if succeeds { result.size == size }
+  claim succeeds == is_legal_start(size, steps)
+  claim if succeeds {
+    every n in 0..size * size { result.square(n) == square_after(size, steps, n) }
+  }
+
+  claim if succeeds and punch_count(steps) > 0 { result.holes.has(true) }
 
   if fold_count(steps) > max_folds { fail Illegal.too_many_folds }
   if punch_count(steps) > max_punches { fail Illegal.too_many_punches }
   var paper = Sheet(size)
-  for step in steps { apply(edit paper, step) }
+  spec var done = 0
+  for step in steps {
+    invariant paper.size == size
+    invariant every n in 0..size * size { paper.square(n) == square_after(size, steps[..done], n) }
+    invariant every i in 0..done { may_follow(size, steps[..i], steps[i]) }
+    invariant if punch_count(steps[..done]) > 0 { paper.holes.has(true) }
+
+    apply(edit paper, step)
+    spec done += 1
+  }
+
   paper
 }
 
@@ -53,6 +75,11 @@ pub fn sheet_after(size: SheetSize, steps: [Step]) -> Sheet {
 pub fn unfold(size: SheetSize, steps: [Step]) -> Pattern {
   claim if succeeds { result.size == size }
   claim if succeeds { fold_count(steps) <= 6 and 1 <= punch_count(steps) <= 6 }
+  claim succeeds == is_legal(size, steps)
+  claim if succeeds { makes_holes(size, steps, result.holes) }
+
+  // Nobody is given a blank sheet to solve.
+  claim if succeeds { result.holes.has(true) }
 
   if punch_count(steps) == 0 { fail Illegal.no_punch }
   sheet_after(size, steps).opened()
@@ -68,8 +95,16 @@ fn makes(steps: [Step], pattern: Pattern) -> Bool {
   (unfold(pattern.size, steps) catch _ { return false }) == pattern
 }
 
+// This covers a Method however it was built, as when it's read from the store.
+pub proof fn every_method_is_true(any_method: Method) {
+  claim is_legal(any_method.pattern.size, any_method.steps)
+  claim makes_holes(any_method.pattern.size, any_method.steps, any_method.pattern.holes)
+}
+
 pub fn Method.new(size: SheetSize, steps: [Step]) -> Method {
   claim if succeeds { result.steps == steps and result.pattern.size == size }
+  claim succeeds == is_legal(size, steps)
+  claim if succeeds { makes_holes(size, steps, result.pattern.holes) }
 
   Method { steps, pattern: unfold(size, steps) }
 }
@@ -83,5 +118,11 @@ pub fn Method.solves(self, wanted: Pattern) -> Bool {
 
 // The length of the shortest method that matches, if any does.
 pub fn fewest_steps(methods: [Method], wanted: Pattern) -> Int? {
+  claim (result is none) == every it in methods { it.pattern.holes != wanted.holes }
+  claim if result is some(fewest) {
+    (any it in methods { it.pattern.holes == wanted.holes and it.steps.size == fewest })
+      and every it in methods { it.pattern.holes != wanted.holes or it.steps.size >= fewest }
+  }
+
   methods.filter(it => it.solves(wanted)).map(it => Int(it.steps.size)).min()
 }

@@ -2,6 +2,7 @@
 //
 // Folds run along grid lines, so a folded sheet is always a rectangle, and each of the paper's
 // columns and rows moves as a whole. It's enough to keep track of where each of those now lies.
+import ./paper_spec { Square }
 import ./pattern { Pattern, SheetSize }
 
 // The edge that a fold lifts, and carries over the crease.
@@ -53,8 +54,22 @@ pub type Sheet {
   claim @columns.places.size == @size and @rows.places.size == @size
   claim @holes.size == @size * @size
 
+// One of the paper's squares, as paper_spec.stet describes it.
+pub spec fn Sheet.square(self, number: Int) -> Square {
+  require 0 <= number < @holes.size
+
+  Square {
+    x: @columns.places[number % @size],
+    y: @rows.places[number / @size],
+    width: @columns.length,
+    height: @rows.length,
+    is_hole: @holes[number],
+  }
+}
+
 pub fn Sheet.new(size: SheetSize) -> Sheet {
   claim result.size == size and not result.holes.has(true)
+  claim every n in 0..size * size { result.square(n) == paper_spec.flat_square(size, n) }
 
   Sheet { size, columns: Axis(size), rows: Axis(size), holes: List.filled(size * size, false) }
 }
@@ -69,6 +84,7 @@ pub fn Sheet.can_fold(self, edge: Edge, line: Int) -> Bool {
 pub fn Sheet.fold(edit self, edge: Edge, line: Int) {
   require @can_fold(edge, line)
   claim @size == old @size and @holes == old @holes
+  claim every n in 0..@holes.size { @square(n) == (old self).square(n).folded(edge, line) }
 
   match edge {
     :left | :right => @columns = @columns.folded(line, edge is :left)
@@ -102,6 +118,9 @@ pub data Stack { layers: Int, pierced: Int }
 pub fn Stack.is_pierced_through(self) -> Bool { @pierced == @layers }
 
 pub fn Sheet.stack_at(self, x: Int, y: Int) -> Stack {
+  claim (result.pierced == result.layers)
+    == every n in 0..@holes.size { @square(n).x != x or @square(n).y != y or @holes[n] }
+
   var stack = Stack { layers: 0, pierced: 0 }
   for square, is_hole in @holes {
     if not @lies_at(square, x, y) { continue }
