@@ -33,6 +33,25 @@ pub fn rank(wanted: Pattern, entries: [Entry]) -> List<Ranked> {
     }
   }
 
+  // A place is one more than the number of shorter matches.
+  claim every it in result {
+    if it.place is some(own_place) {
+      own_place
+        == 1 + entries.count(other => {
+          other.method.pattern.holes == wanted.holes
+            and other.method.steps.size < it.entry.method.steps.size
+        })
+    }
+  }
+
+  claim every i in 1..result.size {
+    if (result[i - 1].place is none) == (result[i].place is none) {
+      result[i - 1].entry.method.steps.size <= result[i].entry.method.steps.size
+    } else {
+      result[i].place is none
+    }
+  }
+
   in_order = entries.sorted_by(entry => (not entry.method.solves(wanted), entry.method.steps.size))
   in_order.map(entry => Ranked { entry, place: place(entry.method, wanted, entries) })
 }

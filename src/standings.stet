@@ -15,6 +15,11 @@ pub Standing is fields.Fields
 
 // `awards` has one for each of the round's puzzles.
 pub fn Standing.new(player_id: Str, name: Str, awards: [Award]) -> Standing {
+  claim result.player_id == player_id and result.name == name
+  claim result.matched == awards.size - awards.count_of(:nothing)
+  claim result.shortest == awards.count_of(:shortest)
+  claim result.points == 2 * result.matched + result.shortest
+
   Standing {
     player_id,
     name,
@@ -24,9 +29,22 @@ pub fn Standing.new(player_id: Str, name: Str, awards: [Award]) -> Standing {
   }
 }
 
+spec fn Standing.without_place(self) -> Standing { Standing { ..self, place: 0 } }
+
 // Gives out the places, and puts the most points first.
 pub fn placed(all: [Standing]) -> List<Standing> {
   claim result.size == all.size
+
+  // Everyone is listed as often as they came, and only their places have changed.
+  claim is_permutation(result.map(it => it.without_place()), all.map(it => it.without_place()))
+  claim every it in result {
+    it.place == 1 + result.count(other => other.points > it.points)
+  }
+
+  claim every i in 1..result.size { result[i - 1].points >= result[i].points }
+
+  // Somebody wins, and nobody is placed behind a player who has no more points than they do.
+  claim all.is_empty() or result[0].place == 1
   claim every a in result {
     every b in result { (a.place < b.place) == (a.points > b.points) }
   }

@@ -51,3 +51,15 @@ test "a round that had no puzzles has no winner" {
       and tab.count(css(".place")) == 0
   })
 }
+
+test "two players with one name and one total are both listed" {
+  listed = placed([
+    Standing("1", "Sam", [:matched, :nothing]),
+    Standing("2", "Zoe", [:nothing, :shortest]),
+    Standing("3", "Sam", [:nothing, :matched]),
+  ])
+  expect listed.map(it => it.player_id) == ["2", "1", "3"]
+    and listed.map(it => it.place) == [1, 2, 2]
+}
+
+expect placed([]).is_empty()
