@@ -23,7 +23,7 @@ export mutation join(user: User, edit db: State, code: Text) -> Text {
   (id, round) = access.invited_round(db, code)
   if access.is_player(db, user, id) { return id }
   if not round.is_open() { fail calls.forbidden("This round has been closed.") }
-  db.players.insert((id, user.id), Player {})
+  db.players.insert((id, user.id), Player { joined_by: code })
   id
 }
 
@@ -47,5 +47,5 @@ export mutation remove(user: User, edit db: State, edit tx: Tx, round_id: Text, 
 
 export mutation set_done(user: User, edit db: State, round_id: Text, is_done: Bool) {
   _ = access.round(db, user, round_id, :play)
-  db.players.put((round_id, user.id), Player { is_done })
+  _ = db.players.update((round_id, user.id), player => { player.is_done = is_done })
 }

@@ -41,7 +41,12 @@ fn add_round(
   Settings { title, attempt_limit } = settings
   (id, invitation) = (tx.new_id(), tx.new_id())
   db.rounds.insert(id, Round { title, host_id: tx.user_id, attempt_limit, invitation, previous_id })
-  for player_id in player_ids { db.players.insert((id, player_id), Player {}) }
+  for done, player_id in player_ids {
+    invariant every i in 0..done { db.players.row((id, player_ids[i])) is not none }
+
+    db.players.insert((id, player_id), Player {})
+  }
+
   id
 }
 

@@ -39,6 +39,27 @@ pub State is saved_state.Stored {
     )
     proved require kept_players
 
+    kept_invited = tx.keeps_rule(
+      "a player joins by the invitation, unless the round began with them",
+      newcomers_are_invited(before, after, tx.user_id),
+    )
+    proved require kept_invited
+
+    kept_sequel = tx.keeps_rule(
+      "a next round follows a closed one that had the same host",
+      next_round_follows_own(before, after),
+    )
+    proved require kept_sequel
+
+    kept_host = tx.keeps_rule("a host always plays in their round", host_stays(before, after))
+    proved require kept_host
+
+    // A proof can't know that a random code differs from the last one.
+    tx.guard_rule(
+      "removing a player replaces the invitation",
+      removal_replaces_invitation(before, after, tx.user_id),
+    )
+
     tx.guard_rule(
       "a round isn't overfilled",
       round_has_room(before, after),
@@ -104,6 +125,51 @@ fn players_are_own_or_hosts(before: State, after: State, caller_id: Str) -> Bool
     (round_id, user_id) = key
     is_host = after.rounds.get(round_id)?.host_id == caller_id
     user_id == caller_id or (is_host and player?.is_done != true)
+  })
+}
+
+fn newcomers_are_invited(before: State, after: State, caller_id: Str) -> Bool {
+  after.players.all_changes(before.players, (key, old_player, player) => {
+    if old_player is not none { return true }
+    (round_id, user_id) = key
+    if before.rounds.get(round_id) is some(joined) {
+      return user_id == caller_id and player?.joined_by == joined.invitation
+    }
+
+    started = after.rounds.get(round_id) else return false
+    user_id == started.host_id
+      or (started.previous_id is some(id) and before.players.has((id, user_id)))
+  })
+}
+
+// Otherwise a host could bring in the players of any round at all. The index `previous` sees to it
+// that a round is only followed once.
+fn next_round_follows_own(before: State, after: State) -> Bool {
+  after.rounds.all_changes(before.rounds, (_, old_round, new_round) => {
+    round = new_round else return true
+    if old_round is some(earlier) { return round.previous_id == earlier.previous_id }
+    id = round.previous_id else return true
+    before.is_closed(id) and before.rounds.get(id)?.host_id == round.host_id
+  })
+}
+
+fn host_stays(before: State, after: State) -> Bool {
+  begins_in_it = after.rounds.all_changes(before.rounds, (id, old_round, new_round) => {
+    round = new_round else return true
+    old_round?.host_id == round.host_id or after.players.has((id, round.host_id))
+  })
+
+  begins_in_it and after.players.all_changes(before.players, (key, _, player) => {
+    player is not none or after.rounds.get(key.0)?.host_id != key.1
+  })
+}
+
+fn removal_replaces_invitation(before: State, after: State, caller_id: Str) -> Bool {
+  after.players.all_changes(before.players, (key, _, player) => {
+    (round_id, user_id) = key
+    player is not none
+      or user_id == caller_id
+      or after.rounds.get(round_id)?.invitation != before.rounds.get(round_id)?.invitation
   })
 }
 

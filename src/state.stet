@@ -40,8 +40,10 @@ pub RoundIndexes is store.Indexes<Text, Round> {
   }
 }
 
-// `is_done` is the player's own word to the host. It says nothing about their attempts.
-pub data Player { is_done: Bool = false }
+pub data Player {
+  is_done: Bool = false,    // their own word to the host, which says nothing about their attempts
+  joined_by: Text? = none,  // the invitation's code that they gave, for the rules to check
+}
 
 pub data PlayerIndexes { user: store.Index<Text> }
 
@@ -95,6 +97,8 @@ pub fn State.next_round_id(self, round_id: Str) -> Text? {
 }
 
 pub fn State.player_ids(self, round_id: Str) -> List<Text> {
+  claim every id: Text { result.has(id) == (@players.row((round_id, id)) is not none) }
+
   @players.all().under(round_id).keys().map(key => key.1)
 }
 

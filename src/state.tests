@@ -1,5 +1,6 @@
 // These tests break each rule in rules.stet on purpose. The mutations never do, so nothing else
-// would notice if a rule were weakened or removed.
+// would notice if a rule were weakened or removed. Each names the rule that has to refuse its
+// edits, or else one rule could cover for another.
 
 fn round_by(host_id: Str, invitation: Str) -> Round {
   Round { title: "Friday", host_id, attempt_limit: 2, invitation }
@@ -43,99 +44,165 @@ fn close(edit db: State, id: Str) {
   _ = db.rounds.update(id, round => { round.closed_at = Moment.epoch() })
 }
 
-// Returns whether the rules let `user_id` make this edit to the sample.
-fn is_allowed(user_id: Str, role: Int = 0, make_edit: fn(edit State)) -> Bool {
-  before = sample_state()
+fn start(edit db: State, host_id: Str, player_ids: [Str], previous_id: Text? = none) {
+  db.rounds.put("new", Round { ..round_by(host_id, "new"), previous_id })
+  for id in player_ids { db.players.put(("new", id), Player {}) }
+}
+
+fn join(edit db: State, round_id: Str, user_id: Str, code: Text?) {
+  db.players.put((round_id, user_id), Player { joined_by: code })
+}
+
+fn throw_out(edit db: State, user_id: Str) {
+  db.players.remove(("open", user_id))
+  _ = db.rounds.update("open", round => { round.invitation = "fresh" })
+}
+
+// Returns the rule that `user_id` would break by making this edit to the sample, if there's one.
+fn broken_by(user_id: Str, role: Int = 0, make_edit: fn(edit State)) -> Text? {
+  broken_in(sample_state(), user_id, role, make_edit)
+}
+
+fn broken_in(before: State, user_id: Str, role: Int, make_edit: fn(edit State)) -> Text? {
   var after = copy before, tx = saved_state.fake_tx(user_id, Moment.epoch(), role)
   make_edit(edit after)
   saved_state.run_rules(before, after, edit tx)
-  tx.broken_rule is none
+  tx.broken_rule.map(rule => "{rule.text()}")
+}
+
+fn is_allowed(user_id: Str, role: Int = 0, make_edit: fn(edit State)) -> Bool {
+  broken_by(user_id, role, make_edit) is none
 }
 
 test "only staff can set someone else's name" {
+  rule = "only staff can set someone else's name"
   expect is_allowed("ann", db => db.names.put("ann", "Ann"))
-  expect not is_allowed("bo", db => db.names.put("ann", "Ann"))
+  expect broken_by("bo", db => db.names.put("ann", "Ann")) == rule
   expect is_allowed("bo", Role.staff.rank(), db => db.names.put("ann", "Ann"))
 }
 
 test "only its host starts, changes or closes a round" {
-  expect is_allowed("bo", db => db.rounds.put("new", round_by("bo", "new")))
-  expect not is_allowed("bo", db => db.rounds.put("new", round_by("ann", "new")))
-  expect not is_allowed("bo", db => db.rounds.put("open", round_by("bo", "open")))
+  rule = "only its host starts, changes or closes a round"
+  expect is_allowed("bo", db => start(edit db, "bo", ["bo"]))
+  expect broken_by("bo", db => db.rounds.put("new", round_by("ann", "new"))) == rule
+  expect broken_by("bo", db => db.rounds.put("open", round_by("bo", "open"))) == rule
   expect is_allowed("ann", db => close(edit db, "open"))
-  expect not is_allowed("bo", each(0, Role.admin.rank()), db => close(edit db, "open"))
+  expect broken_by("bo", each(0, Role.admin.rank()), db => close(edit db, "open")) == rule
 }
 
 test "a closed round and its players never change" {
-  expect not is_allowed("ann", db => db.rounds.put("closed", round_by("ann", "closed")))
-  expect is_allowed("di", db => db.players.put(("open", "di"), Player {}))
-  expect not is_allowed("di", db => db.players.put(("closed", "di"), Player {}))
-  expect not is_allowed("ann", db => db.players.remove(("closed", "bo")))
+  rule = "a closed round and its players never change"
+  expect broken_by("ann", db => db.rounds.put("closed", round_by("ann", "closed"))) == rule
+  expect is_allowed("di", db => join(edit db, "open", "di", "open"))
+  expect broken_by("di", db => join(edit db, "closed", "di", "closed")) == rule
+  expect broken_by("ann", db => db.players.remove(("closed", "bo"))) == rule
 }
 
 test "a round keeps its limit on attempts" {
+  rule = "a round keeps its limit on attempts"
   more = Round { ..round_by("ann", "open"), attempt_limit: 3 }
-  expect not is_allowed("ann", db => db.rounds.put("open", more))
-  expect not is_allowed("ann", db => db.rounds.remove("open"))
+  expect broken_by("ann", db => db.rounds.put("open", more)) == rule
+  expect broken_by("ann", db => db.rounds.remove("open")) == rule
 }
 
 test "only the host adds or removes someone else, and nobody says that another is done" {
-  expect is_allowed(each("ann", "bo"), db => db.players.remove(("open", "bo")))
-  expect not is_allowed("cy", db => db.players.remove(("open", "bo")))
-  expect not is_allowed("cy", db => db.players.put(("open", "di"), Player {}))
+  rule = "only the host adds or removes someone else, and nobody says that another is done"
+  expect is_allowed("bo", db => db.players.remove(("open", "bo")))
+  expect is_allowed("ann", db => throw_out(edit db, "bo"))
+  expect broken_by("cy", db => db.players.remove(("open", "bo"))) == rule
+  expect broken_by("cy", db => db.players.put(("open", "di"), Player {})) == rule
   expect is_allowed("bo", db => db.players.put(("open", "bo"), Player { is_done: true }))
-  expect not is_allowed("ann", db => db.players.put(("open", "bo"), Player { is_done: true }))
+  expect broken_by("ann", db => db.players.put(("open", "bo"), Player { is_done: true })) == rule
+}
+
+test "a player joins by the invitation, unless the round began with them" {
+  rule = "a player joins by the invitation, unless the round began with them"
+  expect broken_by("di", each(0, Role.admin.rank()), db => join(edit db, "open", "di", none))
+    == rule
+  expect broken_by("di", db => join(edit db, "open", "di", "closed")) == rule
+  expect broken_by("di", db => join(edit db, "nowhere", "di", none)) == rule
+  expect broken_by("ann", db => join(edit db, "open", "di", "open")) == rule
+  expect broken_by("ann", db => start(edit db, "ann", ["ann", "bo"])) == rule
+  expect is_allowed("ann", db => start(edit db, "ann", ["ann", "bo", "cy"], "closed"))
+  expect broken_by("ann", db => start(edit db, "ann", ["ann", "di"], "closed")) == rule
+}
+
+test "a next round follows a closed one that had the same host" {
+  rule = "a next round follows a closed one that had the same host"
+  expect broken_by("bo", db => start(edit db, "bo", ["ann", "bo"], "closed")) == rule
+  expect broken_by("ann", db => start(edit db, "ann", ["ann", "bo"], "open")) == rule
+  relinked = Round { ..round_by("ann", "open"), previous_id: "closed" }
+  expect broken_by("ann", db => db.rounds.put("open", relinked)) == rule
+}
+
+test "a host always plays in their round" {
+  rule = "a host always plays in their round"
+  expect broken_by("ann", db => db.players.remove(("open", "ann"))) == rule
+  expect broken_by("ann", db => start(edit db, "ann", [])) == rule
+  expect broken_by("ann", db => start(edit db, "ann", ["bo", "cy"], "closed")) == rule
+}
+
+test "removing a player replaces the invitation" {
+  rule = "removing a player replaces the invitation"
+  expect broken_by("ann", db => db.players.remove(("open", "bo"))) == rule
 }
 
 test "a round has room for 30 players" {
-  newcomers = each(27, 28)
-  is_let_in = is_allowed("ann", db => {
-    for i in 0..newcomers { db.players.put(("open", "{i}"), Player {}) }
-  })
-
-  expect is_let_in == (newcomers == 27)
+  players = each(29, 30)
+  var before = sample_state()
+  for i in 3..players { join(edit before, "open", "{i}", "open") }
+  broken = broken_in(before, "di", 0, db => join(edit db, "open", "di", "open"))
+  expect broken == if players == 30 { "This round is full." } else { none }
 }
 
 test "a puzzle is posted for good, by a player in an open round" {
+  rule = "a puzzle is posted for good, by a player in an open round"
   expect is_allowed("bo", db => post(edit db, "new", "bo", "open"))
-  expect not is_allowed("bo", db => post(edit db, "new", "cy", "open"))
-  expect not is_allowed("bo", db => post(edit db, "new", "bo", "closed"))
-  expect not is_allowed("di", db => post(edit db, "new", "di", "open"))
-  expect not is_allowed("ann", db => db.puzzles.remove("open"))
+  expect broken_by("bo", db => post(edit db, "new", "cy", "open")) == rule
+  expect broken_by("bo", db => post(edit db, "new", "bo", "closed")) == rule
+  expect broken_by("di", db => post(edit db, "new", "di", "open")) == rule
+  expect broken_by("ann", db => db.puzzles.remove("open")) == rule
   renamed = Puzzle { ..puzzle_by("ann", "open"), title: "Edge" }
-  expect not is_allowed("ann", db => db.puzzles.put("open", renamed))
+  expect broken_by("ann", db => db.puzzles.put("open", renamed)) == rule
 }
 
 test "a puzzle has the holes that its setter's method makes" {
-  expect not is_allowed("bo", db => post(edit db, "new", "bo", "open", column: 1))
-  expect not is_allowed("bo", db => db.puzzles.put("new", puzzle_by("bo", "open")))
+  rule = "a puzzle has the holes that its setter's method makes"
+  expect broken_by("bo", db => post(edit db, "new", "bo", "open", column: 1)) == rule
+  expect broken_by("bo", db => db.puzzles.put("new", puzzle_by("bo", "open"))) == rule
 }
 
 test "nobody sets more than three puzzles in a round" {
   more = each(2, 3)
-  are_posted = is_allowed("ann", db => {
+  broken = broken_by("ann", db => {
     for i in 0..more { post(edit db, "{i}", "ann", "open") }
   })
 
-  expect are_posted == (more == 2)
+  expect broken == if more == 3 { "nobody sets more than their share of puzzles" } else { none }
 }
 
 test "a method is handed in by its own player, in an open round" {
+  rule = "a method is handed in by its own player, in an open round"
   expect is_allowed("cy", db => hand_in(edit db, "open", "cy", [2]))
-  expect not is_allowed("ann", db => hand_in(edit db, "open", "cy", [2]))
-  expect not is_allowed("di", db => hand_in(edit db, "open", "di", [2]))
-  expect not is_allowed("cy", db => hand_in(edit db, "closed", "cy", [2]))
-  expect not is_allowed("cy", db => db.methods.put(("open", "cy"), Private("bo", [punch_at(2)])))
+  expect broken_by("ann", db => hand_in(edit db, "open", "cy", [2])) == rule
+  expect broken_by("di", db => hand_in(edit db, "open", "di", [2])) == rule
+  expect broken_by("cy", db => hand_in(edit db, "closed", "cy", [2])) == rule
+  expect broken_by("cy", db => db.methods.put(("open", "cy"), Private("bo", [punch_at(2)]))) == rule
 }
 
 test "a method is never changed or taken back" {
-  expect not is_allowed("bo", db => hand_in(edit db, "open", "bo", [0]))
-  expect not is_allowed("bo", db => hand_in(edit db, "open", "bo", []))
-  expect not is_allowed("bo", db => db.methods.remove(("open", "bo")))
+  rule = "a method is never changed or taken back"
+  expect broken_by("bo", db => hand_in(edit db, "open", "bo", [0])) == rule
+  expect broken_by("bo", db => hand_in(edit db, "open", "bo", [])) == rule
+
+  // A row that's gone has no owner, which an earlier rule notices first.
+  expect broken_by("bo", db => db.methods.remove(("open", "bo")))
+    == "a method is handed in by its own player, in an open round"
 }
 
 test "nobody attempts their own puzzle, or has too many attempts" {
+  rule = "nobody attempts their own puzzle, or has too many attempts"
   expect is_allowed("bo", db => hand_in(edit db, "open", "bo", [1, 2]))
-  expect not is_allowed("bo", db => hand_in(edit db, "open", "bo", [1, 2, 3]))
-  expect not is_allowed("ann", db => hand_in(edit db, "open", "ann", [0, 1]))
+  expect broken_by("bo", db => hand_in(edit db, "open", "bo", [1, 2, 3])) == rule
+  expect broken_by("ann", db => hand_in(edit db, "open", "ann", [0, 1])) == rule
 }
