@@ -3,6 +3,7 @@ import calls
 import server/backend { Tx, User }
 import ./access
 import ./account
+import ./game_spec { hosts, is_open, plays_in }
 import ./state { Player, State }
 
 // `round_id` is only given to someone who is already in the round.
@@ -20,6 +21,18 @@ export query invitation(user: User, db: State, code: Text) -> Invitation {
 
 // Returns the round's id. A rule refuses this if the round is full.
 export mutation join(user: User, edit db: State, code: Text) -> Text {
+  claim if succeeds {
+    db.rounds.row(result)?.invitation == code and plays_in(db, user.id, result)
+  }
+
+  claim if succeeds {
+    db.players.differs_only_at((old db).players, (result, user.id))
+  }
+
+  claim every id: Text {
+    if (old db).rounds.row(id)?.invitation == code and is_open(old db, id) { succeeds }
+  }
+
   (id, round) = access.invited_round(db, code)
   if access.is_player(db, user, id) { return id }
   if not round.is_open() { fail calls.forbidden("This round has been closed.") }
@@ -28,12 +41,28 @@ export mutation join(user: User, edit db: State, code: Text) -> Text {
 }
 
 export mutation leave(user: User, edit db: State, round_id: Text) {
+  claim succeeds
+    == (plays_in(old db, user.id, round_id)
+      and is_open(old db, round_id)
+      and not hosts(old db, user.id, round_id))
+  claim if succeeds { not plays_in(db, user.id, round_id) }
+
   _ = access.round(db, user, round_id, :leave)
   db.players.remove((round_id, user.id))
 }
 
 // The player knows the invitation link, so that's replaced.
 export mutation remove(user: User, edit db: State, edit tx: Tx, round_id: Text, player_id: Text) {
+  claim succeeds
+    == (hosts(old db, user.id, round_id)
+      and is_open(old db, round_id)
+      and plays_in(old db, player_id, round_id)
+      and player_id != user.id)
+  claim if succeeds { not plays_in(db, player_id, round_id) }
+  claim if succeeds {
+    db.players.differs_only_at((old db).players, (round_id, player_id))
+  }
+
   var round = access.round(db, user, round_id, :host)
   if player_id == round.host_id { fail calls.forbidden("A host can't leave their own round.") }
   if not db.players.has((round_id, player_id)) {
@@ -46,6 +75,9 @@ export mutation remove(user: User, edit db: State, edit tx: Tx, round_id: Text, 
 }
 
 export mutation set_done(user: User, edit db: State, round_id: Text, is_done: Bool) {
+  claim succeeds == (plays_in(old db, user.id, round_id) and is_open(old db, round_id))
+  claim if succeeds { db.players.row((round_id, user.id))?.is_done == is_done }
+
   _ = access.round(db, user, round_id, :play)
   _ = db.players.update((round_id, user.id), player => { player.is_done = is_done })
 }

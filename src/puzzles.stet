@@ -4,9 +4,11 @@ import server/backend { Tx, User }
 import server/private_rows { Private }
 import ../share/method { Method, Step }
 import ../share/paper_color { PaperColor }
+import ../share/paper_spec { is_legal, makes_holes }
 import ../share/pattern { Pattern, SheetSize }
 import ./access
 import ./account
+import ./game_spec { handed_in, is_open, plays_in }
 import ./state { Puzzle, Round, State }
 
 // The server works out the holes itself, so a caller only sends the steps.
@@ -21,6 +23,19 @@ export mutation post(
   design: Design,
   title: state.Title,
 ) -> Text {
+  claim succeeds
+    == (plays_in(old db, user.id, round_id)
+      and is_open(old db, round_id)
+      and (old db).puzzles.rows_with(it => it.round_and_setter, (round_id, user.id)).size() < 3
+      and is_legal(design.size, design.steps))
+  claim if succeeds {
+    db.puzzles.row(result) is some(posted)
+      and (posted.round_id, posted.title, posted.color) == (round_id, title, design.color)
+      and makes_holes(design.size, design.steps, posted.pattern.holes)
+      and handed_in(db, result, user.id) is [only]
+      and only.steps == design.steps
+  }
+
   _ = access.round(db, user, round_id, :play)
   if access.puzzles_left(db, user, round_id) <= 0 {
     fail calls.forbidden("You've set all the puzzles that you can in this round.")

@@ -4,13 +4,23 @@ import unicode
 import server/backend { Tx, User }
 import ./access
 import ./account
+import ./game_spec { hosts, is_open, plays_in }
 import ./state { Player, Round, State }
 
 pub data Settings { title: state.Title, attempt_limit: state.AttemptLimit }
 
+spec fn has_started(db: State, host_id: Str, id: Str, settings: Settings) -> Bool {
+  hosts(db, host_id, id)
+    and is_open(db, id)
+    and db.rounds.row(id)?.title == settings.title
+    and db.rounds.row(id)?.attempt_limit == settings.attempt_limit
+}
+
 // Returns the new round's id.
 export mutation start(user: User, edit db: State, edit tx: Tx, settings: Settings) -> Text {
-  add_round(edit db, edit tx, settings, [user.id], none)
+  claim succeeds and has_started(db, user.id, result, settings)
+
+  add_round(edit db, edit tx, user, settings, [user.id], none)
 }
 
 // Starts a round with a closed one's players, and returns its id. That's only allowed once, so
@@ -22,25 +32,37 @@ export mutation start_next(
   previous_id: Text,
   settings: Settings,
 ) -> Text {
+  claim succeeds
+    == (hosts(old db, user.id, previous_id)
+      and not is_open(old db, previous_id)
+      and every id: Text { (old db).rounds.row(id)?.previous_id != previous_id })
+  claim if succeeds { has_started(db, user.id, result, settings) }
+  claim if succeeds {
+    every id: Text {
+      if plays_in(old db, id, previous_id) { plays_in(db, id, result) }
+    }
+  }
+
   _ = access.round(db, user, previous_id, :start_next)
   if db.next_round_id(previous_id) is not none {
     fail calls.forbidden("The next round has already been started.")
   }
 
   player_ids = db.player_ids(previous_id)
-  add_round(edit db, edit tx, settings, player_ids, previous_id)
+  add_round(edit db, edit tx, user, settings, player_ids, previous_id)
 }
 
 fn add_round(
   edit db: State,
   edit tx: Tx,
+  host: User,
   settings: Settings,
   player_ids: [Text],
   previous_id: Text?,
 ) -> Text {
   Settings { title, attempt_limit } = settings
   (id, invitation) = (tx.new_id(), tx.new_id())
-  db.rounds.insert(id, Round { title, host_id: tx.user_id, attempt_limit, invitation, previous_id })
+  db.rounds.insert(id, Round { title, host_id: host.id, attempt_limit, invitation, previous_id })
   for done, player_id in player_ids {
     invariant every i in 0..done { db.players.row((id, player_ids[i])) is not none }
 
@@ -62,6 +84,14 @@ fn lineup(db: State, round_id: Str) -> Lineup {
 }
 
 export mutation close(user: User, edit db: State, edit tx: Tx, seen: Seen<Lineup>) {
+  spec round_id = seen.value.round_id
+  claim succeeds
+    == (hosts(old db, user.id, round_id)
+      and is_open(old db, round_id)
+      and seen.value.player_count == (old db).players.count_in(:under(round_id))
+      and seen.value.puzzle_count == (old db).puzzles.count_by(it => it.round, round_id))
+  claim if succeeds { not is_open(db, round_id) }
+
   id = seen.value.round_id
   var round = access.round(db, user, id, :host)
   seen.check_unchanged(

@@ -1,0 +1,25 @@
+// The words in which the server's claims are written. None of this runs.
+//
+// These read the rows directly, and call nothing in access.stet, or a slip there would change a
+// claim along with the code.
+import server/private_rows
+import ../share/method { Method }
+import ./state { State }
+
+pub spec fn plays_in(db: State, user_id: Str, round_id: Str) -> Bool {
+  db.rounds.row(round_id) is not none and db.players.row((round_id, user_id)) is not none
+}
+
+pub spec fn hosts(db: State, user_id: Str, round_id: Str) -> Bool {
+  plays_in(db, user_id, round_id) and db.rounds.row(round_id)?.host_id == user_id
+}
+
+pub spec fn is_open(db: State, round_id: Str) -> Bool {
+  db.rounds.row(round_id) is some(round) and round.closed_at is none
+}
+
+// What someone has handed in for a puzzle, in order.
+pub spec fn handed_in(db: State, puzzle_id: Str, user_id: Str) -> List<Method> {
+  sealed = db.methods.row((puzzle_id, user_id)) else return []
+  sealed.read(private_rows.read_as(sealed.owner)) else []
+}
