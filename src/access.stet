@@ -5,6 +5,7 @@ import server/backend { User }
 import server/private_rows
 import ../share/limits { max_puzzles_each }
 import ../share/method { Method }
+import ./game_spec { plays_in }
 import ./state { Puzzle, Round, State }
 
 pub type Action = look | play | leave | host | start_next
@@ -44,6 +45,13 @@ fn not_yours() -> calls.CallError { calls.not_found("That isn't in any of your r
 
 // The rounds that someone plays in, newest first, each with its id.
 pub fn own_rounds(db: State, user: User) -> List<(Text, Round)> {
+  claim every (id, saved) in result { plays_in(db, user.id, id) and db.rounds.row(id) == saved }
+  claim every id: Text {
+    if plays_in(db, user.id, id) {
+      any it in result { it.0 == id }
+    }
+  }
+
   keys = db.players.all_with_key(it => it.user, user.id).reversed().keys()
   keys.map(((id, _)) => (copy id, db.rounds.get(id) else panic("a round is never removed")))
 }

@@ -18,6 +18,10 @@ pub spec fn is_open(db: State, round_id: Str) -> Bool {
   db.rounds.row(round_id) is some(round) and round.closed_at is none
 }
 
+pub spec fn sees_puzzle(db: State, user_id: Str, puzzle_id: Str) -> Bool {
+  db.puzzles.row(puzzle_id) is some(puzzle) and plays_in(db, user_id, puzzle.round_id)
+}
+
 // What someone has handed in for a puzzle, in order.
 pub spec fn handed_in(db: State, puzzle_id: Str, user_id: Str) -> List<Method> {
   sealed = db.methods.row((puzzle_id, user_id)) else return []

@@ -2,6 +2,7 @@
 import server/backend { User }
 import ./access
 import ./account
+import ./game_spec { plays_in }
 import ./puzzles { ShownPuzzle }
 import ./state { Round, State }
 
@@ -18,10 +19,21 @@ pub data RoundCard {
 }
 
 export query my_rounds(user: User, db: State) -> List<RoundCard> {
+  claim succeeds and every id: Text {
+    (any it in result { it.id == id }) == plays_in(db, user.id, id)
+  }
+
+  claim succeeds and every it in result {
+    every puzzle in it.newest_puzzles { db.puzzles.row(puzzle.id)?.round_id == it.id }
+  }
+
   access.own_rounds(db, user).map(((id, round)) => card(db, user, id, round))
 }
 
 pub fn card(db: State, user: User, id: Str, round: Round) -> RoundCard {
+  claim result.id == id
+  claim every puzzle in result.newest_puzzles { db.puzzles.row(puzzle.id)?.round_id == id }
+
   posted = puzzles.all_shown(db, user, id, round).reversed()
   RoundCard {
     id,

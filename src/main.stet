@@ -17,6 +17,7 @@ import ./people
 import ./routes
 import ./secrecy  // so that it is proved
 import ./state { database }
+import ./strangers  // so that it is proved
 
 // Nothing else can look inside a saved method.
 claim never uses private_rows.read_as except [

@@ -8,7 +8,7 @@ import ../share/paper_spec { is_legal, makes_holes }
 import ../share/pattern { Pattern, SheetSize }
 import ./access
 import ./account
-import ./game_spec { handed_in, is_open, plays_in }
+import ./game_spec { handed_in, is_open, plays_in, sees_puzzle }
 import ./state { Puzzle, Round, State }
 
 // The server works out the holes itself, so a caller only sends the steps.
@@ -78,6 +78,17 @@ pub data ShownPuzzle {
 
 // Gives them in the order that they were posted.
 export query list(user: User, db: State, round_id: Text) -> List<ShownPuzzle> {
+  claim succeeds == plays_in(db, user.id, round_id)
+  claim if succeeds {
+    every id: Text {
+      (any it in result { it.id == id }) == (db.puzzles.row(id)?.round_id == round_id)
+    }
+  }
+
+  claim if succeeds {
+    every it in result { db.puzzles.row(it.id)?.pattern == it.pattern }
+  }
+
   all_shown(db, user, round_id, access.round(db, user, round_id, :look))
 }
 
@@ -95,6 +106,10 @@ pub data Desk {
 }
 
 export query desk(user: User, db: State, id: Text) -> Desk {
+  claim succeeds == sees_puzzle(db, user.id, id)
+  claim if succeeds { db.puzzles.row(id)?.pattern == result.puzzle.pattern }
+  claim if succeeds { result.own_methods == handed_in(db, id, user.id) }
+
   (puzzle, round) = access.puzzle(db, user, id, :look)
   Desk {
     puzzle: shown(db, user, id, puzzle, round.attempt_limit),

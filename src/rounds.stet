@@ -121,6 +121,18 @@ pub data ShownRound {
 }
 
 export query show(user: User, db: State, id: Text) -> ShownRound {
+  claim succeeds == plays_in(db, user.id, id)
+  claim if succeeds {
+    result.invitation
+      == if hosts(db, user.id, id) and is_open(db, id) {
+        db.rounds.row(id)?.invitation
+      } else {
+        none
+      }
+  }
+
+  claim if succeeds and result.next_id is some(next) { plays_in(db, user.id, next) }
+
   round = access.round(db, user, id, :look)
   may_host = access.may(user, round, :host)
   next_id = db.next_round_id(id)
