@@ -5,7 +5,7 @@ import server/backend { User }
 import server/private_rows
 import ../share/limits { max_puzzles_each }
 import ../share/method { Method }
-import ./game_spec { plays_in }
+import ./game_spec { author_ids, handed_in, is_revealed_to, plays_in }
 import ./state { Puzzle, Round, State }
 
 pub type Action = look | play | leave | host | start_next
@@ -97,11 +97,28 @@ pub fn revealed_methods(db: State, user: User, puzzle_id: Str) -> List<(Text, Li
       and db.players.row((asked.round_id, user.id)) is not none
       and db.rounds.row(asked.round_id) is some(its_round)
       and its_round.closed_at is not none)
+  claim if is_revealed_to(db, user.id, puzzle_id) {
+    result == author_ids(db, puzzle_id).map(id => (id, handed_in(db, puzzle_id, id)))
+  }
 
   saved = db.puzzles.get(puzzle_id) else return []
   if not (is_player(db, user, saved.round_id) and db.is_closed(saved.round_id)) { return [] }
-  db.methods.all().under(puzzle_id).values().map(sealed => {
+  authors(db, puzzle_id).map(author_id => {
+    sealed = db.methods.get((puzzle_id, author_id)) else panic("it has just been listed")
     methods: List<Method> = sealed.read(private_rows.read_as(sealed.owner)) else []
-    (copy sealed.owner, methods)
+    (copy author_id, methods)
   })
+}
+
+fn authors(db: State, puzzle_id: Str) -> List<Text> {
+  claim result == author_ids(db, puzzle_id)
+
+  keys = db.methods.keys_in(:under(puzzle_id))
+  ids = keys.map(key => key.1)
+  prove every key in keys { key.0 == puzzle_id }
+  prove every i in 1..ids.size { ids[i - 1] < ids[i] }
+  prove every id in ids { author_ids(db, puzzle_id).has(id) }
+  prove every id in author_ids(db, puzzle_id) { ids.has(id) }
+  proof same_members_sorted(ids, author_ids(db, puzzle_id), (a, b) => a < b)
+  ids
 }

@@ -22,6 +22,23 @@ pub spec fn sees_puzzle(db: State, user_id: Str, puzzle_id: Str) -> Bool {
   db.puzzles.row(puzzle_id) is some(puzzle) and plays_in(db, user_id, puzzle.round_id)
 }
 
+pub spec fn is_revealed_to(db: State, user_id: Str, puzzle_id: Str) -> Bool {
+  db.puzzles.row(puzzle_id) is some(puzzle)
+    and plays_in(db, user_id, puzzle.round_id)
+    and not is_open(db, puzzle.round_id)
+}
+
+// Everyone who has handed in a method for a puzzle, each once.
+pub spec fn author_ids(db: State, puzzle_id: Str) -> List<Text> {
+  claim every id: Text {
+    result.has(id) == (db.methods.row((puzzle_id, id)) is not none)
+  }
+
+  claim every i in 1..result.size { result[i - 1] < result[i] }
+
+  db.methods.entries().filter(row => row.0.0 == puzzle_id).map(row => row.0.1)
+}
+
 // What someone has handed in for a puzzle, in order.
 pub spec fn handed_in(db: State, puzzle_id: Str, user_id: Str) -> List<Method> {
   sealed = db.methods.row((puzzle_id, user_id)) else return []

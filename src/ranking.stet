@@ -9,7 +9,17 @@ pub data Entry { author_id: Text, attempt_number: Int?, method: Method }
 // Only a method that matches gets a place.
 pub data Ranked { entry: Entry, place: Int? }
 
-// Lists the matches and then the misses, each by fewest steps.
+// The matches come before the misses, and each go by fewest steps.
+pub spec fn is_best_first(list: [Ranked]) -> Bool {
+  every i in 1..list.size {
+    if (list[i - 1].place is none) == (list[i].place is none) {
+      list[i - 1].entry.method.steps.size <= list[i].entry.method.steps.size
+    } else {
+      list[i].place is none
+    }
+  }
+}
+
 pub fn rank(wanted: Pattern, entries: [Entry]) -> List<Ranked> {
   claim is_permutation(result.map(it => it.entry), entries)
   claim every it in result {
@@ -44,13 +54,7 @@ pub fn rank(wanted: Pattern, entries: [Entry]) -> List<Ranked> {
     }
   }
 
-  claim every i in 1..result.size {
-    if (result[i - 1].place is none) == (result[i].place is none) {
-      result[i - 1].entry.method.steps.size <= result[i].entry.method.steps.size
-    } else {
-      result[i].place is none
-    }
-  }
+  claim is_best_first(result)
 
   in_order = entries.sorted_by(entry => (not entry.method.solves(wanted), entry.method.steps.size))
   in_order.map(entry => Ranked { entry, place: place(entry.method, wanted, entries) })

@@ -1,0 +1,45 @@
+// What a closed round's results have to be, given the saved rows. None of this runs, and it calls
+// none of the code that gathers, ranks or scores methods.
+import ../share/method { Method }
+import ./game_spec { author_ids, handed_in }
+import ./ranking { Entry }
+import ./state { Puzzle, State }
+
+// Every method that's saved for a puzzle. Attempts are numbered, and the setter's method isn't.
+pub spec fn saved_entries(db: State, puzzle_id: Str) -> List<Entry> {
+  // Nobody's attempt goes missing, and nobody is given one that they didn't make.
+  claim every id: Text {
+    if db.puzzles.row(puzzle_id) is not none {
+      every own in handed_in(db, puzzle_id, id) {
+        any it in result { it.author_id == id and it.method == own }
+      }
+    }
+  }
+
+  claim every it in result { handed_in(db, puzzle_id, it.author_id).has(it.method) }
+
+  puzzle = db.puzzles.row(puzzle_id) else return []
+  author_ids(db, puzzle_id).flat_map(id => numbered(puzzle, id, handed_in(db, puzzle_id, id)))
+}
+
+pub spec fn numbered(puzzle: Puzzle, author_id: Str, own: [Method]) -> List<Entry> {
+  claim result.size == own.size
+  claim every i in 0..own.size {
+    result[i].author_id == author_id and result[i].method == own[i]
+  }
+
+  range_list(0, own.size).map(i => Entry {
+    author_id,
+    attempt_number: if author_id == puzzle.setter_id { none } else { i + 1 },
+    method: own[i],
+  })
+}
+
+// A match comes one place behind all the shorter matches, and a miss has no place.
+pub spec fn place_of(db: State, puzzle_id: Str, own: Method) -> Int? {
+  puzzle = try db.puzzles.row(puzzle_id)
+  if own.pattern.holes != puzzle.pattern.holes { return none }
+  1 + saved_entries(db, puzzle_id).count(other => {
+    other.method.pattern.holes == puzzle.pattern.holes and other.method.steps.size < own.steps.size
+  })
+}
