@@ -3,9 +3,9 @@ import server/backend { User }
 import ../share/method { Method }
 import ./access
 import ./account
-import ./game_spec { author_ids, handed_in, is_revealed_to, sees_puzzle }
+import ./game_spec { author_ids, handed_in, is_open, is_revealed_to, plays_in, sees_puzzle }
 import ./ranking { Entry, Ranked }
-import ./results_spec { numbered, place_of, saved_entries }
+import ./results_spec { adds_up, earned, numbered, place_of, saved_entries, took_part }
 import ./standings { Standing }
 import ./state { Puzzle, State }
 
@@ -61,22 +61,63 @@ export query methods(user: User, db: State, puzzle_id: Text) -> List<RevealedMet
 // There are none while the round is open.
 export query final_standings(user: User, db: State, round_id: Text) -> List<Standing> {
   claim if succeeds and not result.is_empty() { db.is_closed(round_id) }
+  claim succeeds == plays_in(db, user.id, round_id)
+
+  // Once the round has closed, everyone who took part is listed once, and nobody else is.
+  claim every id: Text {
+    if succeeds and not is_open(db, round_id) {
+      (any it in result { it.player_id == id }) == took_part(db, id, round_id)
+    }
+  }
+
+  claim if succeeds { result.all_distinct(it => it.player_id) }
+  claim if succeeds {
+    every it in result { adds_up(db, db.puzzles_in(round_id), it) }
+  }
+
+  claim if succeeds { standings.are_placed(result) }
+  claim if succeeds and not is_open(db, round_id) { result.first()?.place == 1 }
 
   if access.round(db, user, round_id, :look).is_open() { return [] }
-  rankings = db.puzzles_in(round_id).map(((id, puzzle)) => ranked_methods(db, user, id, puzzle))
-
-  // Someone who has left may still have methods here.
-  var everyone = Set.of(db.player_ids(round_id))
-  for ranked in rankings {
-    for it in ranked { everyone.add(it.entry.author_id) }
+  puzzles = db.puzzles_in(round_id)
+  rankings = puzzles.map(((id, puzzle)) => ranked_methods(db, user, id, puzzle))
+  ids = everyone(db.player_ids(round_id), rankings)
+  prove every id: Text { ids.has(id) == took_part(db, id, round_id) }
+  prove every id: Text {
+    rankings.map(it => ranking.award(it, id))
+      == puzzles.map(((puzzle_id, _)) => earned(db, puzzle_id, id))
   }
 
-  var all = List<Standing>()
-  for id in everyone {
-    all.push(Standing(id, account.name_of(db, id), rankings.map(it => ranking.award(it, id))))
-  }
-
+  all = ids.map(
+    id => Standing(id, account.name_of(db, id), rankings.map(it => ranking.award(it, id)))
+  )
+  prove every it in all { adds_up(db, puzzles, it) }
+  prove all.all_distinct(it => it.player_id)
+  prove ids.has(user.id)
   standings.placed(all)
+}
+
+// Someone who has left may still have methods here.
+fn everyone(player_ids: [Text], rankings: [List<Ranked>]) -> List<Text> {
+  claim result.all_distinct(id => id)
+  claim every id: Text {
+    result.has(id) == (player_ids.has(id) or any ranked in rankings { has_author(ranked, id) })
+  }
+
+  var ids = Set.of(player_ids)
+  for done, ranked in rankings {
+    invariant every id: Text {
+      ids.has(id) == (player_ids.has(id) or any i in 0..done { has_author(rankings[i], id) })
+    }
+
+    ids.extend(ranked.map(it => copy it.entry.author_id))
+  }
+
+  ids.into_list()
+}
+
+spec fn has_author(ranked: [Ranked], id: Str) -> Bool {
+  any it in ranked { it.entry.author_id == id }
 }
 
 fn ranked_methods(db: State, user: User, puzzle_id: Str, puzzle: Puzzle) -> List<Ranked> {
@@ -84,6 +125,11 @@ fn ranked_methods(db: State, user: User, puzzle_id: Str, puzzle: Puzzle) -> List
   claim is_permutation(result.map(it => it.entry), saved_entries(db, puzzle_id))
   claim every it in result { it.place == place_of(db, puzzle_id, it.entry.method) }
   claim ranking.is_best_first(result)
+  claim every id: Text {
+    has_author(result, id) == not handed_in(db, puzzle_id, id).is_empty()
+  }
+
+  claim every id: Text { ranking.award(result, id) == earned(db, puzzle_id, id) }
 
   by_author = access.revealed_methods(db, user, puzzle_id)
   all = entries(puzzle, by_author)
@@ -94,7 +140,41 @@ fn ranked_methods(db: State, user: User, puzzle_id: Str, puzzle: Puzzle) -> List
     id => numbered(puzzle, id, handed_in(db, puzzle_id, id)),
   )
   prove all == saved_entries(db, puzzle_id)
-  ranking.rank(puzzle.pattern, all)
+  ranked = ranking.rank(puzzle.pattern, all)
+  prove every id: Text {
+    has_author(ranked, id) == not handed_in(db, puzzle_id, id).is_empty()
+      and ranking.award(ranked, id) == earned(db, puzzle_id, id)
+  } by {
+    has_own_methods(db, puzzle_id, ranked, id)
+  }
+
+  ranked
+}
+
+// A ranking of all the saved methods has each person's, and so gives them their award.
+proof fn has_own_methods(db: State, puzzle_id: Str, ranked: [Ranked], id: Text) {
+  require db.puzzles.row(puzzle_id) is not none
+  require is_permutation(ranked.map(it => it.entry), saved_entries(db, puzzle_id))
+  require every it in ranked { it.place == place_of(db, puzzle_id, it.entry.method) }
+  claim has_author(ranked, id) == not handed_in(db, puzzle_id, id).is_empty()
+  claim ranking.award(ranked, id) == earned(db, puzzle_id, id)
+
+  permutation_has_same_items(ranked.map(it => it.entry), saved_entries(db, puzzle_id))
+  prove every saved in saved_entries(db, puzzle_id) {
+    any it in ranked { it.entry == saved }
+  }
+
+  prove every own in handed_in(db, puzzle_id, id) {
+    any it in ranked { it.entry.author_id == id and it.entry.method == own }
+  }
+
+  prove every it in ranked {
+    handed_in(db, puzzle_id, it.entry.author_id).has(it.entry.method)
+  }
+
+  if handed_in(db, puzzle_id, id).first() is some(own) {
+    prove any it in ranked { it.entry.author_id == id and it.entry.method == own }
+  }
 }
 
 fn entries(puzzle: Puzzle, by_author: [(Text, List<Method>)]) -> List<Entry> {

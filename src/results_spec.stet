@@ -1,8 +1,9 @@
 // What a closed round's results have to be, given the saved rows. None of this runs, and it calls
 // none of the code that gathers, ranks or scores methods.
 import ../share/method { Method }
-import ./game_spec { author_ids, handed_in }
-import ./ranking { Entry }
+import ./game_spec { author_ids, handed_in, plays_in }
+import ./ranking { Award, Entry }
+import ./standings { Standing }
 import ./state { Puzzle, State }
 
 // Every method that's saved for a puzzle. Attempts are numbered, and the setter's method isn't.
@@ -42,4 +43,27 @@ pub spec fn place_of(db: State, puzzle_id: Str, own: Method) -> Int? {
   1 + saved_entries(db, puzzle_id).count(other => {
     other.method.pattern.holes == puzzle.pattern.holes and other.method.steps.size < own.steps.size
   })
+}
+
+// A puzzle counts once for each person, by the best of their methods.
+pub spec fn earned(db: State, puzzle_id: Str, user_id: Str) -> Award {
+  own = handed_in(db, puzzle_id, user_id)
+  if any it in own { place_of(db, puzzle_id, it) == 1 } { return :shortest }
+  if any it in own { place_of(db, puzzle_id, it) is not none } { :matched } else { :nothing }
+}
+
+// Someone who has left still counts, if they handed anything in.
+pub spec fn took_part(db: State, user_id: Str, round_id: Str) -> Bool {
+  plays_in(db, user_id, round_id) or any puzzle_id: Text {
+    db.puzzles.row(puzzle_id)?.round_id == round_id
+      and not handed_in(db, puzzle_id, user_id).is_empty()
+  }
+}
+
+pub spec fn adds_up(db: State, puzzles: [(Text, Puzzle)], row: Standing) -> Bool {
+  awards = puzzles.map(((id, _)) => earned(db, id, row.player_id))
+  row.name == (db.names.row(row.player_id) else "")
+    and row.matched == awards.size - awards.count_of(:nothing)
+    and row.shortest == awards.count_of(:shortest)
+    and row.points == 2 * row.matched + row.shortest
 }

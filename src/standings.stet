@@ -31,22 +31,34 @@ pub fn Standing.new(player_id: Str, name: Str, awards: [Award]) -> Standing {
 
 spec fn Standing.without_place(self) -> Standing { Standing { ..self, place: 0 } }
 
+pub spec fn are_placed(rows: [Standing]) -> Bool {
+  is_in_order = every i in 1..rows.size { rows[i - 1].points >= rows[i].points }
+  is_in_order and every it in rows {
+    it.place == 1 + rows.count(other => other.points > it.points)
+  }
+}
+
 // Gives out the places, and puts the most points first.
 pub fn placed(all: [Standing]) -> List<Standing> {
   claim result.size == all.size
 
   // Everyone is listed as often as they came, and only their places have changed.
   claim is_permutation(result.map(it => it.without_place()), all.map(it => it.without_place()))
-  claim every it in result {
-    it.place == 1 + result.count(other => other.points > it.points)
-  }
-
-  claim every i in 1..result.size { result[i - 1].points >= result[i].points }
+  claim if all.all_distinct(it => it.player_id) { result.all_distinct(it => it.player_id) }
+  claim are_placed(result)
 
   // Somebody wins, and nobody is placed behind a player who has no more points than they do.
   claim all.is_empty() or result[0].place == 1
   claim every a in result {
     every b in result { (a.place < b.place) == (a.points > b.points) }
+  }
+
+  prove every a in all {
+    every b in all {
+      if a.points > b.points {
+        all.count(other => other.points > a.points) < all.count(other => other.points > b.points)
+      }
+    }
   }
 
   in_order = all.sorted_by(it => (-it.points, it.name[..]))

@@ -103,6 +103,15 @@ pub fn State.player_ids(self, round_id: Str) -> List<Text> {
 }
 
 pub fn State.puzzles_in(self, round_id: Str) -> List<(Text, Puzzle)> {
+  claim every (id, puzzle) in result { @puzzles.row(id) == puzzle and puzzle.round_id == round_id }
+  claim every id: Text {
+    if @puzzles.row(id)?.round_id == round_id {
+      any it in result { it.0 == id }
+    }
+  }
+
+  claim result.all_distinct(it => it.0)
+
   @puzzles.all_with_key(it => it.round, round_id).to_list()
 }
 
