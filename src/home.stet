@@ -27,14 +27,15 @@ export query my_rounds(user: User, db: State) -> List<RoundCard> {
     every puzzle in it.newest_puzzles { db.puzzles.row(puzzle.id)?.round_id == it.id }
   }
 
-  access.own_rounds(db, user).map(((id, round)) => card(db, user, id, round))
+  access.own_rounds(db, user)
+    .map(((id, round)) => { card(db, id, round, puzzles.all_shown(db, user, id, round)) })
 }
 
-pub fn card(db: State, user: User, id: Str, round: Round) -> RoundCard {
+fn card(db: State, id: Str, round: Round, shown: [ShownPuzzle]) -> RoundCard {
   claim result.id == id
-  claim every puzzle in result.newest_puzzles { db.puzzles.row(puzzle.id)?.round_id == id }
+  claim every puzzle in result.newest_puzzles { shown.has(puzzle) }
 
-  posted = puzzles.all_shown(db, user, id, round).reversed()
+  posted = shown.reversed()
   RoundCard {
     id,
     title: round.title,

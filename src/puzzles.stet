@@ -93,6 +93,8 @@ export query list(user: User, db: State, round_id: Text) -> List<ShownPuzzle> {
 }
 
 pub fn all_shown(db: State, user: User, round_id: Str, round: Round) -> List<ShownPuzzle> {
+  claim result == as_shown(db, user.id, db.puzzles_in(round_id), round.attempt_limit)
+
   db.puzzles_in(round_id).map(((id, puzzle)) => shown(db, user, id, puzzle, round.attempt_limit))
 }
 
@@ -136,9 +138,39 @@ fn shown(db: State, user: User, id: Str, puzzle: Puzzle, attempt_limit: Int) -> 
 }
 
 fn progress(wanted: Pattern, attempts: [Method], attempt_limit: Int) -> Progress {
+  claim result == progress_by(wanted, attempts, attempt_limit)
+
   if attempts.is_empty() { return :untried }
   match method.fewest_steps(attempts, wanted) {
     some(steps) => :solved(steps)
     none => :missed(attempt_limit - attempts.size)
   }
+}
+
+// ## What the claims expect
+
+pub spec fn as_shown(
+  db: State,
+  user_id: Str,
+  posted: [(Text, Puzzle)],
+  attempt_limit: Int,
+) -> List<ShownPuzzle> {
+  posted.map(((id, puzzle)) => ShownPuzzle {
+    id,
+    title: puzzle.title,
+    setter: db.names.row(puzzle.setter_id) else "",
+    color: puzzle.color,
+    pattern: puzzle.pattern,
+    progress: if puzzle.setter_id == user_id {
+      :mine
+    } else {
+      progress_by(puzzle.pattern, handed_in(db, id, user_id), attempt_limit)
+    },
+  })
+}
+
+spec fn progress_by(wanted: Pattern, attempts: [Method], attempt_limit: Int) -> Progress {
+  matches = attempts.filter(it => it.pattern.holes == wanted.holes)
+  if matches.map(it => Int(it.steps.size)).min() is some(fewest) { return :solved(fewest) }
+  if attempts.is_empty() { :untried } else { :missed(attempt_limit - attempts.size) }
 }

@@ -1,4 +1,6 @@
 // What a round's players see once it has closed.
+part results_lemmas
+
 import server/backend { User }
 import ../share/method { Method }
 import ./access
@@ -80,21 +82,53 @@ export query final_standings(user: User, db: State, round_id: Text) -> List<Stan
 
   if access.round(db, user, round_id, :look).is_open() { return [] }
   puzzles = db.puzzles_in(round_id)
-  rankings = puzzles.map(((id, puzzle)) => ranked_methods(db, user, id, puzzle))
+  rankings = rank_each(db, user, puzzles)
+  standings.placed(totals(db, round_id, puzzles, rankings))
+}
+
+fn rank_each(db: State, user: User, puzzles: [(Text, Puzzle)]) -> List<List<Ranked>> {
+  proved require every (id, puzzle) in puzzles {
+    db.puzzles.row(id) == puzzle and is_revealed_to(db, user.id, id)
+  }
+
+  claim result.size == puzzles.size
+  claim every i, ranked in result {
+    ranked == ranking.rank(puzzles[i].1.pattern, saved_entries(db, puzzles[i].0))
+  }
+
+  claim every i, ranked in result { credits_authors(db, puzzles[i].0, ranked) }
+
+  puzzles.map(((id, puzzle)) => ranked_methods(db, user, id, puzzle))
+}
+
+// `rankings` has one for each of the round's puzzles, which only the proofs look at.
+fn totals(
+  db: State,
+  round_id: Str,
+  _puzzles: [(Text, Puzzle)],
+  rankings: [List<Ranked>],
+) -> List<Standing> {
+  proved require every id: Text {
+    (any it in _puzzles { it.0 == id }) == (db.puzzles.row(id)?.round_id == round_id)
+  }
+
+  proved require db.rounds.row(round_id) is not none and rankings.size == _puzzles.size
+  proved require every i, ranked in rankings { credits_authors(db, _puzzles[i].0, ranked) }
+  claim every id: Text {
+    (any it in result { it.player_id == id }) == took_part(db, id, round_id)
+  }
+
+  claim result.all_distinct(it => it.player_id)
+  claim every it in result { adds_up(db, _puzzles, it) }
+
   ids = everyone(db.player_ids(round_id), rankings)
   prove every id: Text { ids.has(id) == took_part(db, id, round_id) }
   prove every id: Text {
     rankings.map(it => ranking.award(it, id))
-      == puzzles.map(((puzzle_id, _)) => earned(db, puzzle_id, id))
+      == _puzzles.map(((puzzle_id, _)) => earned(db, puzzle_id, id))
   }
 
-  all = ids.map(
-    id => Standing(id, account.name_of(db, id), rankings.map(it => ranking.award(it, id)))
-  )
-  prove every it in all { adds_up(db, puzzles, it) }
-  prove all.all_distinct(it => it.player_id)
-  prove ids.has(user.id)
-  standings.placed(all)
+  ids.map(id => Standing(id, account.name_of(db, id), rankings.map(it => ranking.award(it, id))))
 }
 
 // Someone who has left may still have methods here.
@@ -116,20 +150,13 @@ fn everyone(player_ids: [Text], rankings: [List<Ranked>]) -> List<Text> {
   ids.into_list()
 }
 
-spec fn has_author(ranked: [Ranked], id: Str) -> Bool {
-  any it in ranked { it.entry.author_id == id }
-}
-
 fn ranked_methods(db: State, user: User, puzzle_id: Str, puzzle: Puzzle) -> List<Ranked> {
   proved require db.puzzles.row(puzzle_id) == puzzle and is_revealed_to(db, user.id, puzzle_id)
   claim is_permutation(result.map(it => it.entry), saved_entries(db, puzzle_id))
   claim every it in result { it.place == place_of(db, puzzle_id, it.entry.method) }
   claim ranking.is_best_first(result)
-  claim every id: Text {
-    has_author(result, id) == not handed_in(db, puzzle_id, id).is_empty()
-  }
-
-  claim every id: Text { ranking.award(result, id) == earned(db, puzzle_id, id) }
+  claim result == ranking.rank(puzzle.pattern, saved_entries(db, puzzle_id))
+  claim credits_authors(db, puzzle_id, result)
 
   by_author = access.revealed_methods(db, user, puzzle_id)
   all = entries(puzzle, by_author)
@@ -141,40 +168,8 @@ fn ranked_methods(db: State, user: User, puzzle_id: Str, puzzle: Puzzle) -> List
   )
   prove all == saved_entries(db, puzzle_id)
   ranked = ranking.rank(puzzle.pattern, all)
-  prove every id: Text {
-    has_author(ranked, id) == not handed_in(db, puzzle_id, id).is_empty()
-      and ranking.award(ranked, id) == earned(db, puzzle_id, id)
-  } by {
-    has_own_methods(db, puzzle_id, ranked, id)
-  }
-
+  proof ranking_credits_authors(db, puzzle_id, ranked)
   ranked
-}
-
-// A ranking of all the saved methods has each person's, and so gives them their award.
-proof fn has_own_methods(db: State, puzzle_id: Str, ranked: [Ranked], id: Text) {
-  require db.puzzles.row(puzzle_id) is not none
-  require is_permutation(ranked.map(it => it.entry), saved_entries(db, puzzle_id))
-  require every it in ranked { it.place == place_of(db, puzzle_id, it.entry.method) }
-  claim has_author(ranked, id) == not handed_in(db, puzzle_id, id).is_empty()
-  claim ranking.award(ranked, id) == earned(db, puzzle_id, id)
-
-  permutation_has_same_items(ranked.map(it => it.entry), saved_entries(db, puzzle_id))
-  prove every saved in saved_entries(db, puzzle_id) {
-    any it in ranked { it.entry == saved }
-  }
-
-  prove every own in handed_in(db, puzzle_id, id) {
-    any it in ranked { it.entry.author_id == id and it.entry.method == own }
-  }
-
-  prove every it in ranked {
-    handed_in(db, puzzle_id, it.entry.author_id).has(it.entry.method)
-  }
-
-  if handed_in(db, puzzle_id, id).first() is some(own) {
-    prove any it in ranked { it.entry.author_id == id and it.entry.method == own }
-  }
 }
 
 fn entries(puzzle: Puzzle, by_author: [(Text, List<Method>)]) -> List<Entry> {

@@ -1,82 +1,132 @@
 // Proves that methods stay secret until their round closes. Nothing calls these functions, but
 // `stet prove` shows that each returns true for every State and every argument.
 //
-// There's one for each query about the game, so add one along with any new query. The two in
-// results.stet claim instead that they give nothing for a round that's open.
+// Each makes the same call in two States that differ only in what the user may not know, and
+// compares the replies or refusals. Add one along with any new query about the game.
 import server/backend { User }
-import server/private_rows { Private }
-import ../share/method { Method }
+import ./game_spec { author_ids, is_revealed_to }
 import ./home
 import ./players
 import ./puzzles
 import ./results
+import ./results_spec { saved_entries }
 import ./rounds
-import ./state { Round, State }
+import ./state { AttemptLimit, Puzzle, State }
 
-pub data Hidden { puzzle_id: Text, author_id: Text, methods: List<Method> }
+// A table that's added later counts as public.
+spec fn differ_only_in_methods(one: State, other: State) -> Bool {
+  identical(other, State { ..one, methods: other.methods })
+}
+
+// Anyone else may have any methods at all, or none, unless they've been revealed to this user.
+spec fn look_alike(one: State, other: State, user_id: Str) -> Bool {
+  differ_only_in_methods(one, other) and every key: (Text, Text) {
+    if key.1 == user_id or is_revealed_to(one, user_id, key.0) {
+      identical(one.methods.row(key), other.methods.row(key))
+    }
+  }
+}
 
 type Outcome<T, E> = replied(T) | refused(E)
 
-fn outcome<T: Owned, E: Owned>(db: State, query: fn(State) -> T fails E) -> Outcome<T, E> {
-  :replied(query(db) catch failure { return :refused(failure) })
+fn outcome<T: Owned, E: Owned>(call: fn() -> T fails E) -> Outcome<T, E> {
+  :replied(call() catch failure { return :refused(failure) })
 }
 
-// Gives someone else any methods at all, for a puzzle in an open round. That must make no
-// difference to what `query` sends the user, or to how it refuses them.
 fn is_kept<T: Owned, E: Owned>(
-  edit db: State,
+  one: State,
+  other: State,
   user: User,
-  secret: Hidden,
   query: fn(State) -> T fails E,
 ) -> ProofOnly<Bool> {
-  Hidden { puzzle_id, author_id, methods } = secret
-  puzzle = db.puzzles.get(puzzle_id) else return proof_only(true)
-  round = db.rounds.get(puzzle.round_id) else return proof_only(true)
-  if round.closed_at is not none or author_id == user.id { return proof_only(true) }
-
-  before = outcome(db, query)
-  db.methods.put((puzzle_id, author_id), Private(author_id, methods))
-  after = outcome(db, query)
-  proof_only(identical(before, after))
+  (first, second) = (outcome(() => query(one)), outcome(() => query(other)))
+  proof_only(if look_alike(one, other, user.id) { identical(first, second) })
 }
 
-// `home.my_rounds` is a list of these cards. The proof is of a card, and the list is only tested.
-pub fn kept_by_card(
-  edit db: State,
-  user: User,
-  secret: Hidden,
-  id: Text,
-  round: Round,
-) -> ProofOnly<Bool> fails nothing {
+pub fn kept_by_home(one: State, other: State, user: User) -> ProofOnly<Bool> fails nothing {
   claim result
 
-  is_kept(edit db, user, secret, it => home.card(it, user, id, round))
+  proof same_puzzles(one, other, user.id)
+  is_kept(one, other, user, db => home.my_rounds(user, db))
 }
 
-pub fn kept_by_invitation(edit db: State, user: User, secret: Hidden, id: Text) -> ProofOnly<Bool>
+pub fn kept_by_invitation(one: State, other: State, user: User, id: Text) -> ProofOnly<Bool>
     fails nothing {
   claim result
 
-  is_kept(edit db, user, secret, it => players.invitation(user, it, id))
+  is_kept(one, other, user, db => players.invitation(user, db, id))
 }
 
-pub fn kept_by_round(edit db: State, user: User, secret: Hidden, id: Text) -> ProofOnly<Bool>
+pub fn kept_by_round(one: State, other: State, user: User, id: Text) -> ProofOnly<Bool>
     fails nothing {
   claim result
 
-  is_kept(edit db, user, secret, it => rounds.show(user, it, id))
+  is_kept(one, other, user, db => rounds.show(user, db, id))
 }
 
-pub fn kept_by_puzzles(edit db: State, user: User, secret: Hidden, id: Text) -> ProofOnly<Bool>
+pub fn kept_by_puzzles(one: State, other: State, user: User, id: Text) -> ProofOnly<Bool>
     fails nothing {
   claim result
 
-  is_kept(edit db, user, secret, it => puzzles.list(user, it, id))
+  is_kept(one, other, user, db => puzzles.list(user, db, id))
 }
 
-pub fn kept_by_desk(edit db: State, user: User, secret: Hidden, id: Text) -> ProofOnly<Bool>
+pub fn kept_by_desk(one: State, other: State, user: User, id: Text) -> ProofOnly<Bool>
     fails nothing {
   claim result
 
-  is_kept(edit db, user, secret, it => puzzles.desk(user, it, id))
+  is_kept(one, other, user, db => puzzles.desk(user, db, id))
+}
+
+pub fn kept_by_methods(one: State, other: State, user: User, id: Text) -> ProofOnly<Bool>
+    fails nothing {
+  claim result
+
+  proof same_revealed(one, other, user.id)
+  is_kept(one, other, user, db => results.methods(user, db, id))
+}
+
+pub fn kept_by_standings(one: State, other: State, user: User, id: Text) -> ProofOnly<Bool>
+    fails nothing {
+  claim result
+
+  proof same_revealed(one, other, user.id)
+  is_kept(one, other, user, db => results.final_standings(user, db, id))
+}
+
+// ## Lemmas
+
+proof fn same_puzzles(one: State, other: State, user_id: Text) {
+  claim every posted: List<(Text, Puzzle)> {
+    every limit: AttemptLimit {
+      if look_alike(one, other, user_id) {
+        puzzles.as_shown(one, user_id, posted, limit)
+          == puzzles.as_shown(other, user_id, posted, limit)
+      }
+    }
+  }
+}
+
+proof fn same_revealed(one: State, other: State, user_id: Text) {
+  claim every id: Text {
+    if look_alike(one, other, user_id) and is_revealed_to(one, user_id, id) {
+      saved_entries(one, id) == saved_entries(other, id)
+    }
+  } by {
+    same_entries(one, other, id)
+  }
+}
+
+proof fn same_entries(one: State, other: State, id: Text) {
+  require differ_only_in_methods(one, other)
+  require every author: Text {
+    identical(one.methods.row((id, author)), other.methods.row((id, author)))
+  }
+
+  claim saved_entries(one, id) == saved_entries(other, id)
+
+  prove every author in author_ids(one, id) { author_ids(other, id).has(author) }
+  prove every author in author_ids(other, id) { author_ids(one, id).has(author) }
+
+  same_members_sorted(author_ids(one, id), author_ids(other, id), (a, b) => a < b)
 }
