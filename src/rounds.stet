@@ -2,6 +2,7 @@
 import calls { Seen }
 import unicode
 import server/backend { Tx, User }
+import server/store
 import ./access
 import ./account
 import ./game_spec { hosts, is_open, plays_in }
@@ -63,13 +64,21 @@ fn add_round(
   Settings { title, attempt_limit } = settings
   (id, invitation) = (tx.new_id(), tx.new_id())
   db.rounds.insert(id, Round { title, host_id: host.id, attempt_limit, invitation, previous_id })
-  for done, player_id in player_ids {
-    invariant every i in 0..done { db.players.row((id, player_ids[i])) is not none }
-
-    db.players.insert((id, player_id), Player {})
-  }
-
+  add_players(edit db.players, id, player_ids)
   id
+}
+
+// This takes just the one table, so that a proof can tell that its loop reads no secret.
+fn add_players(
+  edit players: store.Table<(Text, Text), Player, store.InMemory, state.PlayerIndexes>,
+  round_id: Str,
+  player_ids: [Text],
+) {
+  for done, player_id in player_ids {
+    invariant every i in 0..done { players.row((round_id, player_ids[i])) is not none }
+
+    players.insert((round_id, player_id), Player {})
+  }
 }
 
 // What a host goes by when they close a round.

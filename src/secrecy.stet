@@ -14,12 +14,12 @@ import ./rounds
 import ./state { AttemptLimit, Puzzle, State }
 
 // A table that's added later counts as public.
-spec fn differ_only_in_methods(one: State, other: State) -> Bool {
+pub spec fn differ_only_in_methods(one: State, other: State) -> Bool {
   identical(other, State { ..one, methods: other.methods })
 }
 
 // Anyone else may have any methods at all, or none, unless they've been revealed to this user.
-spec fn look_alike(one: State, other: State, user_id: Str) -> Bool {
+pub spec fn look_alike(one: State, other: State, user_id: Str) -> Bool {
   differ_only_in_methods(one, other) and every key: (Text, Text) {
     if key.1 == user_id or is_revealed_to(one, user_id, key.0) {
       identical(one.methods.row(key), other.methods.row(key))
@@ -27,9 +27,9 @@ spec fn look_alike(one: State, other: State, user_id: Str) -> Bool {
   }
 }
 
-type Outcome<T, E> = replied(T) | refused(E)
+pub type Outcome<T, E> = replied(T) | refused(E)
 
-fn outcome<T: Owned, E: Owned>(call: fn() -> T fails E) -> Outcome<T, E> {
+pub fn outcome<T: Owned, E: Owned>(call: fn() -> T fails E) -> Outcome<T, E> {
   :replied(call() catch failure { return :refused(failure) })
 }
 
