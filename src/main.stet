@@ -13,7 +13,8 @@ import server/http
 import server/private_rows
 import server/saved_state
 import ./access
-import ./mutation_secrecy  // so that it is proved
+import ./invitation_secrecy  // so that it is proved
+import ./mutation_secrecy    // so that it is proved
 import ./people
 import ./routes
 import ./secrecy  // so that it is proved

@@ -77,7 +77,7 @@ fn add_players(
   for done, player_id in player_ids {
     invariant every i in 0..done { players.row((round_id, player_ids[i])) is not none }
 
-    players.insert((round_id, player_id), Player {})
+    players.insert((round_id, player_id), Player())
   }
 }
 

@@ -40,10 +40,18 @@ pub RoundIndexes is store.Indexes<Text, Round> {
   }
 }
 
-pub data Player {
-  is_done: Bool = false,    // their own word to the host, which says nothing about their attempts
-  joined_by: Text? = none,  // the invitation's code that they gave, for the rules to check
+pub type Player {
+  // This is the player's own word to the host. It says nothing about their attempts.
+  pub is_done: Bool = false,
+
+  // The invitation's code that they gave. It's private, so the rules can check it and no query can
+  // send it.
+  joined_by: Text? = none,
 }
+
+pub Player is store.Row
+
+pub fn Player.new(joined_by: Text? = none) -> Player { Player { joined_by } }
 
 pub data PlayerIndexes { user: store.Index<Text> }
 
