@@ -1,0 +1,244 @@
+// Plays generated games on the real server, and compares every answer with a plain model's. The
+// proofs say nothing of a call that panics, of the rules that are only guarded, or of a restart.
+import server/scenarios { TestClient, kill, start }
+import ../share/method { Step }
+import ./attempts { one_punch }
+import ./closing { close }
+import ./main { play }
+import ./players { code_of, new_party, player_id }
+import ./puzzles { Design, corners_in_3, corners_in_4, posted_by }
+import ./home
+import ./results
+
+with scenarios
+
+// Ann is the host.
+type Who = ann | bo | cy
+
+// The first two make the same holes. With so few, attempts often match, repeat and run out.
+table Way | holes: Str {
+  short   | "corners"
+  long    | "corners"
+  first   | "first square"
+  second  | "second square"
+  illegal | ""
+}
+
+fn Way.steps(self) -> List<Step> {
+  match self {
+    :short => corners_in_3
+    :long => corners_in_4
+    :first => one_punch(0)
+    :second => one_punch(1)
+    :illegal => one_punch(4)
+  }
+}
+
+type Ways = List<Way> where it.size <= 5
+
+type Move =
+  | post(Way)
+  | attempt(puzzle: u8, ways: Ways)
+  | leave
+  | remove(Who)
+  | join
+  | join_by_first_link
+  | crash
+
+type Moves = List<(Who, Move)> where it.size <= 12
+
+// ## The model
+
+data Work { puzzle: Int, author: Who, way: Way }
+
+type Model {
+  players: List<Who> = [:ann, :bo, :cy],
+  puzzles: List<Work> = [Work { puzzle: 0, author: :ann, way: :long }],
+  attempts: List<Work> = [],
+  is_open: Bool = true,
+  has_first_link: Bool = true,
+}
+
+fn Model.may_play(self, who: Who) -> Bool { @is_open and @players.has(who) }
+
+// Each of these returns whether the server should accept the call.
+fn Model.post(edit self, who: Who, way: Way) -> Bool {
+  if not @may_play(who) or way is :illegal or @puzzles.count(it => it.author == who) == 3 {
+    return false
+  }
+
+  @puzzles.push(Work { puzzle: @puzzles.size, author: who, way })
+  true
+}
+
+fn Model.attempt(edit self, work: Work) -> Bool {
+  made = @attempts.count(it => it.puzzle == work.puzzle and it.author == work.author)
+  if not @may_play(work.author) or @puzzles[work.puzzle].author == work.author { return false }
+  if work.way is :illegal or @attempts.has(work) or made == 3 { return false }
+  @attempts.push(work)
+  true
+}
+
+fn Model.take_out(edit self, who: Who) -> Bool {
+  if not @may_play(who) or who is :ann { return false }
+  @players.retain(it => it != who)
+  true
+}
+
+fn Model.join(edit self, who: Who) -> Bool {
+  if @is_open and not @players.has(who) { @players.push(who) }
+  @players.has(who)
+}
+
+fn Model.place(self, work: Work) -> Int? {
+  wanted = @puzzles[work.puzzle].way.holes
+  if work.way.holes != wanted { return none }
+  1 + @revealed(work.puzzle)
+    .count(it => it.way.holes == wanted and it.way.steps().size < work.way.steps().size)
+}
+
+fn Model.revealed(self, puzzle: Int) -> List<Work> {
+  (@puzzles + @attempts).filter(it => it.puzzle == puzzle and not @is_open)
+}
+
+fn Model.points(self, who: Who) -> Int {
+  @puzzles.sum(posted => {
+    best =
+      @revealed(posted.puzzle).filter(it => it.author == who).filter_map(it => @place(it)).min()
+    if best is none { 0 } else if best == 1 { 3 } else { 2 }
+  })
+}
+
+fn Model.standings(self) -> List<(Text, Int)> {
+  if @is_open { return [] }
+  took_part =
+    Who.all.filter(who => @players.has(who) or (@puzzles + @attempts).any(it => it.author == who))
+  took_part.map(who => ("{who.name}", @points(who)))
+}
+
+// ## The server
+
+type Game {
+  clients: List<TestClient>,
+  user_ids: List<Text>,
+  round_id: Text,
+  first_code: Text,
+  latest_code: Text,
+  puzzle_ids: List<Text>,
+  model: Model = Model {},
+}
+
+fn Game.new() -> Game {
+  party = new_party()
+  clients: List<TestClient> = [party.ann, party.bo, party.cy]
+  Game {
+    user_ids: clients.map(client => player_id(client, party.round_id)),
+    clients,
+    round_id: party.round_id,
+    first_code: code_of(party.ann, party.round_id),
+    latest_code: code_of(party.ann, party.round_id),
+    puzzle_ids: [posted_by(party.ann, party.round_id)],
+  }
+}
+
+fn expect_answer(status: Int, is_fair: Bool) {
+  expect if is_fair { status == 200 } else { status is 400 | 403 | 404 }
+}
+
+fn Game.make(edit self, who: Who, move: Move) {
+  (client, host, round_id) = (copy @clients[Int(who)], copy @clients[0], copy @round_id)
+  match move {
+    :post(way) => {
+      design = Design { size: 4, color: :sky, steps: way.steps() }
+      reply = client.post_call(Server.puzzles.post(round_id, design, "Lace"))
+      expect_answer(reply.status(), @model.post(who, way))
+      @puzzle_ids = host.send(Server.puzzles.list(round_id)).map(it => copy it.id)
+    }
+    :attempt(number, ways) => for way in ways {
+      puzzle = Int(number) % @puzzle_ids.size
+      reply = client.post_call(Server.attempts.make(@puzzle_ids[puzzle], way.steps()))
+      expect_answer(reply.status(), @model.attempt(Work { puzzle, author: who, way }))
+    }
+    :leave =>
+      expect_answer(client.post_call(Server.players.leave(round_id)).status(), @model.take_out(who))
+    :remove(other) => {
+      reply = client.post_call(Server.players.remove(round_id, @user_ids[Int(other)]))
+      is_removed = who is :ann and @model.take_out(other)
+      expect_answer(reply.status(), is_removed)
+      if is_removed {
+        @model.has_first_link = false
+        @latest_code = code_of(host, round_id)
+      }
+    }
+    :join => {
+      reply = client.post_call(Server.players.join(@latest_code))
+      expect_answer(reply.status(), @model.join(who))
+    }
+    :join_by_first_link => {
+      reply = client.post_call(Server.players.join(@first_code))
+      expect_answer(reply.status(), @model.has_first_link and @model.join(who))
+    }
+    :crash => {
+      kill()
+      start([])
+    }
+  }
+}
+
+fn Game.expect_same_view(self, who: Who) {
+  client = @clients[Int(who)]
+  cards = client.send(Server.home.my_rounds())
+  if not @model.players.has(who) {
+    expect cards.is_empty()
+    expect client.send(Server.results.methods(@puzzle_ids[0])) fails e and e.kind is :not_found
+    return
+  }
+
+  expect cards.map(it => it.player_count) == [@model.players.size]
+  for puzzle, id in @puzzle_ids {
+    own = (@model.puzzles + @model.attempts).filter(it => it.puzzle == puzzle and it.author == who)
+    expect client.send(Server.puzzles.desk(id)).own_methods.map(it => copy it.steps)
+      == own.map(it => it.way.steps())
+    shown = client.send(Server.results.methods(id))
+      .map(it => (copy it.author, copy it.method.steps, it.place))
+    expected =
+      @model.revealed(puzzle).map(it => ("{it.author.name}", it.way.steps(), @model.place(it)))
+    expect shown.size == expected.size and expected.all(it => shown.has(it))
+  }
+
+  standings = client.send(Server.results.final_standings(@round_id))
+  expect standings.map(it => (copy it.name, it.points)).sorted() == @model.standings()
+}
+
+fn play_game(moves: [(Who, Move)], late_moves: [(Who, Move)]) {
+  play(() => {
+    var game = Game()
+    for (who, move) in moves { game.make(who, move) }
+    for who in Who.all { game.expect_same_view(who) }
+    close(game.clients[0], game.round_id)
+    game.model.is_open = false
+    for (who, move) in late_moves { game.make(who, move) }
+    for who in Who.all { game.expect_same_view(who) }
+  })
+}
+
+test "any game goes as a plain model says" (moves: Moves, late_moves: Moves) {
+  set_time_limit(5m)
+  play_game(moves, late_moves)
+}
+
+test "so does a game that reaches each limit" {
+  play_game(
+    List.filled(4, (Who.cy, Move.post(:first))) + [
+      (:bo, :attempt(0, [:first, :first, :illegal, :long])),
+      (:ann, :remove(:bo)),
+      (:bo, :join_by_first_link),
+      (:bo, :crash),
+      (:bo, :join),
+      (:bo, :attempt(0, [:short, :second])),
+      (:ann, :attempt(1, [:first])),
+      (:cy, :leave),
+    ],
+    [(:cy, :join), (:bo, :join), (:bo, :attempt(1, [:first]))],
+  )
+}
