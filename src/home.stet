@@ -27,8 +27,8 @@ export query my_rounds(user: User, db: State) -> List<RoundCard> {
     every puzzle in it.newest_puzzles { db.puzzles.row(puzzle.id)?.round_id == it.id }
   }
 
-  access.own_rounds(db, user)
-    .map(((id, round)) => { card(db, id, round, puzzles.all_shown(db, user, id, round)) })
+  own = access.own_rounds(db, user)
+  own.map(((id, round)) => card(db, id, round, puzzles.all_shown(db, user, id, round)))
 }
 
 fn card(db: State, id: Str, round: Round, shown: [ShownPuzzle]) -> RoundCard {

@@ -1,6 +1,6 @@
 // Proves that no mutation gives a method away, by its reply, its refusal or what it saves.
 // secrecy.stet then shows that the queries don't. Nothing calls these functions.
-import calls { CallError, Seen }
+import calls { Seen }
 import server/backend { Tx, User }
 import ../share/method { Step }
 import ./attempts
@@ -10,6 +10,7 @@ import ./rounds { Lineup, Settings }
 import ./secrecy { differ_only_in_methods, look_alike, outcome }
 import ./state { State, Title }
 
+// All that a mutation can read or change.
 pub data World { db: State, tx: Tx }
 
 // A player learns nothing by an attempt, even if its steps are the setter's or another player's.

@@ -89,6 +89,10 @@ export query list(user: User, db: State, round_id: Text) -> List<ShownPuzzle> {
     every it in result { db.puzzles.row(it.id)?.pattern == it.pattern }
   }
 
+  claim if succeeds and db.rounds.row(round_id) is some(round) {
+    result == as_shown(db, user.id, db.puzzles_in(round_id), round.attempt_limit)
+  }
+
   all_shown(db, user, round_id, access.round(db, user, round_id, :look))
 }
 
@@ -110,6 +114,12 @@ pub data Desk {
 export query desk(user: User, db: State, id: Text) -> Desk {
   claim succeeds == sees_puzzle(db, user.id, id)
   claim if succeeds { db.puzzles.row(id)?.pattern == result.puzzle.pattern }
+  claim if succeeds {
+    db.puzzles.row(id) is some(saved)
+      and db.rounds.row(saved.round_id)?.attempt_limit == result.attempt_limit
+      and [result.puzzle] == as_shown(db, user.id, [(id, saved)], result.attempt_limit)
+  }
+
   claim if succeeds { result.own_methods == handed_in(db, id, user.id) }
 
   (puzzle, round) = access.puzzle(db, user, id, :look)
