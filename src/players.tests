@@ -1,3 +1,4 @@
+import tasks
 import test_tabs { css, open_tab }
 import server/scenarios { TestClient, becomes_true, wait }
 import ./account { join_by_form, joined }
@@ -100,5 +101,20 @@ test "only the host removes a player, and the host has to stay" {
     expect ann.send(Server.players.remove(round_id, player_id(ann, round_id))) fails e
       and e.kind is :forbidden
     expect ann.send(Server.players.leave(round_id)) fails e and e.kind is :forbidden
+  })
+}
+
+test "a player who races their own removal with the old link ends up outside" {
+  set_time_limit(2m)
+  play(() => {
+    Party { ann, bo, round_id, .. } = new_party()
+    joining = Server.players.join(code_of(ann, round_id))
+    removing = Server.players.remove(round_id, player_id(bo, round_id))
+    replies = simulate(only: [], () => {
+      tasks.map_index(3, i => if i == 1 { ann.post_call(removing) } else { bo.post_call(joining) })
+    })
+
+    expect replies[1].status() == 200 and replies.all(reply => reply.status() is 200 | 404)
+    expect bo.send(Server.rounds.show(round_id)) fails e and e.kind is :not_found
   })
 }
