@@ -17,17 +17,20 @@ The brief is silent on these, so each has an answer for now.
 
 **A round**
 - Only the host closes a round. Once it's closed, nothing in it changes.
+- A player joins by the current invitation, or is carried over from the host's own closed round. The host adds nobody else, and never leaves.
+- A call that these rules allow is accepted.
 - Only its players set puzzles and make attempts, each in their own name.
 - Nobody attempts their own puzzle, or gets more attempts than the round allows, even by leaving and coming back.
 - A puzzle or an attempt is never changed or taken back.
 - A matching method is never ranked below a longer one, and equally long ones share a place.
+- The standings list everyone who took part just once, and somebody comes first.
 
 **Who sees what**
 - A visitor sees the sign-in form and the practice puzzles.
 - Anyone with an account can host a round, or join one by its invitation link. Without the link, they can't tell that it exists.
 - A player sees the round's players, its puzzles' holes, and their own methods.
-- Until the round closes, nobody learns anything else of another's methods or attempts. Then every player sees them all.
-- The host also sees the invitation link, and can remove players. The host sees no secret early.
+- Until the round closes, nobody learns anything else of another's methods or attempts. Then every player sees them all, each under its author's name.
+- Only the host is sent the invitation link, and can remove players. The host sees no secret early.
 - Staff and admins look after accounts. In a round, they're like anyone else.
 
 ## Other rules
