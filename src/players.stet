@@ -11,6 +11,12 @@ pub data Invitation { title: Text, host: Text, is_open: Bool, round_id: Text? }
 
 export query invitation(user: User, db: State, code: Text) -> Invitation {
   claim succeeds == any id: Text { db.rounds.row(id)?.invitation == code }
+  claim if succeeds {
+    any id: Text {
+      db.rounds.row(id) is some(it) and it.invitation == code and it.title == result.title
+    }
+  }
+
   claim if succeeds and result.round_id is some(id) { plays_in(db, user.id, id) }
 
   (id, round) = access.invited_round(db, code)
