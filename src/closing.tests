@@ -58,6 +58,41 @@ test "a round isn't closed over a puzzle or a player that the host hasn't seen" 
   })
 }
 
+test "nor over a newcomer who has taken another's seat, even if they say that they're done" {
+  play(() => {
+    Party { ann, bo, round_id, .. } = new_party()
+    (di, closing) = (joined("di"), Server.rounds.close(lineup_seen_by(ann, round_id)))
+    bo.send(Server.players.leave(round_id))
+    _ = di.send(Server.players.join(code_of(ann, round_id)))
+    di.send(Server.players.set_done(round_id, each(false, true)))
+    expect ann.send(closing) fails e and e.code == "changed_elsewhere"
+  })
+}
+
+test "nor over a player who is no longer done, until the host has been told" with test_tabs {
+  play(() => {
+    Party { ann, bo, cy, round_id } = new_party()
+    bo.send(Server.players.set_done(round_id, true))
+    cy.send(Server.players.set_done(round_id, true))
+    tab = ann.open_tab("/rounds/{round_id}")
+    tab.click("Close the round")
+    expect tab.has_text(css("dialog"), "Nobody else is still playing.")
+    bo.send(Server.players.set_done(round_id, false))
+    wait(5s)
+    tab.click("Close and reveal")
+    expect bo.send(Server.rounds.show(round_id)).is_open
+
+    tab.click("Close the round")
+    expect tab.has_text(css("dialog"), "Still playing: bo.")
+
+    // Someone who finishes meanwhile is no reason to ask again.
+    bo.send(Server.players.set_done(round_id, true))
+    wait(5s)
+    tab.click("Close and reveal")
+    expect tab.is_visible("Closed")
+  })
+}
+
 test "a closed round refuses every change, and says why" {
   play(() => {
     Party { ann, bo, round_id, .. } = new_party()
