@@ -14,6 +14,10 @@ pub spec fn hosts(db: State, user_id: Str, round_id: Str) -> Bool {
   plays_in(db, user_id, round_id) and db.rounds.row(round_id)?.host_id == user_id
 }
 
+pub spec fn is_still_playing(db: State, user_id: Str, round_id: Str) -> Bool {
+  db.players.row((round_id, user_id))?.is_done == false
+}
+
 pub spec fn is_open(db: State, round_id: Str) -> Bool {
   db.rounds.row(round_id) is some(round) and round.closed_at is none
 }

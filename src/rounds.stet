@@ -5,7 +5,7 @@ import server/backend { Tx, User }
 import server/store
 import ./access
 import ./account
-import ./game_spec { hosts, is_open, plays_in }
+import ./game_spec { hosts, is_open, is_still_playing, plays_in }
 import ./state { Player, Round, State }
 
 pub data Settings { title: state.Title, attempt_limit: state.AttemptLimit }
@@ -109,6 +109,25 @@ export mutation close(user: User, edit db: State, edit tx: Tx, seen: Seen<Lineup
   )
   round.closed_at = tx.now
   db.rounds.put(id, round)
+}
+
+// The host looks at the round as it was `earlier`, and anything at all may happen before they close
+// it. Nothing calls this.
+pub fn closing_is_informed(user: User, earlier: State, edit db: State, edit tx: Tx, id: Text) {
+  // Nothing is revealed to a player whom the host hasn't seen.
+  claim every who: Text {
+    if succeeds and plays_in(old db, who, id) { plays_in(earlier, who, id) }
+  }
+
+  // Nobody is cut short whom the host took to be done.
+  claim every who: Text {
+    if succeeds and who != user.id and is_still_playing(old db, who, id) {
+      is_still_playing(earlier, who, id)
+    }
+  }
+
+  shown = show(user, earlier, id)
+  close(user, edit db, edit tx, Seen.of(shown.lineup))
 }
 
 pub data ShownPlayer { key id: Text, name: Text, is_host: Bool, is_me: Bool, is_done: Bool }
