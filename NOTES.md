@@ -44,7 +44,7 @@ The brief is silent on these, so each has an answer for now.
 - After a match, a player may use their other attempts to look for a shorter method.
 - A player can leave an open round, but its host can't. The puzzles and attempts of someone who has left or been removed stay, and are revealed with the rest.
 - Removing a player replaces the invitation link, so that they can't come back by it.
-- Closing is refused once if a puzzle has been posted, or the number of players has changed, since the host looked.
+- Closing is refused once if a puzzle has been posted, the players have changed, or one has gone back to playing, since the host looked.
 - Each puzzle gives 2 points to everyone who has a matching method, the setter too, and 1 more to those who have the shortest. Equal totals share a place.
 - The host of a closed round can start one next round, which begins with the same players.
 - Steps that haven't been handed in, and attempts at the practice puzzles, last only while their screen is open.

@@ -6,18 +6,18 @@ import ./account { joined }
 import ./main { play }
 import ./players { Party, code_of, new_party, player_id }
 import ./puzzles { corners_in_3, posted_by }
-import ./rounds { Lineup, Settings }
+import ./rounds { Settings, ShownRound }
 import ./attempts
 import ./results
 
 with scenarios
 
-pub fn lineup_seen_by(player: TestClient, round_id: Str) -> Seen<Lineup> {
-  Seen.of(player.send(Server.rounds.show(round_id)).lineup)
+fn close_as_shown(host: TestClient, shown: ShownRound) {
+  host.send(Server.rounds.close(Seen.of(shown.lineup), shown.still_playing))
 }
 
 pub fn close(host: TestClient, round_id: Str) {
-  host.send(Server.rounds.close(lineup_seen_by(host, round_id)))
+  close_as_shown(host, host.send(Server.rounds.show(round_id)))
 }
 
 test "the host is told who is still playing, and closes the round" with test_tabs {
@@ -46,14 +46,14 @@ test "only the host can close a round" with test_tabs {
 test "a round isn't closed over a puzzle or a player that the host hasn't seen" {
   play(() => {
     Party { ann, bo, round_id, .. } = new_party()
-    seen = lineup_seen_by(ann, round_id)
+    shown = ann.send(Server.rounds.show(round_id))
     _ = if each(true, false) {
       posted_by(bo, round_id)
     } else {
       joined("di").send(Server.players.join(code_of(ann, round_id)))
     }
 
-    expect ann.send(Server.rounds.close(seen)) fails e and e.code == "changed_elsewhere"
+    expect close_as_shown(ann, shown) fails e and e.code == "changed_elsewhere"
     close(ann, round_id)
   })
 }
@@ -61,11 +61,11 @@ test "a round isn't closed over a puzzle or a player that the host hasn't seen" 
 test "nor over a newcomer who has taken another's seat, even if they say that they're done" {
   play(() => {
     Party { ann, bo, round_id, .. } = new_party()
-    (di, closing) = (joined("di"), Server.rounds.close(lineup_seen_by(ann, round_id)))
+    (di, shown) = (joined("di"), ann.send(Server.rounds.show(round_id)))
     bo.send(Server.players.leave(round_id))
     _ = di.send(Server.players.join(code_of(ann, round_id)))
     di.send(Server.players.set_done(round_id, each(false, true)))
-    expect ann.send(closing) fails e and e.code == "changed_elsewhere"
+    expect close_as_shown(ann, shown) fails e and e.code == "changed_elsewhere"
   })
 }
 
@@ -130,8 +130,9 @@ test "attempts that race the closing are revealed just if they were accepted" {
   play(() => {
     Party { ann, bo, cy, round_id } = new_party()
     id = posted_by(ann, round_id)
-    (closing, attempting) =
-      (Server.rounds.close(lineup_seen_by(ann, round_id)), Server.attempts.make(id, corners_in_3))
+    shown = ann.send(Server.rounds.show(round_id))
+    closing = Server.rounds.close(Seen.of(shown.lineup), shown.still_playing)
+    attempting = Server.attempts.make(id, corners_in_3)
     replies = simulate(only: [], () => tasks.map_index(3, i => match i {
       0 => bo.post_call(attempting)
       1 => ann.post_call(closing)

@@ -127,10 +127,15 @@ pub fn kept_by_close(
   edit other: World,
   user: User,
   seen: Seen<Lineup>,
+  warned_of: List<Text>,
 ) -> ProofOnly<Bool> fails nothing {
   claim result
 
-  ignores_methods(edit one, edit other, (db, tx) => rounds.close(user, edit db, edit tx, seen))
+  ignores_methods(
+    edit one,
+    edit other,
+    (db, tx) => rounds.close(user, edit db, edit tx, seen, warned_of),
+  )
 }
 
 pub fn kept_by_join(edit one: World, edit other: World, user: User, code: Text) -> ProofOnly<Bool>

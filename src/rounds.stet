@@ -82,23 +82,44 @@ fn add_players(
 }
 
 // What a host goes by when they close a round.
-pub data Lineup { round_id: Text, player_count: Int, puzzle_count: Int }
+pub data Lineup { round_id: Text, player_ids: List<Text>, puzzle_count: Int }
 
 fn lineup(db: State, round_id: Str) -> Lineup {
   Lineup {
     round_id,
-    player_count: db.players.count_under(round_id),
+    player_ids: db.player_ids(round_id),
     puzzle_count: db.puzzles.count_by(it => it.round, round_id),
   }
 }
 
-export mutation close(user: User, edit db: State, edit tx: Tx, seen: Seen<Lineup>) {
+fn others_still_playing(db: State, user: User, round_id: Str) -> List<Text> {
+  claim every id: Text {
+    result.has(id) == (id != user.id and is_still_playing(db, id, round_id))
+  }
+
+  db.player_ids(round_id)
+    .filter(id => id != user.id and db.players.get((round_id, id))?.is_done == false)
+}
+
+// `warned_of` is who the host was told are still playing. It isn't part of the lineup, since
+// someone who has finished meanwhile is no reason to refuse.
+export mutation close(
+  user: User,
+  edit db: State,
+  edit tx: Tx,
+  seen: Seen<Lineup>,
+  warned_of: List<Text>,
+) {
   spec round_id = seen.value.round_id
   claim succeeds
     == (hosts(old db, user.id, round_id)
       and is_open(old db, round_id)
-      and seen.value.player_count == (old db).players.count_in(:under(round_id))
-      and seen.value.puzzle_count == (old db).puzzles.count_by(it => it.round, round_id))
+      and seen.value.player_ids == (old db).player_ids(round_id)
+      and seen.value.puzzle_count == (old db).puzzles.count_by(it => it.round, round_id)
+      and every id: Text {
+        if id != user.id and is_still_playing(old db, id, round_id) { warned_of.has(id) }
+      })
+
   claim if succeeds { not is_open(db, round_id) }
 
   id = seen.value.round_id
@@ -107,6 +128,10 @@ export mutation close(user: User, edit db: State, edit tx: Tx, seen: Seen<Lineup
     lineup(db, id),
     message: "The puzzles or players have changed since you looked.",
   )
+  if not others_still_playing(db, user, id).all(it => warned_of.has(it)) {
+    fail calls.invalid("Someone has gone back to playing since you looked.")
+  }
+
   round.closed_at = tx.now
   db.rounds.put(id, round)
 }
@@ -127,7 +152,7 @@ pub fn closing_is_informed(user: User, earlier: State, edit db: State, edit tx: 
   }
 
   shown = show(user, earlier, id)
-  close(user, edit db, edit tx, Seen.of(shown.lineup))
+  close(user, edit db, edit tx, Seen.of(shown.lineup), shown.still_playing)
 }
 
 pub data ShownPlayer { key id: Text, name: Text, is_host: Bool, is_me: Bool, is_done: Bool }
@@ -140,7 +165,8 @@ pub data ShownRound {
   is_open: Bool,
   lineup: Lineup,
   players: List<ShownPlayer>,
-  puzzles_left: Int,  // for this player to set
+  still_playing: List<Text>,  // the ids of the others who aren't done
+  puzzles_left: Int,          // for this player to set
   may_host: Bool,
   may_leave: Bool,
   may_start_next: Bool,
@@ -172,6 +198,7 @@ export query show(user: User, db: State, id: Text) -> ShownRound {
     is_open: round.is_open(),
     lineup: lineup(db, id),
     players: shown_players(db, user, id, round),
+    still_playing: others_still_playing(db, user, id),
     puzzles_left: if round.is_open() { access.puzzles_left(db, user, id) } else { 0 },
     may_host,
     may_leave: access.may(user, round, :leave),

@@ -73,7 +73,8 @@ def play():
 
     with ThreadPoolExecutor(len(players)) as pool:
         list(pool.map(lambda player: use_every_attempt(player, round_id), players))
-    host.call("rounds/close", seen=host.call("rounds/show", id=round_id)["lineup"])
+    shown = host.call("rounds/show", id=round_id)
+    host.call("rounds/close", seen=shown["lineup"], warned_of=shown["still_playing"])
 
     started = time.monotonic()
     standings = host.call("results/final_standings", round_id=round_id)
