@@ -83,6 +83,18 @@ test "a player who is removed loses the round, and their link stops working" wit
   })
 }
 
+test "a player can't dodge their removal by leaving first" with test_tabs {
+  play(() => {
+    Party { ann, bo, round_id, .. } = new_party()
+    (tab, old_code) = (ann.open_tab("/rounds/{round_id}"), code_of(ann, round_id))
+    tab.click("Remove bo")
+    bo.send(Server.players.leave(round_id))
+    wait(each(0s, 5s))
+    tab.click("Remove")
+    expect bo.send(Server.players.join(old_code)) fails e and e.kind is :not_found
+  })
+}
+
 test "a player leaves, and goes back to their rounds" with test_tabs {
   play(() => {
     Party { bo, round_id, .. } = new_party()
