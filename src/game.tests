@@ -79,9 +79,17 @@ fn Model.attempt(edit self, work: Work) -> Bool {
   true
 }
 
-fn Model.take_out(edit self, who: Who) -> Bool {
+fn Model.leave(edit self, who: Who) -> Bool {
   if not @may_play(who) or who is :ann { return false }
   @players.retain(it => it != who)
+  true
+}
+
+// Wherever they are by now, they end up outside, with a link that doesn't work.
+fn Model.remove(edit self, who: Who) -> Bool {
+  if not @is_open or who is :ann { return false }
+  @players.retain(it => it != who)
+  @has_first_link = false
   true
 }
 
@@ -160,15 +168,12 @@ fn Game.make(edit self, who: Who, move: Move) {
       expect_answer(reply.status(), @model.attempt(Work { puzzle, author: who, way }))
     }
     :leave =>
-      expect_answer(client.post_call(Server.players.leave(round_id)).status(), @model.take_out(who))
+      expect_answer(client.post_call(Server.players.leave(round_id)).status(), @model.leave(who))
     :remove(other) => {
       reply = client.post_call(Server.players.remove(round_id, @user_ids[Int(other)]))
-      is_removed = who is :ann and @model.take_out(other)
+      is_removed = who is :ann and @model.remove(other)
       expect_answer(reply.status(), is_removed)
-      if is_removed {
-        @model.has_first_link = false
-        @latest_code = code_of(host, round_id)
-      }
+      if is_removed { @latest_code = code_of(host, round_id) }
     }
     :join => {
       reply = client.post_call(Server.players.join(@latest_code))

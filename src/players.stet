@@ -62,11 +62,9 @@ export mutation leave(user: User, edit db: State, round_id: Text) {
 
 // The player knows the invitation link, so that's replaced.
 export mutation remove(user: User, edit db: State, edit tx: Tx, round_id: Text, player_id: Text) {
+  // Nothing that anyone but the host does can get this refused.
   claim succeeds
-    == (hosts(old db, user.id, round_id)
-      and is_open(old db, round_id)
-      and plays_in(old db, player_id, round_id)
-      and player_id != user.id)
+    == (hosts(old db, user.id, round_id) and is_open(old db, round_id) and player_id != user.id)
   claim if succeeds { not plays_in(db, player_id, round_id) }
   claim if succeeds {
     db.players.differs_only_at((old db).players, (round_id, player_id))
