@@ -60,7 +60,7 @@ export mutation leave(user: User, edit db: State, round_id: Text) {
   db.players.remove((round_id, user.id))
 }
 
-// The player knows the invitation link, so that's replaced.
+// The player knows the invitation link, so that's replaced, even if they've just left.
 export mutation remove(user: User, edit db: State, edit tx: Tx, round_id: Text, player_id: Text) {
   // Nothing that anyone but the host does can get this refused.
   claim succeeds
@@ -72,10 +72,6 @@ export mutation remove(user: User, edit db: State, edit tx: Tx, round_id: Text, 
 
   var round = access.round(db, user, round_id, :host)
   if player_id == round.host_id { fail calls.forbidden("A host can't leave their own round.") }
-  if not db.players.has((round_id, player_id)) {
-    fail calls.not_found("They aren't in this round.")
-  }
-
   db.players.remove((round_id, player_id))
   round.invitation = tx.new_id()
   db.rounds.put(round_id, round)

@@ -91,6 +91,7 @@ test "a player can't dodge their removal by leaving first" with test_tabs {
     bo.send(Server.players.leave(round_id))
     wait(each(0s, 5s))
     tab.click("Remove")
+    expect tab.count(css("dialog")) == 0
     expect bo.send(Server.players.join(old_code)) fails e and e.kind is :not_found
   })
 }

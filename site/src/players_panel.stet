@@ -9,30 +9,56 @@ import ../../src/players
 import ../../src/rounds { ShownPlayer, ShownRound }
 
 pub view PlayersPanel(round: ShownRound) {
+  var removing: ShownPlayer? = none
+
   <div class="card stack">
     <h2>"Players"</h2>
     <ul class="players" tabindex="-1">
-      for player in round.players { <PlayerRow round={round} player={player}/> }
+      for player in round.players {
+        <PlayerRow round={round} player={player} on.remove={@removing = player}/>
+      }
     </ul>
     if round.is_open { <DoneSwitch round={round}/> }
     if round.may_leave {
       <button class="ghost small" on.click={await leave(round.id)}>"Leave this round"</button>
     }
   </div>
+  if @removing is some(player) {
+    <RemoveDialog round_id={round.id} player={player} on.close={@removing = none}/>
+  }
 }
 
-view PlayerRow(round: ShownRound, player: ShownPlayer) {
+// A `dialog.confirm` would go when its row did, so a player could dismiss it by leaving.
+view RemoveDialog(round_id: Text, player: ShownPlayer, on.close) {
+  <dialog.AlertDialog aria-label="Remove {player.name}?" on.close={on.close()}>
+    <form
+      on.submit={
+        await Server.players.remove(round_id, player.id)
+        await on.close()
+      }
+    >
+      <hgroup>
+        <h2>"Remove {player.name}?"</h2>
+        <p>
+          "Their puzzles and attempts will stay. The invitation link will be replaced by a new one."
+        </p>
+      </hgroup>
+      <footer>
+        <button type="button" autofocus on.click={on.close()}>"Cancel"</button>
+        <button class="primary danger">"Remove"</button>
+      </footer>
+    </form>
+  </dialog.AlertDialog>
+}
+
+view PlayerRow(round: ShownRound, player: ShownPlayer, on.remove) {
   <li>
     <Avatar name={player.name}/>
     <span class="name">{player.name}</span>
     if player.is_host { <span class="badge">"Host"</span> }
     if player.is_done and round.is_open { <span class="badge success">"Done"</span> }
     if round.may_host and not player.is_host {
-      <button
-        class="ghost icon small"
-        aria-label="Remove {player.name}"
-        on.click={await remove(round.id, player)}
-      >
+      <button class="ghost icon small" aria-label="Remove {player.name}" on.click={on.remove()}>
         <Icon name={icons.x}/>
       </button>
     }
@@ -65,19 +91,6 @@ fn leave(round_id: Text) {
   ) {
     await Server.players.leave(round_id)
     router.push("/")
-  }
-}
-
-fn remove(round_id: Text, player: ShownPlayer) {
-  detail =
-    "Their puzzles and attempts will stay. The invitation link will be replaced by a new one."
-  if await dialog.confirm(
-    "Remove {player.name}?",
-    detail: detail,
-    accept: "Remove",
-    is_destructive: true,
-  ) {
-    await Server.players.remove(round_id, player.id)
   }
 }
 
