@@ -112,7 +112,10 @@ fn set_up_users(name: Str) -> Customer {
   expect signed_out.post("/_calls/sign_out", "").status() == 204
   ((clerk, _), (leaver, leaver_id)) =
     (invited("clerk-{name}", :staff), invited("left-{name}", :staff))
-  friend = joined("friend-{name}")
+  newcomer = joined("friend-{name}")
+  friend = newcomer.with_login(
+    newcomer.post_call(Server.account.change_password("a-password", "a-password"))
+  )
   play_two_rounds(user, friend, leaver, name)
   Customer {
     people: [user, friend],
@@ -128,6 +131,7 @@ fn play_two_rounds(host: TestClient, friend: TestClient, other: TestClient, name
   first = started_by(host, "{name}'s first")
   for guest in [copy friend, copy other] {
     _ = guest.send(Server.players.join(code_of(host, first)))
+    guest.send(Server.players.set_done(first, true))
   }
 
   friend.send(Server.attempts.make(posted_by(host, first, title: "{name}'s old"), corners_in_3))

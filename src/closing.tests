@@ -13,7 +13,7 @@ import ./results
 with scenarios
 
 fn close_as_shown(host: TestClient, shown: ShownRound) {
-  host.send(Server.rounds.close(Seen.of(shown.lineup), shown.still_playing))
+  host.send(Server.rounds.close(Seen.of(shown.lineup), shown.done_ids))
 }
 
 pub fn close(host: TestClient, round_id: Str) {
@@ -131,7 +131,7 @@ test "attempts that race the closing are revealed just if they were accepted" {
     Party { ann, bo, cy, round_id } = new_party()
     id = posted_by(ann, round_id)
     shown = ann.send(Server.rounds.show(round_id))
-    closing = Server.rounds.close(Seen.of(shown.lineup), shown.still_playing)
+    closing = Server.rounds.close(Seen.of(shown.lineup), shown.done_ids)
     attempting = Server.attempts.make(id, corners_in_3)
     replies = simulate(only: [], () => tasks.map_index(3, i => match i {
       0 => bo.post_call(attempting)

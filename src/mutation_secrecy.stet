@@ -127,14 +127,14 @@ pub fn kept_by_close(
   edit other: World,
   user: User,
   seen: Seen<Lineup>,
-  warned_of: List<Text>,
+  done_ids: List<Text>,
 ) -> ProofOnly<Bool> fails nothing {
   claim result
 
   ignores_methods(
     edit one,
     edit other,
-    (db, tx) => rounds.close(user, edit db, edit tx, seen, warned_of),
+    (db, tx) => rounds.close(user, edit db, edit tx, seen, done_ids),
   )
 }
 

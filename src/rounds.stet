@@ -92,23 +92,18 @@ fn lineup(db: State, round_id: Str) -> Lineup {
   }
 }
 
-fn others_still_playing(db: State, user: User, round_id: Str) -> List<Text> {
-  claim every id: Text {
-    result.has(id) == (id != user.id and is_still_playing(db, id, round_id))
-  }
-
-  db.player_ids(round_id)
-    .filter(id => id != user.id and db.players.get((round_id, id))?.is_done == false)
+fn is_playing_on(db: State, player_id: Str, round_id: Str) -> Bool {
+  db.players.get((round_id, player_id)) is some(player) and not player.is_done
 }
 
-// `warned_of` is who the host was told are still playing. It isn't part of the lineup, since
-// someone who has finished meanwhile is no reason to refuse.
+// `done_ids` is who the host was told had finished. It isn't part of the lineup, since someone who
+// finishes meanwhile is no reason to refuse.
 export mutation close(
   user: User,
   edit db: State,
   edit tx: Tx,
   seen: Seen<Lineup>,
-  warned_of: List<Text>,
+  done_ids: List<Text>,
 ) {
   spec round_id = seen.value.round_id
   claim succeeds
@@ -116,9 +111,7 @@ export mutation close(
       and is_open(old db, round_id)
       and seen.value.player_ids == (old db).player_ids(round_id)
       and seen.value.puzzle_count == (old db).puzzles.count_by(it => it.round, round_id)
-      and every id: Text {
-        if id != user.id and is_still_playing(old db, id, round_id) { warned_of.has(id) }
-      })
+      and every id in done_ids { not is_still_playing(old db, id, round_id) })
 
   claim if succeeds { not is_open(db, round_id) }
 
@@ -128,7 +121,7 @@ export mutation close(
     lineup(db, id),
     message: "The puzzles or players have changed since you looked.",
   )
-  if not others_still_playing(db, user, id).all(it => warned_of.has(it)) {
+  if done_ids.any(it => is_playing_on(db, it, id)) {
     fail calls.invalid("Someone has gone back to playing since you looked.")
   }
 
@@ -146,13 +139,11 @@ pub fn closing_is_informed(user: User, earlier: State, edit db: State, edit tx: 
 
   // Nobody is cut short whom the host took to be done.
   claim every who: Text {
-    if succeeds and who != user.id and is_still_playing(old db, who, id) {
-      is_still_playing(earlier, who, id)
-    }
+    if succeeds and is_still_playing(old db, who, id) { is_still_playing(earlier, who, id) }
   }
 
   shown = show(user, earlier, id)
-  close(user, edit db, edit tx, Seen.of(shown.lineup), shown.still_playing)
+  close(user, edit db, edit tx, Seen.of(shown.lineup), shown.done_ids)
 }
 
 pub data ShownPlayer { key id: Text, name: Text, is_host: Bool, is_me: Bool, is_done: Bool }
@@ -165,8 +156,8 @@ pub data ShownRound {
   is_open: Bool,
   lineup: Lineup,
   players: List<ShownPlayer>,
-  still_playing: List<Text>,  // the ids of the others who aren't done
-  puzzles_left: Int,          // for this player to set
+  done_ids: List<Text>,
+  puzzles_left: Int,  // for this player to set
   may_host: Bool,
   may_leave: Bool,
   may_start_next: Bool,
@@ -198,7 +189,7 @@ export query show(user: User, db: State, id: Text) -> ShownRound {
     is_open: round.is_open(),
     lineup: lineup(db, id),
     players: shown_players(db, user, id, round),
-    still_playing: others_still_playing(db, user, id),
+    done_ids: db.player_ids(id).filter(it => not is_playing_on(db, it, id)),
     puzzles_left: if round.is_open() { access.puzzles_left(db, user, id) } else { 0 },
     may_host,
     may_leave: access.may(user, round, :leave),

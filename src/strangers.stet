@@ -56,11 +56,11 @@ pub fn round_is_hidden_from_closing(
   edit db: State,
   edit tx: Tx,
   seen: Seen<Lineup>,
-  warned_of: List<Text>,
+  done_ids: List<Text>,
 ) -> Bool {
   claim plays_in(old db, user.id, seen.value.round_id) or result
 
-  is_not_found(() => rounds.close(user, edit db, edit tx, seen, warned_of))
+  is_not_found(() => rounds.close(user, edit db, edit tx, seen, done_ids))
 }
 
 pub fn puzzle_is_hidden(user: User, edit db: State, id: Text, call: PuzzleCall) -> Bool {

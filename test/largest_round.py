@@ -74,7 +74,7 @@ def play():
     with ThreadPoolExecutor(len(players)) as pool:
         list(pool.map(lambda player: use_every_attempt(player, round_id), players))
     shown = host.call("rounds/show", id=round_id)
-    host.call("rounds/close", seen=shown["lineup"], warned_of=shown["still_playing"])
+    host.call("rounds/close", seen=shown["lineup"], done_ids=shown["done_ids"])
 
     started = time.monotonic()
     standings = host.call("results/final_standings", round_id=round_id)

@@ -12,13 +12,13 @@ pub view CloseButton(round: ShownRound) {
   <button
     on.click={
       // The round may change while the dialog is open, but its words don't.
-      warned_of = copy round.still_playing
+      done_ids = copy round.done_ids
       if await dialog.confirm(
         "Close this round?",
         detail: warning(round),
         accept: "Close and reveal",
       ) {
-        await Server.rounds.close(@decision.seen, warned_of)
+        await Server.rounds.close(@decision.seen, done_ids)
       }
     }
   >
@@ -27,7 +27,7 @@ pub view CloseButton(round: ShownRound) {
 }
 
 fn warning(round: ShownRound) -> Text {
-  busy = round.players.filter(it => round.still_playing.has(it.id)).map(it => it.name)
+  busy = round.players.filter(it => not it.is_done and not it.is_me).map(it => it.name)
   who: Text = if busy.is_empty() {
     "Nobody else is still playing."
   } else {
