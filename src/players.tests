@@ -96,6 +96,20 @@ test "a player can't dodge their removal by leaving first" with test_tabs {
   })
 }
 
+test "the host can shut out someone who never stays long enough to be removed" with test_tabs {
+  play(() => {
+    Party { ann, round_id, .. } = new_party()
+    (mal, old_code) = (joined("mal"), code_of(ann, round_id))
+    mal.send(Server.players.leave(mal.send(Server.players.join(old_code))))
+    tab = ann.open_tab("/rounds/{round_id}")
+    tab.click("Replace the link")
+    tab.click("Replace")
+    expect mal.send(Server.players.join(old_code)) fails e and e.kind is :not_found
+    expect tab.value("Invitation link").ends_with("/join/{code_of(ann, round_id)}")
+    expect tab.texts(css(".players .name")) == ["ann", "bo", "cy"]
+  })
+}
+
 test "a player leaves, and goes back to their rounds" with test_tabs {
   play(() => {
     Party { bo, round_id, .. } = new_party()
