@@ -43,7 +43,7 @@ The brief is silent on these, so each has an answer for now.
 - An illegal method, or one that the player has already tried, is refused and costs no attempt.
 - After a match, a player may use their other attempts to look for a shorter method.
 - A player can leave an open round, but its host can't. The puzzles and attempts of someone who has left or been removed stay, and are revealed with the rest.
-- Removing a player replaces the invitation link, so that they can't come back by it, even if they've just left.
+- Removing a player replaces the invitation link, so that they can't come back by it, even if they've just left. The host can also replace an open round's link at any time.
 - Closing is refused once if a puzzle has been posted, the players have changed, or one has gone back to playing, since the host looked.
 - Each puzzle gives 2 points to everyone who has a matching method, the setter too, and 1 more to those who have the shortest. Equal totals share a place.
 - The host of a closed round can start one next round, which begins with the same players.

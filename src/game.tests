@@ -41,6 +41,7 @@ type Move =
   | attempt(puzzle: u8, ways: Ways)
   | leave
   | remove(Who)
+  | replace_link
   | join
   | join_by_first_link
   | crash
@@ -91,6 +92,11 @@ fn Model.remove(edit self, who: Who) -> Bool {
   @players.retain(it => it != who)
   @has_first_link = false
   true
+}
+
+fn Model.replace_link(edit self) -> Bool {
+  if @is_open { @has_first_link = false }
+  @is_open
 }
 
 fn Model.join(edit self, who: Who) -> Bool {
@@ -174,6 +180,11 @@ fn Game.make(edit self, who: Who, move: Move) {
       is_removed = who is :ann and @model.remove(other)
       expect_answer(reply.status(), is_removed)
       if is_removed { @latest_code = code_of(host, round_id) }
+    }
+    :replace_link => {
+      is_replaced = who is :ann and @model.replace_link()
+      expect_answer(client.post_call(Server.players.replace_link(round_id)).status(), is_replaced)
+      if is_replaced { @latest_code = code_of(host, round_id) }
     }
     :join => {
       reply = client.post_call(Server.players.join(@latest_code))

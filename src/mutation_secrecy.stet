@@ -168,6 +168,21 @@ pub fn kept_by_remove(
   )
 }
 
+pub fn kept_by_replace_link(
+  edit one: World,
+  edit other: World,
+  user: User,
+  id: Text,
+) -> ProofOnly<Bool> fails nothing {
+  claim result
+
+  ignores_methods(
+    edit one,
+    edit other,
+    (db, tx) => players.replace_link(user, edit db, edit tx, id),
+  )
+}
+
 pub fn kept_by_set_done(
   edit one: World,
   edit other: World,

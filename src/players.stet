@@ -70,9 +70,17 @@ export mutation remove(user: User, edit db: State, edit tx: Tx, round_id: Text, 
     db.players.differs_only_at((old db).players, (round_id, player_id))
   }
 
-  var round = access.round(db, user, round_id, :host)
+  round = access.round(db, user, round_id, :host)
   if player_id == round.host_id { fail calls.forbidden("A host can't leave their own round.") }
   db.players.remove((round_id, player_id))
+  replace_link(user, edit db, edit tx, round_id)
+}
+
+// This shuts out whoever has the link and isn't in the round just now.
+export mutation replace_link(user: User, edit db: State, edit tx: Tx, round_id: Text) {
+  claim succeeds == (hosts(old db, user.id, round_id) and is_open(old db, round_id))
+
+  var round = access.round(db, user, round_id, :host)
   round.invitation = tx.new_id()
   db.rounds.put(round_id, round)
 }

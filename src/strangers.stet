@@ -20,6 +20,7 @@ pub type RoundCall =
   | post(Design, Title)
   | leave
   | remove(player_id: Text)
+  | replace_link
   | set_done(Bool)
   | start_next(Settings)
 
@@ -45,6 +46,7 @@ pub fn round_is_hidden(user: User, edit db: State, edit tx: Tx, id: Text, call: 
       is_not_found(() => puzzles.post(user, edit db, edit tx, id, design, title))
     :leave => is_not_found(() => players.leave(user, edit db, id))
     :remove(player_id) => is_not_found(() => players.remove(user, edit db, edit tx, id, player_id))
+    :replace_link => is_not_found(() => players.replace_link(user, edit db, edit tx, id))
     :set_done(is_done) => is_not_found(() => players.set_done(user, edit db, id, is_done))
     :start_next(settings) =>
       is_not_found(() => rounds.start_next(user, edit db, edit tx, id, settings))

@@ -94,7 +94,7 @@ fn leave(round_id: Text) {
   }
 }
 
-pub view InvitationPanel(code: Str) {
+pub view InvitationPanel(round_id: Text, code: Str) {
   // The server draws the first screen, and only the browser knows the site's address.
   var origin = ""
   live link: Text = "{@origin}/join/{code}"
@@ -105,7 +105,15 @@ pub view InvitationPanel(code: Str) {
     <hgroup><h2>"Invite friends"</h2><p>"Anyone who has this link can join."</p></hgroup>
     <input aria-label="Invitation link" readonly value={@link}/>
     <button on.click={await copy_link(@link)}><Icon name={icons.link}/>"Copy the link"</button>
+    <button class="ghost small" on.click={await replace_link(round_id)}>"Replace the link"</button>
   </div>
+}
+
+fn replace_link(round_id: Text) {
+  detail = "The old one will stop working. Everyone who is in the round will stay."
+  if await dialog.confirm("Replace the link?", detail: detail, accept: "Replace") {
+    await Server.players.replace_link(round_id)
+  }
 }
 
 fn copy_link(link: Text) {

@@ -40,7 +40,7 @@ view RoundScreen(id: Text) at "/rounds/{id}" in Layout {
     </div>
     <aside class="stack">
       <PlayersPanel round={@round}/>
-      if @round.invitation is some(code) { <InvitationPanel code={code}/> }
+      if @round.invitation is some(code) { <InvitationPanel round_id={id} code={code}/> }
     </aside>
   </div>
 }
