@@ -9,6 +9,7 @@ import ./puzzles { corners_in_3, posted_by }
 import ./rounds { Settings, ShownRound }
 import ./attempts
 import ./results
+import ./home
 
 with scenarios
 
@@ -176,5 +177,20 @@ test "only the host starts a next round, after closing, and just once" {
     bo.send(Server.players.leave(ann.send(again)))
     expect ann.send(again) fails e and e.message == "The next round has already been started."
     expect bo.send(Server.rounds.show(round_id)).next_id is none
+  })
+}
+
+fn close_and_play_again(host: TestClient, round_id: Str) -> Text {
+  close(host, round_id)
+  host.send(Server.rounds.start_next(round_id, Settings { title: "Rematch", attempt_limit: 2 }))
+}
+
+test "a host can't pile up rounds on someone who joined just one" {
+  play(() => {
+    Party { ann, bo, round_id, .. } = new_party()
+    var latest = round_id
+    for _ in 0..5 { latest = close_and_play_again(ann, latest) }
+    expect bo.send(Server.home.my_rounds()).size == 2
+    expect ann.send(Server.home.my_rounds()).size == 6
   })
 }
