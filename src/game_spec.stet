@@ -22,6 +22,15 @@ pub spec fn is_open(db: State, round_id: Str) -> Bool {
   db.rounds.row(round_id) is some(round) and round.closed_at is none
 }
 
+// Whether a round's player has done something there that only they could do.
+pub spec fn is_willing(db: State, user_id: Str, round_id: Str) -> Bool {
+  player = db.players.row((round_id, user_id)) else return false
+  player.came_by_link() or player.is_done or any puzzle_id: Text {
+    db.puzzles.row(puzzle_id)?.round_id == round_id
+      and db.methods.row((puzzle_id, user_id)) is not none
+  }
+}
+
 pub spec fn sees_puzzle(db: State, user_id: Str, puzzle_id: Str) -> Bool {
   db.puzzles.row(puzzle_id) is some(puzzle) and plays_in(db, user_id, puzzle.round_id)
 }

@@ -45,6 +45,12 @@ pub State is saved_state.Stored {
     )
     proved require kept_invited
 
+    kept_willing = tx.keeps_rule(
+      "a host only carries over someone who chose to play, and can't choose for them",
+      carried_players_were_willing(before, after, tx.user_id),
+    )
+    proved require kept_willing
+
     kept_sequel = tx.keeps_rule(
       "a next round follows a closed one that had the same host",
       next_round_follows_own(before, after),
@@ -139,6 +145,18 @@ fn newcomers_are_invited(before: State, after: State, caller_id: Str) -> Bool {
     started = after.rounds.get(round_id) else return false
     user_id == started.host_id
       or (started.previous_id is some(id) and before.players.has((id, user_id)))
+  })
+}
+
+// Otherwise a host could put any number of rounds on someone's first screen, and close each before
+// they could leave it.
+fn carried_players_were_willing(before: State, after: State, caller_id: Str) -> Bool {
+  after.players.all_changes(before.players, (key, _, new_player) => {
+    (round_id, user_id) = key
+    player = new_player else return true
+    if user_id == caller_id { return true }
+    previous_id = after.rounds.get(round_id)?.previous_id else return false
+    player.joined_by is none and before.chose_to_play(previous_id, user_id)
   })
 }
 

@@ -9,6 +9,7 @@ import ../share/limits { max_players, max_puzzles_each }
 import ../share/method { Method }
 import ../share/paper_color { PaperColor }
 import ../share/pattern { Pattern }
+import ./game_spec
 import ./roles { Role }
 
 // A form shows the message that follows each `where`.
@@ -52,6 +53,8 @@ pub type Player {
 pub Player is store.Row
 
 pub fn Player.new(joined_by: Text? = none) -> Player { Player { joined_by } }
+
+pub fn Player.came_by_link(self) -> Bool { @joined_by is not none }
 
 pub data PlayerIndexes { user: store.Index<Text> }
 
@@ -121,6 +124,16 @@ pub fn State.puzzles_in(self, round_id: Str) -> List<(Text, Puzzle)> {
   claim result.all_distinct(it => it.0)
 
   @puzzles.all_with_key(it => it.round, round_id).to_list()
+}
+
+// This tells who has made an attempt, so it's a secret while the round is open.
+pub fn State.chose_to_play(self, round_id: Str, user_id: Str) -> Bool {
+  claim result == game_spec.is_willing(self, user_id, round_id)
+
+  player = @players.get((round_id, user_id)) else return false
+  player.came_by_link()
+    or player.is_done
+    or @puzzles_in(round_id).any(((id, _)) => @methods.has((id, user_id)))
 }
 
 pub const database = saved_state.Database<State>.new()

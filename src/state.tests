@@ -12,7 +12,7 @@ fn sample_state() -> State {
   var db = State {}
   for round_id in ["open", "closed"] {
     db.rounds.insert(round_id, round_by("ann", round_id))
-    for user_id in ["ann", "bo", "cy"] { db.players.insert((round_id, user_id), Player {}) }
+    for user_id in ["ann", "bo", "cy"] { join(edit db, round_id, user_id, round_id) }
     db.puzzles.insert(round_id, puzzle_by("ann", round_id))
     hand_in(edit db, round_id, "ann", [0])
     hand_in(edit db, round_id, "bo", [1])
@@ -125,6 +125,23 @@ test "a player joins by the invitation, unless the round began with them" {
   expect broken_by("ann", db => start(edit db, "ann", ["ann", "bo"])) == rule
   expect is_allowed("ann", db => start(edit db, "ann", ["ann", "bo", "cy"], "closed"))
   expect broken_by("ann", db => start(edit db, "ann", ["ann", "di"], "closed")) == rule
+}
+
+test "a host only carries over someone who chose to play, and can't choose for them" {
+  rule = "a host only carries over someone who chose to play, and can't choose for them"
+
+  // Neither came by the link, but Bo has made an attempt.
+  var before = sample_state()
+  for user_id in ["bo", "cy"] { join(edit before, "closed", user_id, none) }
+  expect broken_in(before, "ann", 0, db => start(edit db, "ann", ["ann", "bo"], "closed")) is none
+  expect broken_in(before, "ann", 0, db => start(edit db, "ann", ["ann", "cy"], "closed")) == rule
+
+  broken = broken_by("ann", db => {
+    start(edit db, "ann", ["ann"], "closed")
+    join(edit db, "new", "bo", "new")
+  })
+
+  expect broken == rule
 }
 
 test "a next round follows a closed one that had the same host" {
