@@ -18,6 +18,7 @@ The brief is silent on these, so each has an answer for now.
 **A round**
 - Only the host closes a round. Once it's closed, nothing in it changes.
 - A player joins by the current invitation, or is carried over from the host's own closed round. The host adds nobody else, and never leaves.
+- Someone who was carried over, and did nothing in that round, isn't carried over again.
 - A call that these rules allow is accepted.
 - Only its players set puzzles and make attempts, each in their own name.
 - Nobody attempts their own puzzle, or gets more attempts than the round allows, even by leaving and coming back.
@@ -46,5 +47,5 @@ The brief is silent on these, so each has an answer for now.
 - Removing a player replaces the invitation link, so that they can't come back by it, even if they've just left. The host can also replace an open round's link at any time.
 - Closing is refused once if a puzzle has been posted, the players have changed, or one has gone back to playing, since the host looked.
 - Each puzzle gives 2 points to everyone who has a matching method, the setter too, and 1 more to those who have the shortest. Equal totals share a place.
-- The host of a closed round can start one next round, which begins with the same players.
+- The host of a closed round can start one next round, which begins with those who joined the closed one by its link, handed something in or said that they were done.
 - Steps that haven't been handed in, and attempts at the practice puzzles, last only while their screen is open.

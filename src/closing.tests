@@ -194,3 +194,24 @@ test "a host can't pile up rounds on someone who joined just one" {
     expect ann.send(Server.home.my_rounds()).size == 6
   })
 }
+
+type Deed = attempt | post | say_done | join_again
+
+test "doing anything in a round keeps one's seat in the next, and sitting it out doesn't" {
+  play(() => {
+    Party { ann, bo, round_id: first, .. } = new_party()
+    second = close_and_play_again(ann, first)
+    match each(Deed.attempt, Deed.post, Deed.say_done, Deed.join_again) {
+      :attempt => bo.send(Server.attempts.make(posted_by(ann, second), corners_in_3))
+      :post => _ = posted_by(bo, second)
+      :say_done => bo.send(Server.players.set_done(second, true))
+      :join_again => {
+        bo.send(Server.players.leave(second))
+        _ = bo.send(Server.players.join(code_of(ann, second)))
+      }
+    }
+
+    third = close_and_play_again(ann, second)
+    expect ann.send(Server.rounds.show(third)).players.map(it => it.name) == ["ann", "bo"]
+  })
+}

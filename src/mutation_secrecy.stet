@@ -4,6 +4,7 @@ import calls { Seen }
 import server/backend { Tx, User }
 import ../share/method { Step }
 import ./attempts
+import ./game_spec { is_willing }
 import ./players
 import ./puzzles { Design }
 import ./rounds { Lineup, Settings }
@@ -69,6 +70,45 @@ pub fn setters_steps_are_unseen(
   )
 }
 
+// A next round depends on who played in the closed one, but on no method that's still secret.
+pub fn kept_by_start_next(
+  edit one: World,
+  edit other: World,
+  user: User,
+  id: Text,
+  settings: Settings,
+) -> ProofOnly<Bool> fails nothing {
+  proved require agree_if_closed(one.db, other.db, id)
+  claim result
+
+  proof same_carried_over(one.db, other.db, user.id, id)
+  ignores_methods(
+    edit one,
+    edit other,
+    (db, tx) => rounds.start_next(user, edit db, edit tx, id, settings),
+  )
+}
+
+spec fn agree_if_closed(one: State, other: State, round_id: Str) -> Bool {
+  every key: (Text, Text) {
+    if one.is_closed(round_id) and one.puzzles.row(key.0)?.round_id == round_id {
+      identical(one.methods.row(key), other.methods.row(key))
+    }
+  }
+}
+
+proof fn same_carried_over(one: State, other: State, host_id: Text, id: Text) {
+  require agree_if_closed(one, other, id)
+  claim if differ_only_in_methods(one, other) and one.is_closed(id) {
+    rounds.carried_over(one, host_id, id) == rounds.carried_over(other, host_id, id)
+  }
+
+  if differ_only_in_methods(one, other) and one.is_closed(id) {
+    prove one.player_ids(id) == other.player_ids(id)
+    prove every who: Text { is_willing(one, who, id) == is_willing(other, who, id) }
+  }
+}
+
 // ## The other mutations
 // None of these depends on anyone's methods, even the caller's, so none can copy a secret either.
 // Add one along with any new mutation about the game.
@@ -104,22 +144,6 @@ pub fn kept_by_start(
   claim result
 
   ignores_methods(edit one, edit other, (db, tx) => rounds.start(user, edit db, edit tx, settings))
-}
-
-pub fn kept_by_start_next(
-  edit one: World,
-  edit other: World,
-  user: User,
-  id: Text,
-  settings: Settings,
-) -> ProofOnly<Bool> fails nothing {
-  claim result
-
-  ignores_methods(
-    edit one,
-    edit other,
-    (db, tx) => rounds.start_next(user, edit db, edit tx, id, settings),
-  )
 }
 
 pub fn kept_by_close(

@@ -2,11 +2,10 @@
 import calls { Seen }
 import unicode
 import server/backend { Tx, User }
-import server/store
 import ./access
 import ./account
-import ./game_spec { hosts, is_open, is_still_playing, plays_in }
-import ./state { Player, Round, State }
+import ./game_spec { hosts, is_open, is_still_playing, is_willing, plays_in }
+import ./state { Player, Players, Round, State }
 
 pub data Settings { title: state.Title, attempt_limit: state.AttemptLimit }
 
@@ -24,8 +23,8 @@ export mutation start(user: User, edit db: State, edit tx: Tx, settings: Setting
   add_round(edit db, edit tx, user, settings, [user.id], none)
 }
 
-// Starts a round with a closed one's players, and returns its id. That's only allowed once, so
-// someone who leaves the new round can't be brought back again and again.
+// Starts a round with those who chose to play in a closed one, and returns its id. That's only
+// allowed once, so someone who leaves the new round can't be brought back again and again.
 export mutation start_next(
   user: User,
   edit db: State,
@@ -40,7 +39,7 @@ export mutation start_next(
   claim if succeeds { has_started(db, user.id, result, settings) }
   claim if succeeds {
     every id: Text {
-      if plays_in(old db, id, previous_id) { plays_in(db, id, result) }
+      if is_willing(old db, id, previous_id) { plays_in(db, id, result) }
     }
   }
 
@@ -49,8 +48,15 @@ export mutation start_next(
     fail calls.forbidden("The next round has already been started.")
   }
 
-  player_ids = db.player_ids(previous_id)
+  player_ids = carried_over(db, user.id, previous_id)
   add_round(edit db, edit tx, user, settings, player_ids, previous_id)
+}
+
+pub fn carried_over(db: State, host_id: Str, round_id: Str) -> List<Text> {
+  claim result
+    == db.player_ids(round_id).filter(id => id == host_id or is_willing(db, id, round_id))
+
+  db.player_ids(round_id).filter(id => id == host_id or db.chose_to_play(round_id, id))
 }
 
 fn add_round(
@@ -69,11 +75,7 @@ fn add_round(
 }
 
 // This takes just the one table, so that a proof can tell that its loop reads no secret.
-fn add_players(
-  edit players: store.Table<(Text, Text), Player, store.InMemory, state.PlayerIndexes>,
-  round_id: Str,
-  player_ids: [Text],
-) {
+fn add_players(edit players: Players, round_id: Str, player_ids: [Text]) {
   for done, player_id in player_ids {
     invariant every i in 0..done { players.row((round_id, player_ids[i])) is not none }
 
@@ -90,6 +92,14 @@ fn lineup(db: State, round_id: Str) -> Lineup {
     player_ids: db.player_ids(round_id),
     puzzle_count: db.puzzles.count_by(it => it.round, round_id),
   }
+}
+
+fn finished(players: Players, round_id: Str) -> List<Text> {
+  claim every id: Text {
+    result.has(id) == (players.row((round_id, id))?.is_done == true)
+  }
+
+  state.ids_under(players, round_id).filter(id => players.get((round_id, id))?.is_done == true)
 }
 
 fn is_playing_on(db: State, player_id: Str, round_id: Str) -> Bool {
@@ -189,7 +199,7 @@ export query show(user: User, db: State, id: Text) -> ShownRound {
     is_open: round.is_open(),
     lineup: lineup(db, id),
     players: shown_players(db, user, id, round),
-    done_ids: db.player_ids(id).filter(it => not is_playing_on(db, it, id)),
+    done_ids: finished(db.players, id),
     puzzles_left: if round.is_open() { access.puzzles_left(db, user, id) } else { 0 },
     may_host,
     may_leave: access.may(user, round, :leave),

@@ -62,6 +62,8 @@ pub PlayerIndexes is store.Indexes<(Text, Text), Player> {
   fn add_keys(edit self, key: (Text, Text), _player: Player) { @user.add(key.1) }
 }
 
+pub type Players = store.Table<(Text, Text), Player, store.InMemory, PlayerIndexes>
+
 // This is all that the other players may know of a puzzle while its round is open.
 pub data Puzzle {
   round_id: Text,
@@ -109,8 +111,16 @@ pub fn State.next_round_id(self, round_id: Str) -> Text? {
 
 pub fn State.player_ids(self, round_id: Str) -> List<Text> {
   claim every id: Text { result.has(id) == (@players.row((round_id, id)) is not none) }
+  claim result == ids_under(@players, round_id)
 
-  @players.all().under(round_id).keys().map(key => key.1)
+  ids_under(@players, round_id)
+}
+
+// This takes just the one table, so that a proof can tell that it reads no secret.
+pub fn ids_under(players: Players, round_id: Str) -> List<Text> {
+  claim every id: Text { result.has(id) == (players.row((round_id, id)) is not none) }
+
+  players.all().under(round_id).keys().map(key => key.1)
 }
 
 pub fn State.puzzles_in(self, round_id: Str) -> List<(Text, Puzzle)> {

@@ -51,7 +51,7 @@ pub view NextRoundButton(round: ShownRound) {
   if @is_starting {
     <RoundForm
       heading="Play again"
-      note="Everyone in this round will be in the next one."
+      note="Everyone who joined this round or played in it will be in the next one. Anyone else will need its link."
       on.start={
         id = await Server.rounds.start_next(round.id, value)
         router.push("/rounds/{id}")
