@@ -36,6 +36,20 @@ test "an attempt's missing and extra holes are marked, and the next can build on
   })
 }
 
+test "starting from an earlier attempt can be undone" with test_tabs {
+  play(() => {
+    Party { ann, bo, round_id, .. } = new_party()
+    id = posted_by(ann, round_id)
+    bo.send(Server.attempts.make(id, one_punch(0)))
+    tab = bo.open_tab("/puzzles/{id}")
+    take_steps(tab, ["Fold 1 row from the top", "Punch column 4, row 1"])
+    take_steps(tab, ["Attempt 1", "Start from these steps", "Undo"])
+    expect folded_picture(tab) == "222o/1111/1111"
+    tab.click("Redo")
+    expect folded_picture(tab) == "o111/1111/1111/1111"
+  })
+}
+
 test "a method that isn't the setter's counts, and a player's shortest is the one shown"
     with test_tabs {
   play(() => {
