@@ -1,11 +1,12 @@
 // Where a player makes a puzzle, and sees its holes as they go.
 import icons { Icon }
 import router
-import ../../share/method { Step, punch_count }
+import ../../share/method { punch_count }
 import ../../share/paper_color { PaperColor }
 import ../../share/pattern { SheetSize }
 import ../../src/puzzles { Design }
 import ../../src/rounds
+import ./draft { Draft }
 import ./layout { BackLink, Field, Layout }
 import ./open_sheet { OpenSheet }
 import ./stages
@@ -33,7 +34,13 @@ view SetScreen(round_id: Text) at "/rounds/{round_id}/set" in Layout {
 view PuzzleMaker(round_id: Text) {
   var size: SheetSize = 6
   var color = PaperColor.butter
-  var steps = List<Step>()
+  var work = Draft()
+  live steps = @work.steps
+
+  // Undo would bring back steps that might not fit a sheet of another size.
+  fn resize(to: SheetSize) {
+    if to != @size { (@size, @work) = (to, Draft()) }
+  }
 
   <div class="desk">
     <div class="card stack preview">
@@ -44,7 +51,7 @@ view PuzzleMaker(round_id: Text) {
           <button
             aria-pressed={choice == @size}
             disabled={choice != @size and not @steps.is_empty()}
-            on.click={@size = choice}
+            on.click={resize(choice)}
           >
             "{choice} × {choice}"
           </button>
@@ -64,7 +71,7 @@ view PuzzleMaker(round_id: Text) {
         }
       </div>
     </div>
-    <Workbench key={@size} size={@size} color={@color} steps={edit @steps}>
+    <Workbench key={@size} size={@size} color={@color} work={edit @work}>
       <PostForm round_id={round_id} design={Design { size: @size, color: @color, steps: @steps }}/>
     </Workbench>
   </div>

@@ -4,6 +4,7 @@ import ../../share/method { Method, Step, punch_count }
 import ../../share/paper_color { PaperColor }
 import ../../share/pattern { Pattern }
 import ./attempt_views { AttemptDialog, AttemptTile }
+import ./draft { Draft }
 import ./open_sheet { OpenSheet }
 import ./workbench { Workbench }
 
@@ -15,7 +16,8 @@ pub view Solver(
   attempts_left: Int?,
   on.attempt: List<Step>,
 ) {
-  var steps = List<Step>()
+  var work = Draft()
+  live steps = @work.steps
 
   // An attempt is known by its steps, since one from another device may have taken its number.
   var opened: List<Step>? = none
@@ -39,7 +41,7 @@ pub view Solver(
       }
     </div>
     if @may_try {
-      <Workbench size={wanted.size} color={color} steps={edit @steps}>
+      <Workbench size={wanted.size} color={color} work={edit @work}>
         <form on.submit={await unfold()}>
           <button class="primary" disabled={punch_count(@steps) == 0}>
             <Icon name={icons.book_open}/>"Unfold it"
@@ -84,7 +86,7 @@ pub view Solver(
       on.close={@opened = none}
     >
       if @may_try and attempt.steps != @steps {
-        <button on.click={(@steps, @opened) = (attempt.steps, none)}>
+        <button on.click={(@work.steps, @opened) = (attempt.steps, none)}>
           "Start from these steps"
         </button>
       }

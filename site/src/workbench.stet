@@ -1,10 +1,10 @@
 // Where a method is put together, by a setter or a solver. It only ever adds legal steps.
 import icons { Icon }
-import extra/undo
 import widgets/shortcuts
 import ../../share/method { Step, fold_count, max_folds, max_punches, punch_count }
 import ../../share/paper_color { PaperColor }
 import ../../share/pattern { SheetSize }
+import ./draft { Draft }
 import ./folded_sheet { FoldedSheet }
 import ./stages
 
@@ -16,24 +16,24 @@ const commands = [
 ]
 
 // `children` goes below the list of steps, and has the button that hands them in.
-pub view Workbench(size: SheetSize, color: PaperColor, edit steps: List<Step>, children: view()) {
-  var history = undo.History<List<Step>>.new()
+pub view Workbench(size: SheetSize, color: PaperColor, edit work: Draft, children: view()) {
+  live steps = @work.steps
   var listener = shortcuts.Listener()
   var is_animated = false
 
   fn add(step: Step) {
     // A second press may arrive before the sheet has been drawn again.
     _ = method.sheet_after(size, @steps + [step]) catch _ { return }
-    @history.change(edit @steps, it => it.push(step))
+    @work.set(@steps + [step])
     @is_animated = true
   }
 
   fn run(command: Command) {
     @is_animated = false
     match command {
-      :undo => @history.undo(edit @steps)
-      :redo => @history.redo(edit @steps)
-      :clear => @history.change(edit @steps, it => it.clear())
+      :undo => @work.undo()
+      :redo => @work.redo()
+      :clear => @work.set([])
     }
   }
 
@@ -66,7 +66,7 @@ pub view Workbench(size: SheetSize, color: PaperColor, edit steps: List<Step>, c
         <button
           type="button"
           class="small"
-          disabled={not @history.can_undo()}
+          disabled={not @work.can_undo()}
           on.click={run(:undo)}
         >
           <Icon name={icons.undo_2}/>"Undo"
@@ -74,7 +74,7 @@ pub view Workbench(size: SheetSize, color: PaperColor, edit steps: List<Step>, c
         <button
           type="button"
           class="small"
-          disabled={not @history.can_redo()}
+          disabled={not @work.can_redo()}
           on.click={run(:redo)}
         >
           <Icon name={icons.redo_2}/>"Redo"
