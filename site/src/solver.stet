@@ -86,7 +86,12 @@ pub view Solver(
       on.close={@opened = none}
     >
       if @may_try and attempt.steps != @steps {
-        <button on.click={(@work.steps, @opened) = (attempt.steps, none)}>
+        <button
+          on.click={
+            @work.set(attempt.steps)
+            @opened = none
+          }
+        >
           "Start from these steps"
         </button>
       }

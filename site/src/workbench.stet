@@ -63,20 +63,10 @@ pub view Workbench(size: SheetSize, color: PaperColor, edit work: Draft, childre
         </p>
       </hgroup>
       <div class="row tools">
-        <button
-          type="button"
-          class="small"
-          disabled={not @work.can_undo()}
-          on.click={run(:undo)}
-        >
+        <button type="button" class="small" disabled={not @work.can_undo()} on.click={run(:undo)}>
           <Icon name={icons.undo_2}/>"Undo"
         </button>
-        <button
-          type="button"
-          class="small"
-          disabled={not @work.can_redo()}
-          on.click={run(:redo)}
-        >
+        <button type="button" class="small" disabled={not @work.can_redo()} on.click={run(:redo)}>
           <Icon name={icons.redo_2}/>"Redo"
         </button>
         <button type="button" class="small" disabled={@steps.is_empty()} on.click={run(:clear)}>
