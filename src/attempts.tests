@@ -50,6 +50,19 @@ test "starting from an earlier attempt can be undone" with test_tabs {
   })
 }
 
+test "a player is asked before leaving steps that they haven't handed in" with test_tabs {
+  play(() => {
+    Party { ann, bo, round_id, .. } = new_party()
+    tab = bo.open_tab("/puzzles/{posted_by(ann, round_id)}")
+
+    // A test's tab answers no.
+    take_steps(tab, ["Punch column 1, row 1", "Friday folds"])
+    expect tab.texts(css(".steps li")) == ["Punch column 1, row 1"]
+    take_steps(tab, ["Unfold it", "Back to the puzzle", "Friday folds"])
+    expect tab.address() == "/rounds/{round_id}"
+  })
+}
+
 test "a method that isn't the setter's counts, and a player's shortest is the one shown"
     with test_tabs {
   play(() => {

@@ -48,6 +48,17 @@ test "steps can be undone, redone and cleared" {
   })
 }
 
+test "a setter is asked before leaving their steps" {
+  play(() => {
+    tab = new_sheet("4 × 4")
+    take_steps(tab, ["Fold 2 rows from the bottom", "Rounds"])
+    expect folded_picture(tab) == "2222/2222"
+    if each(true, false) { tab.set_allowed(:dialogs, true) } else { tab.click("Clear") }
+    tab.click("Rounds")
+    expect tab.address() == "/"
+  })
+}
+
 test "no step is taken that the server would refuse" {
   play(() => {
     tab = new_sheet("8 × 8")
