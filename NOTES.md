@@ -48,4 +48,4 @@ The brief is silent on these, so each has an answer for now.
 - Closing is refused once if a puzzle has been posted, the players have changed, or one has gone back to playing, since the host looked.
 - Each puzzle gives 2 points to everyone who has a matching method, the setter too, and 1 more to those who have the shortest. Equal totals share a place.
 - The host of a closed round can start one next round, which begins with those who joined the closed one by its link, handed something in or said that they were done.
-- Steps that haven't been handed in, and attempts at the practice puzzles, last only while their screen is open.
+- Steps that haven't been handed in, and attempts at the practice puzzles, last only while their screen is open. The browser asks before a link, Back or a reload would lose such steps.

@@ -41,7 +41,12 @@ pub view Solver(
       }
     </div>
     if @may_try {
-      <Workbench size={wanted.size} color={color} work={edit @work}>
+      <Workbench
+        size={wanted.size}
+        color={color}
+        work={edit @work}
+        is_handed_in={attempts.any(it => it.steps == @steps)}
+      >
         <form on.submit={await unfold()}>
           <button class="primary" disabled={punch_count(@steps) == 0}>
             <Icon name={icons.book_open}/>"Unfold it"

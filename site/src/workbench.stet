@@ -1,5 +1,6 @@
 // Where a method is put together, by a setter or a solver. It only ever adds legal steps.
 import icons { Icon }
+import router
 import widgets/shortcuts
 import ../../share/method { Step, fold_count, max_folds, max_punches, punch_count }
 import ../../share/paper_color { PaperColor }
@@ -16,10 +17,22 @@ const commands = [
 ]
 
 // `children` goes below the list of steps, and has the button that hands them in.
-pub view Workbench(size: SheetSize, color: PaperColor, edit work: Draft, children: view()) {
+pub view Workbench(
+  size: SheetSize,
+  color: PaperColor,
+  edit work: Draft,
+  is_handed_in: Bool = false,
+  children: view(),
+) {
   live steps = @work.steps
   var listener = shortcuts.Listener()
   var is_animated = false
+
+  task ask_before_losing_steps {
+    run while not @steps.is_empty() and not is_handed_in
+
+    await router.ask_before_leaving("Your steps haven't been handed in. Leave and lose them?")
+  }
 
   fn add(step: Step) {
     // A second press may arrive before the sheet has been drawn again.
