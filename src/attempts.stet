@@ -25,6 +25,8 @@ spec fn is_fair(db: State, user_id: Str, puzzle_id: Str, steps: [Step]) -> Bool 
 export mutation make(user: User, edit db: State, puzzle_id: Text, steps: List<Step>) {
   spec earlier = handed_in(old db, puzzle_id, user.id)
   claim succeeds == is_fair(old db, user.id, puzzle_id, steps)
+  claim identical(db, State { ..old db, methods: db.methods })
+  claim db.methods.differs_only_at((old db).methods, (puzzle_id, user.id))
   claim if succeeds {
     handed_in(db, puzzle_id, user.id).last() is some(saved)
       and handed_in(db, puzzle_id, user.id) == earlier + [saved]

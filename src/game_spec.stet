@@ -4,7 +4,7 @@
 // claim along with the code.
 import server/private_rows
 import ../share/method { Method }
-import ./state { State }
+import ./state { Round, State }
 
 pub spec fn plays_in(db: State, user_id: Str, round_id: Str) -> Bool {
   db.rounds.row(round_id) is not none and db.players.row((round_id, user_id)) is not none
@@ -56,4 +56,28 @@ pub spec fn author_ids(db: State, puzzle_id: Str) -> List<Text> {
 pub spec fn handed_in(db: State, puzzle_id: Str, user_id: Str) -> List<Method> {
   sealed = db.methods.row((puzzle_id, user_id)) else return []
   sealed.read(private_rows.read_as(sealed.owner)) else []
+}
+
+// ## What a mutation leaves alone
+// The rules let a host close their round or remove its players in any change at all. So each
+// mutation has to claim for itself that it does no more than it was asked to.
+
+pub spec fn only_seat_changed(before: State, after: State, user_id: Str, round_id: Str) -> Bool {
+  identical(after, State { ..before, players: after.players })
+    and after.players.differs_only_at(before.players, (round_id, user_id))
+}
+
+pub spec fn only_link_changed(before: State, after: State, round_id: Str) -> Bool {
+  after.rounds.differs_only_at(before.rounds, round_id)
+    and before.rounds.row(round_id) is some(was)
+    and after.rounds.row(round_id) is some(now)
+    and now == Round { ..was, invitation: now.invitation }
+}
+
+pub spec fn other_rounds_stay(before: State, after: State, round_id: Str) -> Bool {
+  identical(after, State { ..before, rounds: after.rounds, players: after.players })
+    and after.rounds.differs_only_at(before.rounds, round_id)
+    and every key: (Text, Text) {
+      key.0 == round_id or after.players.row(key) == before.players.row(key)
+    }
 }

@@ -3,7 +3,9 @@ import calls
 import server/backend { Tx, User }
 import ./access
 import ./account
-import ./game_spec { hosts, is_open, plays_in }
+import ./game_spec {
+  hosts, is_open, only_link_changed, only_seat_changed, other_rounds_stay, plays_in,
+}
 import ./state { Player, State }
 
 // `round_id` is only given to someone who is already in the round.
@@ -34,10 +36,7 @@ export mutation join(user: User, edit db: State, code: Text) -> Text {
     db.rounds.row(result)?.invitation == code and plays_in(db, user.id, result)
   }
 
-  claim if succeeds {
-    db.players.differs_only_at((old db).players, (result, user.id))
-  }
-
+  claim if succeeds { only_seat_changed(old db, db, user.id, result) }
   claim every id: Text {
     if (old db).rounds.row(id)?.invitation == code and is_open(old db, id) { succeeds }
   }
@@ -55,6 +54,7 @@ export mutation leave(user: User, edit db: State, round_id: Text) {
       and is_open(old db, round_id)
       and not hosts(old db, user.id, round_id))
   claim if succeeds { not plays_in(db, user.id, round_id) }
+  claim only_seat_changed(old db, db, user.id, round_id)
 
   _ = access.round(db, user, round_id, :leave)
   db.players.remove((round_id, user.id))
@@ -65,7 +65,11 @@ export mutation remove(user: User, edit db: State, edit tx: Tx, round_id: Text, 
   // Nothing that anyone but the host does can get this refused.
   claim succeeds
     == (hosts(old db, user.id, round_id) and is_open(old db, round_id) and player_id != user.id)
-  claim if succeeds { not plays_in(db, player_id, round_id) }
+  claim if succeeds {
+    not plays_in(db, player_id, round_id) and only_link_changed(old db, db, round_id)
+  }
+
+  claim other_rounds_stay(old db, db, round_id)
   claim if succeeds {
     db.players.differs_only_at((old db).players, (round_id, player_id))
   }
@@ -79,6 +83,8 @@ export mutation remove(user: User, edit db: State, edit tx: Tx, round_id: Text, 
 // This shuts out whoever has the link and isn't in the round just now.
 export mutation replace_link(user: User, edit db: State, edit tx: Tx, round_id: Text) {
   claim succeeds == (hosts(old db, user.id, round_id) and is_open(old db, round_id))
+  claim if succeeds { only_link_changed(old db, db, round_id) }
+  claim identical(db, State { ..old db, rounds: db.rounds })
 
   var round = access.round(db, user, round_id, :host)
   round.invitation = tx.new_id()
@@ -88,6 +94,7 @@ export mutation replace_link(user: User, edit db: State, edit tx: Tx, round_id: 
 export mutation set_done(user: User, edit db: State, round_id: Text, is_done: Bool) {
   claim succeeds == (plays_in(old db, user.id, round_id) and is_open(old db, round_id))
   claim if succeeds { db.players.row((round_id, user.id))?.is_done == is_done }
+  claim only_seat_changed(old db, db, user.id, round_id)
 
   _ = access.round(db, user, round_id, :play)
   _ = db.players.update((round_id, user.id), player => { player.is_done = is_done })

@@ -28,6 +28,12 @@ export mutation post(
       and is_open(old db, round_id)
       and (old db).puzzles.rows_with(it => it.round_and_setter, (round_id, user.id)).size() < 3
       and is_legal(design.size, design.steps))
+  claim identical(db, State { ..old db, puzzles: db.puzzles, methods: db.methods })
+  claim if succeeds {
+    db.puzzles.differs_only_at((old db).puzzles, result)
+      and db.methods.differs_only_at((old db).methods, (result, user.id))
+  }
+
   claim if succeeds {
     db.puzzles.row(result) is some(posted)
       and (posted.round_id, posted.title, posted.color) == (round_id, title, design.color)

@@ -4,7 +4,7 @@ import unicode
 import server/backend { Tx, User }
 import ./access
 import ./account
-import ./game_spec { hosts, is_open, is_still_playing, is_willing, plays_in }
+import ./game_spec { hosts, is_open, is_still_playing, is_willing, other_rounds_stay, plays_in }
 import ./state { Player, Players, Round, State }
 
 pub data Settings { title: state.Title, attempt_limit: state.AttemptLimit }
@@ -19,6 +19,7 @@ spec fn has_started(db: State, host_id: Str, id: Str, settings: Settings) -> Boo
 // Returns the new round's id.
 export mutation start(user: User, edit db: State, edit tx: Tx, settings: Settings) -> Text {
   claim succeeds and has_started(db, user.id, result, settings)
+  claim succeeds and other_rounds_stay(old db, db, result)
 
   add_round(edit db, edit tx, user, settings, [user.id], none)
 }
@@ -37,6 +38,7 @@ export mutation start_next(
       and not is_open(old db, previous_id)
       and every id: Text { (old db).rounds.row(id)?.previous_id != previous_id })
   claim if succeeds { has_started(db, user.id, result, settings) }
+  claim if succeeds { other_rounds_stay(old db, db, result) }
   claim if succeeds {
     every id: Text {
       if is_willing(old db, id, previous_id) { plays_in(db, id, result) }
@@ -78,6 +80,9 @@ fn add_round(
 fn add_players(edit players: Players, round_id: Str, player_ids: [Text]) {
   for done, player_id in player_ids {
     invariant every i in 0..done { players.row((round_id, player_ids[i])) is not none }
+    invariant every key: (Text, Text) {
+      key.0 == round_id or players.row(key) == (old players).row(key)
+    }
 
     players.insert((round_id, player_id), Player())
   }
@@ -124,6 +129,8 @@ export mutation close(
       and every id in done_ids { not is_still_playing(old db, id, round_id) })
 
   claim if succeeds { not is_open(db, round_id) }
+  claim db.rounds.differs_only_at((old db).rounds, round_id)
+  claim identical(db, State { ..old db, rounds: db.rounds })
 
   id = seen.value.round_id
   var round = access.round(db, user, id, :host)
@@ -177,6 +184,8 @@ pub data ShownRound {
 
 export query show(user: User, db: State, id: Text) -> ShownRound {
   claim succeeds == plays_in(db, user.id, id)
+  claim if succeeds { result.is_open == is_open(db, id) }
+  claim if succeeds { db.rounds.row(id)?.attempt_limit == result.attempt_limit }
   claim if succeeds {
     result.invitation
       == if hosts(db, user.id, id) and is_open(db, id) {
