@@ -16,6 +16,7 @@ import ./access
 import ./invitation_secrecy  // so that it is proved
 import ./mutation_secrecy    // so that it is proved
 import ./people
+import ./players
 import ./routes
 import ./secrecy  // so that it is proved
 import ./state { database }
@@ -27,6 +28,9 @@ claim never uses private_rows.read_as except [
   access.revealed_methods,
   state.State.rules,
 ]
+
+// A rule can't see where a code came from, so only the mutation that asks for one may present it.
+claim never uses state.Player.invited except [players.join]
 
 fn main() {
   system.private_file_modes()  // so that this machine's other users can't read what it saves

@@ -44,7 +44,7 @@ export mutation join(user: User, edit db: State, code: Text) -> Text {
   (id, round) = access.invited_round(db, code)
   if access.is_player(db, user, id) { return id }
   if not round.is_open() { fail calls.forbidden("This round has been closed.") }
-  db.players.insert((id, user.id), Player(joined_by: code))
+  db.players.insert((id, user.id), Player.invited(code))
   id
 }
 

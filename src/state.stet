@@ -52,7 +52,10 @@ pub type Player {
 
 pub Player is store.Row
 
-pub fn Player.new(joined_by: Text? = none) -> Player { Player { joined_by } }
+pub fn Player.new() -> Player { Player {} }
+
+// A claim in main.stet keeps everything but `players.join` from calling this.
+pub fn Player.invited(code: Text) -> Player { Player { joined_by: code } }
 
 pub fn Player.came_by_link(self) -> Bool { @joined_by is not none }
 
