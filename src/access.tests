@@ -36,6 +36,7 @@ test "only staff can tell what a member's email address is" with scenarios {
       () => admin.post_call(Server.people.invite("Ann", "ann@example.com", :member)),
       () => admin.post_call(Server.people.invite("Ann", "amy@example.com", :member)),
     )
+    _ = posted_by(bo, started_by(bo))
   })
 }
 
@@ -44,6 +45,7 @@ test "nobody else can tell how a puzzle was made, or in how many steps" with sce
   two_worlds.run(
     play,
     worlds => {
+      _ = invited("di")  // so that choosing a password is tried too
       Party { ann, bo, cy, round_id } = new_party()
       _ = worlds.secretly_either(
         owner: bo,
@@ -78,6 +80,7 @@ test "nobody else can tell that an attempt was made, even the host who set the p
   two_worlds.run(
     play,
     worlds => {
+      _ = invited("di")  // so that choosing a password is tried too
       Party { ann, bo, cy, round_id: earlier_id } = new_party()
       _ = posted_by(ann, earlier_id)
       close(ann, earlier_id)
