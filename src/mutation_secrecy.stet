@@ -104,7 +104,6 @@ proof fn same_carried_over(one: State, other: State, host_id: Text, id: Text) {
   }
 
   if differ_only_in_methods(one, other) and one.is_closed(id) {
-    prove one.player_ids(id) == other.player_ids(id)
     prove every who: Text { is_willing(one, who, id) == is_willing(other, who, id) }
   }
 }

@@ -121,7 +121,7 @@ fn totals(
   claim result.all_distinct(it => it.player_id)
   claim every it in result { adds_up(db, _puzzles, it) }
 
-  ids = everyone(db.player_ids(round_id), rankings)
+  ids = everyone(state.player_ids(db.players, round_id), rankings)
   prove every id: Text { ids.has(id) == took_part(db, id, round_id) }
   prove every id: Text {
     rankings.map(it => ranking.award(it, id))

@@ -55,10 +55,11 @@ export mutation start_next(
 }
 
 pub fn carried_over(db: State, host_id: Str, round_id: Str) -> List<Text> {
-  claim result
-    == db.player_ids(round_id).filter(id => id == host_id or is_willing(db, id, round_id))
+  claim result == state.player_ids(db.players, round_id)
+    .filter(id => id == host_id or is_willing(db, id, round_id))
 
-  db.player_ids(round_id).filter(id => id == host_id or db.chose_to_play(round_id, id))
+  state.player_ids(db.players, round_id)
+    .filter(id => id == host_id or db.chose_to_play(round_id, id))
 }
 
 fn add_round(
@@ -94,7 +95,7 @@ pub data Lineup { round_id: Text, player_ids: List<Text>, puzzle_count: Int }
 fn lineup(db: State, round_id: Str) -> Lineup {
   Lineup {
     round_id,
-    player_ids: db.player_ids(round_id),
+    player_ids: state.player_ids(db.players, round_id),
     puzzle_count: db.puzzles.count_by(it => it.round, round_id),
   }
 }
@@ -104,7 +105,7 @@ fn finished(players: Players, round_id: Str) -> List<Text> {
     result.has(id) == (players.row((round_id, id))?.is_done == true)
   }
 
-  state.ids_under(players, round_id).filter(id => players.get((round_id, id))?.is_done == true)
+  state.player_ids(players, round_id).filter(id => players.get((round_id, id))?.is_done == true)
 }
 
 fn is_playing_on(db: State, player_id: Str, round_id: Str) -> Bool {
@@ -124,7 +125,7 @@ export mutation close(
   claim succeeds
     == (hosts(old db, user.id, round_id)
       and is_open(old db, round_id)
-      and seen.value.player_ids == (old db).player_ids(round_id)
+      and seen.value.player_ids == state.player_ids((old db).players, round_id)
       and seen.value.puzzle_count == (old db).puzzles.count_by(it => it.round, round_id)
       and every id in done_ids { not is_still_playing(old db, id, round_id) })
 

@@ -112,15 +112,8 @@ pub fn State.next_round_id(self, round_id: Str) -> Text? {
   id
 }
 
-pub fn State.player_ids(self, round_id: Str) -> List<Text> {
-  claim every id: Text { result.has(id) == (@players.row((round_id, id)) is not none) }
-  claim result == ids_under(@players, round_id)
-
-  ids_under(@players, round_id)
-}
-
 // This takes just the one table, so that a proof can tell that it reads no secret.
-pub fn ids_under(players: Players, round_id: Str) -> List<Text> {
+pub fn player_ids(players: Players, round_id: Str) -> List<Text> {
   claim every id: Text { result.has(id) == (players.row((round_id, id)) is not none) }
 
   players.all().under(round_id).keys().map(key => key.1)

@@ -71,7 +71,7 @@ view PuzzleMaker(round_id: Text) {
         }
       </div>
     </div>
-    <Workbench key={@size} size={@size} color={@color} work={edit @work}>
+    <Workbench size={@size} color={@color} work={edit @work}>
       <PostForm round_id={round_id} design={Design { size: @size, color: @color, steps: @steps }}/>
     </Workbench>
   </div>
