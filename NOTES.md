@@ -7,6 +7,13 @@ The brief is silent on these, so each has an answer for now.
 - **Are attempts that miss ranked?** They're revealed and listed after the matches, but get no place.
 - **Is it a secret that someone has made an attempt at all?** Yes, and so is the length of the setter's method. Players tell the host that they're done by a switch of their own.
 - **Can the limit on attempts be dodged?** It limits what's handed in. Nothing stops a player from working a puzzle out with real paper, or on the screen for setting one.
+- **Should a host approve each newcomer?** They don't. So a second account gets a second set of attempts, and can take a friend's name. If it leaves at once, the host may not see it until the results.
+- **Should there be a limit on what an account can save?** There's none on rounds, so where anyone can join, a script can fill the server's memory. Someone who leaves frees their seat, so a round's puzzles have no limit either.
+- **Does someone who sits out a round stay in the next?** Not if they were only carried into it. Otherwise a host could put any number of rounds on their first screen. Asking each player to accept would stop that too.
+- **Who closes a round if its host is gone or disabled?** Nobody, so its methods stay secret. Staff could be allowed to, or it could have a deadline.
+- **May someone who has been removed see the results?** No, even though their methods are in them.
+- **Should setting a puzzle score?** It does, so three puzzles of one punch each are a sure 9 points.
+- **Should unsent steps outlast their screen?** They don't. Keeping them on the device would leave a secret there.
 
 ## Rules that always hold
 **The paper**
