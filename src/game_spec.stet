@@ -10,6 +10,11 @@ pub spec fn plays_in(db: State, user_id: Str, round_id: Str) -> Bool {
   db.rounds.row(round_id) is not none and db.players.row((round_id, user_id)) is not none
 }
 
+// Whether someone has one of a round's seats, and so belongs in its list of players.
+pub spec fn has_seat(db: State, user_id: Str, round_id: Str) -> Bool {
+  db.players.row((round_id, user_id)) is not none
+}
+
 pub spec fn hosts(db: State, user_id: Str, round_id: Str) -> Bool {
   plays_in(db, user_id, round_id) and db.rounds.row(round_id)?.host_id == user_id
 }

@@ -2,7 +2,6 @@ import test_tabs { BrowserTab, css }
 import server/scenarios { TestClient, becomes_true, wait }
 import ./account { joined }
 import ./attempts { one_punch }
-import ./closing { close }
 import ./main { play }
 import ./players { Party, code_of, new_party, player_id }
 import ./puzzles { corners_in_3, posted_by }

@@ -4,7 +4,9 @@ import unicode
 import server/backend { Tx, User }
 import ./access
 import ./account
-import ./game_spec { hosts, is_open, is_still_playing, is_willing, other_rounds_stay, plays_in }
+import ./game_spec {
+  has_seat, hosts, is_open, is_still_playing, is_willing, other_rounds_stay, plays_in,
+}
 import ./state { Player, Players, Round, State }
 
 pub data Settings { title: state.Title, attempt_limit: state.AttemptLimit }
@@ -155,6 +157,11 @@ pub fn closing_is_informed(user: User, earlier: State, edit db: State, edit tx: 
     if succeeds and plays_in(old db, who, id) { plays_in(earlier, who, id) }
   }
 
+  // Nobody has had a seat, even for a moment, whom the host wasn't shown.
+  claim every who: Text {
+    if succeeds and has_seat(old db, who, id) { has_seat(earlier, who, id) }
+  }
+
   // Nobody is cut short whom the host took to be done.
   claim every who: Text {
     if succeeds and is_still_playing(old db, who, id) { is_still_playing(earlier, who, id) }
@@ -198,6 +205,17 @@ export query show(user: User, db: State, id: Text) -> ShownRound {
 
   claim if succeeds and result.next_id is some(next) { plays_in(db, user.id, next) }
 
+  // The list has everyone who has a seat, under their own name.
+  claim every who: Text {
+    if succeeds {
+      (any it in result.players { it.id == who }) == has_seat(db, who, id)
+    }
+  }
+
+  claim if succeeds {
+    every it in result.players { it.name == (db.names.row(it.id) else "") }
+  }
+
   round = access.round(db, user, id, :look)
   may_host = access.may(user, round, :host)
   next_id = db.next_round_id(id)
@@ -221,12 +239,12 @@ export query show(user: User, db: State, id: Text) -> ShownRound {
 
 // The host comes first, and then the others by name.
 fn shown_players(db: State, user: User, round_id: Str, round: Round) -> List<ShownPlayer> {
-  players = db.players.all().under(round_id).to_list().map((((_, id), player)) => ShownPlayer {
+  players = state.player_ids(db.players, round_id).map(id => ShownPlayer {
     id,
     name: account.name_of(db, id),
     is_host: id == round.host_id,
     is_me: id == user.id,
-    is_done: player.is_done,
+    is_done: db.players.get((round_id, id))?.is_done == true,
   })
 
   players.sorted_by(player => (not player.is_host, unicode.lower(player.name)))

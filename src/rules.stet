@@ -39,6 +39,10 @@ pub State is saved_state.Stored {
     )
     proved require kept_players
 
+    kept_seats =
+      tx.keeps_rule("only the host frees a seat", seats_stay_taken(before, after, tx.user_id))
+    proved require kept_seats
+
     kept_invited = tx.keeps_rule(
       "a player joins by the invitation, unless the round began with them",
       newcomers_are_invited(before, after, tx.user_id),
@@ -131,6 +135,13 @@ fn players_are_own_or_hosts(before: State, after: State, caller_id: Str) -> Bool
     (round_id, user_id) = key
     is_host = after.rounds.get(round_id)?.host_id == caller_id
     user_id == caller_id or (is_host and player?.is_done != true)
+  })
+}
+
+// Otherwise someone could come, use their attempts and go, and the host would never know.
+fn seats_stay_taken(before: State, after: State, caller_id: Str) -> Bool {
+  after.players.all_changes(before.players, (key, _, _) => {
+    after.has_seat(key.0, key.1) or after.rounds.get(key.0)?.host_id == caller_id
   })
 }
 

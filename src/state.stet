@@ -107,6 +107,12 @@ pub fn State.is_closed(self, round_id: Str) -> Bool {
   @rounds.get(round_id) is some(round) and not round.is_open()
 }
 
+pub fn State.has_seat(self, round_id: Str, user_id: Str) -> Bool {
+  claim result == game_spec.has_seat(self, user_id, round_id)
+
+  @players.has((round_id, user_id))
+}
+
 pub fn State.next_round_id(self, round_id: Str) -> Text? {
   (id, _) = try @rounds.find(it => it.previous, round_id)
   id
