@@ -7,8 +7,8 @@ The brief is silent on these, so each has an answer for now.
 - **Are attempts that miss ranked?** They're revealed and listed after the matches, but get no place.
 - **Is it a secret that someone has made an attempt at all?** Yes, and so is the length of the setter's method. Players tell the host that they're done by a switch of their own.
 - **Can the limit on attempts be dodged?** It limits what's handed in. Nothing stops a player from working a puzzle out with real paper, or on the screen for setting one.
-- **Should a host approve each newcomer?** They don't. So a second account gets a second set of attempts, and can take a friend's name. If it leaves at once, the host may not see it until the results.
-- **Should there be a limit on what an account can save?** There's none on rounds, so where anyone can join, a script can fill the server's memory. Someone who leaves frees their seat, so a round's puzzles have no limit either.
+- **Should a host approve each newcomer?** They don't. So a second account gets a second set of attempts, and can take a friend's name.
+- **Should there be a limit on what an account can save?** There's none on rounds, so where anyone can join, a script can fill the server's memory.
 - **Does someone who sits out a round stay in the next?** Not if they were only carried into it. Otherwise a host could put any number of rounds on their first screen. Asking each player to accept would stop that too.
 - **Who closes a round if its host is gone or disabled?** Nobody, so its methods stay secret. Staff could be allowed to, or it could have a deadline.
 - **May someone who has been removed see the results?** No, even though their methods are in them.
@@ -25,6 +25,7 @@ The brief is silent on these, so each has an answer for now.
 **A round**
 - Only the host closes a round. Once it's closed, nothing in it changes.
 - A player joins by the current invitation, or is carried over from the host's own closed round. The host adds nobody else, and never leaves.
+- Nobody gets into a round and out again without its host being shown their name. Someone who leaves keeps their seat, and only the host can free it.
 - Someone who was carried over, and did nothing in that round, isn't carried over again.
 - A call that these rules allow is accepted.
 - Only its players set puzzles and make attempts, each in their own name.
@@ -37,6 +38,7 @@ The brief is silent on these, so each has an answer for now.
 - A visitor sees the sign-in form and the practice puzzles.
 - Anyone with an account can host a round, or join one by its invitation link. Without the link, they can't tell that it exists.
 - A player sees the round's players, its puzzles' holes, and their own methods.
+- The list of players never tells who has made an attempt.
 - Until the round closes, nobody learns anything else of another's methods or attempts. Then every player sees them all, each under its author's name.
 - Only the host is sent the invitation link, and can remove players. The host sees no secret early.
 - Staff and admins look after accounts. In a round, they're like anyone else.
@@ -47,12 +49,15 @@ The brief is silent on these, so each has an answer for now.
 - A punch has to cut something, so it's refused where a hole already goes through every layer.
 - A pattern that's turned or mirrored is a different pattern.
 - The host chooses from 1 to 10 attempts for each puzzle when the round starts, and can't change that.
-- A player sets up to 3 puzzles in a round, and a round has up to 30 players.
+- A player sets up to 3 puzzles in a round, and a round has 30 seats.
 - An illegal method, or one that the player has already tried, is refused and costs no attempt.
 - After a match, a player may use their other attempts to look for a shorter method.
 - A player can leave an open round, but its host can't. The puzzles and attempts of someone who has left or been removed stay, and are revealed with the rest.
-- Removing a player replaces the invitation link, so that they can't come back by it, even if they've just left. The host can also replace an open round's link at any time.
-- Closing is refused once if a puzzle has been posted, the players have changed, or one has gone back to playing, since the host looked.
+- Someone who leaves stays in the list of players, marked "Left", whether or not they handed anything in. They can come back by the current link, even if the round is full.
+- Otherwise they're outside the round. They see nothing of it, aren't counted on its card or named as still playing, aren't carried over, and are in the standings only if they handed something in.
+- Those who left before the list began to keep them aren't on it. They have no seat, so they come back as newcomers.
+- Removing a player, or someone who has left, takes them off the list, frees their seat and replaces the invitation link, so that they can't come back by it. The host can also replace an open round's link at any time.
+- Closing is refused once if a puzzle has been posted, the players have changed, a newcomer has come and gone, or a player has gone back to playing, since the host looked.
 - Each puzzle gives 2 points to everyone who has a matching method, the setter too, and 1 more to those who have the shortest. Equal totals share a place.
 - The host of a closed round can start one next round, which begins with those who joined the closed one by its link, handed something in or said that they were done.
 - Steps that haven't been handed in, and attempts at the practice puzzles, last only while their screen is open. The browser asks before a link, Back or a reload would lose such steps.

@@ -99,6 +99,25 @@ test "nobody else can tell that an attempt was made, even the host who set the p
   )
 }
 
+test "nobody can tell whether someone who has left made an attempt" with scenarios {
+  set_time_limit(5m)
+  two_worlds.run(
+    play,
+    worlds => {
+      _ = invited("di")  // so that choosing a password is tried too
+      Party { ann, bo, cy, round_id } = new_party()
+      puzzle_id = posted_by(ann, round_id)
+      attempting = Server.attempts.make(puzzle_id, corners_in_3)
+      _ = worlds.secretly(owner: bo, outsiders: [ann, cy], () => bo.post_call(attempting))
+      _ = bo.send(Server.puzzles.desk(puzzle_id))  // This is his last chance to read it.
+      bo.send(Server.players.leave(round_id))
+      cy.send(attempting)
+      _ = posted_by(cy, round_id)
+    },
+    except: [closing_route],
+  )
+}
+
 // Closing is meant to reveal everything.
 const closing_route = "POST /_calls/rounds/close"
 

@@ -9,6 +9,7 @@ import ./players { code_of, new_party, player_id }
 import ./puzzles { Design, corners_in_3, corners_in_4, posted_by }
 import ./home
 import ./results
+import ./rounds
 
 with scenarios
 
@@ -54,6 +55,7 @@ data Work { puzzle: Int, author: Who, way: Way }
 
 type Model {
   players: List<Who> = [:ann, :bo, :cy],
+  leavers: List<Who> = [],
   puzzles: List<Work> = [Work { puzzle: 0, author: :ann, way: :long }],
   attempts: List<Work> = [],
   is_open: Bool = true,
@@ -83,6 +85,7 @@ fn Model.attempt(edit self, work: Work) -> Bool {
 fn Model.leave(edit self, who: Who) -> Bool {
   if not @may_play(who) or who is :ann { return false }
   @players.retain(it => it != who)
+  @leavers.push(who)
   true
 }
 
@@ -90,6 +93,7 @@ fn Model.leave(edit self, who: Who) -> Bool {
 fn Model.remove(edit self, who: Who) -> Bool {
   if not @is_open or who is :ann { return false }
   @players.retain(it => it != who)
+  @leavers.retain(it => it != who)
   @has_first_link = false
   true
 }
@@ -100,7 +104,11 @@ fn Model.replace_link(edit self) -> Bool {
 }
 
 fn Model.join(edit self, who: Who) -> Bool {
-  if @is_open and not @players.has(who) { @players.push(who) }
+  if @is_open and not @players.has(who) {
+    @players.push(who)
+    @leavers.retain(it => it != who)
+  }
+
   @players.has(who)
 }
 
@@ -211,6 +219,9 @@ fn Game.expect_same_view(self, who: Who) {
   }
 
   expect cards.map(it => it.player_count) == [@model.players.size]
+  listed = Who.all.filter(it => @model.players.has(it) or @model.leavers.has(it))
+  expect client.send(Server.rounds.show(@round_id)).players.map(it => (copy it.name, it.has_left))
+    == listed.map(it => ("{it.name}", @model.leavers.has(it)))
   for puzzle, id in @puzzle_ids {
     own = (@model.puzzles + @model.attempts).filter(it => it.puzzle == puzzle and it.author == who)
     expect client.send(Server.puzzles.desk(id)).own_methods.map(it => copy it.steps)

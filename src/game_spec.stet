@@ -12,7 +12,7 @@ pub spec fn plays_in(db: State, user_id: Str, round_id: Str) -> Bool {
 
 // Whether someone has one of a round's seats, and so belongs in its list of players.
 pub spec fn has_seat(db: State, user_id: Str, round_id: Str) -> Bool {
-  db.players.row((round_id, user_id)) is not none
+  db.players.row((round_id, user_id)) is not none or db.leavers.row((round_id, user_id)) is not none
 }
 
 pub spec fn hosts(db: State, user_id: Str, round_id: Str) -> Bool {
@@ -68,8 +68,9 @@ pub spec fn handed_in(db: State, puzzle_id: Str, user_id: Str) -> List<Method> {
 // mutation has to claim for itself that it does no more than it was asked to.
 
 pub spec fn only_seat_changed(before: State, after: State, user_id: Str, round_id: Str) -> Bool {
-  identical(after, State { ..before, players: after.players })
+  identical(after, State { ..before, players: after.players, leavers: after.leavers })
     and after.players.differs_only_at(before.players, (round_id, user_id))
+    and after.leavers.differs_only_at(before.leavers, (round_id, user_id))
 }
 
 pub spec fn only_link_changed(before: State, after: State, round_id: Str) -> Bool {

@@ -1,3 +1,4 @@
+import tasks
 import test_tabs { BrowserTab, css }
 import server/scenarios { TestClient, becomes_true, wait }
 import ./account { joined }
@@ -92,5 +93,19 @@ test "someone who leaves a full round keeps their seat, until the host removes t
     expect bo.send(old_link) fails e and e.kind is :not_found
     expect ed.send(old_link) fails e and e.kind is :not_found
     expect ed.send(Server.players.join(code_of(ann, round_id))) == round_id
+  })
+}
+
+test "newcomers who race a leaver's return can't take that seat, or share the last one" {
+  set_time_limit(2m)
+  play(() => {
+    Party { ann, bo, round_id, .. } = new_party()
+    joining = Server.players.join(code_of(ann, round_id))
+    for i in 3..29 { _ = joined("p{i}").send(joining) }
+    bo.send(Server.players.leave(round_id))
+    racers = [joined("di"), joined("ed"), bo]
+    statuses =
+      simulate(only: [], () => tasks.map_index(3, i => racers[i].post_call(joining).status()))
+    expect statuses == [200, 409, 200] or statuses == [409, 200, 200]
   })
 }

@@ -3,10 +3,8 @@ import calls
 import server/backend { Tx, User }
 import ./access
 import ./account
-import ./game_spec {
-  hosts, is_open, only_link_changed, only_seat_changed, other_rounds_stay, plays_in,
-}
-import ./state { Player, State }
+import ./game_spec { has_seat, hosts, is_open, only_link_changed, only_seat_changed, plays_in }
+import ./state { Leaver, Player, State }
 
 // `round_id` is only given to someone who is already in the round.
 pub data Invitation { title: Text, host: Text, is_open: Bool, round_id: Text? }
@@ -30,7 +28,7 @@ export query invitation(user: User, db: State, code: Text) -> Invitation {
   }
 }
 
-// Returns the round's id. A rule refuses this if the round is full.
+// Returns the round's id. A rule refuses this if the round is full, unless they still have a seat.
 export mutation join(user: User, edit db: State, code: Text) -> Text {
   claim if succeeds {
     db.rounds.row(result)?.invitation == code and plays_in(db, user.id, result)
@@ -44,6 +42,7 @@ export mutation join(user: User, edit db: State, code: Text) -> Text {
   (id, round) = access.invited_round(db, code)
   if access.is_player(db, user, id) { return id }
   if not round.is_open() { fail calls.forbidden("This round has been closed.") }
+  db.leavers.remove((id, user.id))
   db.players.insert((id, user.id), Player.invited(code))
   id
 }
@@ -53,30 +52,33 @@ export mutation leave(user: User, edit db: State, round_id: Text) {
     == (plays_in(old db, user.id, round_id)
       and is_open(old db, round_id)
       and not hosts(old db, user.id, round_id))
-  claim if succeeds { not plays_in(db, user.id, round_id) }
+  claim if succeeds {
+    not plays_in(db, user.id, round_id) and has_seat(db, user.id, round_id)
+  }
+
   claim only_seat_changed(old db, db, user.id, round_id)
 
   _ = access.round(db, user, round_id, :leave)
   db.players.remove((round_id, user.id))
+  db.leavers.put((round_id, user.id), Leaver {})
 }
 
-// The player knows the invitation link, so that's replaced, even if they've just left.
+// The player knows the invitation link, so that's replaced, even if they've left.
 export mutation remove(user: User, edit db: State, edit tx: Tx, round_id: Text, player_id: Text) {
   // Nothing that anyone but the host does can get this refused.
   claim succeeds
     == (hosts(old db, user.id, round_id) and is_open(old db, round_id) and player_id != user.id)
   claim if succeeds {
-    not plays_in(db, player_id, round_id) and only_link_changed(old db, db, round_id)
+    not has_seat(db, player_id, round_id) and only_link_changed(old db, db, round_id)
   }
 
-  claim other_rounds_stay(old db, db, round_id)
-  claim if succeeds {
-    db.players.differs_only_at((old db).players, (round_id, player_id))
-  }
+  claim db.rounds.differs_only_at((old db).rounds, round_id)
+  claim only_seat_changed(State { ..old db, rounds: db.rounds }, db, player_id, round_id)
 
   round = access.round(db, user, round_id, :host)
   if player_id == round.host_id { fail calls.forbidden("A host can't leave their own round.") }
   db.players.remove((round_id, player_id))
+  db.leavers.remove((round_id, player_id))
   replace_link(user, edit db, edit tx, round_id)
 }
 

@@ -96,7 +96,7 @@ test "a player can't dodge their removal by leaving first" with test_tabs {
   })
 }
 
-test "the host can shut out someone who never stays long enough to be removed" with test_tabs {
+test "the host can shut out someone who comes and goes, without removing them" with test_tabs {
   play(() => {
     Party { ann, round_id, .. } = new_party()
     (mal, old_code) = (joined("mal"), code_of(ann, round_id))
@@ -106,7 +106,7 @@ test "the host can shut out someone who never stays long enough to be removed" w
     tab.click("Replace")
     expect mal.send(Server.players.join(old_code)) fails e and e.kind is :not_found
     expect tab.value("Invitation link").ends_with("/join/{code_of(ann, round_id)}")
-    expect tab.texts(css(".players .name")) == ["ann", "bo", "cy"]
+    expect tab.texts(css(".players .name")) == ["ann", "bo", "cy", "mal"]
   })
 }
 

@@ -92,12 +92,18 @@ fn add_players(edit players: Players, round_id: Str, player_ids: [Text]) {
 }
 
 // What a host goes by when they close a round.
-pub data Lineup { round_id: Text, player_ids: List<Text>, puzzle_count: Int }
+pub data Lineup {
+  round_id: Text,
+  player_ids: List<Text>,
+  leaver_ids: List<Text>,
+  puzzle_count: Int,
+}
 
 fn lineup(db: State, round_id: Str) -> Lineup {
   Lineup {
     round_id,
     player_ids: state.player_ids(db.players, round_id),
+    leaver_ids: state.leaver_ids(db.leavers, round_id),
     puzzle_count: db.puzzles.count_by(it => it.round, round_id),
   }
 }
@@ -128,6 +134,7 @@ export mutation close(
     == (hosts(old db, user.id, round_id)
       and is_open(old db, round_id)
       and seen.value.player_ids == state.player_ids((old db).players, round_id)
+      and seen.value.leaver_ids == state.leaver_ids((old db).leavers, round_id)
       and seen.value.puzzle_count == (old db).puzzles.count_by(it => it.round, round_id)
       and every id in done_ids { not is_still_playing(old db, id, round_id) })
 
@@ -171,7 +178,14 @@ pub fn closing_is_informed(user: User, earlier: State, edit db: State, edit tx: 
   close(user, edit db, edit tx, Seen.of(shown.lineup), shown.done_ids)
 }
 
-pub data ShownPlayer { key id: Text, name: Text, is_host: Bool, is_me: Bool, is_done: Bool }
+pub data ShownPlayer {
+  key id: Text,
+  name: Text,
+  is_host: Bool,
+  is_me: Bool,
+  is_done: Bool,
+  has_left: Bool,
+}
 
 pub data ShownRound {
   key id: Text,
@@ -205,7 +219,7 @@ export query show(user: User, db: State, id: Text) -> ShownRound {
 
   claim if succeeds and result.next_id is some(next) { plays_in(db, user.id, next) }
 
-  // The list has everyone who has a seat, under their own name.
+  // The list has everyone who has a seat, under their own name, and marks just those who have left.
   claim every who: Text {
     if succeeds {
       (any it in result.players { it.id == who }) == has_seat(db, who, id)
@@ -213,7 +227,9 @@ export query show(user: User, db: State, id: Text) -> ShownRound {
   }
 
   claim if succeeds {
-    every it in result.players { it.name == (db.names.row(it.id) else "") }
+    every it in result.players {
+      it.name == (db.names.row(it.id) else "") and it.has_left == not plays_in(db, it.id, id)
+    }
   }
 
   round = access.round(db, user, id, :look)
@@ -239,12 +255,14 @@ export query show(user: User, db: State, id: Text) -> ShownRound {
 
 // The host comes first, and then the others by name.
 fn shown_players(db: State, user: User, round_id: Str, round: Round) -> List<ShownPlayer> {
-  players = state.player_ids(db.players, round_id).map(id => ShownPlayer {
+  ids = state.player_ids(db.players, round_id) + state.leaver_ids(db.leavers, round_id)
+  players = ids.map(id => ShownPlayer {
     id,
     name: account.name_of(db, id),
     is_host: id == round.host_id,
     is_me: id == user.id,
     is_done: db.players.get((round_id, id))?.is_done == true,
+    has_left: not db.players.has((round_id, id)),
   })
 
   players.sorted_by(player => (not player.is_host, unicode.lower(player.name)))

@@ -9,7 +9,7 @@ pub State is saved_state.Stored {
 
   fn rules(before: State, after: State, edit tx: saved_state.Tx) {
     // A new table won't compile until it's listed here.
-    State { names, rounds: _, players: _, puzzles: _, methods: _ } = after
+    State { names, rounds: _, players: _, leavers: _, puzzles: _, methods: _ } = after
 
     only_own_name = names.all_changes(before.names, (member_id, _, _) => member_id == tx.user_id)
     tx.guard_rule(
@@ -43,6 +43,12 @@ pub State is saved_state.Stored {
       tx.keeps_rule("only the host frees a seat", seats_stay_taken(before, after, tx.user_id))
     proved require kept_seats
 
+    kept_leavers = tx.keeps_rule(
+      "someone is marked as having left only from when they leave until they come back",
+      leavers_have_left(before, after, tx.user_id),
+    )
+    proved require kept_leavers
+
     kept_invited = tx.keeps_rule(
       "a player joins by the invitation, unless the round began with them",
       newcomers_are_invited(before, after, tx.user_id),
@@ -67,7 +73,7 @@ pub State is saved_state.Stored {
     // A proof can't know that a random code differs from the last one.
     tx.guard_rule(
       "removing a player replaces the invitation",
-      removal_replaces_invitation(before, after, tx.user_id),
+      removal_replaces_invitation(before, after),
     )
 
     tx.guard_rule(
@@ -121,7 +127,7 @@ fn only_host_changes_round(before: State, after: State, caller_id: Str) -> Bool 
 
 fn closed_round_stays(before: State, after: State) -> Bool {
   after.rounds.all_old_rows(before.rounds, round => round.closed_at is none)
-    and after.players.all_changes(before.players, (key, _, _) => not before.is_closed(key.0))
+    and all_changed_seats(before, after, (round_id, _) => not before.is_closed(round_id))
 }
 
 fn attempt_limit_stays(before: State, after: State) -> Bool {
@@ -138,10 +144,28 @@ fn players_are_own_or_hosts(before: State, after: State, caller_id: Str) -> Bool
   })
 }
 
+// Whether `rule` holds for the round id and the user id of each seat that has changed.
+fn all_changed_seats(before: State, after: State, rule: fn(Text, Text) -> Bool) -> Bool {
+  after.players.all_changes(before.players, (key, _, _) => rule(key.0, key.1))
+    and after.leavers.all_changes(before.leavers, (key, _, _) => rule(key.0, key.1))
+}
+
 // Otherwise someone could come, use their attempts and go, and the host would never know.
 fn seats_stay_taken(before: State, after: State, caller_id: Str) -> Bool {
-  after.players.all_changes(before.players, (key, _, _) => {
-    after.has_seat(key.0, key.1) or after.rounds.get(key.0)?.host_id == caller_id
+  all_changed_seats(before, after, (round_id, user_id) => {
+    after.has_seat(round_id, user_id) or after.rounds.get(round_id)?.host_id == caller_id
+  })
+}
+
+fn leavers_have_left(before: State, after: State, caller_id: Str) -> Bool {
+  have_just_left = after.leavers.all_changes(before.leavers, (key, _, leaver) => {
+    leaver is none
+      or (key.1 == caller_id and before.players.has(key) and not after.players.has(key))
+  })
+
+  // Nobody has left a round that's only now being started.
+  have_just_left and after.players.all_changes(before.players, (key, old_player, _) => {
+    old_player is not none or not before.rounds.has(key.0) or not after.leavers.has(key)
   })
 }
 
@@ -193,18 +217,17 @@ fn host_stays(before: State, after: State) -> Bool {
   })
 }
 
-fn removal_replaces_invitation(before: State, after: State, caller_id: Str) -> Bool {
-  after.players.all_changes(before.players, (key, _, player) => {
-    (round_id, user_id) = key
-    player is not none
-      or user_id == caller_id
+fn removal_replaces_invitation(before: State, after: State) -> Bool {
+  all_changed_seats(before, after, (round_id, user_id) => {
+    after.has_seat(round_id, user_id)
       or after.rounds.get(round_id)?.invitation != before.rounds.get(round_id)?.invitation
   })
 }
 
 fn round_has_room(before: State, after: State) -> Bool {
   after.players.all_changes(before.players, (key, old_player, _) => {
-    old_player is not none or after.players.count_under(key.0) <= max_players
+    old_player is not none
+      or after.players.count_under(key.0) + after.leavers.count_under(key.0) <= max_players
   })
 }
 

@@ -67,6 +67,12 @@ pub PlayerIndexes is store.Indexes<(Text, Text), Player> {
 
 pub type Players = store.Table<(Text, Text), Player, store.InMemory, PlayerIndexes>
 
+// Someone who has left a round, and still has their seat. Every player is shown them, so this holds
+// nothing about what they did there.
+pub data Leaver {}
+
+pub type Leavers = store.Table<(Text, Text), Leaver>
+
 // This is all that the other players may know of a puzzle while its round is open.
 pub data Puzzle {
   round_id: Text,
@@ -90,8 +96,10 @@ pub type State {
   pub names: store.Table<Text, UserName> = store.Table(),
   pub rounds: store.Table<Text, Round, store.InMemory, RoundIndexes> = store.Table(),
 
-  // By round id and user id.
+  // Both are by round id and user id, and each row takes one of the round's seats.
   pub players: store.Table<(Text, Text), Player, store.InMemory, PlayerIndexes> = store.Table(),
+  pub leavers: store.Table<(Text, Text), Leaver> = store.Table(),
+
   pub puzzles: store.Table<Text, Puzzle, store.InMemory, PuzzleIndexes> = store.Table(),
 
   // The game's secrets, by puzzle id and user id. A setter's row has the method that made the
@@ -110,7 +118,7 @@ pub fn State.is_closed(self, round_id: Str) -> Bool {
 pub fn State.has_seat(self, round_id: Str, user_id: Str) -> Bool {
   claim result == game_spec.has_seat(self, user_id, round_id)
 
-  @players.has((round_id, user_id))
+  @players.has((round_id, user_id)) or @leavers.has((round_id, user_id))
 }
 
 pub fn State.next_round_id(self, round_id: Str) -> Text? {
@@ -123,6 +131,12 @@ pub fn player_ids(players: Players, round_id: Str) -> List<Text> {
   claim every id: Text { result.has(id) == (players.row((round_id, id)) is not none) }
 
   players.all().under(round_id).keys().map(key => key.1)
+}
+
+pub fn leaver_ids(leavers: Leavers, round_id: Str) -> List<Text> {
+  claim every id: Text { result.has(id) == (leavers.row((round_id, id)) is not none) }
+
+  leavers.all().under(round_id).keys().map(key => key.1)
 }
 
 pub fn State.puzzles_in(self, round_id: Str) -> List<(Text, Puzzle)> {

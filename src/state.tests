@@ -6,13 +6,14 @@ fn round_by(host_id: Str, invitation: Str) -> Round {
   Round { title: "Friday", host_id, attempt_limit: 2, invitation }
 }
 
-// Ann hosts the rounds "open" and "closed", and Bo and Cy play in both. Each round has a puzzle of
-// Ann's, under the round's own id, at which Bo has had one of two attempts.
+// Ann hosts the rounds "open" and "closed", Bo and Cy play in both, and Lu has left both. Each
+// round has a puzzle of Ann's, under the round's own id, at which Bo has had one of two attempts.
 fn sample_state() -> State {
   var db = State {}
   for round_id in ["open", "closed"] {
     db.rounds.insert(round_id, round_by("ann", round_id))
     for user_id in ["ann", "bo", "cy"] { join(edit db, round_id, user_id, round_id) }
+    db.leavers.insert((round_id, "lu"), Leaver {})
     db.puzzles.insert(round_id, puzzle_by("ann", round_id))
     hand_in(edit db, round_id, "ann", [0])
     hand_in(edit db, round_id, "bo", [1])
@@ -53,8 +54,19 @@ fn join(edit db: State, round_id: Str, user_id: Str, code: Text?) {
   db.players.put((round_id, user_id), Player { joined_by: code })
 }
 
+fn leave(edit db: State, user_id: Str) {
+  db.players.remove(("open", user_id))
+  db.leavers.put(("open", user_id), Leaver {})
+}
+
+fn come_back(edit db: State, user_id: Str) {
+  db.leavers.remove(("open", user_id))
+  join(edit db, "open", user_id, "open")
+}
+
 fn throw_out(edit db: State, user_id: Str) {
   db.players.remove(("open", user_id))
+  db.leavers.remove(("open", user_id))
   _ = db.rounds.update("open", round => { round.invitation = "fresh" })
 }
 
@@ -96,6 +108,7 @@ test "a closed round and its players never change" {
   expect is_allowed("di", db => join(edit db, "open", "di", "open"))
   expect broken_by("di", db => join(edit db, "closed", "di", "closed")) == rule
   expect broken_by("ann", db => db.players.remove(("closed", "bo"))) == rule
+  expect broken_by("ann", db => db.leavers.remove(("closed", "lu"))) == rule
 }
 
 test "a round keeps its limit on attempts" {
@@ -107,12 +120,28 @@ test "a round keeps its limit on attempts" {
 
 test "only the host adds or removes someone else, and nobody says that another is done" {
   rule = "only the host adds or removes someone else, and nobody says that another is done"
-  expect is_allowed("bo", db => db.players.remove(("open", "bo")))
+  expect is_allowed("bo", db => leave(edit db, "bo"))
   expect is_allowed("ann", db => throw_out(edit db, "bo"))
   expect broken_by("cy", db => db.players.remove(("open", "bo"))) == rule
   expect broken_by("cy", db => db.players.put(("open", "di"), Player {})) == rule
   expect is_allowed("bo", db => db.players.put(("open", "bo"), Player { is_done: true }))
   expect broken_by("ann", db => db.players.put(("open", "bo"), Player { is_done: true })) == rule
+}
+
+test "only the host frees a seat" {
+  rule = "only the host frees a seat"
+  expect is_allowed("ann", db => throw_out(edit db, "lu"))
+  expect broken_by("bo", db => db.players.remove(("open", "bo"))) == rule
+  expect broken_by(each("lu", "bo"), db => db.leavers.remove(("open", "lu"))) == rule
+}
+
+test "someone is marked as having left only from when they leave until they come back" {
+  rule = "someone is marked as having left only from when they leave until they come back"
+  expect broken_by("ann", db => leave(edit db, "bo")) == rule
+  expect broken_by("di", db => leave(edit db, "di")) == rule
+  expect broken_by("bo", db => db.leavers.put(("open", "bo"), Leaver {})) == rule
+  expect is_allowed("lu", db => come_back(edit db, "lu"))
+  expect broken_by("lu", db => join(edit db, "open", "lu", "open")) == rule
 }
 
 test "a player joins by the invitation, unless the round began with them" {
@@ -162,12 +191,15 @@ test "a host always plays in their round" {
 test "removing a player replaces the invitation" {
   rule = "removing a player replaces the invitation"
   expect broken_by("ann", db => db.players.remove(("open", "bo"))) == rule
+  expect broken_by("ann", db => db.leavers.remove(("open", "lu"))) == rule
 }
 
-test "a round has room for 30 players" {
+test "a round has room for 30 players, counting those who have left" {
   players = each(29, 30)
   var before = sample_state()
-  for i in 3..players { join(edit before, "open", "{i}", "open") }
+  for i in 4..players { join(edit before, "open", "{i}", "open") }
+  expect broken_in(before, "lu", 0, db => come_back(edit db, "lu")) is none
+  if each(false, true) { come_back(edit before, "lu") }
   broken = broken_in(before, "di", 0, db => join(edit db, "open", "di", "open"))
   expect broken == if players == 30 { "This round is full." } else { none }
 }

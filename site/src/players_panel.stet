@@ -57,6 +57,7 @@ view PlayerRow(round: ShownRound, player: ShownPlayer, on.remove) {
     <span class="name">{player.name}</span>
     if player.is_host { <span class="badge">"Host"</span> }
     if player.is_done and round.is_open { <span class="badge success">"Done"</span> }
+    if player.has_left { <span class="badge">"Left"</span> }
     if round.may_host and not player.is_host {
       <button class="ghost icon small" aria-label="Remove {player.name}" on.click={on.remove()}>
         <Icon name={icons.x}/>

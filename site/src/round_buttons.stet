@@ -27,7 +27,7 @@ pub view CloseButton(round: ShownRound) {
 }
 
 fn warning(round: ShownRound) -> Text {
-  busy = round.players.filter(it => not it.is_done and not it.is_me).map(it => it.name)
+  busy = round.players.filter(it => not (it.is_done or it.has_left or it.is_me)).map(it => it.name)
   who: Text = if busy.is_empty() {
     "Nobody else is still playing."
   } else {
