@@ -27,6 +27,15 @@ pub spec fn is_open(db: State, round_id: Str) -> Bool {
   db.rounds.row(round_id) is some(round) and round.closed_at is none
 }
 
+// If the clock has been set back, this counts the rounds that now seem to be in the future too.
+pub spec fn started_in_last_day(db: State, user_id: Str, now: Moment) -> Int {
+  db.rounds.entries().count(row => is_recent(row.1, user_id, now))
+}
+
+pub spec fn is_recent(round: Round, user_id: Str, now: Moment) -> Bool {
+  round.host_id == user_id and round.started_at is some(moment) and moment > now - 24h
+}
+
 // Whether a round's player has done something there that only they could do.
 pub spec fn is_willing(db: State, user_id: Str, round_id: Str) -> Bool {
   player = db.players.row((round_id, user_id)) else return false

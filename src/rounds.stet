@@ -5,7 +5,7 @@ import server/backend { Tx, User }
 import ./access
 import ./account
 import ./game_spec {
-  has_seat, hosts, is_open, is_still_playing, is_willing, other_rounds_stay, plays_in,
+  has_seat, hosts, is_open, is_still_playing, is_willing, other_rounds_stay, plays_in, started_in_last_day,
 }
 import ./state { Player, Players, Round, State }
 
@@ -20,8 +20,9 @@ spec fn has_started(db: State, host_id: Str, id: Str, settings: Settings) -> Boo
 
 // Returns the new round's id.
 export mutation start(user: User, edit db: State, edit tx: Tx, settings: Settings) -> Text {
-  claim succeeds and has_started(db, user.id, result, settings)
-  claim succeeds and other_rounds_stay(old db, db, result)
+  claim succeeds == (started_in_last_day(old db, user.id, tx.now) < 20)
+  claim if succeeds { has_started(db, user.id, result, settings) } else { identical(db, old db) }
+  claim if succeeds { other_rounds_stay(old db, db, result) }
 
   add_round(edit db, edit tx, user, settings, [user.id], none)
 }
@@ -38,8 +39,9 @@ export mutation start_next(
   claim succeeds
     == (hosts(old db, user.id, previous_id)
       and not is_open(old db, previous_id)
+      and started_in_last_day(old db, user.id, tx.now) < 20
       and every id: Text { (old db).rounds.row(id)?.previous_id != previous_id })
-  claim if succeeds { has_started(db, user.id, result, settings) }
+  claim if succeeds { has_started(db, user.id, result, settings) } else { identical(db, old db) }
   claim if succeeds { other_rounds_stay(old db, db, result) }
   claim if succeeds {
     every id: Text {
@@ -74,7 +76,15 @@ fn add_round(
 ) -> Text {
   Settings { title, attempt_limit } = settings
   (id, invitation) = (tx.new_id(), tx.new_id())
-  db.rounds.insert(id, Round { title, host_id: host.id, attempt_limit, invitation, previous_id })
+  db.rounds.insert(id, Round {
+    title,
+    host_id: host.id,
+    attempt_limit,
+    invitation,
+    previous_id,
+    started_at: tx.now,
+  })
+
   add_players(edit db.players, id, player_ids)
   id
 }

@@ -33,6 +33,18 @@ pub State is saved_state.Stored {
       tx.keeps_rule("a round keeps its limit on attempts", attempt_limit_stays(before, after))
     proved require kept_limit
 
+    kept_dates = tx.keeps_rule(
+      "a round is dated when it starts, for good",
+      start_is_dated(before, after, tx.now),
+    )
+    proved require kept_dates
+
+    kept_quota = tx.keeps_rule(
+      "nobody starts too many rounds in 24 hours",
+      starts_are_within_limit(before, after, tx.now),
+    )
+    proved require kept_quota
+
     kept_players = tx.keeps_rule(
       "only the host adds or removes someone else, and nobody says that another is done",
       players_are_own_or_hosts(before, after, tx.user_id),
@@ -133,6 +145,19 @@ fn closed_round_stays(before: State, after: State) -> Bool {
 fn attempt_limit_stays(before: State, after: State) -> Bool {
   after.rounds.all_changes(before.rounds, (_, old_round, new_round) => {
     old_round is none or old_round?.attempt_limit == new_round?.attempt_limit
+  })
+}
+
+fn start_is_dated(before: State, after: State, now: Moment) -> Bool {
+  after.rounds.all_changes(before.rounds, (_, old_round, new_round) => {
+    new_round?.started_at == if old_round is some(earlier) { earlier.started_at } else { now }
+  })
+}
+
+fn starts_are_within_limit(before: State, after: State, now: Moment) -> Bool {
+  after.rounds.all_changes(before.rounds, (_, old_round, new_round) => {
+    round = new_round else return true
+    old_round is not none or after.recent_round_count(round.host_id, now) <= max_daily_rounds
   })
 }
 

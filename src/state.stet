@@ -5,7 +5,7 @@ import server/members
 import server/private_rows { Private }
 import server/saved_state
 import server/store
-import ../share/limits { max_players, max_puzzles_each }
+import ../share/limits { max_daily_rounds, max_players, max_puzzles_each }
 import ../share/method { Method }
 import ../share/paper_color { PaperColor }
 import ../share/pattern { Pattern }
@@ -27,17 +27,23 @@ pub data Round {
   attempt_limit: AttemptLimit,  // for each player at each puzzle
   invitation: Text,             // the code in the link by which people join
   previous_id: Text? = none,    // the round whose players it began with
+  started_at: Moment? = none,   // none for a round that's older than the limit on starting them
   closed_at: Moment? = none,
 }
 
 pub fn Round.is_open(self) -> Bool { @closed_at is none }
 
-pub data RoundIndexes { invitation: store.Index<Text>, previous: store.Index<Text> }
+pub data RoundIndexes {
+  invitation: store.Index<Text>,
+  previous: store.Index<Text>,
+  dated_host: store.Index<Text>,
+}
 
 pub RoundIndexes is store.Indexes<Text, Round> {
   fn add_keys(edit self, _id: Text, round: Round) {
     @invitation.add_unique(round.invitation)
     if round.previous_id is some(id) { @previous.add_unique(id) }
+    if round.started_at is not none { @dated_host.add(round.host_id) }
   }
 }
 
@@ -124,6 +130,19 @@ pub fn State.has_seat(self, round_id: Str, user_id: Str) -> Bool {
 pub fn State.next_round_id(self, round_id: Str) -> Text? {
   (id, _) = try @rounds.find(it => it.previous, round_id)
   id
+}
+
+pub fn State.recent_round_count(self, host_id: Str, now: Moment) -> Int {
+  claim result == game_spec.started_in_last_day(self, host_id, now)
+
+  hosted = @rounds.all_with_key(it => it.dated_host, host_id).to_list()
+  recent = hosted.filter(((_, round)) => round.started_at is some(moment) and moment > now - 24h)
+  spec rows = @rounds.entries().filter(row => game_spec.is_recent(row.1, host_id, now))
+  prove every row in recent { rows.has(row) }
+  prove every row in rows { recent.has(row) }
+  proof pigeonhole(rows, row => row.0, recent.map(row => row.0))
+  proof pigeonhole(recent, row => row.0, rows.map(row => row.0))
+  recent.size
 }
 
 // This takes just the one table, so that a proof can tell that it reads no secret.

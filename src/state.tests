@@ -3,7 +3,7 @@
 // edits, or else one rule could cover for another.
 
 fn round_by(host_id: Str, invitation: Str) -> Round {
-  Round { title: "Friday", host_id, attempt_limit: 2, invitation }
+  Round { title: "Friday", host_id, attempt_limit: 2, invitation, started_at: Moment.epoch() }
 }
 
 // Ann hosts the rounds "open" and "closed", Bo and Cy play in both, and Lu has left both. Each
@@ -116,6 +116,33 @@ test "a round keeps its limit on attempts" {
   more = Round { ..round_by("ann", "open"), attempt_limit: 3 }
   expect broken_by("ann", db => db.rounds.put("open", more)) == rule
   expect broken_by("ann", db => db.rounds.remove("open")) == rule
+}
+
+test "a round is dated when it starts, for good" {
+  rule = "a round is dated when it starts, for good"
+  started_at: Moment? = each(none, some(Moment.epoch() - 24h))
+  id = each("open", "new")
+  expect broken_by("ann", db => db.rounds.put(id, Round { ..round_by("ann", id), started_at }))
+    == rule
+}
+
+// Ann already has the sample's two rounds.
+fn broken_by_one_more(earlier: Int, host_id: Str, started_at: Moment?) -> Text? {
+  var before = sample_state()
+  for i in 0..earlier {
+    before.rounds.put("{i}", Round { ..round_by(host_id, "{i}"), started_at })
+  }
+
+  broken_in(before, "ann", 0, db => start(edit db, "ann", ["ann"]))
+}
+
+test "nobody starts more than 20 rounds in 24 hours" {
+  (rule, now) = ("nobody starts too many rounds in 24 hours", Moment.epoch())
+  expect broken_by_one_more(17, "ann", now) is none
+  expect broken_by_one_more(18, "ann", each(now - 24h + 1ms, now, now + 48h)) == rule
+  expect broken_by_one_more(30, "ann", now - 24h) is none
+  expect broken_by_one_more(30, "ann", none) is none
+  expect broken_by_one_more(30, "bo", now) is none
 }
 
 test "only the host adds or removes someone else, and nobody says that another is done" {
