@@ -8,7 +8,6 @@ The brief is silent on these, so each has an answer for now.
 - **Is it a secret that someone has made an attempt at all?** Yes, and so is the length of the setter's method. Players tell the host that they're done by a switch of their own.
 - **Can the limit on attempts be dodged?** It limits what's handed in. Nothing stops a player from working a puzzle out with real paper, or on the screen for setting one.
 - **Should a host approve each newcomer?** They don't. So a second account gets a second set of attempts, and can take a friend's name.
-- **Should there be a limit on what an account can save?** There's none on rounds, so where anyone can join, a script can fill the server's memory.
 - **Does someone who sits out a round stay in the next?** Not if they were only carried into it. Otherwise a host could put any number of rounds on their first screen. Asking each player to accept would stop that too.
 - **Who closes a round if its host is gone or disabled?** Nobody, so its methods stay secret. Staff could be allowed to, or it could have a deadline.
 - **May someone who has been removed see the results?** No, even though their methods are in them.
@@ -23,6 +22,7 @@ The brief is silent on these, so each has an answer for now.
 - Any legal method that makes exactly the same holes counts, however it differs from the setter's.
 
 **A round**
+- No account starts more than 20 rounds in any 24 hours, counting "Play again", even by sending many requests at once.
 - Only the host closes a round. Once it's closed, nothing in it changes.
 - A player joins by the current invitation, or is carried over from the host's own closed round. The host adds nobody else, and never leaves.
 - Nobody gets into a round and out again without its host being shown their name. Someone who leaves keeps their seat, and only the host can free it.
@@ -48,6 +48,8 @@ The brief is silent on these, so each has an answer for now.
 - A flap may be wider than what it lands on. There are no diagonal folds, and no unfolding partway.
 - A punch has to cut something, so it's refused where a hole already goes through every layer.
 - A pattern that's turned or mirrored is a different pattern.
+- A round stops counting toward its host's 20 exactly 24 hours after it began, by the server's clock. Closing it or restarting the server makes no difference, and rounds from before there was a limit don't count. Joining has no such limit.
+- One round too many is refused with "You've started 20 rounds in the last 24 hours. Try again later." That saves nothing, and doesn't use up a closed round's "Play again".
 - The host chooses from 1 to 10 attempts for each puzzle when the round starts, and can't change that.
 - A player sets up to 3 puzzles in a round, and a round has 30 seats.
 - An illegal method, or one that the player has already tried, is refused and costs no attempt.

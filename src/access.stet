@@ -3,7 +3,7 @@
 import calls
 import server/backend { User }
 import server/private_rows
-import ../share/limits { max_puzzles_each }
+import ../share/limits { max_daily_rounds, max_puzzles_each }
 import ../share/method { Method }
 import ./game_spec { author_ids, handed_in, is_revealed_to, plays_in }
 import ./state { Puzzle, Round, State }
@@ -42,6 +42,14 @@ pub fn round(db: State, user: User, id: Str, action: Action) -> Round {
 }
 
 fn not_yours() -> calls.CallError { calls.not_found("That isn't in any of your rounds.") }
+
+pub fn check_may_start(db: State, user: User, now: Moment) {
+  if db.recent_round_count(user.id, now) >= max_daily_rounds {
+    fail calls.forbidden(
+      "You've started {max_daily_rounds} rounds in the last 24 hours. Try again later."
+    )
+  }
+}
 
 // The rounds that someone plays in, newest first, each with its id.
 pub fn own_rounds(db: State, user: User) -> List<(Text, Round)> {

@@ -74,6 +74,7 @@ fn add_round(
   player_ids: [Text],
   previous_id: Text?,
 ) -> Text {
+  access.check_may_start(db, host, tx.now)
   Settings { title, attempt_limit } = settings
   (id, invitation) = (tx.new_id(), tx.new_id())
   db.rounds.insert(id, Round {
