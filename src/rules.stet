@@ -17,6 +17,9 @@ pub State is saved_state.Stored {
       only_own_name or tx.role >= Role.staff.rank(),
     )
 
+    kept_readable = tx.keeps_rule("a new name can be read", new_names_are_readable(before, after))
+    proved require kept_readable
+
     kept_only_host = tx.keeps_rule(
       "only its host starts, changes or closes a round",
       only_host_changes_round(before, after, tx.user_id),
@@ -128,6 +131,13 @@ pub State is saved_state.Stored {
     )
     proved require kept_attempts
   }
+}
+
+// A name that's already saved isn't tested, even if the rest of its row changes.
+fn new_names_are_readable(before: State, after: State) -> Bool {
+  after.names.all_new_values(before.names, name => name, name => is_readable(name))
+    and after.rounds.all_new_values(before.rounds, it => it.title, title => is_readable(title))
+    and after.puzzles.all_new_values(before.puzzles, it => it.title, title => is_readable(title))
 }
 
 // ## Rounds and players

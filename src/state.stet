@@ -7,6 +7,7 @@ import server/saved_state
 import server/store
 import ../share/limits { max_daily_rounds, max_players, max_puzzles_each }
 import ../share/method { Method }
+import ../share/names { is_readable }
 import ../share/paper_color { PaperColor }
 import ../share/pattern { Pattern }
 import ./game_spec

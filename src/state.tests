@@ -93,6 +93,21 @@ test "only staff can set someone else's name" {
   expect is_allowed("bo", Role.staff.rank(), db => db.names.put("ann", "Ann"))
 }
 
+test "a new name can be read, and an old one may stay as it is" {
+  (rule, name) = ("a new name can be read", each(Title("\u{3164}"), Title("a\nb")))
+  renamed = Round { ..round_by("ann", "open"), title: name }
+  expect broken_by("ann", db => db.names.put("ann", name)) == rule
+  expect broken_by("ann", db => db.rounds.put("open", renamed)) == rule
+  expect broken_by("bo", db => db.puzzles.put("new", Puzzle {
+    ..puzzle_by("bo", "open"),
+    title: name,
+  })) == rule
+
+  var before = sample_state()
+  before.rounds.put("open", renamed)
+  expect broken_in(before, "ann", 0, db => close(edit db, "open")) is none
+}
+
 test "only its host starts, changes or closes a round" {
   rule = "only its host starts, changes or closes a round"
   expect is_allowed("bo", db => start(edit db, "bo", ["bo"]))
