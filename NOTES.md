@@ -34,6 +34,9 @@ The brief is silent on these, so each has an answer for now.
 - A matching method is never ranked below a longer one, and equally long ones share a place.
 - The standings list everyone who took part just once, and somebody comes first.
 
+**Names**
+- A new name for a round, a puzzle or a person can be read, as README.md defines that. Names that are already saved still open and show as before.
+
 **Who sees what**
 - A visitor sees the sign-in form and the practice puzzles.
 - Anyone with an account can host a round, or join one by its invitation link. Without the link, they can't tell that it exists.

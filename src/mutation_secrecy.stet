@@ -9,7 +9,7 @@ import ./players
 import ./puzzles { Design }
 import ./rounds { Lineup, Settings }
 import ./secrecy { differ_only_in_methods, look_alike, outcome }
-import ./state { State, Title }
+import ./state { State, NewTitle }
 
 // All that a mutation can read or change.
 pub data World { db: State, tx: Tx }
@@ -52,7 +52,7 @@ pub fn setters_steps_are_unseen(
   round_id: Text,
   design: Design,
   other_steps: List<Step>,
-  title: Title,
+  title: NewTitle,
   onlooker_id: Text,
 ) {
   proved require identical(one, other)
@@ -224,7 +224,7 @@ pub fn kept_by_post(
   user: User,
   id: Text,
   design: Design,
-  title: Title,
+  title: NewTitle,
 ) -> ProofOnly<Bool> fails nothing {
   claim result
 

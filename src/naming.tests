@@ -3,7 +3,6 @@ import test_tabs { css, open_tab }
 import server/scenarios { Reply, anonymous }
 import ./account { joined, signed_in }
 import ./closing { close }
-import ./drawings { take_steps }
 import ./main { play }
 import ./rounds { started_by }
 

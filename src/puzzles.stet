@@ -21,7 +21,7 @@ export mutation post(
   edit tx: Tx,
   round_id: Text,
   design: Design,
-  title: state.Title,
+  title: state.NewTitle,
 ) -> Text {
   claim succeeds
     == (plays_in(old db, user.id, round_id)

@@ -16,7 +16,7 @@ pub fn posted_by(
   setter: TestClient,
   round_id: Str,
   steps: List<Step> = corners_in_4,
-  title: state.Title = "Corners",
+  title: state.NewTitle = "Corners",
 ) -> Text {
   setter.send(Server.puzzles.post(round_id, Design { size: 4, color: :sky, steps }, title))
 }

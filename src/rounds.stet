@@ -5,11 +5,12 @@ import server/backend { Tx, User }
 import ./access
 import ./account
 import ./game_spec {
-  has_seat, hosts, is_open, is_still_playing, is_willing, other_rounds_stay, plays_in, started_in_last_day,
+  has_seat, hosts, is_open, is_still_playing, is_willing, other_rounds_stay, plays_in,
+  started_in_last_day,
 }
 import ./state { Player, Players, Round, State }
 
-pub data Settings { title: state.Title, attempt_limit: state.AttemptLimit }
+pub data Settings { title: state.NewTitle, attempt_limit: state.AttemptLimit }
 
 spec fn has_started(db: State, host_id: Str, id: Str, settings: Settings) -> Bool {
   hosts(db, host_id, id)

@@ -6,7 +6,7 @@ import ./main { play }
 with scenarios
 
 // Starts a round that allows three attempts, and returns its id.
-pub fn started_by(host: TestClient, title: state.Title = "Friday folds") -> Text {
+pub fn started_by(host: TestClient, title: state.NewTitle = "Friday folds") -> Text {
   host.send(Server.rounds.start(Settings { title, attempt_limit: 3 }))
 }
 

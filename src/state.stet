@@ -7,7 +7,7 @@ import server/saved_state
 import server/store
 import ../share/limits { max_daily_rounds, max_players, max_puzzles_each }
 import ../share/method { Method }
-import ../share/names { is_readable }
+import ../share/names { has_control_character, has_visible_character, is_readable }
 import ../share/paper_color { PaperColor }
 import ../share/pattern { Pattern }
 import ./game_spec
@@ -19,6 +19,17 @@ pub type UserName = Text
 
 pub type Title = Text
   where not it.is_blank() and it.char_count() <= 60, "Enter a name of up to 60 characters."
+
+// Exports take these two. The saved types stay wider, so that older names can still be read back.
+pub type NewUserName = UserName
+  where has_visible_character(it), "Enter a name with at least one visible character.",
+    not has_control_character(it),
+    "A name can't have a line break, a tab or another control character."
+
+pub type NewTitle = Title
+  where has_visible_character(it), "Enter a name with at least one visible character.",
+    not has_control_character(it),
+    "A name can't have a line break, a tab or another control character."
 
 pub type AttemptLimit = Int where 1 <= it <= 10, "Allow from 1 to 10 attempts."
 

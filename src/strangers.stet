@@ -10,14 +10,14 @@ import ./players
 import ./puzzles { Design }
 import ./results
 import ./rounds { Lineup, Settings }
-import ./state { State, Title }
+import ./state { State, NewTitle }
 
 // Every export that takes a round's id, with its other arguments. Add a case for each new one.
 pub type RoundCall =
   | show
   | list_puzzles
   | final_standings
-  | post(Design, Title)
+  | post(Design, NewTitle)
   | leave
   | remove(player_id: Text)
   | replace_link
