@@ -1,0 +1,48 @@
+#!/usr/bin/env python3
+"""Plays on from data that was saved before names had to be readable, leavers were listed or rounds were dated.
+
+Commit eb0624a's server wrote old_data.tar.gz. Ann hosts a round named U+3164, and has posted a puzzle
+named "a", a line break, "b". bo@example.com, who is named U+3164, has joined. Cy has joined and left.
+"""
+import tarfile
+from pathlib import Path
+
+from built_server import running_server, signed_in
+
+BLANK = "\u3164"
+SETTINGS = dict(title="Rematch", attempt_limit=3)
+
+
+def names_in(shown):
+    return [(it["name"], it["has_left"]) for it in shown["players"]]
+
+
+def play():
+    ann, bo = signed_in("ann@example.com"), signed_in("bo@example.com")
+    [card] = bo.call("home/my_rounds")
+    [puzzle] = bo.call("puzzles/list", round_id=card["id"])
+    assert (card["title"], puzzle["title"]) == (BLANK, "a\nb")
+    bo.call("attempts/make", puzzle_id=puzzle["id"], steps=[{"punch": [0, 0]}])
+
+    shown = ann.call("rounds/show", id=card["id"])
+    assert names_in(shown) == [("Ann", False), (BLANK, False)]
+    assert ann.call("players/invitation", code=shown["invitation"])["title"] == BLANK
+    ann.call("rounds/close", seen=shown["lineup"], done_ids=shown["done_ids"])
+    standings = bo.call("results/final_standings", round_id=card["id"])
+    assert [(it["name"], it["points"]) for it in standings] == [("Ann", 3), (BLANK, 3)]
+
+    next_id = ann.call("rounds/start_next", previous_id=card["id"], settings=SETTINGS)
+    assert names_in(bo.call("rounds/show", id=next_id)) == names_in(shown)
+
+    # The old round isn't one of her 20.
+    for _ in range(19):
+        ann.call("rounds/start", settings=SETTINGS)
+    ann.call("rounds/start", status=403, settings=SETTINGS)
+
+
+Path("data").mkdir(mode=0o700)
+with tarfile.open(Path(__file__).with_name("old_data.tar.gz")) as saved:
+    for file in saved:
+        Path("data", file.name).write_bytes(saved.extractfile(file).read())
+with running_server():
+    play()
