@@ -24,7 +24,7 @@ test "each route keeps users apart" with scenarios {
   ])
 }
 
-// Each of the next three plays a scene twice, changing only a secret, and fails if any route then
+// Each of the next five plays a scene twice, changing only a secret, and fails if any route then
 // sends an outsider something different.
 test "only staff can tell what a member's email address is" with scenarios {
   set_time_limit(5m)
@@ -116,6 +116,26 @@ test "nobody can tell whether someone who has left made an attempt" with scenari
     },
     except: [closing_route],
   )
+}
+
+// The worlds end up with different links. Outsiders try every code that the secret's owner is sent,
+// so the host can't be that owner. Cy is, and tells the worlds apart by an attempt of their own.
+test "no export tells anyone but the host what the invitation link is" with scenarios {
+  set_time_limit(5m)
+  two_worlds.run(play, worlds => {
+    _ = invited("di")  // so that choosing a password is tried too
+    Party { ann, bo, cy, round_id } = new_party()
+    attempting = Server.attempts.make(posted_by(ann, round_id), corners_in_3)
+    replacing = Server.players.replace_link(round_id)
+    ann.send(replacing)
+    _ = worlds.secretly(owner: cy, outsiders: [bo, signed_in("admin"), anonymous()], () => {
+      ann.send(replacing)
+      cy.post_call(attempting)
+    })
+
+    bo.send(attempting)
+    _ = posted_by(bo, round_id)
+  })
 }
 
 // Closing is meant to reveal everything.
