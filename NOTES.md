@@ -43,7 +43,7 @@ The brief is silent on these, so each has an answer for now.
 - A player sees the round's players, its puzzles' holes, and their own methods.
 - The list of players never tells who has made an attempt.
 - Until the round closes, nobody learns anything else of another's methods or attempts. Then every player sees them all, each under its author's name.
-- Only the host is sent the invitation link, and can remove players. The host sees no secret early.
+- Only the host is ever sent the invitation link, and only the host can remove players. The host sees no secret early.
 - Staff and admins look after accounts. In a round, they're like anyone else.
 
 ## Other rules

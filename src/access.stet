@@ -66,7 +66,7 @@ pub fn own_rounds(db: State, user: User) -> List<(Text, Round)> {
 
 // Whoever has an invitation's code may find its round, and that round's id.
 pub fn invited_round(db: State, code: Str) -> (Text, Round) {
-  db.rounds.find(it => it.invitation, code)
+  db.round_with_invitation(code)
     else fail calls.not_found("This invitation doesn't work. Ask the host for a new link.")
 }
 

@@ -86,7 +86,7 @@ pub spec fn only_link_changed(before: State, after: State, round_id: Str) -> Boo
   after.rounds.differs_only_at(before.rounds, round_id)
     and before.rounds.row(round_id) is some(was)
     and after.rounds.row(round_id) is some(now)
-    and now == Round { ..was, invitation: now.invitation }
+    and was.differs_only_in_code(now)
 }
 
 pub spec fn other_rounds_stay(before: State, after: State, round_id: Str) -> Bool {

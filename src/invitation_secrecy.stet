@@ -6,9 +6,9 @@ import ./puzzles
 import ./results
 import ./rounds
 import ./secrecy { outcome }
-import ./state { State }
+import ./state { Round, State }
 
-pub data OtherCode { round_id: Text, code: Text }
+pub data OtherCode { round_id: Text, round: Round }
 
 // Gives someone else's round any other code, which must make no difference to what `query` sends.
 fn is_kept<T: Owned, E: Owned>(
@@ -17,14 +17,13 @@ fn is_kept<T: Owned, E: Owned>(
   other: OtherCode,
   query: fn(State) -> T fails E,
 ) -> ProofOnly<Bool> {
-  var round = db.rounds.get(other.round_id) else return proof_only(true)
+  round = db.rounds.get(other.round_id) else return proof_only(true)
   if round.host_id == user.id { return proof_only(true) }
 
   before = outcome(() => query(db))
-  round.invitation = other.code
-  db.rounds.put(other.round_id, round)
+  db.rounds.put(other.round_id, other.round)
   after = outcome(() => query(db))
-  proof_only(identical(before, after))
+  proof_only(if round.differs_only_in_code(other.round) { identical(before, after) })
 }
 
 pub fn kept_by_home(edit db: State, user: User, other: OtherCode) -> ProofOnly<Bool> fails nothing {

@@ -17,6 +17,7 @@ import ./invitation_secrecy  // so that it is proved
 import ./mutation_secrecy    // so that it is proved
 import ./people
 import ./players
+import ./rounds
 import ./routes
 import ./secrecy  // so that it is proved
 import ./state { database }
@@ -31,6 +32,9 @@ claim never uses private_rows.read_as except [
 
 // A rule can't see where a code came from, so only the mutation that asks for one may present it.
 claim never uses state.Player.invited except [players.join]
+
+// Otherwise a host's mutation could save the link where the other players would be shown it.
+claim never uses state.Round.invitation_for except [rounds.show]
 
 fn main() {
   system.private_file_modes()  // so that this machine's other users can't read what it saves

@@ -10,10 +10,10 @@ import ./state { Leaver, Player, State }
 pub data Invitation { title: Text, host: Text, is_open: Bool, round_id: Text? }
 
 export query invitation(user: User, db: State, code: Text) -> Invitation {
-  claim succeeds == any id: Text { db.rounds.row(id)?.invitation == code }
+  claim succeeds == any id: Text { db.rounds.row(id)?.code() == code }
   claim if succeeds {
     any id: Text {
-      db.rounds.row(id) is some(it) and it.invitation == code and it.title == result.title
+      db.rounds.row(id) is some(it) and it.code() == code and it.title == result.title
     }
   }
 
@@ -31,12 +31,12 @@ export query invitation(user: User, db: State, code: Text) -> Invitation {
 // Returns the round's id. A rule refuses this if the round is full, unless they still have a seat.
 export mutation join(user: User, edit db: State, code: Text) -> Text {
   claim if succeeds {
-    db.rounds.row(result)?.invitation == code and plays_in(db, user.id, result)
+    db.rounds.row(result)?.code() == code and plays_in(db, user.id, result)
   }
 
   claim if succeeds { only_seat_changed(old db, db, user.id, result) }
   claim every id: Text {
-    if (old db).rounds.row(id)?.invitation == code and is_open(old db, id) { succeeds }
+    if (old db).rounds.row(id)?.code() == code and is_open(old db, id) { succeeds }
   }
 
   (id, round) = access.invited_round(db, code)
@@ -89,7 +89,7 @@ export mutation replace_link(user: User, edit db: State, edit tx: Tx, round_id: 
   claim identical(db, State { ..old db, rounds: db.rounds })
 
   var round = access.round(db, user, round_id, :host)
-  round.invitation = tx.new_id()
+  round.replace_invitation(edit tx)
   db.rounds.put(round_id, round)
 }
 

@@ -77,16 +77,8 @@ fn add_round(
 ) -> Text {
   access.check_may_start(db, host, tx.now)
   Settings { title, attempt_limit } = settings
-  (id, invitation) = (tx.new_id(), tx.new_id())
-  db.rounds.insert(id, Round {
-    title,
-    host_id: host.id,
-    attempt_limit,
-    invitation,
-    previous_id,
-    started_at: tx.now,
-  })
-
+  id = tx.new_id()
+  db.rounds.insert(id, Round(edit tx, host, title, attempt_limit, previous_id))
   add_players(edit db.players, id, player_ids)
   id
 }
@@ -222,11 +214,7 @@ export query show(user: User, db: State, id: Text) -> ShownRound {
   claim if succeeds { db.rounds.row(id)?.attempt_limit == result.attempt_limit }
   claim if succeeds {
     result.invitation
-      == if hosts(db, user.id, id) and is_open(db, id) {
-        db.rounds.row(id)?.invitation
-      } else {
-        none
-      }
+      == if hosts(db, user.id, id) and is_open(db, id) { db.rounds.row(id)?.code() } else { none }
   }
 
   claim if succeeds and result.next_id is some(next) { plays_in(db, user.id, next) }
@@ -260,7 +248,7 @@ export query show(user: User, db: State, id: Text) -> ShownRound {
     may_host,
     may_leave: access.may(user, round, :leave),
     may_start_next: access.may(user, round, :start_next) and next_id is none,
-    invitation: if may_host { round.invitation } else { none },
+    invitation: if may_host { round.invitation_for(user) } else { none },
     next_id: if next_id is some(next) and access.is_player(db, user, next) { next } else { none },
   }
 }

@@ -1,6 +1,7 @@
 // What the server saves. rules.stet says how it may change, and access.stet who may see it.
 part rules
 
+import server/backend { User }
 import server/members
 import server/private_rows { Private }
 import server/saved_state
@@ -33,19 +34,52 @@ pub type NewTitle = Title
 
 pub type AttemptLimit = Int where 1 <= it <= 10, "Allow from 1 to 10 attempts."
 
-pub data Round {
+pub type Round {
+  pub title: Title,
+  pub readonly host_id: Text,       // or code could put anyone here, and ask for the invitation
+  pub attempt_limit: AttemptLimit,  // for each player at each puzzle
+
+  // The code in the link by which people join. It's private, and is made and looked up only in this
+  // module, so that other code can only get it from `invitation_for`.
+  invitation: Text,
+  pub previous_id: Text? = none,   // the round whose players it began with
+  pub started_at: Moment? = none,  // none for a round that's older than the limit on starting them
+  pub closed_at: Moment? = none,
+}
+
+pub Round is store.Row
+
+pub fn Round.new(
+  edit tx: saved_state.Tx,
+  host: User,
   title: Title,
-  host_id: Text,
-  attempt_limit: AttemptLimit,  // for each player at each puzzle
-  invitation: Text,             // the code in the link by which people join
-  previous_id: Text? = none,    // the round whose players it began with
-  started_at: Moment? = none,   // none for a round that's older than the limit on starting them
-  closed_at: Moment? = none,
+  attempt_limit: AttemptLimit,
+  previous_id: Text?,
+) -> Round {
+  invitation = tx.new_id()
+  Round { title, host_id: host.id, attempt_limit, invitation, previous_id, started_at: tx.now }
 }
 
 pub fn Round.is_open(self) -> Bool { @closed_at is none }
 
-pub data RoundIndexes {
+// Only the server's library can make a User, so this is whoever is calling.
+pub fn Round.invitation_for(self, user: User) -> Text? {
+  claim result == if user.id == @host_id { some(@invitation) } else { none }
+
+  if user.id == @host_id { @invitation } else { none }
+}
+
+pub fn Round.replace_invitation(edit self, edit tx: saved_state.Tx) { @invitation = tx.new_id() }
+
+// Claims can use these two, and code can't.
+pub spec fn Round.code(self) -> Text { @invitation }
+
+pub spec fn Round.differs_only_in_code(self, other: Round) -> Bool {
+  identical(other, Round { ..self, invitation: other.invitation })
+}
+
+// These are private too, since a walk of the first would give its codes away.
+pub type RoundIndexes {
   invitation: store.Index<Text>,
   previous: store.Index<Text>,
   dated_host: store.Index<Text>,
@@ -137,6 +171,10 @@ pub fn State.has_seat(self, round_id: Str, user_id: Str) -> Bool {
   claim result == game_spec.has_seat(self, user_id, round_id)
 
   @players.has((round_id, user_id)) or @leavers.has((round_id, user_id))
+}
+
+pub fn State.round_with_invitation(self, code: Str) -> (Text, Round)? {
+  @rounds.find(it => it.invitation, code)
 }
 
 pub fn State.next_round_id(self, round_id: Str) -> Text? {
