@@ -1,19 +1,5 @@
 # Notes
 
-## Open questions
-The brief is silent on these, so each has an answer for now.
-- **Is the host the setter?** Not necessarily. The host runs a round, and every player in it, the host too, may set puzzles and try the others'.
-- **May a fold follow a punch?** Yes, as with real paper. Each fold and each punch is one step.
-- **Are attempts that miss ranked?** They're revealed and listed after the matches, but get no place.
-- **Is it a secret that someone has made an attempt at all?** Yes, and so is the length of the setter's method. Players tell the host that they're done by a switch of their own.
-- **Can the limit on attempts be dodged?** It limits what's handed in. Nothing stops a player from working a puzzle out with real paper, or on the screen for setting one.
-- **Should a host approve each newcomer?** They don't. So a second account gets a second set of attempts, and can take a friend's name.
-- **Does someone who sits out a round stay in the next?** Not if they were only carried into it. Otherwise a host could put any number of rounds on their first screen. Asking each player to accept would stop that too.
-- **Who closes a round if its host is gone or disabled?** Nobody, so its methods stay secret. Staff could be allowed to, or it could have a deadline.
-- **May someone who has been removed see the results?** No, even though their methods are in them.
-- **Should setting a puzzle score?** It does, so three puzzles of one punch each are a sure 9 points.
-- **Should unsent steps outlast their screen?** They don't. Keeping them on the device would leave a secret there.
-
 ## Rules that always hold
 **The paper**
 - A fold follows a grid line inside the folded sheet, and turns over every layer on one side of it.
@@ -23,10 +9,10 @@ The brief is silent on these, so each has an answer for now.
 
 **A round**
 - No account starts more than 20 rounds in any 24 hours, counting "Play again", even by sending many requests at once.
-- Only the host closes a round. Once it's closed, nothing in it changes.
+- Only the host closes a round, even if their account is disabled. Once it's closed, nothing in it changes.
 - A player joins by the current invitation, or is carried over from the host's own closed round. The host adds nobody else, and never leaves.
 - Nobody gets into a round and out again without its host being shown their name. Someone who leaves keeps their seat, and only the host can free it.
-- Someone who was carried over, and did nothing in that round, isn't carried over again.
+- Someone who was carried over, and did nothing in that round, isn't carried over again, and needs the next link.
 - A call that these rules allow is accepted.
 - Only its players set puzzles and make attempts, each in their own name.
 - Nobody attempts their own puzzle, or gets more attempts than the round allows, even by leaving and coming back.
@@ -42,27 +28,35 @@ The brief is silent on these, so each has an answer for now.
 - Anyone with an account can host a round, or join one by its invitation link. Without the link, they can't tell that it exists.
 - A player sees the round's players, its puzzles' holes, and their own methods.
 - The list of players never tells who has made an attempt.
-- Until the round closes, nobody learns anything else of another's methods or attempts. Then every player sees them all, each under its author's name.
+- Until the round closes, nobody learns anything else of another's methods or attempts, not even that an attempt was made or how long the setter's method is. Then every player sees them all, each under its author's name.
+- Someone who was removed sees no results, even though their methods are in them.
 - Only the host is ever sent the invitation link, and only the host can remove players. The host sees no secret early.
 - Staff and admins look after accounts. In a round, they're like anyone else.
 
 ## Other rules
 - A sheet is 4, 6 or 8 squares wide. A method has up to 6 folds, and from 1 to 6 punches.
+- A fold may follow a punch. Each fold and each punch is one step.
 - A flap may be wider than what it lands on. There are no diagonal folds, and no unfolding partway.
 - A punch has to cut something, so it's refused where a hole already goes through every layer.
 - A pattern that's turned or mirrored is a different pattern.
+- Every player in a round, the host too, may set puzzles and try the others'.
+- Hosts don't approve newcomers. So a second account gets a second set of attempts, and can take a friend's name.
 - A round stops counting toward its host's 20 exactly 24 hours after it began, by the server's clock. Closing it or restarting the server makes no difference, and rounds from before there was a limit don't count. Joining has no such limit.
 - One round too many is refused with "You've started 20 rounds in the last 24 hours. Try again later." That saves nothing, and doesn't use up a closed round's "Play again".
 - The host chooses from 1 to 10 attempts for each puzzle when the round starts, and can't change that.
 - A player sets up to 3 puzzles in a round, and a round has 30 seats.
+- The limit on attempts is on what's handed in. Nothing stops a player from working a puzzle out with real paper, or on the screen for setting one.
 - An illegal method, or one that the player has already tried, is refused and costs no attempt.
 - After a match, a player may use their other attempts to look for a shorter method.
+- Players tell the host that they're done by a switch of their own.
 - A player can leave an open round, but its host can't. The puzzles and attempts of someone who has left or been removed stay, and are revealed with the rest.
 - Someone who leaves stays in the list of players, marked "Left", whether or not they handed anything in. They can come back by the current link, even if the round is full.
 - Otherwise they're outside the round. They see nothing of it, aren't counted on its card or named as still playing, aren't carried over, and are in the standings only if they handed something in.
 - Those who left before the list began to keep them aren't on it. They have no seat, so they come back as newcomers.
 - Removing a player, or someone who has left, takes them off the list, frees their seat and replaces the invitation link, so that they can't come back by it. The host can also replace an open round's link at any time.
 - Closing is refused once if a puzzle has been posted, the players have changed, a newcomer has come and gone, or a player has gone back to playing, since the host looked.
+- A round whose host is gone or disabled stays open, and its methods stay secret.
+- Attempts that miss are revealed and listed after the matches, but get no place.
 - Each puzzle gives 2 points to everyone who has a matching method, the setter too, and 1 more to those who have the shortest. Equal totals share a place.
 - The host of a closed round can start one next round, which begins with those who joined the closed one by its link, handed something in or said that they were done.
-- Steps that haven't been handed in, and attempts at the practice puzzles, last only while their screen is open. The browser asks before a link, Back or a reload would lose such steps.
+- Steps that haven't been handed in, and attempts at the practice puzzles, last only while their screen is open, and aren't kept on the device. The browser asks before a link, Back or a reload would lose such steps.
