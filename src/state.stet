@@ -182,11 +182,14 @@ pub fn State.next_round_id(self, round_id: Str) -> Text? {
   id
 }
 
+// How many rounds someone has started in the 24 hours up to `now`.
 pub fn State.recent_round_count(self, host_id: Str, now: Moment) -> Int {
   claim result == game_spec.started_in_last_day(self, host_id, now)
 
   hosted = @rounds.all_with_key(it => it.dated_host, host_id).to_list()
   recent = hosted.filter(((_, round)) => round.started_at is some(moment) and moment > now - 24h)
+
+  // The index finds the same rows that a look at every round would, so there are as many.
   spec rows = @rounds.entries().filter(row => game_spec.is_recent(row.1, host_id, now))
   prove every row in recent { rows.has(row) }
   prove every row in rows { recent.has(row) }
