@@ -7,7 +7,13 @@
 - A puzzle's holes are the ones that its setter's method makes, so every puzzle can be solved.
 - Any legal method that makes exactly the same holes counts, however it differs from the setter's.
 
+**Challenge puzzles**
+- Each has an allowance, which is the most punches that a method for it may use, and never changes. A Classic puzzle has none.
+- An allowance is at least the punches in the setter's method, at most 6, and less than the number of holes. So every Challenge puzzle can be solved within its allowance, and never without a fold.
+- An attempt with more punches than the allowance is illegal, even if it makes the right holes, and is never saved.
+
 **A round**
+- A round is Classic or Challenge from when it starts, and that never changes.
 - No account starts more than 20 rounds in any 24 hours, counting "Play again", even by sending many requests at once.
 - Only the host closes a round, even if their account is disabled. Once it's closed, nothing in it changes.
 - A player joins by the current invitation, or is carried over from the host's own closed round. The host adds nobody else, and never leaves.
@@ -26,9 +32,9 @@
 **Who sees what**
 - A visitor sees the sign-in form and the practice puzzles.
 - Anyone with an account can host a round, or join one by its invitation link. Without the link, they can't tell that it exists.
-- A player sees the round's players, its puzzles' holes, and their own methods.
+- A player sees the round's players, its puzzles' holes and allowances, and their own methods.
 - The list of players never tells who has made an attempt.
-- Until the round closes, nobody learns anything else of another's methods or attempts, not even that an attempt was made or how long the setter's method is. Then every player sees them all, each under its author's name.
+- Until the round closes, nobody learns anything else of another's methods or attempts, not even that an attempt was made or how long the setter's method is. Nor is a setter told how many have tried or matched their puzzle. Then every player sees them all, each under its author's name.
 - Someone who was removed sees no results, even though their methods are in them.
 - Only the host is ever sent the invitation link, and only the host can remove players. The host sees no secret early.
 - Staff and admins look after accounts. In a round, they're like anyone else.
@@ -38,11 +44,18 @@
 - A fold may follow a punch. Each fold and each punch is one step.
 - A flap may be wider than what it lands on. There are no diagonal folds, and no unfolding partway.
 - A punch has to cut something, so it's refused where a hole already goes through every layer.
+- Wherever the folded sheet is drawn, its columns and rows are numbered as the steps count them. Those numbers are on the mat, and the counts of layers are on the paper.
 - A pattern that's turned or mirrored is a different pattern.
 - Every player in a round, the host too, may set puzzles and try the others'.
 - Hosts don't approve newcomers. So a second account gets a second set of attempts, and can take a friend's name.
 - A round stops counting toward its host's 20 exactly 24 hours after it began, by the server's clock. Closing it or restarting the server makes no difference, and rounds from before there was a limit don't count. Joining has no such limit.
 - One round too many is refused with "You've started 20 rounds in the last 24 hours. Try again later." That saves nothing, and doesn't use up a closed round's "Play again".
+- The form for a new round starts on Challenge, or for "Play again" on the closed round's kind. A round from before there were kinds is Classic, and so is one that's started by a call that names no kind.
+- A round's screen and its card name its kind. A Challenge puzzle's tile and screen show its allowance, as "Up to 2 punches" or "1 punch".
+- The setting screen offers just the allowances that fit the steps, and chooses none, even if only one fits. A choice that stops fitting is cleared, and Undo doesn't bring it back.
+- A method that makes only as many holes as it has punches can't be posted in a Challenge round. The screen and the server both say "Fold so that a punch makes more than one hole."
+- A missing or unfit allowance is refused with the reason, and so is any allowance in a Classic round. That uses none of the setter's puzzles.
+- A solver's workbench takes no more punches than the allowance. The server refuses more with "This puzzle allows only 2 punches." (or "1 punch"), whatever else is wrong with the steps.
 - The host chooses from 1 to 10 attempts for each puzzle when the round starts, and can't change that.
 - A player sets up to 3 puzzles in a round, and a round has 30 seats.
 - The limit on attempts is on what's handed in. Nothing stops a player from working a puzzle out with real paper, or on the screen for setting one.
@@ -57,6 +70,9 @@
 - Closing is refused once if a puzzle has been posted, the players have changed, a newcomer has come and gone, or a player has gone back to playing, since the host looked.
 - A round whose host is gone or disabled stays open, and its methods stay secret.
 - Attempts that miss are revealed and listed after the matches, but get no place.
-- Each puzzle gives 2 points to everyone who has a matching method, the setter too, and 1 more to those who have the shortest. Equal totals share a place.
+- Each puzzle gives 2 points to every solver who has a matching method, and 1 to whoever has a shortest one, the setter too. Equal totals share a place.
+- In a Classic round, a setter also gets 2 for matching their own puzzle. In a Challenge round they get points for setting instead: 0 if nobody else matched it, 1 if somebody did and so did everyone who tried, and 2 if somebody did and somebody else tried and never did.
+- Anyone with a saved attempt has tried, even if they later left or were removed. Someone who missed and then matched has matched.
+- In a Challenge round's standings, "matched" counts only other people's puzzles, and each line gives the points for setting. Each of its revealed puzzles says how many tried it, how many matched it, and what its setter got for setting.
 - The host of a closed round can start one next round, which begins with those who joined the closed one by its link, handed something in or said that they were done.
 - Steps that haven't been handed in, and attempts at the practice puzzles, last only while their screen is open, and aren't kept on the device. The browser asks before a link, Back or a reload would lose such steps.
