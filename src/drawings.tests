@@ -26,6 +26,11 @@ pub fn folded_picture(tab: BrowserTab) -> Text {
   })
 }
 
+// Gives the numbers of the folded sheet's columns and rows, as in "12 by 1234".
+pub fn numbering(tab: BrowserTab) -> Text {
+  "{tab.texts(css(".column-number")).join("")} by {tab.texts(css(".row-number")).join("")}"
+}
+
 fn picture(symbol_at: fn(Int, Int) -> Text) -> Text {
   rows = List.filled_by(4, y => List.filled_by(4, x => symbol_at(x, y)).join(""))
   rows.filter(row => not row.is_empty()).join("/")

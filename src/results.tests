@@ -3,7 +3,7 @@ import server/scenarios { becomes_true, wait }
 import ./account { joined }
 import ./attempts { one_punch }
 import ./closing { close }
-import ./drawings { folded_picture, open_picture }
+import ./drawings { folded_picture, numbering, open_picture }
 import ./main { play }
 import ./players { Party, new_party }
 import ./puzzles { corners_in_3, corners_in_4, posted_by }
@@ -47,7 +47,7 @@ test "any revealed method can be followed step by step" {
     tab = party.cy.open_tab("/puzzles/{id}")
     expect tab.is_visible("bo's steps") and folded_picture(tab) == "o4/44"
     tab.click("Fold 2 columns from the right")
-    expect folded_picture(tab) == "22/22/22/22"
+    expect folded_picture(tab) == "22/22/22/22" and numbering(tab) == "12 by 1234"
     tab.click("Start with a flat sheet")
 
     tab.click(css(".row-link", text: "bo Attempt 1 · 4 missing, 1 extra"))

@@ -2,7 +2,7 @@
 import test_tabs { BrowserTab, css }
 import server/scenarios
 import ./account { joined }
-import ./drawings { folded_picture, open_picture, take_steps }
+import ./drawings { folded_picture, numbering, open_picture, take_steps }
 import ./main { play }
 import ./rounds { started_by }
 
@@ -105,6 +105,46 @@ test "pointing at an arrow shades the flap that it would lift" {
     corner = tab.bounding_box("Punch column 4, row 1")
     expect (shade.x, shade.y, shade.width) == (corner.x, corner.y, corner.width)
   })
+}
+
+test "a square is under its column's number and beside its row's, as the sheet is folded" {
+  play(() => {
+    tab = new_sheet("8 × 8")
+    tab.resize(390, 800)
+    tab.click("Fold 3 columns from the left")
+    expect numbering(tab) == "12345 by 12345678"
+    (x, _) = center(tab, css(".column-number", text: "3"))
+    (_, y) = center(tab, css(".row-number", text: "4"))
+    expect is_at(tab, "Punch column 3, row 4", x, y)
+    tab.click("Punch column 3, row 4")
+    expect tab.texts(css(".steps li")).last() == "Punch column 3, row 4"
+
+    tab.click("Fold 5 rows from the top")
+    expect numbering(tab) == "12345 by 12345"
+    (_, moved_y) = center(tab, css(".row-number", text: "4"))
+    expect moved_y > y and is_at(tab, "Punch column 3, row 4", x, moved_y)
+  })
+}
+
+test "on a phone, the numbers are on the mat, and clear of the paper and the arrows" {
+  play(() => {
+    tab = new_sheet("8 × 8")
+    tab.resize(each(320, 390), 800)
+    expect_clear_numbers(tab)
+    for fold in ["Fold 3 columns from the left", "Fold 1 row from the top"] {
+      tab.click(fold)
+      expect_clear_numbers(tab)
+    }
+  })
+}
+
+fn expect_clear_numbers(tab: BrowserTab) {
+  mat = tab.bounding_box(css(".mat"))
+  numbers = tab.bounding_boxes(css(".column-number, .row-number"))
+  controls = tab.bounding_boxes(css(".arrow, .square"))
+  expect numbers.size >= 12 and numbers.all(it => it.height >= 16.0)
+  expect (numbers + controls).all(it => it.x >= mat.x and it.y >= mat.y)
+  expect numbers.all(number => not controls.any(it => it.overlaps(number)))
 }
 
 // In pixels from the mat's top left corner.

@@ -1,14 +1,17 @@
 .mat {
+  --ruler: 16px;
   display: grid;
   grid-template: repeat(var(--tracks), minmax(0, 1fr)) / repeat(var(--tracks), minmax(0, 1fr));
   width: 100%;
   aspect-ratio: 1;
+  padding: 20px 0 0 20px;  /* room for the rulers */
   border-radius: var(--radius);
   background:
     linear-gradient(#ffffff14 1px, transparent 1px),
     linear-gradient(90deg, #ffffff14 1px, transparent 1px),
     var(--mat);
   background-size: calc(100% / var(--tracks)) calc(100% / var(--tracks));
+  background-origin: content-box;
   direction: ltr;
   overflow: hidden;
   perspective: 70rem;
@@ -17,6 +20,18 @@
 }
 
 .shadow { background: var(--paper); box-shadow: 0 3px 12px #0008 }
+
+.column-number, .row-number {
+  width: var(--ruler);
+  color: white;
+  font-size: 13px;
+  font-weight: 600;
+  line-height: var(--ruler);
+  text-align: center;
+}
+
+.column-number { place-self: end center }
+.row-number { place-self: center end }
 
 /* The paper gets darker as it gets thicker. */
 .square {
@@ -58,6 +73,10 @@
   background: #ffffff26;
   color: white;
 }
+
+/* An arrow is in the middle of its two squares, unless they're so small that it would be on a ruler. */
+.arrow.from-left { align-self: end; margin-bottom: max(var(--ruler) + 1px, 25% - .875rem) }
+.arrow.from-top { justify-self: end; margin-right: max(var(--ruler) + 1px, 50% - .875rem) }
 
 .arrow.from-right { rotate: 180deg }
 .arrow.from-top { rotate: 90deg }

@@ -1,5 +1,5 @@
 // The diagram of a folded sheet on a cutting mat. The mat is a CSS grid, with a margin of one
-// square for the arrows that fold the sheet.
+// square for the arrows that fold the sheet, and the numbers of its columns and rows.
 import icons { Icon }
 import widgets/list_keys
 import ../../share/method { Step }
@@ -28,6 +28,7 @@ pub view FoldedSheet(
     style.--tracks={size + 2}
   >
     <Patch class="shadow" area={@stage.area}/>
+    <Rulers area={@stage.area}/>
     <Squares stage={@stage} may_punch={may_punch} on.step={on.step(value)}/>
     if is_animated and steps.last() is some(:fold(edge, line)) {
       flap = @stage.area.along(edge, @all[steps.size - 1].flap_depth(edge, line))
@@ -48,6 +49,29 @@ view Patch(area: Area, ...div) {
     style.grid-area="{area.top + 2} / {area.left + 2} / span {area.height} / span {area.width}"
     ...
   ></div>
+}
+
+// These numbers lie on the mat, so that they can't be taken for the counts of layers on the paper.
+// A screen reader gets them from each square's label instead.
+view Rulers(area: Area) {
+  for column in 1..=area.width {
+    <span
+      class="column-number"
+      aria-hidden="true"
+      style.grid-area="{area.top + 1} / {area.left + column + 1}"
+    >
+      "{column}"
+    </span>
+  }
+  for row in 1..=area.height {
+    <span
+      class="row-number"
+      aria-hidden="true"
+      style.grid-area="{area.top + row + 1} / {area.left + 1}"
+    >
+      "{row}"
+    </span>
+  }
 }
 
 // The Tab key stops at one square, and the arrow keys move to the others.

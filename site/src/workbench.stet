@@ -65,7 +65,7 @@ pub view Workbench(
         on.step={add(value)}
       />
       <figcaption>
-        "Press an arrow to fold along its line, or a square to punch it. Numbers count the layers, and a dotted ring is a hole in only some of them."
+        "Press an arrow to fold along its line, or a square to punch it. The white numbers name the columns and rows. Those on the paper count its layers, and a dotted ring is a hole in only some of them."
       </figcaption>
     </figure>
     <div class="card stack">
