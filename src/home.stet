@@ -1,5 +1,6 @@
 // What the first screen shows of each round that someone plays in.
 import server/backend { User }
+import ../share/round_kind { RoundKind }
 import ./access
 import ./account
 import ./game_spec { plays_in }
@@ -12,6 +13,7 @@ pub data RoundCard {
   key id: Text,
   title: Text,
   host: Text,
+  kind: RoundKind,
   player_count: Int,
   closed_at: Moment?,
   newest_puzzles: List<ShownPuzzle>,
@@ -40,6 +42,7 @@ fn card(db: State, id: Str, round: Round, shown: [ShownPuzzle]) -> RoundCard {
     id,
     title: round.title,
     host: account.name_of(db, round.host_id),
+    kind: round.kind,
     player_count: db.players.count_under(id),
     closed_at: round.closed_at,
     newest_puzzles: posted[..min(posted.size, max_previews)],

@@ -2,6 +2,7 @@
 import calls { Seen }
 import unicode
 import server/backend { Tx, User }
+import ../share/round_kind { RoundKind }
 import ./access
 import ./account
 import ./game_spec {
@@ -10,13 +11,19 @@ import ./game_spec {
 }
 import ./state { Player, Players, Round, State }
 
-pub data Settings { title: state.NewTitle, attempt_limit: state.AttemptLimit }
+// A page from before there were kinds names none, and only knows how to play Classic.
+pub data Settings {
+  title: state.NewTitle,
+  attempt_limit: state.AttemptLimit,
+  kind: RoundKind = :classic,
+}
 
 spec fn has_started(db: State, host_id: Str, id: Str, settings: Settings) -> Bool {
   hosts(db, host_id, id)
     and is_open(db, id)
     and db.rounds.row(id)?.title == settings.title
     and db.rounds.row(id)?.attempt_limit == settings.attempt_limit
+    and db.rounds.row(id)?.kind == settings.kind
 }
 
 // Returns the new round's id.
@@ -76,9 +83,9 @@ fn add_round(
   previous_id: Text?,
 ) -> Text {
   access.check_may_start(db, host, tx.now)
-  Settings { title, attempt_limit } = settings
+  Settings { title, attempt_limit, kind } = settings
   id = tx.new_id()
-  db.rounds.insert(id, Round(edit tx, host, title, attempt_limit, previous_id))
+  db.rounds.insert(id, Round(edit tx, host, title, attempt_limit, kind, previous_id))
   add_players(edit db.players, id, player_ids)
   id
 }
@@ -196,6 +203,7 @@ pub data ShownRound {
   title: Text,
   host: Text,
   attempt_limit: Int,
+  kind: RoundKind,
   is_open: Bool,
   lineup: Lineup,
   players: List<ShownPlayer>,
@@ -212,6 +220,7 @@ export query show(user: User, db: State, id: Text) -> ShownRound {
   claim succeeds == plays_in(db, user.id, id)
   claim if succeeds { result.is_open == is_open(db, id) }
   claim if succeeds { db.rounds.row(id)?.attempt_limit == result.attempt_limit }
+  claim if succeeds { db.rounds.row(id)?.kind == result.kind }
   claim if succeeds {
     result.invitation
       == if hosts(db, user.id, id) and is_open(db, id) { db.rounds.row(id)?.code() } else { none }
@@ -240,6 +249,7 @@ export query show(user: User, db: State, id: Text) -> ShownRound {
     title: round.title,
     host: account.name_of(db, round.host_id),
     attempt_limit: round.attempt_limit,
+    kind: round.kind,
     is_open: round.is_open(),
     lineup: lineup(db, id),
     players: shown_players(db, user, id, round),

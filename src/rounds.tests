@@ -1,13 +1,17 @@
 import test_tabs { css }
-import server/scenarios { TestClient, anonymous }
+import server/scenarios { TestClient, anonymous, kill }
 import ./account { joined, signed_in }
 import ./main { play }
 
 with scenarios
 
 // Starts a round that allows three attempts, and returns its id.
-pub fn started_by(host: TestClient, title: state.NewTitle = "Friday folds") -> Text {
-  host.send(Server.rounds.start(Settings { title, attempt_limit: 3 }))
+pub fn started_by(
+  host: TestClient,
+  title: state.NewTitle = "Friday folds",
+  kind: RoundKind = :classic,
+) -> Text {
+  host.send(Server.rounds.start(Settings { title, attempt_limit: 3, kind }))
 }
 
 test "a host starts a round, once its settings make sense" with test_tabs {
@@ -32,6 +36,20 @@ test "the first screen lists only one's own rounds, newest first" with test_tabs
     (ann, bo) = (joined("ann"), joined("bo"))
     _ = (started_by(ann, "First"), started_by(bo, "Bo's"), started_by(ann, "Second"))
     expect ann.open_tab("/").texts(css(".tile h3")) == ["Second", "First"]
+  })
+}
+
+test "a round's card and screen name its kind, even after a restart" with test_tabs {
+  play(() => {
+    ann = joined("ann")
+    _ = (started_by(ann, "Old way"), started_by(ann, "New way", kind: :challenge))
+    kill()
+    scenarios.start([])
+    tab = ann.open_tab("/")
+    expect tab.texts(css(".tile .kind")) == ["Challenge round", "Classic round"]
+    (title, kind) = each(("Old way", "Classic round"), ("New way", "Challenge round"))
+    tab.click(title)
+    expect tab.texts(css(".kind")) == [kind]
   })
 }
 

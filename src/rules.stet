@@ -36,6 +36,9 @@ pub State is saved_state.Stored {
       tx.keeps_rule("a round keeps its limit on attempts", attempt_limit_stays(before, after))
     proved require kept_limit
 
+    kept_kind = tx.keeps_rule("a round keeps its kind", kind_stays(before, after))
+    proved require kept_kind
+
     kept_dates = tx.keeps_rule(
       "a round is dated when it starts, for good",
       start_is_dated(before, after, tx.now),
@@ -155,6 +158,12 @@ fn closed_round_stays(before: State, after: State) -> Bool {
 fn attempt_limit_stays(before: State, after: State) -> Bool {
   after.rounds.all_changes(before.rounds, (_, old_round, new_round) => {
     old_round is none or old_round?.attempt_limit == new_round?.attempt_limit
+  })
+}
+
+fn kind_stays(before: State, after: State) -> Bool {
+  after.rounds.all_changes(before.rounds, (_, old_round, new_round) => {
+    old_round is none or old_round?.kind == new_round?.kind
   })
 }
 

@@ -11,6 +11,7 @@ import ../share/method { Method }
 import ../share/names { has_control_character, has_visible_character, is_readable }
 import ../share/paper_color { PaperColor }
 import ../share/pattern { Pattern }
+import ../share/round_kind { RoundKind }
 import ./game_spec
 import ./roles { Role }
 
@@ -45,6 +46,7 @@ pub type Round {
   pub previous_id: Text? = none,   // the round whose players it began with
   pub started_at: Moment? = none,  // none for a round that's older than the limit on starting them
   pub closed_at: Moment? = none,
+  pub kind: RoundKind = :classic,  // as is every round that's older than Challenge rounds
 }
 
 pub Round is store.Row
@@ -54,10 +56,19 @@ pub fn Round.new(
   host: User,
   title: Title,
   attempt_limit: AttemptLimit,
+  kind: RoundKind,
   previous_id: Text?,
 ) -> Round {
   invitation = tx.new_id()
-  Round { title, host_id: host.id, attempt_limit, invitation, previous_id, started_at: tx.now }
+  Round {
+    title,
+    host_id: host.id,
+    attempt_limit,
+    invitation,
+    previous_id,
+    started_at: tx.now,
+    kind,
+  }
 }
 
 pub fn Round.is_open(self) -> Bool { @closed_at is none }

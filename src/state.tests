@@ -133,6 +133,11 @@ test "a round keeps its limit on attempts" {
   expect broken_by("ann", db => db.rounds.remove("open")) == rule
 }
 
+test "a round keeps its kind" {
+  changed = Round { ..round_by("ann", "open"), kind: :challenge }
+  expect broken_by("ann", db => db.rounds.put("open", changed)) == "a round keeps its kind"
+}
+
 test "a round is dated when it starts, for good" {
   rule = "a round is dated when it starts, for good"
   started_at: Moment? = each(none, some(Moment.epoch() - 24h))

@@ -62,6 +62,7 @@ view RoundTiles(cards: List<RoundCard>) {
             }
             if round.newest_puzzles.is_empty() { "No puzzles" }
           </div>
+          <small class="kind">"{round.kind.label} round"</small>
           <h3>{round.title}</h3>
           <p class="muted">
             "Hosted by {round.host} · {round.player_count.with_noun("player", "players")}"

@@ -18,6 +18,7 @@ view RoundScreen(id: Text) at "/rounds/{id}" in Layout {
     <hgroup>
       <BackLink href="/" label="Your rounds"/>
       <h1>{@round.title}</h1>
+      <small class="kind">"{@round.kind.label} round"</small>
       <p>
         "Hosted by {@round.host} · {@round.attempt_limit.with_noun("attempt", "attempts")} at each puzzle"
       </p>
