@@ -79,3 +79,11 @@ pub spec fn makes_holes(size: Int, steps: [Step], holes: [Bool]) -> Bool {
   holes.size == size * size
     and every number, is_hole in holes { is_hole == square_after(size, steps, number).is_hole }
 }
+
+pub spec fn punches_in(steps: [Step]) -> Int { steps.count(step => step is :punch(_, _)) }
+
+pub spec fn holes_made(size: Int, steps: [Step]) -> Int {
+  require size > 0
+
+  range_list(0, size * size).count(number => square_after(size, steps, number).is_hole)
+}

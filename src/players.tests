@@ -1,6 +1,7 @@
 import tasks
 import test_tabs { css, open_tab }
 import server/scenarios { TestClient, becomes_true, wait }
+import ../share/round_kind { RoundKind }
 import ./account { join_by_form, joined }
 import ./main { play }
 import ./rounds { started_by }
@@ -10,9 +11,9 @@ with scenarios
 // Ann hosts a round that allows three attempts, and Bo and Cy have joined it.
 pub data Party { ann: TestClient, bo: TestClient, cy: TestClient, round_id: Text }
 
-pub fn new_party() -> Party {
+pub fn new_party(kind: RoundKind = :classic) -> Party {
   (ann, bo, cy) = (joined("ann"), joined("bo"), joined("cy"))
-  round_id = started_by(ann)
+  round_id = started_by(ann, kind: kind)
   joining = Server.players.join(code_of(ann, round_id))
   _ = (cy.send(joining), bo.send(joining))
   Party { ann, bo, cy, round_id }

@@ -2,17 +2,26 @@
 import calls
 import server/backend { Tx, User }
 import server/private_rows { Private }
-import ../share/method { Method, Step }
+import ../share/allowance { Allowance }
+import ../share/method { Method, Step, max_punches, punch_count }
 import ../share/paper_color { PaperColor }
-import ../share/paper_spec { is_legal, makes_holes }
+import ../share/paper_spec { holes_made, is_legal, makes_holes, punches_in }
 import ../share/pattern { Pattern, SheetSize }
+import ../share/round_kind { RoundKind }
 import ./access
 import ./account
 import ./game_spec { handed_in, is_open, plays_in, sees_puzzle }
 import ./state { Puzzle, Round, State }
 
 // The server works out the holes itself, so a caller only sends the steps.
-pub data Design { size: SheetSize, color: PaperColor, steps: List<Step> }
+pub data Design { size: SheetSize, color: PaperColor, steps: List<Step>, allowance: Int? = none }
+
+spec fn has_fit_allowance(db: State, round_id: Str, design: Design) -> Bool {
+  if db.rounds.row(round_id)?.kind == :classic { return design.allowance is none }
+  design.allowance is some(allowed)
+    and punches_in(design.steps) <= allowed <= 6
+    and allowed < holes_made(design.size, design.steps)
+}
 
 // Returns the new puzzle's id.
 export mutation post(
@@ -27,7 +36,8 @@ export mutation post(
     == (plays_in(old db, user.id, round_id)
       and is_open(old db, round_id)
       and (old db).puzzles.rows_with(it => it.round_and_setter, (round_id, user.id)).size() < 3
-      and is_legal(design.size, design.steps))
+      and is_legal(design.size, design.steps)
+      and has_fit_allowance(old db, round_id, design))
   claim identical(db, State { ..old db, puzzles: db.puzzles, methods: db.methods })
   claim if succeeds {
     db.puzzles.differs_only_at((old db).puzzles, result)
@@ -37,17 +47,19 @@ export mutation post(
   claim if succeeds {
     db.puzzles.row(result) is some(posted)
       and (posted.round_id, posted.title, posted.color) == (round_id, title, design.color)
+      and posted.allowance == design.allowance
       and makes_holes(design.size, design.steps, posted.pattern.holes)
       and handed_in(db, result, user.id) is [only]
       and only.steps == design.steps
   }
 
-  _ = access.round(db, user, round_id, :play)
+  round = access.round(db, user, round_id, :play)
   if access.puzzles_left(db, user, round_id) <= 0 {
     fail calls.forbidden("You've set all the puzzles that you can in this round.")
   }
 
   solution = legal_method(design.size, design.steps)
+  allowed = fit_allowance(round.kind, solution, design.allowance)
   id = tx.new_id()
   db.puzzles.insert(id, Puzzle {
     round_id,
@@ -55,6 +67,7 @@ export mutation post(
     title,
     color: design.color,
     pattern: solution.pattern,
+    allowance: allowed,
   })
 
   db.methods.insert((id, user.id), Private(user.id, [solution]))
@@ -64,6 +77,34 @@ export mutation post(
 // Refuses the call if the steps aren't legal, and says why.
 pub fn legal_method(size: SheetSize, steps: [Step]) -> Method {
   Method(size, steps) catch illegal { fail calls.invalid(illegal.reason) }
+}
+
+// Refuses the call if the allowance doesn't suit the round and the setter's method, and says why.
+fn fit_allowance(kind: RoundKind, solution: Method, chosen: Int?) -> Allowance? {
+  if kind is :classic {
+    if chosen is not none {
+      fail calls.invalid("A puzzle in a Classic round has no allowance.")
+    }
+
+    return none
+  }
+
+  (punches, holes) = (punch_count(solution.steps), solution.pattern.hole_count())
+  if holes <= punches { fail calls.invalid(allowance.needs_fold) }
+  allowed = chosen else fail calls.invalid("Choose how many punches to allow.")
+  if allowed < punches {
+    fail calls.invalid(
+      "Allow at least {punches.with_noun("punch", "punches")}, as your own method needs."
+    )
+  }
+
+  if allowed >= holes and holes <= max_punches {
+    fail calls.invalid(
+      "Allow fewer than {holes} punches, or the holes could be made without a fold."
+    )
+  }
+
+  Allowance.of(allowed) else fail calls.invalid("Allow at most {max_punches} punches.")
 }
 
 // How far the user has got with a puzzle. `steps` is the length of their shortest match.
@@ -79,6 +120,7 @@ pub data ShownPuzzle {
   setter: Text,
   color: PaperColor,
   pattern: Pattern,
+  allowance: Allowance?,
   progress: Progress,
 }
 
@@ -145,6 +187,7 @@ fn shown(db: State, user: User, id: Str, puzzle: Puzzle, attempt_limit: Int) -> 
     setter: account.name_of(db, puzzle.setter_id),
     color: puzzle.color,
     pattern: puzzle.pattern,
+    allowance: puzzle.allowance,
     progress: if puzzle.setter_id == user.id {
       :mine
     } else {
@@ -177,6 +220,7 @@ pub spec fn as_shown(
     setter: db.names.row(puzzle.setter_id) else "",
     color: puzzle.color,
     pattern: puzzle.pattern,
+    allowance: puzzle.allowance,
     progress: if puzzle.setter_id == user_id {
       :mine
     } else {

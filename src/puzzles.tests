@@ -17,8 +17,11 @@ pub fn posted_by(
   round_id: Str,
   steps: List<Step> = corners_in_4,
   title: state.NewTitle = "Corners",
+  allowance: Int? = none,
 ) -> Text {
-  setter.send(Server.puzzles.post(round_id, Design { size: 4, color: :sky, steps }, title))
+  setter.send(
+    Server.puzzles.post(round_id, Design { size: 4, color: :sky, steps, allowance }, title)
+  )
 }
 
 test "a setter posts a puzzle, and its holes appear for the others" with test_tabs {

@@ -112,6 +112,12 @@ pub State is saved_state.Stored {
     )
     proved require kept_solvable
 
+    kept_allowance = tx.keeps_rule(
+      "a Challenge puzzle has an allowance that fits, and a Classic one has none",
+      allowance_fits(before, after),
+    )
+    proved require kept_allowance
+
     kept_share = tx.keeps_rule(
       "nobody sets more than their share of puzzles",
       puzzles_are_within_share(before, after),
@@ -303,6 +309,20 @@ fn puzzle_is_solvable(before: State, after: State) -> Bool {
     puzzle = new_puzzle else return true
     methods = unsealed(after.methods.get((id, puzzle.setter_id)))
     methods.size == 1 and methods[0].pattern == puzzle.pattern
+  })
+}
+
+// The setter's method shows that the puzzle can be solved, and a flat sheet would take too many
+// punches.
+fn allowance_fits(before: State, after: State) -> Bool {
+  after.puzzles.all_changes(before.puzzles, (id, _, new_puzzle) => {
+    puzzle = new_puzzle else return true
+    kind = after.rounds.get(puzzle.round_id)?.kind
+    allowed = puzzle.allowance else return kind == :classic
+    kind == :challenge
+      and allowed < puzzle.pattern.hole_count()
+      and unsealed(after.methods.get((id, puzzle.setter_id)))
+        .all(it => punch_count(it.steps) <= allowed)
   })
 }
 

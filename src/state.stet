@@ -6,8 +6,9 @@ import server/members
 import server/private_rows { Private }
 import server/saved_state
 import server/store
+import ../share/allowance { Allowance }
 import ../share/limits { max_daily_rounds, max_players, max_puzzles_each }
-import ../share/method { Method }
+import ../share/method { Method, punch_count }
 import ../share/names { has_control_character, has_visible_character, is_readable }
 import ../share/paper_color { PaperColor }
 import ../share/pattern { Pattern }
@@ -143,6 +144,7 @@ pub data Puzzle {
   title: Title,
   color: PaperColor,
   pattern: Pattern,
+  allowance: Allowance? = none,  // none in a Classic round
 }
 
 pub data PuzzleIndexes { round: store.Index<Text>, round_and_setter: store.Index<(Text, Text)> }

@@ -268,6 +268,49 @@ test "a puzzle has the holes that its setter's method makes" {
   expect broken_by("bo", db => db.puzzles.put("new", puzzle_by("bo", "open"))) == rule
 }
 
+// This makes four holes with two punches.
+fn two_pairs() -> Method {
+  Method(4, [:fold(:left, 2), :punch(0, 0), :punch(0, 1)]) catch _ { panic("that's off the sheet") }
+}
+
+fn post_two_pairs(edit db: State, allowance: Allowance?) {
+  db.puzzles.put("new", Puzzle {
+    ..puzzle_by("ann", "open"),
+    pattern: two_pairs().pattern,
+    allowance,
+  })
+
+  db.methods.put(("new", "ann"), Private("ann", [two_pairs()]))
+}
+
+fn sample_challenge() -> State {
+  var db = sample_state()
+  _ = db.rounds.update("open", round => { round.kind = :challenge })
+  db
+}
+
+test "a Challenge puzzle has an allowance that fits, and a Classic one has none" {
+  rule = "a Challenge puzzle has an allowance that fits, and a Classic one has none"
+  before = sample_challenge()
+  for fit in 2..=3 {
+    expect broken_in(before, "ann", 0, db => post_two_pairs(edit db, fit)) is none
+  }
+
+  for unfit in [1, 4] {
+    expect broken_in(before, "ann", 0, db => post_two_pairs(edit db, unfit)) == rule
+  }
+
+  expect broken_in(before, "ann", 0, db => post_two_pairs(edit db, none)) == rule
+  expect broken_by("ann", db => post_two_pairs(edit db, 2)) == rule
+}
+
+test "an allowance never changes" {
+  var before = sample_challenge()
+  post_two_pairs(edit before, 2)
+  expect broken_in(before, "ann", 0, db => post_two_pairs(edit db, 3))
+    == "a puzzle is posted for good, by a player in an open round"
+}
+
 test "nobody sets more than three puzzles in a round" {
   more = each(2, 3)
   broken = broken_by("ann", db => {
