@@ -31,7 +31,7 @@ main > form.card { max-width: 28rem }
 }
 
 .back:hover { color: var(--primary-text) }
-.kind { color: var(--primary-text); font-weight: 600 }
+.kind, .allowance { color: var(--primary-text); font-weight: 600 }
 
 .with-sidebar {
   display: grid;

@@ -1,9 +1,15 @@
 // Posting and attempting the puzzles of a Challenge round.
+import test_tabs { css }
 import server/scenarios { TestClient, kill, start }
 import ../share/method { Step }
+import ./account { joined }
+import ./closing { close }
+import ./drawings { folded_picture, take_steps }
 import ./main { play }
-import ./players { Party, new_party }
+import ./players { Party, code_of, new_party }
 import ./puzzles { Design, posted_by }
+import ./rounds { Settings }
+import ./attempts
 
 with scenarios
 
@@ -76,5 +82,78 @@ test "one punch that makes two holes can only have an allowance of 1" {
 test "a Classic puzzle takes no allowance" {
   play(() => {
     expect refusal(new_party(), method_a, 2) == "A puzzle in a Classic round has no allowance."
+  })
+}
+
+test "a solver is held to the allowance, and a refusal doesn't cost their only attempt"
+    with test_tabs {
+  play(() => {
+    (ann, bo) = (joined("ann"), joined("bo"))
+    round_id = ann.send(Server.rounds.start(Settings {
+      title: "One go",
+      attempt_limit: 1,
+      kind: :challenge,
+    }))
+
+    _ = bo.send(Server.players.join(code_of(ann, round_id)))
+    id = posted_by(ann, round_id, steps: method_a, allowance: 2)
+    tab = bo.open_tab("/puzzles/{id}")
+    expect tab.is_visible("Up to 2 punches") and tab.is_visible("0 of 6 folds · 0 of 2 punches")
+
+    take_steps(tab, [
+      "Fold 2 columns from the left",
+      "Punch column 2, row 1",
+      "Punch column 2, row 4",
+    ])
+    tab.press_in("Punch column 1, row 2", "enter")
+    expect tab.is_visible("1 of 6 folds · 2 of 2 punches") and folded_picture(tab) == "2o/22/22/2o"
+    tab.click("Fold 1 row from the top")
+    expect tab.is_visible("2 of 6 folds · 2 of 2 punches")
+
+    expect bo.send(Server.attempts.make(id, method_c)) fails e
+      and e.message == "This puzzle allows only 2 punches."
+    take_steps(tab, ["Undo", "Unfold it"])
+    expect tab.texts(css("dialog h2")) == ["Exact match"]
+    expect bo.send(Server.puzzles.desk(id)).own_methods.map(it => copy it.steps) == [method_b]
+  })
+}
+
+test "an allowance of one punch is the reason given, even for more than any method may have" {
+  play(() => {
+    Party { ann, bo, round_id, .. } = new_party(kind: :challenge)
+    id = posted_by(ann, round_id, steps: method_a, allowance: 1)
+    for steps in [method_b, method_c + method_c] {
+      expect bo.send(Server.attempts.make(id, steps)) fails e
+        and e.message == "This puzzle allows only 1 punch."
+    }
+
+    expect bo.send(Server.puzzles.desk(id)).own_methods.is_empty()
+  })
+}
+
+test "a puzzle's tile and screen show its allowance, to its setter too, and after the close"
+    with test_tabs {
+  play(() => {
+    Party { ann, bo, round_id, .. } = new_party(kind: :challenge)
+    _ = posted_by(ann, round_id, steps: method_a, title: "Hard", allowance: 1)
+    _ = posted_by(ann, round_id, steps: method_a, title: "Easy", allowance: 3)
+    if each(false, true) { close(ann, round_id) }
+    for player in [copy ann, copy bo] {
+      tab = player.open_tab("/rounds/{round_id}")
+      expect tab.texts(css(".tile .allowance")) == ["1 punch", "Up to 3 punches"]
+      tab.click("Hard")
+      expect tab.texts(css(".allowance")) == ["1 punch"]
+    }
+  })
+}
+
+test "a Classic puzzle shows no allowance, and can be copied onto the flat sheet" with test_tabs {
+  play(() => {
+    Party { ann, bo, round_id, .. } = new_party()
+    bo.send(Server.attempts.make(posted_by(ann, round_id, steps: method_a), method_c))
+    tab = bo.open_tab("/rounds/{round_id}")
+    expect tab.count(css(".allowance")) == 0 and tab.is_visible("Solved in 4 steps")
+    tab.click("Corners")
+    expect tab.count(css(".allowance")) == 0 and tab.is_visible("0 of 6 folds · 0 of 6 punches")
   })
 }

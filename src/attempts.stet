@@ -2,8 +2,8 @@
 import calls
 import server/backend { User }
 import server/private_rows { Private }
-import ../share/method { Step }
-import ../share/paper_spec { is_legal }
+import ../share/method { Step, punch_count }
+import ../share/paper_spec { is_legal, punches_in }
 import ./access
 import ./game_spec { handed_in, is_open, plays_in }
 import ./puzzles
@@ -18,6 +18,7 @@ spec fn is_fair(db: State, user_id: Str, puzzle_id: Str, steps: [Step]) -> Bool 
     and puzzle.setter_id != user_id
     and earlier.size < round.attempt_limit
     and is_legal(puzzle.pattern.size, steps)
+    and (if puzzle.allowance is some(allowed) { punches_in(steps) <= allowed })
     and every attempt in earlier { attempt.steps != steps }
 }
 
@@ -45,6 +46,10 @@ export mutation make(user: User, edit db: State, puzzle_id: Text, steps: List<St
 
   if attempts.any(attempt => attempt.steps == steps) {
     fail calls.invalid("You've already tried those steps, so they weren't counted again.")
+  }
+
+  if puzzle.allowance is some(allowed) and punch_count(steps) > allowed {
+    fail calls.invalid("This puzzle allows only {allowed.with_noun("punch", "punches")}.")
   }
 
   attempts.push(puzzles.legal_method(puzzle.pattern.size, steps))

@@ -139,6 +139,12 @@ pub State is saved_state.Stored {
       attempts_are_within_limit(before, after),
     )
     proved require kept_attempts
+
+    kept_punches = tx.keeps_rule(
+      "no method has more punches than its puzzle allows",
+      punches_are_within_allowance(before, after),
+    )
+    proved require kept_punches
   }
 }
 
@@ -356,5 +362,14 @@ fn attempts_are_within_limit(before: State, after: State) -> Bool {
     puzzle = after.puzzles.get(key.0) else return false
     round = after.rounds.get(puzzle.round_id) else return false
     unsealed(row).size <= if key.1 == puzzle.setter_id { 1 } else { round.attempt_limit }
+  })
+}
+
+// A row's earlier methods were tested when they were handed in.
+fn punches_are_within_allowance(before: State, after: State) -> Bool {
+  after.methods.all_changes(before.methods, (key, old_row, new_row) => {
+    allowed = after.puzzles.get(key.0)?.allowance else return true
+    earlier = unsealed(old_row)
+    unsealed(new_row).all(it => punch_count(it.steps) <= allowed or earlier.has(it))
   })
 }

@@ -1,6 +1,7 @@
 // These tests break each rule in rules.stet on purpose. The mutations never do, so nothing else
 // would notice if a rule were weakened or removed. Each names the rule that has to refuse its
 // edits, or else one rule could cover for another.
+import ../share/method { Step }
 
 fn round_by(host_id: Str, invitation: Str) -> Round {
   Round { title: "Friday", host_id, attempt_limit: 2, invitation, started_at: Moment.epoch() }
@@ -344,4 +345,14 @@ test "nobody attempts their own puzzle, or has too many attempts" {
   expect is_allowed("bo", db => hand_in(edit db, "open", "bo", [1, 2]))
   expect broken_by("bo", db => hand_in(edit db, "open", "bo", [1, 2, 3])) == rule
   expect broken_by("ann", db => hand_in(edit db, "open", "ann", [0, 1])) == rule
+}
+
+test "no method has more punches than its puzzle allows" {
+  var before = sample_challenge()
+  post_two_pairs(edit before, 2)
+  punches = each(2, 3)
+  attempt = Method(4, List.filled_by(punches, x => Step.punch(x, 0)))
+  broken = broken_in(before, "bo", 0, db => db.methods.put(("new", "bo"), Private("bo", [attempt])))
+  expect broken
+    == if punches == 3 { "no method has more punches than its puzzle allows" } else { none }
 }

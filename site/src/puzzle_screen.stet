@@ -1,4 +1,5 @@
 // One puzzle in a round. Until that closes, its setter sees their method and the others try it.
+import ../../share/allowance
 import ../../src/attempts
 import ../../src/puzzles { ShownPuzzle }
 import ../../src/results
@@ -21,6 +22,7 @@ view PuzzleScreen(id: Text) at "/puzzles/{id}" in Layout {
       <h1>{@puzzle.title}</h1>
       <p>{byline(@puzzle, @is_revealed)}</p>
     </hgroup>
+    if @puzzle.allowance is some(allowed) { <strong class="allowance">{allowance.in_words(allowed)}</strong> }
   </header>
   if @is_revealed {
     <Revealed methods={@all_methods} wanted={@puzzle.pattern} color={@puzzle.color}/>
@@ -30,6 +32,7 @@ view PuzzleScreen(id: Text) at "/puzzles/{id}" in Layout {
       color={@puzzle.color}
       attempts={@desk.own_methods}
       attempts_left={@desk.attempt_limit - @desk.own_methods.size}
+      allowance={@puzzle.allowance}
       on.attempt={await Server.attempts.make(id, value)}
     />
   } else if @desk.own_methods.first() is some(solution) {

@@ -1,6 +1,7 @@
 // Working on a puzzle: its holes, a workbench, and the attempts so far.
 import icons { Icon }
-import ../../share/method { Method, Step, punch_count }
+import ../../share/allowance { Allowance }
+import ../../share/method { Method, Step, max_punches, punch_count }
 import ../../share/paper_color { PaperColor }
 import ../../share/pattern { Pattern }
 import ./attempt_views { AttemptDialog, AttemptTile }
@@ -14,6 +15,7 @@ pub view Solver(
   color: PaperColor,
   attempts: List<Method>,
   attempts_left: Int?,
+  allowance: Allowance? = none,
   on.attempt: List<Step>,
 ) {
   var work = Draft()
@@ -45,6 +47,7 @@ pub view Solver(
         size={wanted.size}
         color={color}
         work={edit @work}
+        punch_limit={allowance else max_punches}
         is_handed_in={attempts.any(it => it.steps == @steps)}
       >
         <form on.submit={await unfold()}>

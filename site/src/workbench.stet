@@ -21,6 +21,7 @@ pub view Workbench(
   size: SheetSize,
   color: PaperColor,
   edit work: Draft,
+  punch_limit: Int = max_punches,
   is_handed_in: Bool = false,
   children: view(),
 ) {
@@ -37,6 +38,7 @@ pub view Workbench(
   fn add(step: Step) {
     // A second press may arrive before the sheet has been drawn again.
     _ = method.sheet_after(size, @steps + [step]) catch _ { return }
+    if punch_count(@steps + [step]) > punch_limit { return }
     @work.set(@steps + [step])
     @is_animated = true
   }
@@ -61,7 +63,7 @@ pub view Workbench(
         color={color}
         is_animated={@is_animated}
         may_fold={fold_count(@steps) < max_folds}
-        may_punch={punch_count(@steps) < max_punches}
+        may_punch={punch_count(@steps) < punch_limit}
         on.step={add(value)}
       />
       <figcaption>
@@ -72,7 +74,7 @@ pub view Workbench(
       <hgroup>
         <h2>"Your steps"</h2>
         <p role="status">
-          "{fold_count(@steps)} of {max_folds} folds · {punch_count(@steps)} of {max_punches} punches"
+          "{fold_count(@steps)} of {max_folds} folds · {punch_count(@steps)} of {punch_limit.with_noun("punch", "punches")}"
         </p>
       </hgroup>
       <div class="row tools">
