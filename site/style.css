@@ -120,7 +120,9 @@ figcaption {
 
 .swatch[aria-pressed=true] { box-shadow: 0 0 0 2px var(--card), 0 0 0 4px var(--foreground) }
 .swatches { justify-content: space-between }
-.preview .segmented { display: grid; grid-auto-flow: column; width: 100% }
+:is(.preview, .allowances) .segmented { display: grid; grid-auto-flow: column; width: 100% }
+.allowances { --gap: .375rem }
+.allowances button { min-width: 0; padding-inline: 0 }
 
 .attempt-cards { --tile-width: 10rem }
 
