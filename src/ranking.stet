@@ -1,7 +1,6 @@
 // How a puzzle's methods are ranked and scored, once its round has closed.
 import ../share/method { Method }
 import ../share/pattern { Pattern }
-import ../share/scoring { points_for_match, points_for_shortest }
 
 // `attempt_number` counts from 1, and is none for the setter's method.
 pub data Entry { author_id: Text, attempt_number: Int?, method: Method }
@@ -66,21 +65,15 @@ fn place(own: Method, wanted: Pattern, entries: [Entry]) -> Int? {
 }
 
 // What one person earns from one puzzle.
-pub type Award = nothing | matched | shortest
+pub data Award { is_match: Bool = false, is_shortest: Bool = false, for_setting: Int = 0 }
 
-pub table Award.points(self) -> Int {
-  :nothing  => 0
-  :matched  => points_for_match
-  :shortest => points_for_match + points_for_shortest
-}
-
+// What someone's methods earn by their places, whoever set the puzzle.
 pub fn award(ranked: [Ranked], author_id: Str) -> Award {
-  claim (result is :nothing)
-    == every it in ranked { it.entry.author_id != author_id or it.place is none }
-  claim (result is :shortest)
-    == any it in ranked { it.entry.author_id == author_id and it.place == 1 }
+  claim result.is_match
+    == any it in ranked { it.entry.author_id == author_id and it.place is not none }
+  claim result.is_shortest == any it in ranked { it.entry.author_id == author_id and it.place == 1 }
+  claim result.for_setting == 0
 
   own = ranked.filter(it => it.entry.author_id == author_id)
-  if own.any(it => it.place == 1) { return :shortest }
-  if own.any(it => it.place is not none) { :matched } else { :nothing }
+  Award { is_match: own.any(it => it.place is not none), is_shortest: own.any(it => it.place == 1) }
 }

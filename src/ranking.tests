@@ -1,5 +1,6 @@
 import ../share/method { Step }
 import ../share/pattern { drawn }
+import ./standings { Standing }
 
 const pair = drawn("oo../..../..../....")
 const in_2: List<Step> = [:fold(:left, 1), :punch(0, 0)]
@@ -25,7 +26,8 @@ test "matches come first by fewest steps, ties share a place, and a short miss h
 test "a player scores once for a puzzle, by their best method" {
   ranked =
     rank(pair, [entry("ann", in_3), entry("bo", miss_in_1), entry("cy", in_3), entry("cy", in_2)])
-  expect ["ann", "bo", "cy", "di"].map(id => award(ranked, id).points()) == [2, 0, 3, 0]
+  expect ["ann", "bo", "cy", "di"].map(id => Standing(id, id, [award(ranked, id)]).points)
+    == [2, 0, 3, 0]
 }
 
 expect rank(pair, []).is_empty()

@@ -3,13 +3,15 @@ part results_lemmas
 
 import server/backend { User }
 import ../share/method { Method }
+import ../share/round_kind { RoundKind }
 import ./access
 import ./account
 import ./game_spec { author_ids, handed_in, is_open, is_revealed_to, plays_in, sees_puzzle }
-import ./ranking { Entry, Ranked }
-import ./results_spec { adds_up, earned, numbered, place_of, saved_entries, took_part }
+import ./ranking { Award, Entry, Ranked }
+import ./results_spec { adds_up, earned, is_turnout, numbered, place_of, saved_entries, took_part }
 import ./standings { Standing }
 import ./state { Puzzle, State }
+import ./turnout { Turnout }
 
 // `attempt_number` is none for the setter's method, and `place` is none for a miss.
 pub data RevealedMethod { author: Text, attempt_number: Int?, place: Int?, method: Method }
@@ -46,7 +48,7 @@ export query methods(user: User, db: State, puzzle_id: Text) -> List<RevealedMet
 
   (puzzle, round) = access.puzzle(db, user, puzzle_id, :look)
   if round.is_open() { return [] }
-  in_order = ranked_methods(db, user, puzzle_id, puzzle)
+  in_order = outcome_of(db, user, puzzle_id, puzzle, round.kind).ranked
   proof permutation_map(
     in_order.map(it => it.entry),
     saved_entries(db, puzzle_id),
@@ -80,40 +82,60 @@ export query final_standings(user: User, db: State, round_id: Text) -> List<Stan
   claim if succeeds { standings.are_placed(result) }
   claim if succeeds and not is_open(db, round_id) { result.first()?.place == 1 }
 
-  if access.round(db, user, round_id, :look).is_open() { return [] }
+  round = access.round(db, user, round_id, :look)
+  if round.is_open() { return [] }
   puzzles = db.puzzles_in(round_id)
-  rankings = rank_each(db, user, puzzles)
-  standings.placed(totals(db, round_id, puzzles, rankings))
+  outcomes = each_outcome(db, user, puzzles, round.kind)
+  standings.placed(totals(db, round_id, puzzles, outcomes))
 }
 
-fn rank_each(db: State, user: User, puzzles: [(Text, Puzzle)]) -> List<List<Ranked>> {
+// What became of one puzzle. `turnout` is none in a Classic round.
+data Outcome { setter_id: Text, ranked: List<Ranked>, turnout: Turnout? }
+
+fn Outcome.award(self, user_id: Str) -> Award {
+  by_place = ranking.award(@ranked, user_id)
+  if user_id == @setter_id and @turnout is some(counted) {
+    return Award { ..by_place, is_match: false, for_setting: counted.setting_points }
+  }
+
+  by_place
+}
+
+fn each_outcome(
+  db: State,
+  user: User,
+  puzzles: [(Text, Puzzle)],
+  kind: RoundKind,
+) -> List<Outcome> {
   proved require every (id, puzzle) in puzzles {
-    db.puzzles.row(id) == puzzle and is_revealed_to(db, user.id, id)
+    db.puzzles.row(id) == puzzle
+      and is_revealed_to(db, user.id, id)
+      and db.rounds.row(puzzle.round_id)?.kind == kind
   }
 
   claim result.size == puzzles.size
-  claim every i, ranked in result {
-    ranked == ranking.rank(puzzles[i].1.pattern, saved_entries(db, puzzles[i].0))
+  claim every i, outcome in result {
+    outcome.ranked == ranking.rank(puzzles[i].1.pattern, saved_entries(db, puzzles[i].0))
   }
 
-  claim every i, ranked in result { credits_authors(db, puzzles[i].0, ranked) }
+  claim every i, outcome in result { credits_authors(db, puzzles[i].0, outcome) }
 
-  puzzles.map(((id, puzzle)) => ranked_methods(db, user, id, puzzle))
+  puzzles.map(((id, puzzle)) => outcome_of(db, user, id, puzzle, kind))
 }
 
-// `rankings` has one for each of the round's puzzles, which only the proofs look at.
+// `outcomes` has one for each of the round's puzzles, which only the proofs look at.
 fn totals(
   db: State,
   round_id: Str,
   _puzzles: [(Text, Puzzle)],
-  rankings: [List<Ranked>],
+  outcomes: [Outcome],
 ) -> List<Standing> {
   proved require every id: Text {
     (any it in _puzzles { it.0 == id }) == (db.puzzles.row(id)?.round_id == round_id)
   }
 
-  proved require db.rounds.row(round_id) is not none and rankings.size == _puzzles.size
-  proved require every i, ranked in rankings { credits_authors(db, _puzzles[i].0, ranked) }
+  proved require db.rounds.row(round_id) is not none and outcomes.size == _puzzles.size
+  proved require every i, outcome in outcomes { credits_authors(db, _puzzles[i].0, outcome) }
   claim every id: Text {
     (any it in result { it.player_id == id }) == took_part(db, id, round_id)
   }
@@ -121,41 +143,42 @@ fn totals(
   claim result.all_distinct(it => it.player_id)
   claim every it in result { adds_up(db, _puzzles, it) }
 
-  ids = everyone(state.player_ids(db.players, round_id), rankings)
+  ids = everyone(state.player_ids(db.players, round_id), outcomes)
   prove every id: Text { ids.has(id) == took_part(db, id, round_id) }
   prove every id: Text {
-    rankings.map(it => ranking.award(it, id))
-      == _puzzles.map(((puzzle_id, _)) => earned(db, puzzle_id, id))
+    outcomes.map(it => it.award(id)) == _puzzles.map(((puzzle_id, _)) => earned(db, puzzle_id, id))
   }
 
-  ids.map(id => Standing(id, account.name_of(db, id), rankings.map(it => ranking.award(it, id))))
+  ids.map(id => Standing(id, account.name_of(db, id), outcomes.map(it => it.award(id))))
 }
 
 // Someone who has left may still have methods here.
-fn everyone(player_ids: [Text], rankings: [List<Ranked>]) -> List<Text> {
+fn everyone(player_ids: [Text], outcomes: [Outcome]) -> List<Text> {
   claim result.all_distinct(id => id)
   claim every id: Text {
-    result.has(id) == (player_ids.has(id) or any ranked in rankings { has_author(ranked, id) })
+    result.has(id) == (player_ids.has(id) or any it in outcomes { has_author(it.ranked, id) })
   }
 
   var ids = Set.of(player_ids)
-  for done, ranked in rankings {
+  for done, outcome in outcomes {
     invariant every id: Text {
-      ids.has(id) == (player_ids.has(id) or any i in 0..done { has_author(rankings[i], id) })
+      ids.has(id) == (player_ids.has(id) or any i in 0..done { has_author(outcomes[i].ranked, id) })
     }
 
-    ids.extend(ranked.map(it => copy it.entry.author_id))
+    ids.extend(outcome.ranked.map(it => copy it.entry.author_id))
   }
 
   ids.into_list()
 }
 
-fn ranked_methods(db: State, user: User, puzzle_id: Str, puzzle: Puzzle) -> List<Ranked> {
+fn outcome_of(db: State, user: User, puzzle_id: Str, puzzle: Puzzle, kind: RoundKind) -> Outcome {
   proved require db.puzzles.row(puzzle_id) == puzzle and is_revealed_to(db, user.id, puzzle_id)
-  claim is_permutation(result.map(it => it.entry), saved_entries(db, puzzle_id))
-  claim every it in result { it.place == place_of(db, puzzle_id, it.entry.method) }
-  claim ranking.is_best_first(result)
-  claim result == ranking.rank(puzzle.pattern, saved_entries(db, puzzle_id))
+  proved require db.rounds.row(puzzle.round_id)?.kind == kind
+  claim is_permutation(result.ranked.map(it => it.entry), saved_entries(db, puzzle_id))
+  claim every it in result.ranked { it.place == place_of(db, puzzle_id, it.entry.method) }
+  claim ranking.is_best_first(result.ranked)
+  claim result.ranked == ranking.rank(puzzle.pattern, saved_entries(db, puzzle_id))
+  claim is_turnout(db, puzzle_id, result.turnout)
   claim credits_authors(db, puzzle_id, result)
 
   by_author = access.revealed_methods(db, user, puzzle_id)
@@ -167,9 +190,14 @@ fn ranked_methods(db: State, user: User, puzzle_id: Str, puzzle: Puzzle) -> List
     id => numbered(puzzle, id, handed_in(db, puzzle_id, id)),
   )
   prove all == saved_entries(db, puzzle_id)
-  ranked = ranking.rank(puzzle.pattern, all)
-  proof ranking_credits_authors(db, puzzle_id, ranked)
-  ranked
+  outcome = Outcome {
+    setter_id: puzzle.setter_id,
+    ranked: ranking.rank(puzzle.pattern, all),
+    turnout: if kind is :challenge { Turnout(puzzle, by_author) } else { none },
+  }
+
+  proof outcome_credits_authors(db, puzzle_id, outcome)
+  outcome
 }
 
 fn entries(puzzle: Puzzle, by_author: [(Text, List<Method>)]) -> List<Entry> {

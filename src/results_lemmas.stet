@@ -5,19 +5,23 @@ spec fn has_author(ranked: [Ranked], id: Str) -> Bool {
   any it in ranked { it.entry.author_id == id }
 }
 
-// Whether a ranking has just the people who handed something in, and gives each their due.
-spec fn credits_authors(db: State, puzzle_id: Str, ranked: [Ranked]) -> Bool {
+// Whether an outcome has just the people who handed something in, and gives each their due.
+spec fn credits_authors(db: State, puzzle_id: Str, outcome: Outcome) -> Bool {
   every id: Text {
-    has_author(ranked, id) == not handed_in(db, puzzle_id, id).is_empty()
-      and ranking.award(ranked, id) == earned(db, puzzle_id, id)
+    has_author(outcome.ranked, id) == not handed_in(db, puzzle_id, id).is_empty()
+      and outcome.award(id) == earned(db, puzzle_id, id)
   }
 }
 
-proof fn ranking_credits_authors(db: State, puzzle_id: Str, ranked: [Ranked]) {
-  require db.puzzles.row(puzzle_id) is not none
+proof fn outcome_credits_authors(db: State, puzzle_id: Str, outcome: Outcome) {
+  spec ranked = outcome.ranked
+
+  require db.puzzles.row(puzzle_id)?.setter_id == outcome.setter_id
+  require is_turnout(db, puzzle_id, outcome.turnout)
   require is_permutation(ranked.map(it => it.entry), saved_entries(db, puzzle_id))
   require every it in ranked { it.place == place_of(db, puzzle_id, it.entry.method) }
-  claim credits_authors(db, puzzle_id, ranked)
+
+  claim credits_authors(db, puzzle_id, outcome)
 
   permutation_has_same_items(ranked.map(it => it.entry), saved_entries(db, puzzle_id))
   prove every saved in saved_entries(db, puzzle_id) {

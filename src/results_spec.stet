@@ -5,6 +5,7 @@ import ./game_spec { author_ids, handed_in, plays_in }
 import ./ranking { Award, Entry }
 import ./standings { Standing }
 import ./state { Puzzle, State }
+import ./turnout { Turnout }
 
 // Every method that's saved for a puzzle. Attempts are numbered, and the setter's method isn't.
 pub spec fn saved_entries(db: State, puzzle_id: Str) -> List<Entry> {
@@ -45,11 +46,42 @@ pub spec fn place_of(db: State, puzzle_id: Str, own: Method) -> Int? {
   })
 }
 
+pub spec fn is_challenge(db: State, puzzle_id: Str) -> Bool {
+  db.puzzles.row(puzzle_id) is some(puzzle) and db.rounds.row(puzzle.round_id)?.kind == :challenge
+}
+
+// Anyone with a saved attempt has tried, whether or not they're still in the round.
+pub spec fn has_tried(db: State, puzzle_id: Str, user_id: Str) -> Bool {
+  db.puzzles.row(puzzle_id)?.setter_id != user_id and not handed_in(db, puzzle_id, user_id).is_empty()
+}
+
+pub spec fn has_matched(db: State, puzzle_id: Str, user_id: Str) -> Bool {
+  has_tried(db, puzzle_id, user_id)
+    and any it in handed_in(db, puzzle_id, user_id) { db.puzzles.row(puzzle_id)?.pattern.holes == it.pattern.holes }
+}
+
+pub spec fn points_for_setting(db: State, puzzle_id: Str) -> Int {
+  if not any id: Text { has_matched(db, puzzle_id, id) } { return 0 }
+  if every id: Text { if has_tried(db, puzzle_id, id) { has_matched(db, puzzle_id, id) } } { 1 } else { 2 }
+}
+
+pub spec fn is_turnout(db: State, puzzle_id: Str, turnout: Turnout?) -> Bool {
+  counted = turnout else return not is_challenge(db, puzzle_id)
+  is_challenge(db, puzzle_id)
+    and counted.tried == author_ids(db, puzzle_id).count(id => has_tried(db, puzzle_id, id))
+    and counted.matched == author_ids(db, puzzle_id).count(id => has_matched(db, puzzle_id, id))
+    and counted.setting_points == points_for_setting(db, puzzle_id)
+}
+
 // A puzzle counts once for each person, by the best of their methods.
 pub spec fn earned(db: State, puzzle_id: Str, user_id: Str) -> Award {
   own = handed_in(db, puzzle_id, user_id)
-  if any it in own { place_of(db, puzzle_id, it) == 1 } { return :shortest }
-  if any it in own { place_of(db, puzzle_id, it) is not none } { :matched } else { :nothing }
+  is_shortest = any it in own { place_of(db, puzzle_id, it) == 1 }
+  if is_challenge(db, puzzle_id) and db.puzzles.row(puzzle_id)?.setter_id == user_id {
+    return Award { is_shortest, for_setting: points_for_setting(db, puzzle_id) }
+  }
+
+  Award { is_shortest, is_match: any it in own { place_of(db, puzzle_id, it) is not none } }
 }
 
 // Someone who has left still counts, if they handed anything in.
@@ -63,7 +95,8 @@ pub spec fn took_part(db: State, user_id: Str, round_id: Str) -> Bool {
 pub spec fn adds_up(db: State, puzzles: [(Text, Puzzle)], row: Standing) -> Bool {
   awards = puzzles.map(((id, _)) => earned(db, id, row.player_id))
   row.name == (db.names.row(row.player_id) else "")
-    and row.matched == awards.size - awards.count_of(:nothing)
-    and row.shortest == awards.count_of(:shortest)
-    and row.points == 2 * row.matched + row.shortest
+    and row.matched == awards.count(it => it.is_match)
+    and row.shortest == awards.count(it => it.is_shortest)
+    and row.for_setting == awards.sum(it => it.for_setting)
+    and row.points == 2 * row.matched + row.shortest + row.for_setting
 }

@@ -1,5 +1,6 @@
 // Adds up a closed round's awards.
 import fields
+import ../share/scoring { points_for_match, points_for_shortest }
 import ./ranking { Award }
 
 pub data Standing {
@@ -8,6 +9,7 @@ pub data Standing {
   place: Int = 1,
   matched: Int,
   shortest: Int,
+  for_setting: Int,
   points: Int,
 }
 
@@ -16,17 +18,16 @@ pub Standing is fields.Fields
 // `awards` has one for each of the round's puzzles.
 pub fn Standing.new(player_id: Str, name: Str, awards: [Award]) -> Standing {
   claim result.player_id == player_id and result.name == name
-  claim result.matched == awards.size - awards.count_of(:nothing)
-  claim result.shortest == awards.count_of(:shortest)
-  claim result.points == 2 * result.matched + result.shortest
+  claim result.matched == awards.count(it => it.is_match)
+  claim result.shortest == awards.count(it => it.is_shortest)
+  claim result.for_setting == awards.sum(it => it.for_setting)
+  claim result.points == 2 * result.matched + result.shortest + result.for_setting
 
-  Standing {
-    player_id,
-    name,
-    matched: awards.count(award => award is not :nothing),
-    shortest: awards.count(award => award is :shortest),
-    points: awards.sum(award => award.points()),
-  }
+  matched = awards.count(award => award.is_match)
+  shortest = awards.count(award => award.is_shortest)
+  for_setting = awards.sum(award => award.for_setting)
+  points = matched * points_for_match + shortest * points_for_shortest + for_setting
+  Standing { player_id, name, matched, shortest, for_setting, points }
 }
 
 spec fn Standing.without_place(self) -> Standing { Standing { ..self, place: 0 } }

@@ -53,10 +53,11 @@ test "a round that had no puzzles has no winner" {
 }
 
 test "two players with one name and one total are both listed" {
+  (nothing, matched) = (Award {}, Award { is_match: true })
   listed = placed([
-    Standing("1", "Sam", [:matched, :nothing]),
-    Standing("2", "Zoe", [:nothing, :shortest]),
-    Standing("3", "Sam", [:nothing, :matched]),
+    Standing("1", "Sam", [matched, nothing]),
+    Standing("2", "Zoe", [nothing, Award { ..matched, is_shortest: true }]),
+    Standing("3", "Sam", [nothing, matched]),
   ])
   expect listed.map(it => it.player_id) == ["2", "1", "3"]
     and listed.map(it => it.place) == [1, 2, 2]

@@ -33,7 +33,7 @@ view RoundScreen(id: Text) at "/rounds/{id}" in Layout {
         if @posted.is_empty() {
           <p class="empty">"This round closed before anyone set a puzzle."</p>
         } else {
-          <StandingsTable standings={@standings}/>
+          <StandingsTable standings={@standings} kind={@round.kind}/>
           <h2>"Open a puzzle to see how everyone did it"</h2>
         }
       }

@@ -1,0 +1,106 @@
+// Points for setting, in a Challenge round.
+import test_tabs { BrowserTab, css }
+import server/scenarios { TestClient }
+import ../share/method { Step }
+import ./account { joined }
+import ./allowances { method_a, method_b, method_c, method_d, method_m }
+import ./attempts
+import ./closing { close }
+import ./main { play }
+import ./players { Party, code_of, new_party, player_id }
+import ./puzzles { posted_by }
+
+with scenarios, test_tabs
+
+fn hand_in(player: TestClient, puzzle_id: Str, steps: List<Step>) {
+  player.send(Server.attempts.make(puzzle_id, steps))
+}
+
+// Closes the round, and opens its screen.
+fn after_closing(host: TestClient, round_id: Str) -> BrowserTab {
+  close(host, round_id)
+  host.open_tab("/rounds/{round_id}")
+}
+
+fn standings(tab: BrowserTab) -> List<Text> {
+  tab.texts(css("tr:has(.place) td")).chunks(3).map(row => row.join(" "))
+}
+
+test "a setter gets 2 if some match and another never does, even one who was removed" {
+  play(() => {
+    Party { ann, bo, cy, round_id } = new_party(kind: :challenge)
+    (di, joining) = (joined("di"), Server.players.join(code_of(ann, round_id)))
+    _ = (di.send(joining), joined("ed").send(joining))
+    id = posted_by(ann, round_id, steps: method_a, allowance: 2)
+    hand_in(bo, id, method_b)
+    hand_in(cy, id, method_d)
+    hand_in(di, id, method_m)
+    ann.send(Server.players.remove(round_id, player_id(di, round_id)))
+
+    tab = after_closing(ann, round_id)
+    expect standings(tab) == [
+      "1 ann 0 matched · 1 shortest · 2 for setting 3",
+      "1 bo 1 matched · 1 shortest · 0 for setting 3",
+      "3 cy 1 matched · 0 shortest · 0 for setting 2",
+      "4 di 0 matched · 0 shortest · 0 for setting 0",
+      "4 ed 0 matched · 0 shortest · 0 for setting 0",
+    ]
+    expect tab.has_text(
+      css(".standings"),
+      "or 2 if somebody matched it and somebody else tried and never did.",
+    )
+  })
+}
+
+test "a setter gets 1 if everyone who tried matched in the end, and a refused attempt isn't a try" {
+  play(() => {
+    Party { ann, bo, cy, round_id } = new_party(kind: :challenge)
+    id = posted_by(ann, round_id, steps: method_d, allowance: 2)
+    hand_in(bo, id, method_m)
+    hand_in(bo, id, method_a)
+    expect hand_in(cy, id, method_c) fails e and e.kind is :invalid
+
+    tab = after_closing(ann, round_id)
+    expect standings(tab) == [
+      "1 bo 1 matched · 1 shortest · 0 for setting 3",
+      "2 ann 0 matched · 0 shortest · 1 for setting 1",
+      "3 cy 0 matched · 0 shortest · 0 for setting 0",
+    ]
+  })
+}
+
+test "a setter gets only the point for the shortest if nobody matched, or nobody tried" {
+  play(() => {
+    Party { ann, bo, round_id, .. } = new_party(kind: :challenge)
+    id = posted_by(ann, round_id, steps: method_d, allowance: 2)
+    tried = each(0, 1)
+    if tried == 1 { hand_in(bo, id, method_m) }
+
+    tab = after_closing(ann, round_id)
+    expect standings(tab) == [
+      "1 ann 0 matched · 1 shortest · 0 for setting 1",
+      "2 bo 0 matched · 0 shortest · 0 for setting 0",
+      "2 cy 0 matched · 0 shortest · 0 for setting 0",
+    ]
+  })
+}
+
+test "points for setting add up, even for a setter who has left, and two matches are one solver" {
+  play(() => {
+    Party { ann, bo, cy, round_id } = new_party(kind: :challenge)
+    first = posted_by(bo, round_id, steps: method_d, title: "First", allowance: 2)
+    second = posted_by(bo, round_id, steps: method_d, allowance: 2)
+    hand_in(bo, posted_by(ann, round_id, steps: method_a, allowance: 2), method_d)
+    for steps in [method_a, method_b] { hand_in(ann, first, steps) }
+    hand_in(cy, first, method_m)
+    hand_in(cy, second, method_d)
+    bo.send(Server.players.leave(round_id))
+
+    tab = after_closing(ann, round_id)
+    expect standings(tab) == [
+      "1 bo 1 matched · 1 shortest · 3 for setting 6",
+      "2 ann 1 matched · 2 shortest · 1 for setting 5",
+      "3 cy 1 matched · 1 shortest · 0 for setting 3",
+    ]
+  })
+}
