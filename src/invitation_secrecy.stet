@@ -60,6 +60,13 @@ pub fn kept_by_methods(edit db: State, user: User, other: OtherCode, id: Text) -
   is_kept(edit db, user, other, it => results.methods(user, it, id))
 }
 
+pub fn kept_by_turnout(edit db: State, user: User, other: OtherCode, id: Text) -> ProofOnly<Bool>
+    fails nothing {
+  claim result
+
+  is_kept(edit db, user, other, it => results.final_turnout(user, it, id))
+}
+
 pub fn kept_by_standings(edit db: State, user: User, other: OtherCode, id: Text) -> ProofOnly<Bool>
     fails nothing {
   claim result

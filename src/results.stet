@@ -62,6 +62,22 @@ export query methods(user: User, db: State, puzzle_id: Text) -> List<RevealedMet
   })
 }
 
+// This is none while the puzzle's round is open, and in a Classic round.
+export query final_turnout(user: User, db: State, puzzle_id: Text) -> Turnout? {
+  claim succeeds == sees_puzzle(db, user.id, puzzle_id)
+  claim if succeeds {
+    if is_revealed_to(db, user.id, puzzle_id) {
+      is_turnout(db, puzzle_id, result)
+    } else {
+      result is none
+    }
+  }
+
+  (puzzle, round) = access.puzzle(db, user, puzzle_id, :look)
+  if round.is_open() or round.kind is :classic { return none }
+  Turnout(puzzle, access.revealed_methods(db, user, puzzle_id))
+}
+
 // There are none while the round is open.
 export query final_standings(user: User, db: State, round_id: Text) -> List<Standing> {
   claim if succeeds and not result.is_empty() { db.is_closed(round_id) }

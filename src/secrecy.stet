@@ -86,6 +86,14 @@ pub fn kept_by_methods(one: State, other: State, user: User, id: Text) -> ProofO
   is_kept(one, other, user, db => results.methods(user, db, id))
 }
 
+pub fn kept_by_turnout(one: State, other: State, user: User, id: Text) -> ProofOnly<Bool>
+    fails nothing {
+  claim result
+
+  proof same_revealed(one, other, user.id)
+  is_kept(one, other, user, db => results.final_turnout(user, db, id))
+}
+
 pub fn kept_by_standings(one: State, other: State, user: User, id: Text) -> ProofOnly<Bool>
     fails nothing {
   claim result

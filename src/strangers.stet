@@ -24,7 +24,7 @@ pub type RoundCall =
   | set_done(Bool)
   | start_next(Settings)
 
-pub type PuzzleCall = desk | methods | attempt(List<Step>)
+pub type PuzzleCall = desk | methods | final_turnout | attempt(List<Step>)
 
 fn is_not_found<T>(call: fn() -> T fails CallError | error.Error) -> Bool {
   _ = call() catch failure {
@@ -71,6 +71,7 @@ pub fn puzzle_is_hidden(user: User, edit db: State, id: Text, call: PuzzleCall) 
   match call {
     :desk => is_not_found(() => puzzles.desk(user, db, id))
     :methods => is_not_found(() => results.methods(user, db, id))
+    :final_turnout => is_not_found(() => results.final_turnout(user, db, id))
     :attempt(steps) => is_not_found(() => attempts.make(user, edit db, id, steps))
   }
 }

@@ -2,6 +2,7 @@
 import test_tabs { BrowserTab, css }
 import server/scenarios { TestClient }
 import ../share/method { Step }
+import ../share/round_kind { RoundKind }
 import ./account { joined }
 import ./allowances { method_a, method_b, method_c, method_d, method_m }
 import ./attempts
@@ -24,6 +25,12 @@ fn after_closing(host: TestClient, round_id: Str) -> BrowserTab {
 
 fn standings(tab: BrowserTab) -> List<Text> {
   tab.texts(css("tr:has(.place) td")).chunks(3).map(row => row.join(" "))
+}
+
+// Goes from a round's screen to a puzzle's, and reads what that says of its solvers.
+fn turnout_at(tab: BrowserTab, title: Str) -> List<Text> {
+  tab.click(title)
+  tab.texts(css(".turnout"))
 }
 
 test "a setter gets 2 if some match and another never does, even one who was removed" {
@@ -49,6 +56,7 @@ test "a setter gets 2 if some match and another never does, even one who was rem
       css(".standings"),
       "or 2 if somebody matched it and somebody else tried and never did.",
     )
+    expect turnout_at(tab, "Corners") == ["3 tried · 2 matched · ann got 2 for setting"]
   })
 }
 
@@ -66,6 +74,7 @@ test "a setter gets 1 if everyone who tried matched in the end, and a refused at
       "2 ann 0 matched · 0 shortest · 1 for setting 1",
       "3 cy 0 matched · 0 shortest · 0 for setting 0",
     ]
+    expect turnout_at(tab, "Corners") == ["1 tried · 1 matched · ann got 1 for setting"]
   })
 }
 
@@ -82,6 +91,7 @@ test "a setter gets only the point for the shortest if nobody matched, or nobody
       "2 bo 0 matched · 0 shortest · 0 for setting 0",
       "2 cy 0 matched · 0 shortest · 0 for setting 0",
     ]
+    expect turnout_at(tab, "Corners") == ["{tried} tried · 0 matched · ann got 0 for setting"]
   })
 }
 
@@ -102,5 +112,17 @@ test "points for setting add up, even for a setter who has left, and two matches
       "2 ann 1 matched · 2 shortest · 1 for setting 5",
       "3 cy 1 matched · 1 shortest · 0 for setting 3",
     ]
+    expect turnout_at(tab, "First") == ["2 tried · 1 matched · bo got 2 for setting"]
+  })
+}
+
+test "a puzzle says how many tried it only once it's revealed, and never in a Classic round" {
+  play(() => {
+    kind = each(RoundKind.challenge, RoundKind.classic)
+    allowance: Int? = if kind is :challenge { 2 } else { none }
+    Party { ann, bo, round_id, .. } = new_party(kind: kind)
+    hand_in(bo, posted_by(ann, round_id, steps: method_a, allowance: allowance), method_b)
+    expect turnout_at(ann.open_tab("/rounds/{round_id}"), "Corners").is_empty()
+    expect turnout_at(after_closing(ann, round_id), "Corners").is_empty() == (kind is :classic)
   })
 }

@@ -12,6 +12,7 @@ import ./solver { Solver }
 view PuzzleScreen(id: Text) at "/puzzles/{id}" in Layout {
   live desk = await Server.puzzles.desk(id)
   live all_methods = await Server.results.methods(id)
+  live turnout = await Server.results.final_turnout(id)
   live puzzle = @desk.puzzle
   live is_revealed = not @all_methods.is_empty()
 
@@ -24,6 +25,11 @@ view PuzzleScreen(id: Text) at "/puzzles/{id}" in Layout {
     </hgroup>
     if @puzzle.allowance is some(allowed) { <strong class="allowance">{allowance.in_words(allowed)}</strong> }
   </header>
+  if @turnout is some(counted) {
+    <p class="alert turnout">
+      "{counted.tried} tried · {counted.matched} matched · {@puzzle.setter} got {counted.setting_points} for setting"
+    </p>
+  }
   if @is_revealed {
     <Revealed methods={@all_methods} wanted={@puzzle.pattern} color={@puzzle.color}/>
   } else if @puzzle.progress is not :mine {
