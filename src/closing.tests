@@ -2,11 +2,12 @@ import calls { Seen }
 import tasks
 import test_tabs { css }
 import server/scenarios { TestClient, wait }
+import ../share/round_kind { RoundKind }
 import ./account { joined }
 import ./main { play }
 import ./players { Party, code_of, new_party, player_id }
 import ./puzzles { corners_in_3, posted_by }
-import ./rounds { Settings, ShownRound }
+import ./rounds { Settings, ShownRound, kind_button }
 import ./attempts
 import ./results
 import ./home
@@ -163,6 +164,24 @@ test "the host plays again with the same players and no puzzles" with test_tabs 
     expect tab.texts(css("h1")) == ["Rematch"] and tab.address() == hosts.address()
     expect tab.texts(css(".players .name")) == ["ann", "bo", "cy"]
     expect tab.is_visible("Nobody has set one yet.") and not tab.is_visible("Done")
+  })
+}
+
+test "playing again starts on the closed round's kind, and can change it for the next round alone"
+    with test_tabs {
+  play(() => {
+    (first, next) =
+      (each(RoundKind.classic, RoundKind.challenge), each(RoundKind.classic, RoundKind.challenge))
+    Party { ann, bo, round_id, .. } = new_party(kind: first)
+    close(ann, round_id)
+    tab = ann.open_tab("/rounds/{round_id}")
+    tab.click("Play again")
+    expect tab.is_checked(kind_button(first))
+    if next != first { tab.click(kind_button(next)) }
+    tab.type("Round's name", "Rematch")
+    tab.click("Start the round")
+    expect tab.texts(css(".kind")) == ["{next.label} round"]
+    expect bo.send(Server.home.my_rounds()).map(it => it.kind) == [next, first]
   })
 }
 

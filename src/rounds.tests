@@ -31,6 +31,26 @@ test "a host starts a round, once its settings make sense" with test_tabs {
   })
 }
 
+pub fn kind_button(kind: RoundKind) -> Text { css("input[name=kind][value={kind.name}]") }
+
+test "the form explains both kinds, and starts on Challenge each time" with test_tabs {
+  play(() => {
+    tab = joined("ann").open_tab("/")
+    tab.click("Host a round")
+    expect tab.texts(css("dialog label:has([name=kind]) small")).size == 2
+    tab.click(kind_button(:classic))
+    tab.click("Cancel")
+
+    tab.click("Host a round")
+    expect tab.is_checked(kind_button(:challenge))
+    kind = each(RoundKind.classic, RoundKind.challenge)
+    if kind is :classic { tab.click(kind_button(kind)) }
+    tab.type("Round's name", "Friday folds")
+    tab.click("Start the round")
+    expect tab.texts(css(".kind")) == ["{kind.label} round"]
+  })
+}
+
 test "the first screen lists only one's own rounds, newest first" with test_tabs {
   play(() => {
     (ann, bo) = (joined("ann"), joined("bo"))

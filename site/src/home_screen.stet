@@ -42,6 +42,7 @@ view HomeScreen() at "/" in Layout {
     <RoundForm
       heading="Host a round"
       note="You'll get a link to send to your friends. Everyone in a round can set puzzles."
+      first_kind={:challenge}
       on.start={
         id = await Server.rounds.start(value)
         router.push("/rounds/{id}")

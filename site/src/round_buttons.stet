@@ -52,6 +52,7 @@ pub view NextRoundButton(round: ShownRound) {
     <RoundForm
       heading="Play again"
       note="Everyone who joined this round or played in it will be in the next one. Anyone else will need its link."
+      first_kind={round.kind}
       on.start={
         id = await Server.rounds.start_next(round.id, value)
         router.push("/rounds/{id}")
