@@ -26,9 +26,9 @@ view PuzzleScreen(id: Text) at "/puzzles/{id}" in Layout {
     if @puzzle.allowance is some(allowed) { <strong class="allowance">{allowance.in_words(allowed)}</strong> }
   </header>
   if @turnout is some(counted) {
-    <p class="alert turnout">
+    <div class="alert turnout">
       "{counted.tried} tried · {counted.matched} matched · {@puzzle.setter} got {counted.setting_points} for setting"
-    </p>
+    </div>
   }
   if @is_revealed {
     <Revealed methods={@all_methods} wanted={@puzzle.pattern} color={@puzzle.color}/>
