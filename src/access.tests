@@ -2,12 +2,14 @@ import server/access_test { Customer }
 import server/scenarios { TestClient, anonymous }
 import server/two_worlds
 import ./account { joined, signed_in }
+import ./allowances { method_a, method_b, method_d, method_m }
 import ./attempts { one_punch }
 import ./closing { close }
 import ./main { play }
 import ./people { invited }
 import ./players { Party, code_of, new_party, player_id }
 import ./puzzles { Design, corners_in_3, corners_in_4, posted_by }
+import ./results
 import ./rounds { Settings, started_by }
 
 // This fails if a user can see or change what's another's, or use what's only for staff. It finds
@@ -24,7 +26,7 @@ test "each route keeps users apart" with scenarios {
   ])
 }
 
-// Each of the next five plays a scene twice, changing only a secret, and fails if any route then
+// Each of the next seven plays a scene twice, changing only a secret, and fails if any route then
 // sends an outsider something different.
 test "only staff can tell what a member's email address is" with scenarios {
   set_time_limit(5m)
@@ -118,6 +120,48 @@ test "nobody can tell whether someone who has left made an attempt" with scenari
   )
 }
 
+test "an allowance doesn't tell which of the methods that fit it was the setter's" with scenarios {
+  set_time_limit(5m)
+  (first, second) =
+    (Design { size: 4, color: :sky, steps: method_a, allowance: 2 }, each(method_b, method_d))
+  two_worlds.run(play, worlds => {
+    _ = invited("di")  // so that choosing a password is tried too
+    Party { ann, bo, cy, round_id } = new_party(kind: :challenge)
+    _ = worlds.secretly_either(
+      owner: ann,
+      outsiders: [bo, cy],
+      () => ann.post_call(Server.puzzles.post(round_id, first, "Corners")),
+      () => ann.post_call(
+        Server.puzzles.post(round_id, Design { ..first, steps: second }, "Corners")
+      ),
+    )
+    bo.send(Server.attempts.make(bo.send(Server.puzzles.list(round_id))[0].id, method_b))
+    _ = posted_by(bo, round_id, steps: method_a, allowance: 1)
+  })
+}
+
+test "a Challenge setter can't tell that anyone has tried, even by removing them" with scenarios {
+  set_time_limit(5m)
+  two_worlds.run(
+    play,
+    worlds => {
+      _ = invited("di")  // so that choosing a password is tried too
+      Party { ann, bo, cy, round_id } = new_party(kind: :challenge)
+      id = posted_by(ann, round_id, steps: method_a, allowance: 2)
+      _ = worlds.secretly(owner: bo, outsiders: [ann], () => {
+        cy.send(Server.attempts.make(id, method_m))
+        bo.post_call(Server.attempts.make(id, method_b))
+      })
+
+      ann.send(Server.players.remove(round_id, player_id(cy, round_id)))
+      ann.send(
+        Server.attempts.make(posted_by(bo, round_id, steps: method_a, allowance: 1), method_a)
+      )
+    },
+    except: [closing_route],
+  )
+}
+
 // The worlds end up with different links. Outsiders try every code that the secret's owner is sent,
 // so the host can't be that owner. Cy is, and tells the worlds apart by an attempt of their own.
 test "no export tells anyone but the host what the invitation link is" with scenarios {
@@ -168,16 +212,22 @@ fn set_up_users(name: Str) -> Customer {
   }
 }
 
-// This sends each of the game's mutations, and leaves one round closed and one open.
+// This sends each of the game's mutations, and leaves a Challenge round closed and a Classic one
+// open.
 fn play_two_rounds(host: TestClient, friend: TestClient, other: TestClient, name: Str) {
-  first = started_by(host, "{name}'s first")
+  first = started_by(host, "{name}'s first", kind: :challenge)
   for guest in [copy friend, copy other] {
     _ = guest.send(Server.players.join(code_of(host, first)))
     guest.send(Server.players.set_done(first, true))
   }
 
-  friend.send(Server.attempts.make(posted_by(host, first, title: "{name}'s old"), corners_in_3))
+  revealed = posted_by(host, first, title: "{name}'s old", allowance: 3)
+  friend.send(Server.attempts.make(revealed, corners_in_3))
   close(host, first)
+
+  // These show nothing for the open round's puzzle, so the test needs an example that does.
+  _ = host.send(Server.results.methods(revealed))
+  _ = host.send(Server.results.final_turnout(revealed))
 
   next = host.send(Server.rounds.start_next(first, Settings {
     title: "{name}'s next",

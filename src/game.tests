@@ -2,6 +2,7 @@
 // proofs say nothing of a call that panics, of the rules that are only guarded, or of a restart.
 import server/scenarios { TestClient, kill, start }
 import ../share/method { Step }
+import ../share/round_kind { RoundKind }
 import ./attempts { one_punch }
 import ./closing { close }
 import ./main { play }
@@ -10,6 +11,7 @@ import ./puzzles { Design, corners_in_3, corners_in_4, posted_by }
 import ./home
 import ./results
 import ./rounds
+import ./turnout { Turnout }
 
 with scenarios
 
@@ -17,12 +19,12 @@ with scenarios
 type Who = ann | bo | cy
 
 // The first two make the same holes. With so few, attempts often match, repeat and run out.
-table Way | holes: Str {
-  short   | "corners"
-  long    | "corners"
-  first   | "first square"
-  second  | "second square"
-  illegal | ""
+table Way | holes: Str      | hole_count: Int | punches: Int {
+  short   | "corners"       | 4               | 1
+  long    | "corners"       | 4               | 3
+  first   | "first square"  | 1               | 1
+  second  | "second square" | 1               | 1
+  illegal | ""              | 0               | 1
 }
 
 fn Way.steps(self) -> List<Step> {
@@ -37,8 +39,11 @@ fn Way.steps(self) -> List<Step> {
 
 type Ways = List<Way> where it.size <= 5
 
+type Allowed = Int where 0 <= it <= 4
+
 type Move =
   | post(Way)
+  | post_with_allowance(Way, Allowed)
   | attempt(puzzle: u8, ways: Ways)
   | leave
   | remove(Who)
@@ -51,12 +56,13 @@ type Moves = List<(Who, Move)> where it.size <= 12
 
 // ## The model
 
-data Work { puzzle: Int, author: Who, way: Way }
+data Work { puzzle: Int, author: Who, way: Way, allowance: Int? = none }
 
 type Model {
+  kind: RoundKind,
   players: List<Who> = [:ann, :bo, :cy],
   leavers: List<Who> = [],
-  puzzles: List<Work> = [Work { puzzle: 0, author: :ann, way: :long }],
+  puzzles: List<Work>,
   attempts: List<Work> = [],
   is_open: Bool = true,
   has_first_link: Bool = true,
@@ -65,12 +71,14 @@ type Model {
 fn Model.may_play(self, who: Who) -> Bool { @is_open and @players.has(who) }
 
 // Each of these returns whether the server should accept the call.
-fn Model.post(edit self, who: Who, way: Way) -> Bool {
+fn Model.post(edit self, who: Who, way: Way, allowance: Int?) -> Bool {
   if not @may_play(who) or way is :illegal or @puzzles.count(it => it.author == who) == 3 {
     return false
   }
 
-  @puzzles.push(Work { puzzle: @puzzles.size, author: who, way })
+  if (allowance is none) != (@kind is :classic) { return false }
+  if allowance is some(most) and (most < way.punches or most >= way.hole_count) { return false }
+  @puzzles.push(Work { puzzle: @puzzles.size, author: who, way, allowance })
   true
 }
 
@@ -78,6 +86,7 @@ fn Model.attempt(edit self, work: Work) -> Bool {
   made = @attempts.count(it => it.puzzle == work.puzzle and it.author == work.author)
   if not @may_play(work.author) or @puzzles[work.puzzle].author == work.author { return false }
   if work.way is :illegal or @attempts.has(work) or made == 3 { return false }
+  if @puzzles[work.puzzle].allowance is some(most) and work.way.punches > most { return false }
   @attempts.push(work)
   true
 }
@@ -123,10 +132,23 @@ fn Model.revealed(self, puzzle: Int) -> List<Work> {
   (@puzzles + @attempts).filter(it => it.puzzle == puzzle and not @is_open)
 }
 
+fn Model.turnout(self, puzzle: Int) -> Turnout? {
+  if @is_open or @kind is :classic { return none }
+  made = @attempts.filter(it => it.puzzle == puzzle)
+  tried = Who.all.filter(who => made.any(it => it.author == who))
+  matched = tried.filter(who => made.any(it => it.author == who and @place(it) is not none))
+  setting_points = if matched.is_empty() { 0 } else if matched == tried { 1 } else { 2 }
+  Turnout { tried: tried.size, matched: matched.size, setting_points }
+}
+
 fn Model.points(self, who: Who) -> Int {
   @puzzles.sum(posted => {
     best =
       @revealed(posted.puzzle).filter(it => it.author == who).filter_map(it => @place(it)).min()
+    if posted.author == who and @turnout(posted.puzzle) is some(turnout) {
+      return turnout.setting_points + if best == 1 { 1 } else { 0 }
+    }
+
     if best is none { 0 } else if best == 1 { 3 } else { 2 }
   })
 }
@@ -147,11 +169,12 @@ type Game {
   first_code: Text,
   latest_code: Text,
   puzzle_ids: List<Text>,
-  model: Model = Model {},
+  model: Model,
 }
 
-fn Game.new() -> Game {
-  party = new_party()
+fn Game.new(kind: RoundKind) -> Game {
+  party = new_party(kind: kind)
+  allowance: Int? = if kind is :challenge { 3 } else { none }
   clients: List<TestClient> = [party.ann, party.bo, party.cy]
   Game {
     user_ids: clients.map(client => player_id(client, party.round_id)),
@@ -159,7 +182,8 @@ fn Game.new() -> Game {
     round_id: party.round_id,
     first_code: code_of(party.ann, party.round_id),
     latest_code: code_of(party.ann, party.round_id),
-    puzzle_ids: [posted_by(party.ann, party.round_id)],
+    puzzle_ids: [posted_by(party.ann, party.round_id, allowance: allowance)],
+    model: Model { kind, puzzles: [Work { puzzle: 0, author: :ann, way: :long, allowance }] },
   }
 }
 
@@ -167,15 +191,18 @@ fn expect_answer(status: Int, is_fair: Bool) {
   expect if is_fair { status == 200 } else { status is 400 | 403 | 404 }
 }
 
+fn Game.post(edit self, who: Who, way: Way, allowance: Int?) {
+  design = Design { size: 4, color: :sky, steps: way.steps(), allowance }
+  reply = @clients[Int(who)].post_call(Server.puzzles.post(@round_id, design, "Lace"))
+  expect_answer(reply.status(), @model.post(who, way, allowance))
+  @puzzle_ids = @clients[0].send(Server.puzzles.list(@round_id)).map(it => copy it.id)
+}
+
 fn Game.make(edit self, who: Who, move: Move) {
   (client, host, round_id) = (copy @clients[Int(who)], copy @clients[0], copy @round_id)
   match move {
-    :post(way) => {
-      design = Design { size: 4, color: :sky, steps: way.steps() }
-      reply = client.post_call(Server.puzzles.post(round_id, design, "Lace"))
-      expect_answer(reply.status(), @model.post(who, way))
-      @puzzle_ids = host.send(Server.puzzles.list(round_id)).map(it => copy it.id)
-    }
+    :post(way) => @post(who, way, none)
+    :post_with_allowance(way, allowed) => @post(who, way, allowed)
     :attempt(number, ways) => for way in ways {
       puzzle = Int(number) % @puzzle_ids.size
       reply = client.post_call(Server.attempts.make(@puzzle_ids[puzzle], way.steps()))
@@ -231,15 +258,16 @@ fn Game.expect_same_view(self, who: Who) {
     expected =
       @model.revealed(puzzle).map(it => ("{it.author.name}", it.way.steps(), @model.place(it)))
     expect shown.size == expected.size and expected.all(it => shown.has(it))
+    expect client.send(Server.results.final_turnout(id)) == @model.turnout(puzzle)
   }
 
   standings = client.send(Server.results.final_standings(@round_id))
   expect standings.map(it => (copy it.name, it.points)).sorted() == @model.standings()
 }
 
-fn play_game(moves: [(Who, Move)], late_moves: [(Who, Move)]) {
+fn play_game(kind: RoundKind, moves: [(Who, Move)], late_moves: [(Who, Move)]) {
   play(() => {
-    var game = Game()
+    var game = Game(kind)
     for (who, move) in moves { game.make(who, move) }
     for who in Who.all { game.expect_same_view(who) }
     close(game.clients[0], game.round_id)
@@ -251,11 +279,17 @@ fn play_game(moves: [(Who, Move)], late_moves: [(Who, Move)]) {
 
 test "any game goes as a plain model says" (moves: Moves, late_moves: Moves) {
   set_time_limit(5m)
-  play_game(moves, late_moves)
+  play_game(:classic, moves, late_moves)
+}
+
+test "so does any Challenge game" (moves: Moves, late_moves: Moves) {
+  set_time_limit(5m)
+  play_game(:challenge, moves, late_moves)
 }
 
 test "so does a game that reaches each limit" {
   play_game(
+    :classic,
     List.filled(4, (Who.cy, Move.post(:first))) + [
       (:bo, :attempt(0, [:first, :first, :illegal, :long])),
       (:ann, :remove(:bo)),
@@ -267,5 +301,25 @@ test "so does a game that reaches each limit" {
       (:cy, :leave),
     ],
     [(:cy, :join), (:bo, :join), (:bo, :attempt(1, [:first]))],
+  )
+}
+
+test "so does a Challenge game in which setters get 0, 1 and 2" {
+  play_game(
+    :challenge,
+    [
+      (:bo, :post(:short)),
+      (:bo, :post_with_allowance(:long, 2)),
+      (:bo, :post_with_allowance(:short, 1)),
+      (:cy, :post_with_allowance(:short, 3)),
+      (:ann, :attempt(1, [:long, :first, :short])),
+      (:bo, :attempt(0, [:long, :short])),
+      (:cy, :attempt(0, [:first, :second])),
+      (:cy, :attempt(1, [:long])),
+      (:bo, :attempt(2, [:first])),
+      (:cy, :leave),
+      (:bo, :crash),
+    ],
+    [(:bo, :attempt(2, [:short]))],
   )
 }
