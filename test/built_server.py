@@ -5,11 +5,20 @@ import json
 import os
 import re
 import subprocess
+import tarfile
 import time
 import uuid
 from pathlib import Path
 
 LOG = Path("server.log")
+
+
+def restore(archive):
+    """Gives the server the data that an earlier release saved."""
+    Path("data").mkdir(mode=0o700)
+    with tarfile.open(Path(__file__).with_name(archive)) as saved:
+        for file in saved:
+            Path("data", file.name).write_bytes(saved.extractfile(file).read())
 
 
 @contextlib.contextmanager

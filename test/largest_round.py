@@ -1,5 +1,8 @@
 #!/usr/bin/env python3
-"""Plays the largest round on the built server: 30 players at once, 90 puzzles and every attempt."""
+"""Plays the largest round on the built server: 30 players at once, 90 puzzles and every attempt.
+
+It does so once for each kind of round.
+"""
 import itertools
 import time
 from concurrent.futures import ThreadPoolExecutor
@@ -20,12 +23,11 @@ def use_every_attempt(player, round_id):
     player.connection.close()
 
 
-def play():
-    *players, latecomer = [joined(f"Player {n}", f"p{n}@example.com") for n in range(31)]
+def play(players, latecomer, kind):
     host = players[0]
-    round_id = host.call("rounds/start", settings=dict(title="Everyone", attempt_limit=10))
+    round_id = host.call("rounds/start", settings=dict(title="Everyone", attempt_limit=10, kind=kind))
     code = host.call("rounds/show", id=round_id)["invitation"]
-    design = dict(size=8, color="sky", steps=METHODS[0])
+    design = dict(size=8, color="sky", steps=METHODS[0], allowance=6 if kind == "challenge" else None)
     for player in players:
         player.call("players/join", code=code)
         for _ in range(3):
@@ -39,10 +41,16 @@ def play():
 
     started = time.monotonic()
     standings = host.call("results/final_standings", round_id=round_id)
-    print(f"The standings took {time.monotonic() - started:.2f} s.")
-    assert [(it["place"], it["points"]) for it in standings] == [(1, 90 * 3)] * 30
+    print(f"The {kind} standings took {time.monotonic() - started:.2f} s.")
+    # Everyone matches, so a Challenge setter gets 1 for setting in place of 2 for their match.
+    points = 87 * 3 + 3 * 2 if kind == "challenge" else 90 * 3
+    assert [(it["place"], it["points"]) for it in standings] == [(1, points)] * 30
+    turnout = dict(tried=29, matched=29, setting_points=1) if kind == "challenge" else None
+    assert host.call("results/final_turnout", puzzle_id=puzzle_id) == turnout
     assert len(host.call("results/methods", puzzle_id=puzzle_id)) == 1 + 29 * 10
 
 
 with running_server():
-    play()
+    *players, latecomer = [joined(f"Player {n}", f"p{n}@example.com") for n in range(31)]
+    for kind in ["classic", "challenge"]:
+        play(players, latecomer, kind)

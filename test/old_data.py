@@ -4,10 +4,7 @@
 Commit eb0624a's server wrote old_data.tar.gz. Ann hosts a round named U+3164, and has posted a puzzle
 named "a", a line break, "b". bo@example.com, who is named U+3164, has joined. Cy has joined and left.
 """
-import tarfile
-from pathlib import Path
-
-from built_server import running_server, signed_in
+from built_server import restore, running_server, signed_in
 
 BLANK = "\u3164"
 SETTINGS = dict(title="Rematch", attempt_limit=3)
@@ -40,9 +37,6 @@ def play():
     ann.call("rounds/start", status=403, settings=SETTINGS)
 
 
-Path("data").mkdir(mode=0o700)
-with tarfile.open(Path(__file__).with_name("old_data.tar.gz")) as saved:
-    for file in saved:
-        Path("data", file.name).write_bytes(saved.extractfile(file).read())
+restore("old_data.tar.gz")
 with running_server():
     play()
