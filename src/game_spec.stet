@@ -72,6 +72,10 @@ pub spec fn handed_in(db: State, puzzle_id: Str, user_id: Str) -> List<Method> {
   sealed.read(private_rows.read_as(sealed.owner)) else []
 }
 
+pub spec fn methods_by_author(db: State, puzzle_id: Str) -> List<(Text, List<Method>)> {
+  author_ids(db, puzzle_id).map(id => (id, handed_in(db, puzzle_id, id)))
+}
+
 // ## What a mutation leaves alone
 // The rules let a host close their round or remove its players in any change at all. So each
 // mutation has to claim for itself that it does no more than it was asked to.

@@ -81,6 +81,17 @@ pub fn legal_method(size: SheetSize, steps: [Step]) -> Method {
 
 // Refuses the call if the allowance doesn't suit the round and the setter's method, and says why.
 fn fit_allowance(kind: RoundKind, solution: Method, chosen: Int?) -> Allowance? {
+  claim succeeds
+    == if kind is :classic {
+      chosen is none
+    } else {
+      chosen is some(n)
+        and punches_in(solution.steps) <= n <= 6
+        and n < solution.pattern.holes.count_of(true)
+    }
+
+  claim if succeeds { chosen == result }
+
   if kind is :classic {
     if chosen is not none {
       fail calls.invalid("A puzzle in a Classic round has no allowance.")

@@ -6,9 +6,14 @@ import ../share/method { Method }
 import ../share/round_kind { RoundKind }
 import ./access
 import ./account
-import ./game_spec { author_ids, handed_in, is_open, is_revealed_to, plays_in, sees_puzzle }
+import ./game_spec {
+  author_ids, handed_in, is_open, is_revealed_to, methods_by_author, plays_in, sees_puzzle,
+}
 import ./ranking { Award, Entry, Ranked }
-import ./results_spec { adds_up, earned, is_turnout, numbered, place_of, saved_entries, took_part }
+import ./results_spec {
+  adds_up, earned, has_matched, has_tried, is_challenge, is_turnout, numbered, place_of,
+  saved_entries, took_part,
+}
 import ./standings { Standing }
 import ./state { Puzzle, State }
 import ./turnout { Turnout }
@@ -74,8 +79,8 @@ export query final_turnout(user: User, db: State, puzzle_id: Text) -> Turnout? {
   }
 
   (puzzle, round) = access.puzzle(db, user, puzzle_id, :look)
-  if round.is_open() or round.kind is :classic { return none }
-  Turnout(puzzle, access.revealed_methods(db, user, puzzle_id))
+  if round.is_open() { return none }
+  outcome_of(db, user, puzzle_id, puzzle, round.kind).turnout
 }
 
 // There are none while the round is open.
@@ -131,7 +136,7 @@ fn each_outcome(
 
   claim result.size == puzzles.size
   claim every i, outcome in result {
-    outcome.ranked == ranking.rank(puzzles[i].1.pattern, saved_entries(db, puzzles[i].0))
+    outcome == outcome_by_rows(db, puzzles[i].0, puzzles[i].1, kind)
   }
 
   claim every i, outcome in result { credits_authors(db, puzzles[i].0, outcome) }
@@ -193,7 +198,7 @@ fn outcome_of(db: State, user: User, puzzle_id: Str, puzzle: Puzzle, kind: Round
   claim is_permutation(result.ranked.map(it => it.entry), saved_entries(db, puzzle_id))
   claim every it in result.ranked { it.place == place_of(db, puzzle_id, it.entry.method) }
   claim ranking.is_best_first(result.ranked)
-  claim result.ranked == ranking.rank(puzzle.pattern, saved_entries(db, puzzle_id))
+  claim result == outcome_by_rows(db, puzzle_id, puzzle, kind)
   claim is_turnout(db, puzzle_id, result.turnout)
   claim credits_authors(db, puzzle_id, result)
 
@@ -212,6 +217,7 @@ fn outcome_of(db: State, user: User, puzzle_id: Str, puzzle: Puzzle, kind: Round
     turnout: if kind is :challenge { Turnout(puzzle, by_author) } else { none },
   }
 
+  proof turnout_is_counted(db, puzzle_id, puzzle, by_author)
   proof outcome_credits_authors(db, puzzle_id, outcome)
   outcome
 }

@@ -52,17 +52,25 @@ pub spec fn is_challenge(db: State, puzzle_id: Str) -> Bool {
 
 // Anyone with a saved attempt has tried, whether or not they're still in the round.
 pub spec fn has_tried(db: State, puzzle_id: Str, user_id: Str) -> Bool {
-  db.puzzles.row(puzzle_id)?.setter_id != user_id and not handed_in(db, puzzle_id, user_id).is_empty()
+  db.puzzles.row(puzzle_id)?.setter_id != user_id
+    and not handed_in(db, puzzle_id, user_id).is_empty()
 }
 
 pub spec fn has_matched(db: State, puzzle_id: Str, user_id: Str) -> Bool {
-  has_tried(db, puzzle_id, user_id)
-    and any it in handed_in(db, puzzle_id, user_id) { db.puzzles.row(puzzle_id)?.pattern.holes == it.pattern.holes }
+  has_tried(db, puzzle_id, user_id) and any it in handed_in(db, puzzle_id, user_id) {
+    db.puzzles.row(puzzle_id)?.pattern.holes == it.pattern.holes
+  }
 }
 
 pub spec fn points_for_setting(db: State, puzzle_id: Str) -> Int {
   if not any id: Text { has_matched(db, puzzle_id, id) } { return 0 }
-  if every id: Text { if has_tried(db, puzzle_id, id) { has_matched(db, puzzle_id, id) } } { 1 } else { 2 }
+  if every id: Text {
+    if has_tried(db, puzzle_id, id) { has_matched(db, puzzle_id, id) }
+  } {
+    1
+  } else {
+    2
+  }
 }
 
 pub spec fn is_turnout(db: State, puzzle_id: Str, turnout: Turnout?) -> Bool {

@@ -4,7 +4,7 @@
 // Each makes the same call in two States that differ only in what the user may not know, and
 // compares the replies or refusals. Add one along with any new query about the game.
 import server/backend { User }
-import ./game_spec { author_ids, is_revealed_to }
+import ./game_spec { author_ids, is_revealed_to, methods_by_author }
 import ./home
 import ./players
 import ./puzzles
@@ -119,6 +119,7 @@ proof fn same_revealed(one: State, other: State, user_id: Text) {
   claim every id: Text {
     if look_alike(one, other, user_id) and is_revealed_to(one, user_id, id) {
       saved_entries(one, id) == saved_entries(other, id)
+        and methods_by_author(one, id) == methods_by_author(other, id)
     }
   } by {
     same_entries(one, other, id)
@@ -132,9 +133,14 @@ proof fn same_entries(one: State, other: State, id: Text) {
   }
 
   claim saved_entries(one, id) == saved_entries(other, id)
+  claim methods_by_author(one, id) == methods_by_author(other, id)
 
   prove every author in author_ids(one, id) { author_ids(other, id).has(author) }
   prove every author in author_ids(other, id) { author_ids(one, id).has(author) }
 
   same_members_sorted(author_ids(one, id), author_ids(other, id), (a, b) => a < b)
+  prove author_ids(one, id) == author_ids(other, id)
+  prove every author: Text {
+    game_spec.handed_in(one, id, author) == game_spec.handed_in(other, id, author)
+  }
 }

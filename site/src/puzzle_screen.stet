@@ -23,7 +23,9 @@ view PuzzleScreen(id: Text) at "/puzzles/{id}" in Layout {
       <h1>{@puzzle.title}</h1>
       <p>{byline(@puzzle, @is_revealed)}</p>
     </hgroup>
-    if @puzzle.allowance is some(allowed) { <strong class="allowance">{allowance.in_words(allowed)}</strong> }
+    if @puzzle.allowance is some(allowed) {
+      <strong class="allowance">{allowance.in_words(allowed)}</strong>
+    }
   </header>
   if @turnout is some(counted) {
     <div class="alert turnout">

@@ -12,7 +12,9 @@ pub view PuzzleTiles(round: ShownRound, posted: List<ShownPuzzle>) {
         <a class="card tile" href="/puzzles/{puzzle.id}" aria-label={puzzle.title}>
           <OpenSheet made={puzzle.pattern} color={puzzle.color}/>
           <h3>{puzzle.title}</h3>
-          if puzzle.allowance is some(allowed) { <strong class="allowance">{allowance.in_words(allowed)}</strong> }
+          if puzzle.allowance is some(allowed) {
+            <strong class="allowance">{allowance.in_words(allowed)}</strong>
+          }
           <p class="muted">"From {puzzle.setter}"</p>
           <ProgressBadge progress={puzzle.progress} is_open={round.is_open}/>
         </a>

@@ -5,13 +5,14 @@ import ../../src/rounds { Settings }
 import ./layout { Field }
 
 table explanation(kind: RoundKind) -> Str {
-  :classic => "Any method that makes the holes counts, even with no fold."
+  :classic   => "Any method that makes the holes counts, even with no fold."
   :challenge => "Each puzzle limits the punches so that it takes a fold, and setters score most when only some solve it."
 }
 
 // `first_kind` is the one that's chosen to begin with.
 pub view RoundForm(heading: Str, note: Str, first_kind: RoundKind, on.start: Settings, on.close) {
   <dialog.Dialog aria-label={heading} on.close={on.close()}>
+    // allow(unchecked-edit): The form adds a round, and only suggests the last one's kind.
     <form on.submit={await on.start(form)}>
       <hgroup><h2>{heading}</h2><p>{note}</p></hgroup>
       <Field

@@ -79,14 +79,23 @@ view PuzzleMaker(round_id: Text, kind: RoundKind) {
       </div>
     </div>
     <Workbench size={@size} color={@color} work={edit @work}>
-      <PostForm round_id={round_id} kind={kind} made={@made} design={Design { size: @size, color: @color, steps: @steps }}/>
+      <PostForm
+        round_id={round_id}
+        kind={kind}
+        made={@made}
+        design={Design { size: @size, color: @color, steps: @steps }}
+      />
     </Workbench>
   </div>
 }
 
 view PostForm(round_id: Text, kind: RoundKind, made: Pattern, design: Design) {
   var chosen: Allowance? = none
-  live is_ready = if kind is :challenge { @chosen is not none } else { punch_count(design.steps) > 0 }
+  live is_ready = if kind is :challenge {
+    @chosen is not none
+  } else {
+    punch_count(design.steps) > 0
+  }
 
   <form
     on.submit={
@@ -94,7 +103,9 @@ view PostForm(round_id: Text, kind: RoundKind, made: Pattern, design: Design) {
       router.push("/rounds/{round_id}")
     }
   >
-    if kind is :challenge { <AllowancePicker steps={design.steps} made={made} chosen={edit @chosen}/> }
+    if kind is :challenge {
+      <AllowancePicker steps={design.steps} made={made} chosen={edit @chosen}/>
+    }
     <Field label="Puzzle's name" name="title" autocomplete="off" required/>
     <button class="primary" disabled={not @is_ready}>
       <Icon name={icons.send}/>"Send to the round"

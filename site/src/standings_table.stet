@@ -2,7 +2,9 @@
 import icons { Icon }
 import extra/data_table
 import ../../share/round_kind { RoundKind }
-import ../../share/scoring { points_for_match, points_for_shortest, points_if_all_match, points_if_some_match }
+import ../../share/scoring {
+  points_for_match, points_for_shortest, points_if_all_match, points_if_some_match,
+}
 import ../../src/standings { Standing }
 import ./revealed { Place }
 
