@@ -52,7 +52,6 @@ proof fn flat_punch_makes_one_hole(size: SheetSize, steps: [Step]) {
       }
     }
 
-    prove squares.count(n => n == y * size + x) <= 1
     prove holes_made(size, steps)
       <= holes_made(size, earlier) + squares.count(n => n == y * size + x)
   }

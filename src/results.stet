@@ -210,6 +210,8 @@ fn outcome_of(db: State, user: User, puzzle_id: Str, puzzle: Puzzle, kind: Round
     author_ids(db, puzzle_id),
     id => numbered(puzzle, id, handed_in(db, puzzle_id, id)),
   )
+
+  // So what's ranked is just what was saved.
   prove all == saved_entries(db, puzzle_id)
   outcome = Outcome {
     setter_id: puzzle.setter_id,

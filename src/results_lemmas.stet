@@ -36,17 +36,6 @@ proof fn outcome_credits_authors(db: State, puzzle_id: Str, outcome: Outcome) {
 
   claim credits_authors(db, puzzle_id, outcome)
 
-  permutation_has_same_items(ranked.map(it => it.entry), saved_entries(db, puzzle_id))
-  prove every saved in saved_entries(db, puzzle_id) {
-    any it in ranked { it.entry == saved }
-  }
-
-  prove every id: Text {
-    every own in handed_in(db, puzzle_id, id) {
-      any it in ranked { it.entry.author_id == id and it.entry.method == own }
-    }
-  }
-
   prove every it in ranked {
     handed_in(db, puzzle_id, it.entry.author_id).has(it.entry.method)
   }
@@ -60,11 +49,6 @@ proof fn outcome_credits_authors(db: State, puzzle_id: Str, outcome: Outcome) {
   prove every id: Text {
     ranking.award(ranked, id).is_shortest
       == any own in handed_in(db, puzzle_id, id) { place_of(db, puzzle_id, own) == 1 }
-  }
-
-  prove every id: Text {
-    ranking.award(ranked, id).is_match
-      == any own in handed_in(db, puzzle_id, id) { place_of(db, puzzle_id, own) is not none }
   }
 }
 
