@@ -1,5 +1,8 @@
 # Notes
 
+## Open question
+- Should joining a round show someone the whole series' running score? The ticket adds up every closed round of the series, but the rules under "Who sees what" hide a round, and even that it exists, from anyone outside it. Those rules win. So a table covers only its viewer's own rounds, and someone who joined late or missed a round sees other totals than the host does.
+
 ## Rules that always hold
 **The paper**
 - A fold follows a grid line inside the folded sheet, and turns over every layer on one side of it.
@@ -26,6 +29,10 @@
 - A matching method is never ranked below a longer one, and equally long ones share a place.
 - The standings list everyone who took part just once, and somebody comes first.
 
+**The running score**
+- Each total is exactly the sum of that person's points in the standings of the rounds that the table covers.
+- It changes no round's own points, standings or winner, and a later round never changes an earlier round's table.
+
 **Names**
 - A new name for a round, a puzzle or a person can be read, as README.md defines that. Names that are already saved still open and show as before.
 
@@ -36,6 +43,7 @@
 - The list of players never tells who has made an attempt.
 - Until the round closes, nobody learns anything else of another's methods or attempts, not even that an attempt was made or how long the setter's method is. Nor is a setter told how many have tried or matched their puzzle. Then every player sees them all, each under its author's name.
 - Someone who was removed sees no results, even though their methods are in them.
+- A running score takes nothing from a round that its viewer isn't a player of, and doesn't tell them of a round that they were never in.
 - Only the host is ever sent the invitation link, and only the host can remove players. The host sees no secret early.
 - Staff and admins look after accounts. In a round, they're like anyone else.
 
@@ -75,4 +83,11 @@
 - Anyone with a saved attempt has tried, even if they later left or were removed. Someone who missed and then matched has matched.
 - In a Challenge round's standings, "matched" counts only other people's puzzles, and each line gives the points for setting. Each of its revealed puzzles says how many tried it, how many matched it, and what its setter got for setting.
 - The host of a closed round can start one next round, which begins with those who joined the closed one by its link, handed something in or said that they were done.
+- Rounds that follow one another by "Play again" are a series, including those that were saved before there were running scores.
+- A round's "Running score" covers the series' closed rounds that the viewer is a player of, as far as that one. Classic and Challenge points count alike, and a round with no puzzles counts as a round. An open round's points go in when it closes, with no reload.
+- It's shown from the viewer's second round of the series on, since a table in their first would tell them that there were earlier ones.
+- It skips a round that the viewer left or was removed from. But if they sat a round out, so weren't carried over, and have no seat in the next, it starts afresh when they come back. Otherwise it would tell them that a round was played without them.
+- Its line says how many rounds it covers, and names the oldest, as in "After 3 rounds, since Week 1".
+- Each account in those rounds' standings has one line, with its place, name and total, even if it has since dropped out. Places and order are as in a round's standings.
+- It comes right below a closed round's standings, and below an open round's puzzles.
 - Steps that haven't been handed in, and attempts at the practice puzzles, last only while their screen is open, and aren't kept on the device. The browser asks before a link, Back or a reload would lose such steps.
