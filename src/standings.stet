@@ -1,4 +1,4 @@
-// Adds up a closed round's awards.
+// Adds up a closed round's awards, and the standings of several rounds.
 import fields
 import ../share/scoring { points_for_match, points_for_shortest }
 import ./ranking { Award }
@@ -64,4 +64,22 @@ pub fn placed(all: [Standing]) -> List<Standing> {
 
   in_order = all.sorted_by(it => (-it.points, it.name[..]))
   in_order.map(it => Standing { ..it, place: 1 + all.count(other => other.points > it.points) })
+}
+
+// Adds up each person's lines from several rounds, and places them as in one.
+pub fn combined(lines: [Standing]) -> List<Standing> {
+  ids = Set.of(lines.map(it => copy it.player_id)).into_list()
+  placed(ids.map(id => total_of(id, lines)))
+}
+
+fn total_of(player_id: Str, lines: [Standing]) -> Standing {
+  own = lines.filter(it => it.player_id == player_id)
+  Standing {
+    player_id,
+    name: own[0].name,
+    matched: own.sum(it => it.matched),
+    shortest: own.sum(it => it.shortest),
+    for_setting: own.sum(it => it.for_setting),
+    points: own.sum(it => it.points),
+  }
 }

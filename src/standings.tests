@@ -64,3 +64,17 @@ test "two players with one name and one total are both listed" {
 }
 
 expect placed([]).is_empty()
+
+test "several rounds add up by account, and equal totals go by name" {
+  (matched, shortest) = (Award { is_match: true }, Award { is_match: true, is_shortest: true })
+  first = [Standing("1", "Zoe", [shortest]), Standing("2", "Sam", [matched])]
+  second = [
+    Standing("3", "Sam", [shortest, matched]),
+    Standing("1", "Zoe", [Award { for_setting: 2 }]),
+    Standing("4", "Al", [Award {}]),
+  ]
+  expect combined(first[..] + second).map(it => "{it.place}. {it.name} #{it.player_id} {it.points}")
+    == ["1. Sam #3 5", "1. Zoe #1 5", "3. Sam #2 2", "4. Al #4 0"]
+}
+
+expect combined([]).is_empty()
