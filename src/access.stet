@@ -64,6 +64,25 @@ pub fn own_rounds(db: State, user: User) -> List<(Text, Round)> {
   keys.map(((id, _)) => (copy id, db.rounds.get(id) else panic("a round is never removed")))
 }
 
+// The rounds of a series that someone plays in, from this one back to the first. Reaching past a
+// round would tell them that it exists, so this stops at one that they may never have been in.
+pub fn own_series(db: State, user: User, round_id: Str) -> List<Text> {
+  ids = state.series_ids(db.rounds, round_id)
+  var own = List<Text>()
+  for i, id in ids {
+    if not is_player(db, user, id) { continue }
+
+    // Whoever chose to play was carried over, even if they've since been removed.
+    if i > 0 and not db.has_seat(ids[i - 1], user.id) and not db.chose_to_play(id, user.id) {
+      break
+    }
+
+    own.push(id)
+  }
+
+  own
+}
+
 // Whoever has an invitation's code may find its round, and that round's id.
 pub fn invited_round(db: State, code: Str) -> (Text, Round) {
   db.round_with_invitation(code)

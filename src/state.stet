@@ -105,6 +105,8 @@ pub RoundIndexes is store.Indexes<Text, Round> {
   }
 }
 
+pub type Rounds = store.Table<Text, Round, store.InMemory, RoundIndexes>
+
 pub type Player {
   // This is the player's own word to the host. It says nothing about their attempts.
   pub is_done: Bool = false,
@@ -222,6 +224,14 @@ pub fn leaver_ids(leavers: Leavers, round_id: Str) -> List<Text> {
   claim every id: Text { result.has(id) == (leavers.row((round_id, id)) is not none) }
 
   leavers.all().under(round_id).keys().map(key => key.1)
+}
+
+// A round, and then each one that led to it by "Play again". The rules let a round follow only an
+// older one, so this comes to an end.
+pub fn series_ids(rounds: Rounds, round_id: Str) -> List<Text> {
+  var ids: List<Text> = [round_id]
+  while rounds.get(ids[ids.size - 1])?.previous_id is some(id) { ids.push(id) }
+  ids
 }
 
 pub fn State.puzzles_in(self, round_id: Str) -> List<(Text, Puzzle)> {
