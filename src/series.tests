@@ -1,13 +1,15 @@
-import server/scenarios { TestClient }
+import test_tabs { BrowserTab, css }
+import server/scenarios { TestClient, becomes_true, kill, start, wait }
 import ../share/round_kind { RoundKind }
-import ./account { joined }
+import ./account { joined, joined_as }
 import ./allowances { method_a, method_c, method_m }
 import ./attempts
 import ./closing { close }
 import ./main { play }
 import ./players { Party, code_of, player_id }
 import ./puzzles { posted_by }
-import ./rounds { Settings, started_by }
+import ./results
+import ./rounds { Settings, kind_button, started_by }
 
 with scenarios
 
@@ -105,5 +107,122 @@ test "someone who wasn't carried over can't tell that a round was played without
     expect sent(cy, fourth) == "none"
     fifth = won_and_played_again(ann, fourth, "Week 5")
     expect sent(cy, fifth) == "1 since Week 4: Ann 3, Bo 0, Cy 0"
+  })
+}
+
+// ## The round's screen
+
+// The line under the heading, and then each row.
+fn shown(tab: BrowserTab) -> List<Text> {
+  tab.texts(css(".running-score p"))
+    + tab.texts(css(".running-score td")).chunks(3).map(row => row.join(" "))
+}
+
+fn shown_at(tab: BrowserTab, round_id: Str) -> List<Text> {
+  tab.visit("/rounds/{round_id}")
+  shown(tab)
+}
+
+fn points(player: TestClient, round_id: Str) -> List<Text> {
+  player.send(Server.results.final_standings(round_id)).map(it => "{it.name} {it.points}")
+}
+
+test "the score runs on through four weeks, and a later round changes no earlier table"
+    with test_tabs {
+  set_time_limit(2m)
+  play(() => {
+    Party { ann, bo, cy, round_id: first } = week_1()
+    tab = ann.open_tab("/rounds/{first}")
+    expect not tab.is_visible("Running score")
+    close(ann, first)
+    expect becomes_true(5s, () => tab.is_visible("Ann wins the round"))
+    expect points(ann, first) == ["Ann 3", "Bo 2", "Cy 0"] and not tab.is_visible("Running score")
+    wait(1s)
+    tab.click("Play again")
+    tab.type("Round's name", "Week 2")
+    tab.click(kind_button(:challenge))
+    tab.click("Start the round")
+    expect shown(tab) == ["After 1 round, since Week 1", "1 Ann 3", "2 Bo 2", "3 Cy 0"]
+
+    // An open round's points go in when it closes, on everyone's screen.
+    second = ann.send(Server.rounds.show(first)).next_id else panic("she has played again")
+    bos = posted_by(bo, second, steps: method_a, allowance: 1)
+    cy.send(Server.attempts.make(bos, method_a))
+    ann.send(Server.attempts.make(bos, method_m))
+    cys_tab = cy.open_tab("/rounds/{second}")
+    tab.reload()  // or closing would be refused once, over Bo's new puzzle
+    expect shown(cys_tab) == ["After 1 round, since Week 1", "1 Ann 3", "2 Bo 2", "3 Cy 0"]
+    tab.click("Close the round")
+    tab.click("Close and reveal")
+    after_2: List<Text> = ["After 2 rounds, since Week 1", "1 Bo 5", "2 Ann 3", "2 Cy 3"]
+    expect points(ann, second) == ["Bo 3", "Cy 3", "Ann 0"] and shown(tab) == after_2
+    expect tab.texts(css(".ranking h2")) == ["Bo and Cy share the win", "Running score"]
+    expect becomes_true(5s, () => shown(cys_tab) == after_2)
+    cys_tab.close()
+
+    // Cy drops out, and keeps his line.
+    third = played_again(ann, second, "Week 3", kind: :challenge)
+    cy.send(Server.players.leave(third))
+    bo.send(Server.attempts.make(posted_by(ann, third, steps: method_a, allowance: 1), method_m))
+    close(ann, third)
+    rows: List<Text> = ["1 Bo 5", "2 Ann 4", "3 Cy 3"]
+    expect points(ann, third) == ["Ann 1", "Bo 0"]
+    expect shown_at(tab, third) == ["After 3 rounds, since Week 1"] + rows
+    expect shown_at(tab, second) == after_2 and shown_at(tab, first).is_empty()
+
+    // A round of its own is no part of the series.
+    extra = started_by(ann, "Extra")
+    join(bo, ann, extra)
+    _ = posted_by(ann, extra, steps: method_a)
+    close(ann, extra)
+    expect points(ann, extra) == ["Ann 3", "Bo 0"] and shown_at(tab, extra).is_empty()
+    expect shown_at(tab, third) == ["After 3 rounds, since Week 1"] + rows
+
+    // A round with no puzzles still counts.
+    fourth = played_again(ann, third, "Week 4")
+    close(ann, fourth)
+    expect shown_at(tab, fourth) == ["After 4 rounds, since Week 1"] + rows
+    kill()
+    start([])
+    tab.reload()
+    expect shown(tab) == ["After 4 rounds, since Week 1"] + rows
+  })
+}
+
+test "two accounts with one name have a line each" with test_tabs {
+  play(() => {
+    ann = joined("Ann")
+    first = started_by(ann)
+    id = posted_by(ann, first, steps: method_a)
+    for (address, steps) in [("bo1", method_a), ("bo2", method_c)] {
+      bo = joined_as("Bo", address)
+      join(bo, ann, first)
+      bo.send(Server.attempts.make(id, steps))
+    }
+
+    close(ann, first)
+    tab = ann.open_tab("/rounds/{played_again(ann, first, "Rematch")}")
+    expect shown(tab) == ["After 1 round, since Friday folds", "1 Ann 3", "1 Bo 3", "3 Bo 2"]
+  })
+}
+
+test "the table follows a link to the next round, and a closing that came while it was offline"
+    with test_tabs {
+  play(() => {
+    Party { ann, bo, round_id: first, .. } = week_1()
+    close(ann, first)
+    second = played_again(ann, first, "Week 2")
+    bo.send(Server.players.set_done(second, true))
+    third = won_and_played_again(ann, second, "Week 3")
+    tab = bo.open_tab("/rounds/{second}")
+    tab.click("Go to the next round")
+    expect shown(tab) == ["After 2 rounds, since Week 1", "1 Ann 6", "2 Bo 2", "3 Cy 0"]
+    tab.set_network(:offline)
+    close(ann, third)
+    wait(1m)
+    tab.set_network(:ok)
+    expect becomes_true(1m, () => shown(tab).first() == "After 3 rounds, since Week 1")
+    tab.back()
+    expect shown(tab)[0] == "After 2 rounds, since Week 1"
   })
 }

@@ -6,6 +6,7 @@ import ./layout { BackLink, Layout }
 import ./players_panel { InvitationPanel, PlayersPanel }
 import ./puzzle_tiles { PuzzleTiles }
 import ./round_buttons { CloseButton, NextRoundButton }
+import ./running_score { RunningScoreCard }
 import ./standings_table { StandingsTable }
 
 view RoundScreen(id: Text) at "/rounds/{id}" in Layout {
@@ -34,10 +35,12 @@ view RoundScreen(id: Text) at "/rounds/{id}" in Layout {
           <p class="empty">"This round closed before anyone set a puzzle."</p>
         } else {
           <StandingsTable standings={@standings} kind={@round.kind}/>
-          <h2>"Open a puzzle to see how everyone did it"</h2>
         }
+        <RunningScoreCard round_id={id}/>
+        if not @posted.is_empty() { <h2>"Open a puzzle to see how everyone did it"</h2> }
       }
       <PuzzleTiles round={@round} posted={@posted}/>
+      if @round.is_open { <RunningScoreCard round_id={id}/> }
     </div>
     <aside class="stack">
       <PlayersPanel round={@round}/>
