@@ -11,6 +11,7 @@ import ./players { Party, code_of, new_party, player_id }
 import ./puzzles { Design, corners_in_3, corners_in_4, posted_by }
 import ./results
 import ./rounds { Settings, started_by }
+import ./series { played_again }
 
 // This fails if a user can see or change what's another's, or use what's only for staff. It finds
 // each export by itself, so keep it when you replace the example. If the app is meant to share
@@ -26,7 +27,7 @@ test "each route keeps users apart" with scenarios {
   ])
 }
 
-// Each of the next seven plays a scene twice, changing only a secret, and fails if any route then
+// Each of the next eight plays a scene twice, changing only a secret, and fails if any route then
 // sends an outsider something different.
 test "only staff can tell what a member's email address is" with scenarios {
   set_time_limit(5m)
@@ -162,6 +163,25 @@ test "a Challenge setter can't tell that anyone has tried, even by removing them
   )
 }
 
+test "a running score tells a newcomer, or someone who was removed, nothing of an earlier round"
+    with scenarios {
+  set_time_limit(5m)
+  two_worlds.run(play, worlds => {
+    _ = invited("di")  // so that choosing a password is tried too
+    Party { ann, bo, cy, round_id: first } = new_party()
+    (ed, attempting) = (joined("ed"), Server.attempts.make(posted_by(ann, first), corners_in_3))
+    ann.send(Server.players.remove(first, player_id(cy, first)))
+    _ = worlds.secretly(owner: bo, outsiders: [cy, ed], () => bo.post_call(attempting))
+    close(ann, first)
+    second = played_again(ann, first, "Second")
+    for guest in [copy cy, copy ed] { _ = guest.send(Server.players.join(code_of(ann, second))) }
+    close(ann, second)
+    third = played_again(ann, second, "Third")
+    cy.send(Server.attempts.make(posted_by(ed, third), corners_in_3))
+    _ = posted_by(cy, third)
+  })
+}
+
 // The worlds end up with different links. Outsiders try every code that the secret's owner is sent,
 // so the host can't be that owner. Cy is, and tells the worlds apart by an attempt of their own.
 test "no export tells anyone but the host what the invitation link is" with scenarios {
@@ -234,6 +254,7 @@ fn play_two_rounds(host: TestClient, friend: TestClient, other: TestClient, name
     attempt_limit: 10,
   }))
 
+  _ = host.send(Server.series.running_score(next))  // The first round has none.
   friend.send(Server.players.leave(next))
   _ = friend.send(Server.players.join(code_of(host, next)))
   host.send(Server.players.remove(next, player_id(friend, next)))

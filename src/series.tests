@@ -110,6 +110,115 @@ test "someone who wasn't carried over can't tell that a round was played without
   })
 }
 
+// ## Any series, against a plain model
+
+// What a guest does in one round. All but those who sit it out join it, if they weren't carried
+// over.
+type Part = sits_out | matches | sets_and_misses | matches_and_leaves | leaves | is_removed
+
+data Week { kind: RoundKind, bo: Part, cy: Part }
+
+type Weeks = List<Week> where it.size <= 5
+
+// `was_in` is for anyone who was a player at some time, and `stayed` for those who were at the end.
+data Played {
+  id: Text,
+  title: Text,
+  was_in: List<Text>,
+  stayed: List<Text>,
+  points: List<Standing>,
+}
+
+// The score that `name` should be sent for the last of these rounds.
+fn expected_score(series: [Played], name: Str, is_last_open: Bool) -> Text {
+  var own = List<Played>()
+  for i, round in series {
+    if round.stayed.has(name) { own.push(round) }
+    if i > 0 and series[i - 1].stayed.has(name) and not round.was_in.has(name) { own.clear() }
+  }
+
+  if own.size < 2 { return "none" }
+  if is_last_open { _ = own.pop() }
+  var totals = Map<Text, Int>()
+  for round in own {
+    for line in round.points { totals.get_or_insert(line.name, 0) += line.points }
+  }
+
+  lines = totals.map((who, total) => (-total, copy who)).sorted().map(it => "{it.1} {-it.0}")
+  "{own.size} since {own[0].title}: {lines.join(", ")}"
+}
+
+fn take_part(guest: TestClient, part: Part, host: TestClient, round_id: Str, allowance: Int?) {
+  join(guest, host, round_id)
+  guest.send(Server.players.set_done(round_id, true))
+  hosts_puzzle = copy guest.send(Server.puzzles.list(round_id))[0].id
+  if part is :sets_and_misses {
+    _ = posted_by(guest, round_id, steps: method_a, allowance: allowance)
+  }
+
+  if part is not :leaves {
+    guest.send(
+      Server.attempts.make(hosts_puzzle, if part is :sets_and_misses { method_m } else { method_a })
+    )
+  }
+
+  if part is :leaves | :matches_and_leaves { guest.send(Server.players.leave(round_id)) }
+  if part is :is_removed {
+    host.send(Server.players.remove(round_id, player_id(guest, round_id)))
+  }
+}
+
+fn names_in(host: TestClient, round_id: Str) -> List<Text> {
+  host.send(Server.rounds.show(round_id)).players
+    .filter(it => not it.has_left)
+    .map(it => copy it.name)
+}
+
+test "any series adds up as a plain model says, for each of its players" (weeks: Weeks) {
+  set_time_limit(5m)
+  play(() => {
+    (ann, bo, cy) = (joined("Ann"), joined("Bo"), joined("Cy"))
+    everyone = [("Ann", copy ann), ("Bo", copy bo), ("Cy", copy cy)]
+    var series = List<Played>()
+    for i, week in weeks {
+      title = "Week {i + 1}"
+      id = match series.last() {
+        some(previous) => played_again(ann, previous.id, title, kind: week.kind)
+        none => started_by(ann, title, kind: week.kind)
+      }
+
+      allowance: Int? = if week.kind is :challenge { 1 } else { none }
+      _ = posted_by(ann, id, steps: method_a, allowance: allowance)
+      var was_in = names_in(ann, id)
+      for (name, guest, part) in [("Bo", copy bo, week.bo), ("Cy", copy cy, week.cy)] {
+        if part is :sits_out { continue }
+        take_part(guest, part, ann, id, allowance)
+        was_in.push(name)
+      }
+
+      series.push(Played { id, title, was_in, stayed: names_in(ann, id), points: [] })
+      for (name, player) in everyone {
+        if series[i].stayed.has(name) {
+          expect sent(player, id) == expected_score(series, name, true)
+        }
+      }
+
+      close(ann, id)
+      series[i].points = ann.send(Server.results.final_standings(id))
+    }
+
+    for i, round in series {
+      for (name, player) in everyone {
+        if round.stayed.has(name) {
+          expect sent(player, round.id) == expected_score(series[..=i], name, false)
+        } else {
+          expect sent(player, round.id) fails e and e.kind is :not_found
+        }
+      }
+    }
+  })
+}
+
 // ## The round's screen
 
 // The line under the heading, and then each row.
