@@ -1,7 +1,7 @@
 #!/usr/bin/env python3
 """Plays the largest round on the built server: 30 players at once, 90 puzzles and every attempt.
 
-It does so once for each kind of round.
+It does so once for each kind of round, as a series.
 """
 import itertools
 import time
@@ -23,9 +23,12 @@ def use_every_attempt(player, round_id):
     player.connection.close()
 
 
-def play(players, latecomer, kind):
+def settings(kind):
+    return dict(title="Everyone", attempt_limit=10, kind=kind)
+
+
+def play(players, latecomer, round_id, kind):
     host = players[0]
-    round_id = host.call("rounds/start", settings=dict(title="Everyone", attempt_limit=10, kind=kind))
     code = host.call("rounds/show", id=round_id)["invitation"]
     design = dict(size=8, color="sky", steps=METHODS[0], allowance=6 if kind == "challenge" else None)
     for player in players:
@@ -52,5 +55,12 @@ def play(players, latecomer, kind):
 
 with running_server():
     *players, latecomer = [joined(f"Player {n}", f"p{n}@example.com") for n in range(31)]
-    for kind in ["classic", "challenge"]:
-        play(players, latecomer, kind)
+    first_id = players[0].call("rounds/start", settings=settings("classic"))
+    play(players, latecomer, first_id, "classic")
+    second_id = players[0].call("rounds/start_next", previous_id=first_id, settings=settings("challenge"))
+    play(players, latecomer, second_id, "challenge")
+
+    started = time.monotonic()
+    score = players[0].call("series/running_score", round_id=second_id)
+    print(f"Their running score took {time.monotonic() - started:.2f} s.")
+    assert [(it["place"], it["points"]) for it in score["standings"]] == [(1, 90 * 3 + 87 * 3 + 3 * 2)] * 30
