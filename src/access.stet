@@ -6,6 +6,7 @@ import server/private_rows
 import ../share/limits { max_daily_rounds, max_puzzles_each }
 import ../share/method { Method }
 import ./game_spec { author_ids, handed_in, is_revealed_to, plays_in }
+import ./series_spec { lost_touch, own_part, reach }
 import ./state { Puzzle, Round, State }
 
 pub type Action = look | play | leave | host | start_next
@@ -67,20 +68,26 @@ pub fn own_rounds(db: State, user: User) -> List<(Text, Round)> {
 // The rounds of a series that someone plays in, from this one back to the first. Reaching past a
 // round would tell them that it exists, so this stops at one that they may never have been in.
 pub fn own_series(db: State, user: User, round_id: Str) -> List<Text> {
+  claim state.series_ids(db.rounds, round_id) returns _
+  claim result == own_part(db, user.id, state.series_ids(db.rounds, round_id))
+  claim every id in result { plays_in(db, user.id, id) }
+
   ids = state.series_ids(db.rounds, round_id)
-  var own = List<Text>()
-  for i, id in ids {
-    if not is_player(db, user, id) { continue }
+  var end = 0
+  while end < ids.size {
+    invariant 0 <= end <= ids.size and every i in 0..end { not lost_touch(db, user.id, ids, i) }
 
     // Whoever chose to play was carried over, even if they've since been removed.
-    if i > 0 and not db.has_seat(ids[i - 1], user.id) and not db.chose_to_play(id, user.id) {
-      break
-    }
-
-    own.push(id)
+    sat_out = is_player(db, user, ids[end]) and not db.chose_to_play(ids[end], user.id)
+    if end > 0 and sat_out and not db.has_seat(ids[end - 1], user.id) { break }
+    end += 1
   }
 
-  own
+  prove end == ids.size or lost_touch(db, user.id, ids, end)
+  prove end == reach(db, user.id, ids)
+  prove every id in ids { is_player(db, user, id) == plays_in(db, user.id, id) }
+  proof filter_same(ids[..end], id => is_player(db, user, id), id => plays_in(db, user.id, id))
+  ids[..end].filter(id => is_player(db, user, id))
 }
 
 // Whoever has an invitation's code may find its round, and that round's id.

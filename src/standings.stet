@@ -66,13 +66,53 @@ pub fn placed(all: [Standing]) -> List<Standing> {
   in_order.map(it => Standing { ..it, place: 1 + all.count(other => other.points > it.points) })
 }
 
+pub spec fn points_of(player_id: Str, lines: [Standing]) -> Int {
+  lines.sum(it => if it.player_id == player_id { it.points } else { 0 })
+}
+
 // Adds up each person's lines from several rounds, and places them as in one.
 pub fn combined(lines: [Standing]) -> List<Standing> {
+  claim every id: Text {
+    (any it in result { it.player_id == id }) == any it in lines { it.player_id == id }
+  }
+
+  claim result.all_distinct(it => it.player_id)
+  claim every it in result { it.points == points_of(it.player_id, lines) }
+  claim every it in result {
+    any line in lines { line.player_id == it.player_id and line.name == it.name }
+  }
+
+  claim are_placed(result)
+
   ids = Set.of(lines.map(it => copy it.player_id)).into_list()
-  placed(ids.map(id => total_of(id, lines)))
+  totals = ids.map(id => total_of(id, lines))
+  prove totals.all_distinct(it => it.player_id)
+  prove every id: Text {
+    (any it in totals { it.player_id == id }) == any it in lines { it.player_id == id }
+  }
+
+  in_order = placed(totals)
+  prove every total in totals {
+    in_order.map(it => it.without_place()).has(total.without_place())
+  }
+
+  prove every it in in_order {
+    totals.map(total => total.without_place()).has(it.without_place())
+  }
+
+  prove every it in in_order {
+    any total in totals {
+      total.player_id == it.player_id and total.name == it.name and total.points == it.points
+    }
+  }
+
+  in_order
 }
 
 fn total_of(player_id: Str, lines: [Standing]) -> Standing {
+  claim result.player_id == player_id and result.points == points_of(player_id, lines)
+  claim any it in lines { it.player_id == player_id and it.name == result.name }
+
   own = lines.filter(it => it.player_id == player_id)
   Standing {
     player_id,

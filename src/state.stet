@@ -15,6 +15,7 @@ import ../share/pattern { Pattern }
 import ../share/round_kind { RoundKind }
 import ./game_spec
 import ./roles { Role }
+import ./series_spec
 
 // A form shows the message that follows each `where`.
 pub type UserName = Text
@@ -229,8 +230,21 @@ pub fn leaver_ids(leavers: Leavers, round_id: Str) -> List<Text> {
 // A round, and then each one that led to it by "Play again". The rules let a round follow only an
 // older one, so this comes to an end.
 pub fn series_ids(rounds: Rounds, round_id: Str) -> List<Text> {
-  var ids: List<Text> = [round_id]
-  while rounds.get(ids[ids.size - 1])?.previous_id is some(id) { ids.push(id) }
+  claim series_spec.is_series(rounds, round_id, result)
+
+  var ids = List<Text>(), next: Text? = round_id
+  while next is some(id) {
+    invariant if ids.is_empty() { next == round_id } else { ids[0] == round_id }
+    invariant every i, it in ids {
+      rounds.row(it) is some(saved)
+        and saved.previous_id == if i + 1 < ids.size { some(ids[i + 1]) } else { next }
+    }
+
+    round = rounds.get(id) else panic("a round is never removed")
+    ids.push(id)
+    next = round.previous_id
+  }
+
   ids
 }
 

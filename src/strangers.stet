@@ -10,6 +10,7 @@ import ./players
 import ./puzzles { Design }
 import ./results
 import ./rounds { Lineup, Settings }
+import ./series
 import ./state { State, NewTitle }
 
 // Every export that takes a round's id, with its other arguments. Add a case for each new one.
@@ -17,6 +18,7 @@ pub type RoundCall =
   | show
   | list_puzzles
   | final_standings
+  | running_score
   | post(Design, NewTitle)
   | leave
   | remove(player_id: Text)
@@ -42,6 +44,7 @@ pub fn round_is_hidden(user: User, edit db: State, edit tx: Tx, id: Text, call: 
     :show => is_not_found(() => rounds.show(user, db, id))
     :list_puzzles => is_not_found(() => puzzles.list(user, db, id))
     :final_standings => is_not_found(() => results.final_standings(user, db, id))
+    :running_score => is_not_found(() => series.running_score(user, db, id))
     :post(design, title) =>
       is_not_found(() => puzzles.post(user, edit db, edit tx, id, design, title))
     :leave => is_not_found(() => players.leave(user, edit db, id))
