@@ -4,10 +4,11 @@ import test_tabs { css }
 import server/scenarios { TestClient, wait }
 import ../share/round_kind { RoundKind }
 import ./account { joined }
+import ./allowances { method_a }
 import ./main { play }
 import ./players { Party, code_of, new_party, player_id }
 import ./puzzles { corners_in_3, posted_by }
-import ./rounds { Settings, ShownRound, kind_button }
+import ./rounds { Settings, ShownRound, kind_button, started_by }
 import ./attempts
 import ./results
 import ./home
@@ -34,6 +35,26 @@ test "the host is told who is still playing, and closes the round" with test_tab
     for label in ["Close the round", "Set a puzzle", "Copy the link", "Remove bo"] {
       expect not tab.is_visible(label)
     }
+  })
+}
+
+test "a host who watched everything happen closes the round at the first try" with test_tabs {
+  play(() => {
+    (ann, bo, cy) = (joined("Ann"), joined("Bo"), joined("Cy"))
+    round_id = started_by(ann)
+    (tab, joining) =
+      (ann.open_tab("/rounds/{round_id}"), Server.players.join(code_of(ann, round_id)))
+    _ = posted_by(bo, bo.send(joining), steps: method_a)
+    bo.send(Server.players.set_done(round_id, true))
+    cy.send(Server.players.leave(cy.send(joining)))
+    wait(each(3s, 1m))
+    expect tab.texts(css(".players .badge")) == ["Host", "Done", "Left"]
+    tab.click("Close the round")
+    expect tab.has_text(css("dialog"), "Nobody else is still playing.")
+    tab.click("Close and reveal")
+    expect tab.is_visible("Closed")
+    standings = ann.send(Server.results.final_standings(round_id))
+    expect standings.map(it => "{it.name} {it.points}") == ["Bo 3", "Ann 0"]
   })
 }
 
