@@ -19,6 +19,7 @@
 - A round is Classic or Challenge from when it starts, and that never changes.
 - No account starts more than 20 rounds in any 24 hours, counting "Play again", even by sending many requests at once.
 - Only the host closes a round, even if their account is disabled. Once it's closed, nothing in it changes.
+- A round never closes over a puzzle or a person that its host's screen hadn't shown, or over a player whom it showed as done and who has gone back to playing.
 - A player joins by the current invitation, or is carried over from the host's own closed round. The host adds nobody else, and never leaves.
 - Nobody gets into a round and out again without its host being shown their name. Someone who leaves keeps their seat, and only the host can free it.
 - Someone who was carried over, and did nothing in that round, isn't carried over again, and needs the next link.
@@ -75,7 +76,7 @@
 - Otherwise they're outside the round. They see nothing of it, aren't counted on its card or named as still playing, aren't carried over, and are in the standings only if they handed something in.
 - Those who left before the list began to keep them aren't on it. They have no seat, so they come back as newcomers.
 - Removing a player, or someone who has left, takes them off the list, frees their seat and replaces the invitation link, so that they can't come back by it. The host can also replace an open round's link at any time.
-- Closing is refused once if a puzzle has been posted, the players have changed, a newcomer has come and gone, or a player has gone back to playing, since the host looked.
+- Closing is refused once if a puzzle has been posted, the players have changed, a newcomer has come and gone, or a player has gone back to playing, since the host looked. They've looked at whatever their screen showed when they pressed "Close the round", so a change while its question is open counts. Someone finishing doesn't.
 - A round whose host is gone or disabled stays open, and its methods stay secret.
 - Attempts that miss are revealed and listed after the matches, but get no place.
 - Each puzzle gives 2 points to every solver who has a matching method, and 1 to whoever has a shortest one, the setter too. Equal totals share a place.

@@ -259,7 +259,7 @@ test "the score runs on through four weeks, and a later round changes no earlier
     cy.send(Server.attempts.make(bos, method_a))
     ann.send(Server.attempts.make(bos, method_m))
     cys_tab = cy.open_tab("/rounds/{second}")
-    tab.reload()  // or closing would be refused once, over Bo's new puzzle
+    wait(1s)
     expect shown(cys_tab) == ["After 1 round, since Week 1", "1 Ann 3", "2 Bo 2", "3 Cy 0"]
     tab.click("Close the round")
     tab.click("Close and reveal")

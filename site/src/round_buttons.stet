@@ -1,24 +1,40 @@
 // The host's buttons at the top of a round.
-import calls
+import calls { Seen }
 import icons { Icon }
 import router
 import widgets/dialog
-import ../../src/rounds { ShownRound }
+import ../../src/rounds { Lineup, ShownRound }
 import ./round_form { RoundForm }
 
-pub view CloseButton(round: ShownRound) {
-  live decision = calls.deciding_on(round.lineup)
+// The host has looked at whatever their screen shows when they press this. Its puzzles come from a
+// query of their own, which may lag behind the round's, so `puzzle_count` is how many it shows.
+pub view CloseButton(round: ShownRound, puzzle_count: Int) {
+  live lineup = Lineup { ..round.lineup, puzzle_count }
+  var has_changed = false
+
+  // The server can't tell that a player has left and come back, but the page may have seen it.
+  task note_changes {
+    restart on round.lineup
+
+    @has_changed = true
+  }
 
   <button
     on.click={
       // The round may change while the dialog is open, but its words don't.
-      done_ids = copy round.done_ids
+      // allow(unchecked-edit): A host watches their round fill up, and needn't be told that it has.
+      (seen, done_ids) = (Seen.of(@lineup), copy round.done_ids)
+      @has_changed = false
       if await dialog.confirm(
         "Close this round?",
         detail: warning(round),
         accept: "Close and reveal",
       ) {
-        await Server.rounds.close(@decision.seen, done_ids)
+        if @has_changed {
+          fail calls.invalid("The puzzles or players have changed since you looked.")
+        }
+
+        await Server.rounds.close(seen, done_ids)
       }
     }
   >

@@ -25,7 +25,9 @@ view RoundScreen(id: Text) at "/rounds/{id}" in Layout {
       </p>
     </hgroup>
     if not @round.is_open { <span class="badge">"Closed"</span> }
-    if @round.may_host { <CloseButton round={@round}/> }
+    if @round.may_host {
+      <CloseButton round={@round} puzzle_count={@posted.size}/>
+    }
     <NextRoundButton round={@round}/>
   </header>
   <div class="with-sidebar">
