@@ -335,3 +335,48 @@ test "the table follows a link to the next round, and a closing that came while 
     expect shown(tab)[0] == "After 2 rounds, since Week 1"
   })
 }
+
+// ## Outages
+
+// Ann has won "Week 1", and has posted in "Week 2", which is open. Bo plays in both.
+fn week_2() -> (TestClient, TestClient, Text) {
+  (ann, bo) = (joined("Ann"), joined("Bo"))
+  first = started_by(ann, "Week 1")
+  join(bo, ann, first)
+  second = won_and_played_again(ann, first, "Week 2")
+  _ = posted_by(ann, second, steps: method_a)
+  (ann, bo, second)
+}
+
+fn has_complaint(tab: BrowserTab) -> Bool {
+  tab.has_text(css("body"), "can't be reached") or tab.is_visible("Dismiss")
+}
+
+test "the table comes back by itself for someone who pressed Back while offline" with test_tabs {
+  set_time_limit(2m)
+  play(() => {
+    (_, bo, second) = week_2()
+    tab = bo.open_tab("/rounds/{second}")
+    tab.click("Corners")
+    tab.set_network(:offline)
+    wait(1s)
+    tab.back()
+    wait(each(5s, 10m))
+    tab.set_network(:ok)
+    table: List<Text> = ["After 1 round, since Week 1", "1 Ann 3", "2 Bo 0"]
+    expect becomes_true(1m, () => shown(tab) == table and not has_complaint(tab))
+  })
+}
+
+test "and for someone whose requests for it were lost as the round closed" with test_tabs {
+  play(() => {
+    (ann, bo, second) = week_2()
+    tab = bo.open_tab("/rounds/{second}")
+    tab.set_network(:lost_request(1000), only: "running_score")
+    close(ann, second)
+    wait(5s)
+    tab.set_network(:ok)
+    table: List<Text> = ["After 2 rounds, since Week 1", "1 Ann 6", "2 Bo 0"]
+    expect becomes_true(1m, () => shown(tab) == table and not has_complaint(tab))
+  })
+}
