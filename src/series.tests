@@ -1,11 +1,12 @@
 import test_tabs { BrowserTab, css }
-import server/scenarios { TestClient, becomes_true, kill, start, wait }
+import server/scenarios { TestClient, becomes_true, kill, main_host, start, wait }
 import ../share/round_kind { RoundKind }
-import ./account { joined, joined_as }
+import ./account { joined, joined_as, signed_in }
 import ./allowances { method_a, method_c, method_m }
 import ./attempts
 import ./closing { close }
 import ./main { play }
+import ./people
 import ./players { Party, code_of, player_id }
 import ./puzzles { posted_by }
 import ./results
@@ -378,5 +379,79 @@ test "and for someone whose requests for it were lost as the round closed" with 
     tab.set_network(:ok)
     table: List<Text> = ["After 2 rounds, since Week 1", "1 Ann 6", "2 Bo 0"]
     expect becomes_true(1m, () => shown(tab) == table and not has_complaint(tab))
+  })
+}
+
+type Outage = offline | score_is_lost | server_is_down | server_is_frozen
+type Seconds = Int where 1 <= it <= 200
+
+// What has the round's screen ask for its score while the outage lasts.
+type Occasion = back | closing | closing_and_back
+
+// Once an outage is over, Bo's screen has to be just what a reload would show him.
+fn expect_recovery(outage: Outage, length: Duration, occasion: Occasion) {
+  (ann, bo, second) = week_2()
+  tab = bo.open_tab("/rounds/{second}")
+  if occasion is not :closing { tab.click("Corners") }
+  if outage is :offline { tab.set_network(:offline) }
+  if outage is :score_is_lost { tab.set_network(:lost_request(1000), only: "running_score") }
+  if occasion is not :back { close(ann, second) }
+  if outage is :server_is_down { kill() }
+  if outage is :server_is_frozen { main_host().pause(length) }
+  if occasion is not :closing { tab.back() }
+  wait(length)
+  if outage is :server_is_down { start([]) }
+  tab.set_network(:ok)
+  wait(1m)
+  recovered = tab.screen()
+  tab.reload()
+  expect tab.is_visible("Running score") and recovered == tab.screen()
+}
+
+test "a minute after any outage, a round's screen is as a reload would leave it" (
+  outage: Outage,
+  length: Seconds,
+  occasion: Occasion,
+) with test_tabs {
+  set_time_limit(5m)
+  play(() => expect_recovery(outage, 1s * length, occasion))
+}
+
+test "so it is after each kind of outage, short or long" with test_tabs {
+  set_time_limit(5m)
+  outage =
+    each(Outage.offline, Outage.score_is_lost, Outage.server_is_down, Outage.server_is_frozen)
+  play(() => expect_recovery(outage, each(10s, 2m), :back))
+}
+
+test "the table comes back for someone whose session ended meanwhile, once they sign in"
+    with test_tabs {
+  play(() => {
+    (_, bo, second) = week_2()
+    (admin, id, tab) = (signed_in("admin"), player_id(bo, second), bo.open_tab("/rounds/{second}"))
+    tab.click("Corners")
+    tab.set_network(:offline)
+    tab.back()
+    for is_disabled in [true, false] { admin.send(Server.people.set_disabled(id, is_disabled)) }
+    wait(10s)
+    tab.set_network(:ok)
+    expect becomes_true(1m, () => tab.is_visible("Your session has ended."))
+    wait(1m)
+    tab.type("Email", "bo@example.com")
+    tab.type("Password", "a-password")
+    tab.click("Sign in")
+    expect becomes_true(1m, () => tab.is_visible("Running score") and not has_complaint(tab))
+  })
+}
+
+test "while the connection holds, the score is only sent on opening and on closing" with test_tabs {
+  play(() => {
+    (ann, bo, second) = week_2()
+    tab = bo.open_tab("/rounds/{second}")
+    _ = posted_by(ann, second)
+    wait(2m)
+    close(ann, second)
+    wait(2m)
+    expect tab.received_text().split_text(`"round_count":`).list().size - 1 == 2
   })
 }
