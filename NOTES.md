@@ -90,5 +90,7 @@
 - It skips a round that the viewer left or was removed from. But if they sat a round out, so weren't carried over, and have no seat in the next, it starts afresh when they come back. Otherwise it would tell them that a round was played without them.
 - Its line says how many rounds it covers, and names the oldest, as in "After 3 rounds, since Week 1".
 - Each account in those rounds' standings has one line, with its place, name and total, even if it has since dropped out. Places and order are as in a round's standings.
+- After an outage of any length, it appears by itself within a minute of the connection returning, and no complaint is left on the screen. While the connection holds, it's only asked for when the screen opens and when the round closes.
+- If the server refuses it as busy or leaves it unanswered twice running, while it answers other calls, the screen shows the error and stops asking.
 - It comes right below a closed round's standings, and below an open round's puzzles.
 - Steps that haven't been handed in, and attempts at the practice puzzles, last only while their screen is open, and aren't kept on the device. The browser asks before a link, Back or a reload would lose such steps.

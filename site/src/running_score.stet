@@ -1,5 +1,6 @@
 // Who's ahead over the rounds of a series.
 import extra/data_table
+import ../../src/account
 import ../../src/series { RunningScore }
 import ./revealed { Place }
 
@@ -8,9 +9,41 @@ import ./revealed { Place }
 pub view RunningScoreCard(round_id: Text) {
   var score: RunningScore? = none
 
-  task fetch { @score = await Server.series.running_score(round_id) }
+  task fetch {
+    run while @score is none and not Server.session_ended
+
+    @score = await patiently_fetched(round_id)
+  }
 
   if @score is some(score) { <ScoreTable score={score}/> }
+}
+
+// A request that's lost fails within a few seconds, and one that gets no answer only after 30.
+const longest_loss = 15s
+const pause = 5s
+
+// Outlasts any outage. But a score that was refused or left unanswered while a cheap call worked
+// may be too much for the server. An outage that has just ended looks the same, so it gets one more
+// try.
+fn patiently_fetched(round_id: Text) -> RunningScore? {
+  var is_last_try = false
+  loop {
+    asked_at = Clock.monotonic()
+    return await Server.series.running_score(round_id) catch error {
+      if error.kind is not :unreachable { fail error }
+      was_lost = error.status is none and Clock.monotonic() - asked_at < longest_loss
+      seems_too_much = not was_lost and await is_reachable()
+      if seems_too_much and is_last_try { fail error }
+      is_last_try = seems_too_much
+      await sleep(pause)
+      continue
+    }
+  }
+}
+
+fn is_reachable() -> Bool {
+  _ = await Server.account.name_if_signed_in() catch _ { return false }
+  true
 }
 
 view ScoreTable(score: RunningScore) {

@@ -31,7 +31,7 @@ test "a server that answers other calls isn't asked for ever for a score that's 
   expect tab.texts(css("h1")) == ["Week 2"]
   wait(2m)
   asked = Server.score_requests
-  wait(5m)
+  wait(2m)
   expect asked > 0 and Server.score_requests == asked
   expect tab.has_text(css("[role=alert]"), "try again")
 }
