@@ -19,6 +19,12 @@ COLORS_IN = """async (png, boxes) => {
   })
 }"""
 
+# The server draws the first screen, and its buttons only work once the script has made a call.
+NOTE_FIRST_CALL = """{
+  const fetch = window.fetch
+  window.fetch = (...request) => { window.hasStarted = true; return fetch(...request) }
+}"""
+
 
 @contextlib.contextmanager
 def running_browser():
@@ -71,6 +77,8 @@ class Browser:
         name, value = player.cookie.split("=", 1)
         tab.send("Network.setCookie", name=name, value=value, url=os.environ["URL"])
         tab.send("Emulation.setDeviceMetricsOverride", width=width, height=height, deviceScaleFactor=1, mobile=False)
+        tab.send("Page.enable")
+        tab.send("Page.addScriptToEvaluateOnNewDocument", source=NOTE_FIRST_CALL)
         tab.set_theme("light")
         yield tab
         self.send("Target.disposeBrowserContext", **context)
@@ -92,7 +100,7 @@ class Tab:
 
     def wait_for(self, selector):
         deadline = time.monotonic() + 60
-        while not self.run("it => document.readyState == 'complete' && !!document.querySelector(it)", selector):
+        while not self.run("it => window.hasStarted && !!document.querySelector(it)", selector):
             assert time.monotonic() < deadline, (selector, self.run("() => document.body.innerText"))
             time.sleep(0.02)
 

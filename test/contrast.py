@@ -2,11 +2,23 @@
 """Reads the page's pixels back in a light and a dark contrast theme, where the browser forces its own colors."""
 import itertools
 import math
+import random
 
 from built_server import joined, running_server
 from chromium import running_browser
 
 PAPERS = ["Butter", "Coral", "Rose", "Lilac", "Sky", "Mint"]
+TWO_HOLES = "o..." "...." "..o." "...."
+
+# These leave a hole, a ring and several counts of layers on the folded sheet.
+STEPS = [{"punch": [0, 0]}, {"fold": ["left", 1]}, {"fold": ["bottom", 3]}, {"punch": [1, 1]}]
+
+# Each piece of text that's wholly in the window, with its box, apart from those on a disabled button.
+TEXTS = """() => [...document.querySelectorAll("main *")].filter(it => !it.closest(":disabled, .sr-only"))
+  .flatMap(it => [...it.childNodes]).filter(it => it.nodeType == Node.TEXT_NODE && it.data.trim())
+  .map(node => { const range = new Range; range.selectNode(node); return [node.data, range.getBoundingClientRect()] })
+  .filter(([, box]) => box.width > 0 && box.bottom < innerHeight)
+  .map(([text, box]) => [text, [box.x, box.y + 2, box.width, box.height - 4]])"""
 
 
 def stands_out(colors):
@@ -39,11 +51,34 @@ def contrast_themes(tab):
         yield scheme
 
 
+def described_marks(tab):
+    """The same, by what a screen reader is told, as in "4 layers, 2 pierced"."""
+    words = tab.run("() => [...document.querySelectorAll('.square')].map(it => it.ariaDescription.split(' '))")
+    return "".join("." if pierced == "0" else "o" if pierced == layers else "*" for layers, _, pierced, _ in words)
+
+
+def check_screen(tab):
+    """Every mark on the folded sheet has to show, and so does every arrow, number and word on the screen."""
+    for theme in contrast_themes(tab):
+        assert drawn_marks(tab) == described_marks(tab), (theme, drawn_marks(tab), described_marks(tab))
+        assert all(stands_out(it) for it in colors_at(tab, ".arrow", 0.25, 0.25, 0.5, 0.5)), theme
+        texts, boxes = zip(*tab.run(TEXTS))
+        faint = [text for text, colors in zip(texts, tab.colors_in(boxes)) if not stands_out(colors)]
+        assert not faint, (theme, faint)
+
+
+def check_random_steps(tab, chance):
+    for n, kind in enumerate([".square", ".square", ".arrow", ".arrow", ".square"], 1):
+        labels = tab.run("it => [...document.querySelectorAll(it)].map(it => it.ariaLabel)", f"{kind}:not([aria-disabled=true])")
+        tab.click(chance.choice(labels), until=f".steps li:nth-child({n})")
+    check_screen(tab)
+
+
 def check_two_punches(tab):
     for n, label in enumerate(["Punch column 1, row 1", "Punch column 3, row 3"], 1):
         tab.click(label, until=f".steps li:nth-child({n})")
     for theme in contrast_themes(tab):
-        assert drawn_marks(tab) == "o........." "o.....", (theme, drawn_marks(tab))
+        assert drawn_marks(tab) == TWO_HOLES, (theme, drawn_marks(tab))
 
 
 def check_swatches(tab, chosen):
@@ -56,11 +91,38 @@ def check_swatches(tab, chosen):
 
 
 with running_server(), running_browser() as browser:
-    ann = joined("Ann", "ann@example.com")
+    ann, bo = joined("Ann", "ann@example.com"), joined("Bo", "bo@example.com")
     round_id = ann.call("rounds/start", settings=dict(title="Week 1", attempt_limit=3))
+    bo.call("players/join", code=ann.call("rounds/show", id=round_id)["invitation"])
+    puzzle_id = ann.call("puzzles/post", round_id=round_id, design=dict(size=4, color="sky", steps=STEPS), title="Lace")
+    setting, puzzle = f"/rounds/{round_id}/set", f"/puzzles/{puzzle_id}"
+
+    for path in ["/practice", setting, puzzle]:
+        with browser.tab(bo) as tab:
+            tab.visit(path)
+            if path == setting:
+                tab.click("4 × 4", until="[aria-label^='The folded sheet, 4 wide']")
+            check_two_punches(tab)
+
+    chance = random.Random(1)
+    for paper in PAPERS:
+        with browser.tab(bo) as tab:
+            tab.visit(setting)
+            check_swatches(tab, paper)
+            check_random_steps(tab, chance)
+
+    # A setter's replay of their own method, and then everyone's.
     with browser.tab(ann) as tab:
-        tab.visit("/practice")
-        check_two_punches(tab)
-    with browser.tab(ann) as tab:
-        tab.visit(f"/rounds/{round_id}/set")
-        check_swatches(tab, "Rose")
+        tab.visit(puzzle)
+        assert set(described_marks(tab)) == set("o*.")
+        check_screen(tab)
+        bo.call("attempts/make", puzzle_id=puzzle_id, steps=[{"punch": [0, 0]}, {"punch": [2, 2]}])
+        ann.call("rounds/close", seen=ann.call("rounds/show", id=round_id)["lineup"], done_ids=[])
+        tab.wait_for(".revealed")
+        check_screen(tab)
+        tab.click("Bo\nAttempt 1 · 1 missing, 1 extra", until=".legend")
+        assert described_marks(tab) == TWO_HOLES
+        check_screen(tab)
+        for path in ["/", f"/rounds/{round_id}"]:
+            tab.visit(path)
+            check_screen(tab)
