@@ -54,6 +54,7 @@
 - A flap may be wider than what it lands on. There are no diagonal folds, and no unfolding partway.
 - A punch has to cut something, so it's refused where a hole already goes through every layer.
 - Wherever the folded sheet is drawn, its columns and rows are numbered as the steps count them. Those numbers are on the mat, and the counts of layers are on the paper.
+- In a contrast theme, the sheets, their mats and the six paper colors keep their own colors, so that holes, rings and numbers show as they do in any other.
 - A pattern that's turned or mirrored is a different pattern.
 - Every player in a round, the host too, may set puzzles and try the others'.
 - Hosts don't approve newcomers. So a second account gets a second set of attempts, and can take a friend's name.

@@ -116,6 +116,7 @@ figcaption {
   border: 1px solid var(--paper-ink);
   border-radius: 50%;
   background: var(--paper);
+  forced-color-adjust: none;
 }
 
 .swatch[aria-pressed=true] { box-shadow: 0 0 0 2px var(--card), 0 0 0 4px var(--foreground) }

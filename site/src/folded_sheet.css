@@ -13,6 +13,7 @@
   background-size: calc(100% / var(--tracks)) calc(100% / var(--tracks));
   background-origin: content-box;
   direction: ltr;
+  forced-color-adjust: none;  /* It's a picture, and a contrast theme would paint out its holes. */
   overflow: hidden;
   perspective: 70rem;
   touch-action: manipulation;

@@ -11,3 +11,6 @@
 .place.first { background: #f5c84c; color: #3d2a00 }
 .place.unplaced { background: none; color: var(--muted-foreground) }
 @media (min-width: 64rem) { .desk.revealed { grid-template-columns: 24rem minmax(0, 1fr) } }
+
+/* A contrast theme puts its own highlight behind the chosen method. */
+@media (forced-colors: active) { .row-link[aria-current] > * { color: HighlightText } }
