@@ -103,10 +103,11 @@ class Tab:
         while not self.run("it => window.hasStarted && !!document.querySelector(it)", selector):
             assert time.monotonic() < deadline, (selector, self.run("() => document.body.innerText"))
             time.sleep(0.02)
+        return self
 
     def visit(self, path):
         self.send("Page.navigate", url=os.environ["URL"] + path)
-        self.wait_for("main")
+        return self.wait_for("main")
 
     def click(self, label, until):
         """Presses the button that has this label, and waits for an element that matches `until`."""
@@ -114,7 +115,7 @@ class Tab:
             "label => [...document.querySelectorAll('button')].find(it => (it.ariaLabel ?? it.innerText) == label).click()",
             label,
         )
-        self.wait_for(until)
+        return self.wait_for(until)
 
     def set_theme(self, scheme, is_forced=False):
         features = {

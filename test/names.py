@@ -1,9 +1,15 @@
 #!/usr/bin/env python3
-"""Reads back where Chromium draws each letter around an awkward name."""
-from built_server import joined, running_server
+"""Gives awkward names to people, rounds and puzzles, and reads back where Chromium draws each letter."""
+import itertools
+import os
+import random
+import unicodedata
+
+from built_server import joined, running_server, signed_in
 from chromium import running_browser
 
 A = [{"fold": ["left", 2]}, {"fold": ["top", 2]}, {"punch": [1, 1]}]
+HEBREW = "שרה לוי!"
 
 # The letters that take up room, in the order that they're written, each with its box and its paragraph's number.
 LETTERS = """selector => {
@@ -39,8 +45,102 @@ def start_round(host, title, kind="classic"):
     return round_id, host.call("rounds/show", id=round_id)["invitation"]
 
 
+def member(name, numbers=itertools.count()):
+    return joined(name, f"p{next(numbers)}@example.com")
+
+
+def close(host, round_id):
+    host.call("rounds/close", seen=host.call("rounds/show", id=round_id)["lineup"], done_ids=[])
+
+
+def screens(browser, name, width):
+    """Plays two rounds in which everything has this name, and yields a tab at each screen and question that shows it."""
+    host, guest, outsider, title = member(name), member(name), member("Cy"), name[:60]
+    first, code = start_round(host, title, "challenge")
+    guest.call("players/join", code=code)
+    design = dict(size=4, color="sky", steps=A)
+    puzzle_id = host.call("puzzles/post", round_id=first, design=dict(design, allowance=1), title=title)
+    guest.call("attempts/make", puzzle_id=puzzle_id, steps=A)
+    with browser.tab(host, width) as hosts, browser.tab(guest, width) as guests, browser.tab(outsider, width) as outsiders:
+        for path in ["/", "/account", f"/rounds/{first}/set", f"/puzzles/{puzzle_id}", f"/rounds/{first}"]:
+            yield hosts.visit(path)
+        yield hosts.click(f"Remove {name}", until="dialog[open]")
+        yield hosts.visit(f"/rounds/{first}").click("Close the round", until="dialog[open]")
+        yield guests.visit(f"/puzzles/{puzzle_id}")
+        yield outsiders.visit(f"/join/{code}")
+
+        close(host, first)
+        yield guests.visit(f"/rounds/{first}")
+        yield guests.visit(f"/puzzles/{puzzle_id}")
+        yield outsiders.visit(f"/join/{code}")
+
+        # They share this one's win, and it has a running score.
+        second = host.call("rounds/start_next", previous_id=first, settings=dict(title=title, attempt_limit=3))
+        for player in [host, guest]:
+            player.call("puzzles/post", round_id=second, design=design, title=title)
+        close(host, second)
+        yield guests.visit(f"/rounds/{second}").wait_for(".running-score")
+
+
+def people_screen(browser, width):
+    with browser.tab(signed_in("admin@example.com"), width) as tab:
+        yield tab.visit("/people")
+
+
+# ## Direction
+
+def visible(name):
+    return "".join(it for it in name if not it.isspace() and unicodedata.category(it) != "Cf")
+
+
+def check_order(tab, names):
+    """Along each line, the app's letters and the names have to follow one another from left to right."""
+    letters = tab.run(LETTERS, "body")
+    text, longest_first = "".join(it["letter"] for it in letters), sorted(map(visible, names), key=len, reverse=True)
+    at, before = 0, []
+    while at < len(text):
+        name = next((it for it in longest_first if text.startswith(it, at)), text[at])
+        piece = letters[at:at + len(name)]
+        for one, other in itertools.product(before, piece):
+            assert not on_one_line(one, other) or one["left"] < other["left"], ascii(text[max(at - 30, 0):at + 30])
+        if name == visible(HEBREW):
+            assert all(one["left"] > other["left"] for one, other in itertools.pairwise(piece)), ascii(text[at:at + 30])
+        at, before = at + len(name), piece
+
+
+def on_one_line(one, other):
+    return one["paragraph"] == other["paragraph"] and one["top"] < (other["top"] + other["bottom"]) / 2 < one["bottom"]
+
+
+def drawn_name(chance):
+    """Letters of each direction, digits, brackets, separators, and every character that steers direction."""
+    steering = "\u061c\u200e\u200f\u202a\u202b\u202c\u202d\u202e\u2066\u2067\u2068\u2069"
+    pieces = chance.choices(steering + "Жשع\u0663\u06f37() \u2028\u2029", k=chance.randint(2, 9))
+    pieces.insert(chance.randint(0, len(pieces)), chance.choice(["ЮЯ", "דן", "نور"]))
+    return "".join(pieces)
+
+
+def check_directions(browser):
+    # The last tries to get out of any wrapping, in each way that there is.
+    names = [HEBREW, "Ю\u2069\u202eЯ\u2029\u202eЖ\u2067\u2067"]
+    for name in names:
+        for tab in screens(browser, name, 1280):
+            check_order(tab, [name])
+
+    # The closing warning has a full round's names in one sentence. Two nest deeper than Unicode allows.
+    chance, host = random.Random(1), member("Ann")
+    guests = ["דן" + "\u2067" * 98, "Я" + "\u202b" * 70 + "\u2067\u202eЮ"] + [drawn_name(chance) for _ in range(27)]
+    round_id, code = start_round(host, "Week 1")
+    for name in guests:
+        member(name).call("players/join", code=code)
+    with browser.tab(host) as tab:
+        check_order(tab.visit(f"/rounds/{round_id}").click("Close the round", until="dialog[open]"), guests)
+    for tab in people_screen(browser, 1280):
+        check_order(tab, names + guests)
+
+
 def check_hebrew_host(browser):
-    sarah = joined("שרה", "sarah@example.com")
+    sarah = member("שרה")
     round_id, _ = start_round(sarah, "Week 1")
     with browser.tab(sarah) as tab:
         tab.visit(f"/rounds/{round_id}")
@@ -48,9 +148,9 @@ def check_hebrew_host(browser):
 
 
 def check_reversing_winner(browser):
-    ann, cy = joined("Ann", "ann@example.com"), joined("Cy", "cy@example.com")
-    for n, name in enumerate(["Bo\u202e", "Bo\u2069\u202e"]):
-        bo = joined(name, f"bo{n}@example.com")
+    ann, cy = member("Ann"), member("Cy")
+    for name in ["Bo\u202e", "Bo\u2069\u202e"]:
+        bo = member(name)
         round_id, code = start_round(ann, "Week 1")
         for player in [cy, bo]:
             player.call("players/join", code=code)
@@ -65,6 +165,8 @@ def check_reversing_winner(browser):
             check_drawn(tab, ".standings h2", "Bo wins the round")
 
 
+os.environ.update(ADMIN_EMAIL="admin@example.com", ADMIN_PASSWORD="a-password")
 with running_server(), running_browser() as browser:
+    check_directions(browser)
     check_hebrew_host(browser)
     check_reversing_winner(browser)
