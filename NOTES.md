@@ -36,6 +36,7 @@
 
 **Names**
 - A new name for a round, a puzzle or a person can be read, as README.md defines that. Names that are already saved still open and show as before.
+- No name changes the order or the direction of anything around it, on any screen or in any question. A Hebrew or Arabic name reads right to left in itself.
 
 **Who sees what**
 - A visitor sees the sign-in form and the practice puzzles.

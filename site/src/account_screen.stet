@@ -1,6 +1,7 @@
 // A user's own account.
 import ../../src/account
 import ./layout { Field, Layout }
+import ./name_text { contained }
 
 view AccountScreen() at "/account" in Layout {
   live name = await Server.account.my_name()
@@ -9,7 +10,7 @@ view AccountScreen() at "/account" in Layout {
 
   <title>"Your account"</title>
   <header>
-    <hgroup><h1>"Your account"</h1><p>"Your friends see you as {@name}."</p></hgroup>
+    <hgroup><h1>"Your account"</h1><p>"Your friends see you as {contained(@name)}."</p></hgroup>
     if @is_staff { <a class="button" href="/people">"People"</a> }
   </header>
   <form

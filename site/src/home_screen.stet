@@ -5,6 +5,7 @@ import router
 import ../../src/home { RoundCard }
 import ../../src/rounds
 import ./layout { Layout }
+import ./name_text { contained }
 import ./open_sheet { OpenSheet }
 import ./round_form { RoundForm }
 import ./welcome { HowToPlay, SampleSheets }
@@ -64,9 +65,9 @@ view RoundTiles(cards: List<RoundCard>) {
             if round.newest_puzzles.is_empty() { "No puzzles" }
           </div>
           <small class="kind">"{round.kind.label} round"</small>
-          <h3>{round.title}</h3>
+          <h3>{contained(round.title)}</h3>
           <p class="muted">
-            "Hosted by {round.host} · {round.player_count.with_noun("player", "players")}"
+            "Hosted by {contained(round.host)} · {round.player_count.with_noun("player", "players")}"
           </p>
           <RoundBadge round={round}/>
         </a>

@@ -3,14 +3,17 @@ import icons { Icon }
 import router
 import ../../src/players
 import ./layout { Layout }
+import ./name_text { contained }
 
 view JoinScreen(code: Text) at "/join/{code}" in Layout {
   live invitation = await Server.players.invitation(code)
 
-  <title>"Join {@invitation.title}"</title>
+  <title>"Join {contained(@invitation.title)}"</title>
   <div class="card stack invitation">
     <Icon name={icons.mail_open}/>
-    <hgroup><p>"{@invitation.host} invites you to"</p><h1>{@invitation.title}</h1></hgroup>
+    <hgroup>
+      <p>"{contained(@invitation.host)} invites you to"</p><h1>{contained(@invitation.title)}</h1>
+    </hgroup>
     if @invitation.round_id is some(id) {
       <p>"You're in this round."</p>
       <a class="button primary" href="/rounds/{id}">"Go to the round"</a>
@@ -28,7 +31,9 @@ view JoinScreen(code: Text) at "/join/{code}" in Layout {
         "Join the round"
       </button>
     } else {
-      <p>"This round has been closed. Ask {@invitation.host} for the next one's link."</p>
+      <p>
+        "This round has been closed. Ask {contained(@invitation.host)} for the next one's link."
+      </p>
     }
   </div>
 }

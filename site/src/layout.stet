@@ -6,6 +6,7 @@ import widgets/dialog
 import widgets/menus
 import widgets/toasts
 import ../../src/account
+import ./name_text { contained }
 import ./sign_in { SignInAgain }
 
 // Goes around every screen.
@@ -38,7 +39,7 @@ view AccountMenu(name: Str) {
   <menus.Menu class="ghost" aria-label="Your account">
     view label() {
       <Avatar name={name}/>
-      <span class="wide-only own-name">{name}</span>
+      <span class="wide-only own-name">{contained(name)}</span>
     }
     <menus.MenuLink href="/account">"Account"</menus.MenuLink>
     <menus.MenuItem on.click={Server.sign_out("/")}>"Sign out"</menus.MenuItem>

@@ -7,6 +7,7 @@ import widgets/dialog
 import widgets/toasts
 import ../../src/players
 import ../../src/rounds { ShownPlayer, ShownRound }
+import ./name_text { contained }
 
 pub view PlayersPanel(round: ShownRound) {
   var removing: ShownPlayer? = none
@@ -38,7 +39,7 @@ view RemoveDialog(round_id: Text, player: ShownPlayer, on.close) {
       }
     >
       <hgroup>
-        <h2>"Remove {player.name}?"</h2>
+        <h2>"Remove {contained(player.name)}?"</h2>
         <p>
           "Their puzzles and attempts will stay. The invitation link will be replaced by a new one."
         </p>
@@ -54,7 +55,7 @@ view RemoveDialog(round_id: Text, player: ShownPlayer, on.close) {
 view PlayerRow(round: ShownRound, player: ShownPlayer, on.remove) {
   <li>
     <Avatar name={player.name}/>
-    <span class="name">{player.name}</span>
+    <span class="name">{contained(player.name)}</span>
     if player.is_host { <span class="badge">"Host"</span> }
     if player.is_done and round.is_open { <span class="badge success">"Done"</span> }
     if player.has_left { <span class="badge">"Left"</span> }

@@ -4,6 +4,7 @@ import ../../src/attempts
 import ../../src/puzzles { ShownPuzzle }
 import ../../src/results
 import ./layout { BackLink, Layout }
+import ./name_text { contained }
 import ./open_sheet { OpenSheet }
 import ./replay { Replay }
 import ./revealed { Revealed }
@@ -19,8 +20,8 @@ view PuzzleScreen(id: Text) at "/puzzles/{id}" in Layout {
   <title>{@puzzle.title}</title>
   <header>
     <hgroup>
-      <BackLink href="/rounds/{@desk.round_id}" label={@desk.round_title}/>
-      <h1>{@puzzle.title}</h1>
+      <BackLink href="/rounds/{@desk.round_id}" label={contained(@desk.round_title)}/>
+      <h1>{contained(@puzzle.title)}</h1>
       <p>{byline(@puzzle, @is_revealed)}</p>
     </hgroup>
     if @puzzle.allowance is some(allowed) {
@@ -29,7 +30,7 @@ view PuzzleScreen(id: Text) at "/puzzles/{id}" in Layout {
   </header>
   if @turnout is some(counted) {
     <div class="alert turnout">
-      "{counted.tried} tried · {counted.matched} matched · {@puzzle.setter} got {counted.setting_points} for setting"
+      "{counted.tried} tried · {counted.matched} matched · {contained(@puzzle.setter)} got {counted.setting_points} for setting"
     </div>
   }
   if @is_revealed {
@@ -56,12 +57,12 @@ view PuzzleScreen(id: Text) at "/puzzles/{id}" in Layout {
 
 fn byline(puzzle: ShownPuzzle, is_revealed: Bool) -> Text {
   if is_revealed {
-    return "From {puzzle.setter}. The round has closed, so choose any method to see how it goes."
+    return "From {contained(puzzle.setter)}. The round has closed, so choose any method to see how it goes."
   }
 
   if puzzle.progress is :mine {
     return "You set this one. Nobody sees your steps until the round closes."
   }
 
-  "From {puzzle.setter}. Nobody sees your attempts until the round closes."
+  "From {contained(puzzle.setter)}. Nobody sees your attempts until the round closes."
 }

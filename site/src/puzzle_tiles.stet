@@ -3,6 +3,7 @@ import icons { Icon }
 import ../../share/allowance
 import ../../src/puzzles { Progress, ShownPuzzle }
 import ../../src/rounds { ShownRound }
+import ./name_text { contained }
 import ./open_sheet { OpenSheet }
 
 pub view PuzzleTiles(round: ShownRound, posted: List<ShownPuzzle>) {
@@ -11,11 +12,11 @@ pub view PuzzleTiles(round: ShownRound, posted: List<ShownPuzzle>) {
       <li>
         <a class="card tile" href="/puzzles/{puzzle.id}" aria-label={puzzle.title}>
           <OpenSheet made={puzzle.pattern} color={puzzle.color}/>
-          <h3>{puzzle.title}</h3>
+          <h3>{contained(puzzle.title)}</h3>
           if puzzle.allowance is some(allowed) {
             <strong class="allowance">{allowance.in_words(allowed)}</strong>
           }
-          <p class="muted">"From {puzzle.setter}"</p>
+          <p class="muted">"From {contained(puzzle.setter)}"</p>
           <ProgressBadge progress={puzzle.progress} is_open={round.is_open}/>
         </a>
       </li>

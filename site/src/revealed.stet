@@ -5,6 +5,7 @@ import ../../share/paper_color { PaperColor }
 import ../../share/pattern { Pattern }
 import ../../src/results { RevealedMethod }
 import ./attempt_views { verdict }
+import ./name_text { contained }
 import ./open_sheet { Legend, OpenSheet }
 import ./replay { Replay }
 
@@ -39,7 +40,7 @@ pub view Revealed(methods: List<RevealedMethod>, wanted: Pattern, color: PaperCo
                 aria-current={if record.index == @chosen { "true" }}
                 on.click={@chosen = record.index}
               >
-                <strong>{record.author}</strong>" "<small>{record.note}</small>
+                <strong>{contained(record.author)}</strong>" "<small>{record.note}</small>
               </button>
             }
             else => "{record.steps}"
@@ -48,7 +49,12 @@ pub view Revealed(methods: List<RevealedMethod>, wanted: Pattern, color: PaperCo
       </data_table.Table>
     </div>
     if methods.get(@chosen) is some(it) {
-      <Replay key={@chosen} heading="{it.author}'s steps" shown={it.method} color={color}>
+      <Replay
+        key={@chosen}
+        heading="{contained(it.author)}'s steps"
+        shown={it.method}
+        color={color}
+      >
         <OpenSheet made={it.method.pattern} color={color} wanted={copy wanted}/>
         if it.place is none { <Legend/> }
       </Replay>

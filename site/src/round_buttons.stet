@@ -4,6 +4,7 @@ import icons { Icon }
 import router
 import widgets/dialog
 import ../../src/rounds { Lineup, ShownRound }
+import ./name_text { contained }
 import ./round_form { RoundForm }
 
 // The host has looked at whatever their screen shows when they press this. Its puzzles come from a
@@ -43,7 +44,9 @@ pub view CloseButton(round: ShownRound, puzzle_count: Int) {
 }
 
 fn warning(round: ShownRound) -> Text {
-  busy = round.players.filter(it => not (it.is_done or it.has_left or it.is_me)).map(it => it.name)
+  busy = round.players
+    .filter(it => not (it.is_done or it.has_left or it.is_me))
+    .map(it => contained(it.name))
   who: Text = if busy.is_empty() {
     "Nobody else is still playing."
   } else {

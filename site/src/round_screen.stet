@@ -3,6 +3,7 @@ import ../../src/puzzles
 import ../../src/results
 import ../../src/rounds
 import ./layout { BackLink, Layout }
+import ./name_text { contained }
 import ./players_panel { InvitationPanel, PlayersPanel }
 import ./puzzle_tiles { PuzzleTiles }
 import ./round_buttons { CloseButton, NextRoundButton }
@@ -18,10 +19,10 @@ view RoundScreen(id: Text) at "/rounds/{id}" in Layout {
   <header>
     <hgroup>
       <BackLink href="/" label="Your rounds"/>
-      <h1>{@round.title}</h1>
+      <h1>{contained(@round.title)}</h1>
       <small class="kind">"{@round.kind.label} round"</small>
       <p>
-        "Hosted by {@round.host} · {@round.attempt_limit.with_noun("attempt", "attempts")} at each puzzle"
+        "Hosted by {contained(@round.host)} · {@round.attempt_limit.with_noun("attempt", "attempts")} at each puzzle"
       </p>
     </hgroup>
     if not @round.is_open { <span class="badge">"Closed"</span> }

@@ -2,6 +2,7 @@
 import extra/data_table
 import ../../src/account
 import ../../src/series { RunningScore }
+import ./name_text { contained }
 import ./revealed { Place }
 
 // A live query would add up the whole series again after each save on the server. The score only
@@ -57,13 +58,15 @@ view ScoreTable(score: RunningScore) {
   <div class="card stack ranking running-score">
     <hgroup>
       <h2>"Running score"</h2>
-      <p>"After {score.round_count.with_noun("round", "rounds")}, since {score.since}"</p>
+      <p>
+        "After {score.round_count.with_noun("round", "rounds")}, since {contained(score.since)}"
+      </p>
     </hgroup>
     <data_table.Table table={@table} label="Running score" cards={false}>
       view cell(standing, field) {
         match field {
           "place" => <Place place={standing.place}/>
-          "name" => <span class="entrant">{standing.name}</span>
+          "name" => <span class="entrant">{contained(standing.name)}</span>
           else => <strong>"{standing.points}"</strong>
         }
       }

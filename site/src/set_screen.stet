@@ -10,6 +10,7 @@ import ../../src/puzzles { Design }
 import ../../src/rounds
 import ./draft { Draft }
 import ./layout { BackLink, Field, Layout }
+import ./name_text { contained }
 import ./open_sheet { OpenSheet }
 import ./stages
 import ./workbench { Workbench }
@@ -22,7 +23,7 @@ view SetScreen(round_id: Text) at "/rounds/{round_id}/set" in Layout {
   <title>"Set a puzzle"</title>
   <header>
     <hgroup>
-      <BackLink href="/rounds/{round_id}" label={@round.title}/>
+      <BackLink href="/rounds/{round_id}" label={contained(@round.title)}/>
       <h1>"Set a puzzle"</h1>
       <p>
         "Your friends will see only the holes"

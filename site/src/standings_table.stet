@@ -6,6 +6,7 @@ import ../../share/scoring {
   points_for_match, points_for_shortest, points_if_all_match, points_if_some_match,
 }
 import ../../src/standings { Standing }
+import ./name_text { contained }
 import ./revealed { Place }
 
 pub view StandingsTable(standings: List<Standing>, kind: RoundKind) {
@@ -24,7 +25,7 @@ pub view StandingsTable(standings: List<Standing>, kind: RoundKind) {
           "place" => <Place place={standing.place}/>
           "name" => {
             <div class="entrant">
-              <strong>{standing.name}</strong>" "
+              <strong>{contained(standing.name)}</strong>" "
               <small>
                 "{standing.matched} matched · {standing.shortest} shortest"
                 if kind is :challenge { " · {standing.for_setting} for setting" }
@@ -51,7 +52,7 @@ view PointsNote(kind: RoundKind) {
 }
 
 fn headline(standings: [Standing]) -> Text {
-  winners = standings.filter(it => it.place == 1).map(it => it.name)
+  winners = standings.filter(it => it.place == 1).map(it => contained(it.name))
   match winners {
     [only] => "{only} wins the round"
     [one, other] => "{one} and {other} share the win"
