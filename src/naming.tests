@@ -1,9 +1,13 @@
 import json
-import test_tabs { css, open_tab }
+import test_tabs { BrowserTab, css, open_tab }
 import server/scenarios { Reply, anonymous }
-import ./account { joined, signed_in }
+import ./account { joined, joined_as, signed_in }
+import ./allowances { method_a }
+import ./attempts
 import ./closing { close }
 import ./main { play }
+import ./players { code_of }
+import ./puzzles { posted_by }
 import ./rounds { started_by }
 
 with scenarios
@@ -84,5 +88,31 @@ test "each form says what's wrong beside the name" with test_tabs {
 
     beside_name = css("label:has([name=title], [name=name]) + .field-error")
     for tab in [hosting, setting, joining, inviting] { expect tab.texts(beside_name) == [why] }
+  })
+}
+
+fn expect_fit_on_phone(tab: BrowserTab, box: Str, words: Str) {
+  tab.resize(390, 800)
+  expect tab.has_text(css(box), words)
+  expect not tab.overflows_horizontally(css("html")) and not tab.overflows_horizontally(css(box))
+}
+
+test "the longest names wrap on a phone, in a revealed puzzle and a closed round's invitation"
+    with test_tabs {
+  play(() => {
+    (name, title) = ("W".repeat(100), "W".repeat(60))
+    (host, bo) = (joined_as(name, "host"), joined("Bo"))
+    round_id = started_by(host, title, kind: :challenge)
+    id = posted_by(host, round_id, steps: method_a, title: title, allowance: 1)
+    code = code_of(host, round_id)
+    _ = bo.send(Server.players.join(code))
+    bo.send(Server.attempts.make(id, method_a))
+    close(host, round_id)
+    expect_fit_on_phone(
+      bo.open_tab("/puzzles/{id}"),
+      ".turnout",
+      "1 tried · 1 matched · {name} got",
+    )
+    expect_fit_on_phone(joined("Cy").open_tab("/join/{code}"), ".invitation", "Ask {name} for")
   })
 }
