@@ -120,25 +120,6 @@ def drawn_name(chance):
     return "".join(pieces)
 
 
-def check_directions(browser):
-    # The last tries to get out of any wrapping, in each way that there is.
-    names = [HEBREW, "Ю\u2069\u202eЯ\u2029\u202eЖ\u2067\u2067"]
-    for name in names:
-        for tab in screens(browser, name, 1280):
-            check_order(tab, [name])
-
-    # The closing warning has a full round's names in one sentence. Two nest deeper than Unicode allows.
-    chance, host = random.Random(1), member("Ann")
-    guests = ["דן" + "\u2067" * 98, "Я" + "\u202b" * 70 + "\u2067\u202eЮ"] + [drawn_name(chance) for _ in range(27)]
-    round_id, code = start_round(host, "Week 1")
-    for name in guests:
-        member(name).call("players/join", code=code)
-    with browser.tab(host) as tab:
-        check_order(tab.visit(f"/rounds/{round_id}").click("Close the round", until="dialog[open]"), guests)
-    for tab in people_screen(browser, 1280):
-        check_order(tab, names + guests)
-
-
 def check_hebrew_host(browser):
     sarah = member("שרה")
     round_id, _ = start_round(sarah, "Week 1")
@@ -165,8 +146,51 @@ def check_reversing_winner(browser):
             check_drawn(tab, ".standings h2", "Bo wins the round")
 
 
+def check_directions(browser):
+    # The last tries to get out of any wrapping, in each way that there is.
+    names = [HEBREW, "Ю\u2069\u202eЯ\u2029\u202eЖ\u2067\u2067"]
+    for name in names:
+        for tab in screens(browser, name, 1280):
+            check_order(tab, [name])
+
+    # The closing warning has a full round's names in one sentence. Two nest deeper than Unicode allows.
+    chance, host = random.Random(1), member("Ann")
+    guests = ["דן" + "\u2067" * 98, "Я" + "\u202b" * 70 + "\u2067\u202eЮ"] + [drawn_name(chance) for _ in range(27)]
+    round_id, code = start_round(host, "Week 1")
+    for name in guests:
+        member(name).call("players/join", code=code)
+    with browser.tab(host) as tab:
+        check_order(tab.visit(f"/rounds/{round_id}").click("Close the round", until="dialog[open]"), guests)
+    for tab in people_screen(browser, 1280):
+        check_order(tab, names + guests)
+
+
+# ## Width
+
+# The page, and each box whose contents are wider than it is, apart from those that are meant to be unseen.
+TOO_WIDE = """() => [...document.querySelectorAll("html, :is(main, dialog), :is(main, dialog) :not(svg *, .mat *, input)")]
+  .filter(it => !it.closest(".sr-only") && it.clientWidth > 1)
+  .filter(it => it.scrollWidth > it.clientWidth + 1 || it.getBoundingClientRect().right > innerWidth)
+  .map(it => `${it.localName}.${it.className} ${it.scrollWidth}`)"""
+
+WIDE_NAMES = [
+    "W" * 100,
+    "ש" * 100,
+    "W" + "\u3000" * 49 + "\u00a0" * 49 + "W",  # spaces that hang past a line's end, or don't break
+    "\u200d".join("\U0001f469" * 50),  # Unicode counts each of the last two as a single letter.
+    "\u1100" + "\u115f" * 99,
+]
+
+
+def check_widths(browser):
+    for tab in itertools.chain(*(screens(browser, name, 390) for name in WIDE_NAMES), people_screen(browser, 390)):
+        too_wide = tab.run(TOO_WIDE)
+        assert not too_wide, (tab.run("() => location.pathname"), ascii(tab.run("() => document.title")[:12]), too_wide)
+
+
 os.environ.update(ADMIN_EMAIL="admin@example.com", ADMIN_PASSWORD="a-password")
 with running_server(), running_browser() as browser:
-    check_directions(browser)
     check_hebrew_host(browser)
     check_reversing_winner(browser)
+    check_directions(browser)
+    check_widths(browser)
