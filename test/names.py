@@ -11,6 +11,8 @@ from chromium import running_browser
 A = [{"fold": ["left", 2]}, {"fold": ["top", 2]}, {"punch": [1, 1]}]
 HEBREW = "שרה לוי!"
 
+member_names = []
+
 # The letters that take up room, in the order that they're written, each with its box and its paragraph's number.
 LETTERS = """selector => {
   const letters = [], paragraphs = [], range = new Range
@@ -45,8 +47,9 @@ def start_round(host, title, kind="classic"):
     return round_id, host.call("rounds/show", id=round_id)["invitation"]
 
 
-def member(name, numbers=itertools.count()):
-    return joined(name, f"p{next(numbers)}@example.com")
+def member(name):
+    member_names.append(name)
+    return joined(name, f"p{len(member_names)}@example.com")
 
 
 def close(host, round_id):
@@ -95,9 +98,12 @@ def visible(name):
 
 def check_order(tab, names):
     """Along each line, the app's letters and the names have to follow one another from left to right."""
-    letters = tab.run(LETTERS, "body")
-    text, longest_first = "".join(it["letter"] for it in letters), sorted(map(visible, names), key=len, reverse=True)
-    at, before = 0, []
+    for _, letters in itertools.groupby(tab.run(LETTERS, "body"), lambda it: it["paragraph"]):
+        check_paragraph(list(letters), sorted(map(visible, names), key=len, reverse=True))
+
+
+def check_paragraph(letters, longest_first):
+    text, at, before = "".join(it["letter"] for it in letters), 0, []
     while at < len(text):
         name = next((it for it in longest_first if text.startswith(it, at)), text[at])
         piece = letters[at:at + len(name)]
@@ -109,7 +115,7 @@ def check_order(tab, names):
 
 
 def on_one_line(one, other):
-    return one["paragraph"] == other["paragraph"] and one["top"] < (other["top"] + other["bottom"]) / 2 < one["bottom"]
+    return one["top"] < (other["top"] + other["bottom"]) / 2 < one["bottom"]
 
 
 def drawn_name(chance):
@@ -147,9 +153,8 @@ def check_reversing_winner(browser):
 
 
 def check_directions(browser):
-    # The last tries to get out of any wrapping, in each way that there is.
-    names = [HEBREW, "Ю\u2069\u202eЯ\u2029\u202eЖ\u2067\u2067"]
-    for name in names:
+    # The second tries to get out of any wrapping, in each way that there is.
+    for name in [HEBREW, "Ю\u2069\u202eЯ\u2029\u202eЖ\u2067\u2067"]:
         for tab in screens(browser, name, 1280):
             check_order(tab, [name])
 
@@ -162,7 +167,7 @@ def check_directions(browser):
     with browser.tab(host) as tab:
         check_order(tab.visit(f"/rounds/{round_id}").click("Close the round", until="dialog[open]"), guests)
     for tab in people_screen(browser, 1280):
-        check_order(tab, names + guests)
+        check_order(tab, member_names)
 
 
 # ## Width
