@@ -37,6 +37,7 @@
 **Names**
 - A new name for a round, a puzzle or a person can be read, as README.md defines that. Names that are already saved still open and show as before.
 - No name changes the order or the direction of anything around it, on any screen or in any question. A Hebrew or Arabic name reads right to left in itself.
+- No name makes a screen or a question wider than a phone, at 390. It wraps.
 
 **Who sees what**
 - A visitor sees the sign-in form and the practice puzzles.

@@ -16,8 +16,8 @@
 .paper-sky { --paper: #c6e4f9; --paper-ink: #2f70a8 }
 .paper-mint { --paper: #d0efcf; --paper-ink: #3f8a4d }
 
+body { overflow-wrap: anywhere }  /* A name may be one long word. */
 h1 { font-size: 2rem }
-h1, h2, h3, hgroup, .name, .tile { overflow-wrap: anywhere }
 .brand { font-family: var(--font-heading) }
 .own-name { max-width: 12rem; overflow: hidden; text-overflow: ellipsis; white-space: nowrap }
 main > form.card { max-width: 28rem }
@@ -70,6 +70,9 @@ main > form.card { max-width: 28rem }
 .tile > .open-sheet { margin-bottom: .5rem }
 .tile > h3 { margin: 0; font-family: var(--font-heading); font-size: 1.2rem; line-height: 1.2 }
 .tile > p { flex: 1; margin: 0 0 .375rem }
+
+/* A name can't widen its tile, even by a single letter that's wider, such as U+FDFD. */
+.tile > :is(h3, p) { align-self: stretch; contain: inline-size; overflow-x: clip }
 
 .new-puzzle {
   align-items: center;
@@ -141,7 +144,7 @@ figcaption {
 .workbench form > button { width: 100% }
 
 .ranking :is(th, td) { padding-inline: .5rem }
-.entrant { display: grid; gap: 0; text-align: start; white-space: normal; overflow-wrap: anywhere }
+.entrant { display: grid; gap: 0; text-align: start; white-space: normal }
 .entrant small { color: var(--muted-foreground); font-weight: 400 }
 
 .standings h2 {

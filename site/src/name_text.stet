@@ -1,13 +1,37 @@
 // How the name of a person, a round or a puzzle is drawn. It's text and not markup, so that it can
 // go in a sentence, a question or a title alike.
+import unicode
 
 const isolate = '\u{2068}'  // What follows takes the direction of its own first letter.
 const end_isolate = '\u{2069}'
+const zero_width_space = "\u{200b}"
 
-// A name that can't change the order or the direction of anything around it. Most are returned as
-// they are.
+// A name that can wrap, and can't change the order or the direction of anything around it. Most are
+// returned as they are.
 pub fn contained(name: Str) -> Text {
-  if name.chars.any(c => has_say_in_direction(c)) { isolated(name) } else { name }
+  text = breakable(name)
+  if text.chars.any(c => has_say_in_direction(c)) { isolated(text) } else { text }
+}
+
+// A browser never breaks a line inside what Unicode counts as one letter, and that can be a whole
+// name, such as 50 joined emoji.
+fn breakable(name: Str) -> Text {
+  var text = ""
+  for letter in unicode.graphemes(name) {
+    if is_overlong(letter) {
+      for c in letter.chars { text.add("{c}{zero_width_space}") }
+    } else {
+      text.add(letter)
+    }
+  }
+
+  text
+}
+
+// Eight parts are enough for any emoji or everyday syllable, and fit across a phone in a heading.
+// The characters that make up an emoji's joints take no room.
+fn is_overlong(letter: Str) -> Bool {
+  letter.chars.list().count(c => c is not '\u{200d}' | '\u{fe0f}') > 8
 }
 
 // Unicode's blocks for right-to-left scripts, and the characters that steer direction.
