@@ -1,8 +1,5 @@
 # Notes
 
-## Open question
-- Should joining a round show someone the whole series' running score? The ticket adds up every closed round of the series, but the rules under "Who sees what" hide a round, and even that it exists, from anyone outside it. Those rules win. So a table covers only its viewer's own rounds, and someone who joined late or missed a round sees other totals than the host does.
-
 ## Rules that always hold
 **The paper**
 - A fold follows a grid line inside the folded sheet, and turns over every layer on one side of it.
@@ -22,7 +19,7 @@
 - A round never closes over a puzzle or a person that its host's screen hadn't shown, or over a player whom it showed as done and who has gone back to playing.
 - A player joins by the current invitation, or is carried over from the host's own closed round. The host adds nobody else, and never leaves.
 - Nobody gets into a round and out again without its host being shown their name. Someone who leaves keeps their seat, and only the host can free it.
-- Someone who was carried over, and did nothing in that round, isn't carried over again, and needs the next link.
+- Someone who was carried over isn't carried over again, and needs the next link, unless they handed something in, had "done" on at the closing, or left and came back by its link.
 - A call that these rules allow is accepted.
 - Only its players set puzzles and make attempts, each in their own name.
 - Nobody attempts their own puzzle, or gets more attempts than the round allows, even by leaving and coming back.
@@ -86,9 +83,9 @@
 - In a Classic round, a setter also gets 2 for matching their own puzzle. In a Challenge round they get points for setting instead: 0 if nobody else matched it, 1 if somebody did and so did everyone who tried, and 2 if somebody did and somebody else tried and never did.
 - Anyone with a saved attempt has tried, even if they later left or were removed. Someone who missed and then matched has matched.
 - In a Challenge round's standings, "matched" counts only other people's puzzles, and each line gives the points for setting. Each of its revealed puzzles says how many tried it, how many matched it, and what its setter got for setting.
-- The host of a closed round can start one next round, which begins with those who joined the closed one by its link, handed something in or said that they were done.
+- The host of a closed round can start one next round, which begins with the host, and those of its players who joined it by its link, handed in a puzzle or an attempt, or had "done" on when it closed. Opening the link of a round that one is already in isn't joining it, though leaving and coming back by it is.
 - Rounds that follow one another by "Play again" are a series, including those that were saved before there were running scores.
-- A round's "Running score" covers the series' closed rounds that the viewer is a player of, as far as that one. Classic and Challenge points count alike, and a round with no puzzles counts as a round. An open round's points go in when it closes, with no reload.
+- A round's "Running score" covers the series' closed rounds that the viewer is a player of, as far as that one. Classic and Challenge points count alike, and a round with no puzzles counts as a round. So joining doesn't show the whole series, and two players may see different totals. An open round's points go in when it closes, with no reload.
 - It's shown from the viewer's second round of the series on, since a table in their first would tell them that there were earlier ones.
 - It skips a round that the viewer left or was removed from. But if they sat a round out, so weren't carried over, and have no seat in the next, it starts afresh when they come back. Otherwise it would tell them that a round was played without them.
 - Its line says how many rounds it covers, and names the oldest, as in "After 3 rounds, since Week 1".

@@ -235,6 +235,17 @@ test "a host can't pile up rounds on someone who joined just one" {
   })
 }
 
+test "opening a round's link again doesn't keep one's seat in the next, nor does a done that's undone" {
+  play(() => {
+    Party { ann, bo, cy, round_id: first } = new_party()
+    second = close_and_play_again(ann, first)
+    _ = cy.send(Server.players.join(code_of(ann, second)))
+    for is_done in [true, false] { bo.send(Server.players.set_done(second, is_done)) }
+    third = close_and_play_again(ann, second)
+    expect ann.send(Server.rounds.show(third)).players.map(it => it.name) == ["ann"]
+  })
+}
+
 type Deed = attempt | post | say_done | join_again
 
 test "doing anything in a round keeps one's seat in the next, and sitting it out doesn't" {
