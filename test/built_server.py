@@ -13,6 +13,12 @@ from pathlib import Path
 LOG = Path("server.log")
 
 
+def let_play_go_first():
+    """The scripts all start at once. On a busy machine, play.sh tries to delete Chromium's profile while
+    Chromium is still writing to it, and fails."""
+    time.sleep(20)
+
+
 def restore(archive):
     """Gives the server the data that an earlier release saved."""
     Path("data").mkdir(mode=0o700)

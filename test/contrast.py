@@ -4,7 +4,7 @@ import itertools
 import math
 import random
 
-from built_server import joined, running_server
+from built_server import joined, let_play_go_first, running_server
 from chromium import running_browser
 
 PAPERS = ["Butter", "Coral", "Rose", "Lilac", "Sky", "Mint"]
@@ -90,6 +90,7 @@ def check_swatches(tab, chosen):
         assert [stands_out(it) for it in beside] == [it == chosen for it in PAPERS], (theme, beside)
 
 
+let_play_go_first()
 with running_server(), running_browser() as browser:
     ann, bo = joined("Ann", "ann@example.com"), joined("Bo", "bo@example.com")
     round_id = ann.call("rounds/start", settings=dict(title="Week 1", attempt_limit=3))

@@ -7,7 +7,7 @@ import itertools
 import time
 from concurrent.futures import ThreadPoolExecutor
 
-from built_server import joined, running_server
+from built_server import joined, let_play_go_first, running_server
 
 FOLDS = [{"fold": ["left", 1]}] * 6
 PUNCHES = [{"punch": [0, y]} for y in range(6)]
@@ -40,10 +40,7 @@ def settings(week):
     return dict(title=f"Week {week}", attempt_limit=4, kind="classic" if week % 2 else "challenge")
 
 
-# The scripts all start at once, and play.sh goes first. On a busy machine, it tries to delete
-# Chromium's profile while Chromium is still writing to it, and fails.
-time.sleep(20)
-
+let_play_go_first()
 with running_server():
     players = [joined(f"Player {n}", f"p{n}@example.com") for n in range(8)]
     round_id = players[0].call("rounds/start", settings=settings(1))

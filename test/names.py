@@ -5,7 +5,7 @@ import os
 import random
 import unicodedata
 
-from built_server import joined, running_server, signed_in
+from built_server import joined, let_play_go_first, running_server, signed_in
 from chromium import running_browser
 
 A = [{"fold": ["left", 2]}, {"fold": ["top", 2]}, {"punch": [1, 1]}]
@@ -194,6 +194,7 @@ def check_widths(browser):
 
 
 os.environ.update(ADMIN_EMAIL="admin@example.com", ADMIN_PASSWORD="a-password")
+let_play_go_first()
 with running_server(), running_browser() as browser:
     check_hebrew_host(browser)
     check_reversing_winner(browser)
