@@ -1,17 +1,22 @@
 import server/access_test { Customer }
 import server/scenarios { TestClient, anonymous }
 import server/two_worlds
-import ./account { joined, signed_in }
-import ./allowances { method_a, method_b, method_d, method_m }
-import ./attempts { one_punch }
-import ./closing { close }
+import ./account
+import ./attempts
 import ./main { play }
-import ./people { invited }
-import ./players { Party, code_of, new_party, player_id }
-import ./puzzles { Design, corners_in_3, corners_in_4, posted_by }
+import ./people
+import ./players
+import ./puzzles { Design }
 import ./results
-import ./rounds { Settings, started_by }
-import ./series { played_again }
+import ./rounds { Settings }
+import ./series
+import ./scenes/accounts { invited, joined, signed_in }
+import ./scenes/moves {
+  Party, close, code_of, new_party, played_again, player_id, posted_by, started_by,
+}
+import ./scenes/samples {
+  corners_in_3, corners_in_4, method_a, method_b, method_d, method_m, one_punch,
+}
 
 // This fails if a user can see or change what's another's, or use what's only for staff. It finds
 // each export by itself, so keep it when you replace the example. If the app is meant to share

@@ -1,24 +1,18 @@
 // Posting and attempting the puzzles of a Challenge round.
 import test_tabs { css }
-import server/scenarios { TestClient, kill, start }
+import server/scenarios { kill, start }
 import ../share/method { Step }
-import ./account { joined }
-import ./closing { close }
-import ./drawings { folded_picture, take_steps }
-import ./main { play }
-import ./players { Party, code_of, new_party }
-import ./puzzles { Design, posted_by }
-import ./rounds { Settings }
 import ./attempts
+import ./main { play }
+import ./players
+import ./puzzles
+import ./rounds { Settings }
+import ./scenes/accounts { joined }
+import ./scenes/moves { Party, close, code_of, new_party, posted_by }
+import ./scenes/samples { method_a, method_b, method_c, method_m }
+import ./scenes/tabs { folded_picture, take_steps }
 
 with scenarios
-
-// Methods A to D each make the four corner holes of a sheet of 4 by 4, and M misses them.
-pub const method_a: List<Step> = [:fold(:left, 2), :fold(:top, 2), :punch(1, 1)]
-pub const method_b: List<Step> = [:fold(:left, 2), :punch(1, 0), :punch(1, 3)]
-pub const method_c: List<Step> = [:punch(0, 0), :punch(3, 0), :punch(0, 3), :punch(3, 3)]
-pub const method_d: List<Step> = [:fold(:left, 2), :punch(1, 0), :fold(:top, 2), :punch(1, 1)]
-pub const method_m: List<Step> = [:punch(0, 0)]
 
 // Says why the server won't post these steps with this allowance.
 fn refusal(party: Party, steps: List<Step>, allowance: Int?) -> Text {

@@ -1,15 +1,15 @@
 import tasks
 import test_tabs { css }
 import server/scenarios { TestClient, kill, start, wait }
-import ./account { joined }
-import ./drawings { folded_picture, open_picture, take_steps }
 import ./main { play }
-import ./players { Party, code_of, new_party }
-import ./puzzles { corners_in_3, corners_in_4, posted_by }
+import ./players
+import ./puzzles
+import ./scenes/accounts { joined }
+import ./scenes/moves { Party, code_of, new_party, posted_by }
+import ./scenes/samples { corners_in_3, corners_in_4, one_punch }
+import ./scenes/tabs { folded_picture, open_picture, take_steps }
 
 with scenarios
-
-pub fn one_punch(x: Int, y: Int = 0) -> List<Step> { [:punch(x, y)] }
 
 fn attempts_made(player: TestClient, puzzle_id: Str) -> Int {
   player.send(Server.puzzles.desk(puzzle_id)).own_methods.size

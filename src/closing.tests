@@ -3,25 +3,21 @@ import tasks
 import test_tabs { css }
 import server/scenarios { TestClient, wait }
 import ../share/round_kind { RoundKind }
-import ./account { joined }
-import ./allowances { method_a }
-import ./main { play }
-import ./players { Party, code_of, new_party, player_id }
-import ./puzzles { corners_in_3, posted_by }
-import ./rounds { Settings, ShownRound, kind_button, started_by }
 import ./attempts
-import ./results
 import ./home
+import ./main { play }
+import ./players
+import ./puzzles
+import ./results
+import ./rounds { Settings }
+import ./scenes/accounts { joined }
+import ./scenes/moves {
+  Party, close, close_as_shown, code_of, new_party, player_id, posted_by, started_by,
+}
+import ./scenes/samples { corners_in_3, method_a }
+import ./scenes/tabs { kind_button }
 
 with scenarios
-
-fn close_as_shown(host: TestClient, shown: ShownRound) {
-  host.send(Server.rounds.close(Seen.of(shown.lineup), shown.done_ids))
-}
-
-pub fn close(host: TestClient, round_id: Str) {
-  close_as_shown(host, host.send(Server.rounds.show(round_id)))
-}
 
 test "the host is told who is still playing, and closes the round" with test_tabs {
   play(() => {

@@ -3,15 +3,16 @@
 import server/scenarios { TestClient, kill, start }
 import ../share/method { Step }
 import ../share/round_kind { RoundKind }
-import ./attempts { one_punch }
-import ./closing { close }
-import ./main { play }
-import ./players { code_of, new_party, player_id }
-import ./puzzles { Design, corners_in_3, corners_in_4, posted_by }
+import ./attempts
 import ./home
+import ./main { play }
+import ./players
+import ./puzzles { Design }
 import ./results
 import ./rounds
 import ./turnout { Turnout }
+import ./scenes/moves { close, code_of, new_party, player_id, posted_by }
+import ./scenes/samples { corners_in_3, corners_in_4, one_punch }
 
 with scenarios
 

@@ -1,11 +1,10 @@
 import test_tabs { css }
 import server/scenarios
-import ./attempts { one_punch }
-import ./closing { close }
-import ./drawings { open_picture }
+import ./attempts
 import ./main { play }
-import ./players { Party, new_party }
-import ./puzzles { corners_in_3, posted_by }
+import ./scenes/moves { Party, close, new_party, posted_by }
+import ./scenes/samples { corners_in_3, one_punch }
+import ./scenes/tabs { open_picture }
 
 with scenarios, test_tabs
 

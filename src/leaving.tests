@@ -1,13 +1,15 @@
 import tasks
 import test_tabs { BrowserTab, css }
-import server/scenarios { TestClient, becomes_true, wait }
-import ./account { joined }
-import ./attempts { one_punch }
+import server/scenarios { becomes_true, wait }
+import ./attempts
 import ./main { play }
-import ./players { Party, code_of, new_party, player_id }
-import ./puzzles { corners_in_3, posted_by }
-import ./rounds { Settings, started_by }
+import ./players
+import ./puzzles
 import ./results
+import ./rounds
+import ./scenes/accounts { joined }
+import ./scenes/moves { Party, code_of, new_party, posted_by, started_by }
+import ./scenes/samples { corners_in_3, one_punch }
 
 with scenarios, test_tabs
 

@@ -1,14 +1,12 @@
 import json
 import test_tabs { BrowserTab, css, open_tab }
 import server/scenarios { Reply, anonymous }
-import ./account { joined, joined_as, signed_in }
-import ./allowances { method_a }
 import ./attempts
-import ./closing { close }
 import ./main { play }
-import ./players { code_of }
-import ./puzzles { posted_by }
-import ./rounds { started_by }
+import ./players
+import ./scenes/accounts { joined, joined_as, signed_in }
+import ./scenes/moves { close, code_of, posted_by, started_by }
+import ./scenes/samples { method_a }
 
 with scenarios
 

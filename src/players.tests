@@ -1,32 +1,12 @@
 import tasks
 import test_tabs { css, open_tab }
-import server/scenarios { TestClient, becomes_true, wait }
-import ../share/round_kind { RoundKind }
-import ./account { join_by_form, joined }
+import server/scenarios { becomes_true, wait }
 import ./main { play }
-import ./rounds { started_by }
+import ./rounds
+import ./scenes/accounts { join_by_form, joined }
+import ./scenes/moves { Party, code_of, new_party, player_id, started_by }
 
 with scenarios
-
-// Ann hosts a round that allows three attempts, and Bo and Cy have joined it.
-pub data Party { ann: TestClient, bo: TestClient, cy: TestClient, round_id: Text }
-
-pub fn new_party(kind: RoundKind = :classic) -> Party {
-  (ann, bo, cy) = (joined("ann"), joined("bo"), joined("cy"))
-  round_id = started_by(ann, kind: kind)
-  joining = Server.players.join(code_of(ann, round_id))
-  _ = (cy.send(joining), bo.send(joining))
-  Party { ann, bo, cy, round_id }
-}
-
-pub fn code_of(host: TestClient, round_id: Str) -> Text {
-  host.send(Server.rounds.show(round_id)).invitation else panic("only a host has the code")
-}
-
-pub fn player_id(player: TestClient, round_id: Str) -> Text {
-  everyone = player.send(Server.rounds.show(round_id)).players
-  everyone.first_where(it => it.is_me)?.id else panic("they aren't listed")
-}
 
 test "a newcomer follows the host's link, makes an account and joins" with test_tabs {
   play(() => {

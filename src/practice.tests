@@ -1,7 +1,7 @@
 import test_tabs { css, open_tab }
 import server/scenarios
-import ./drawings { open_picture, take_steps }
 import ./main { play }
+import ./scenes/tabs { open_picture, take_steps }
 
 test "a visitor solves a practice puzzle, and the next one starts afresh"
     with scenarios, test_tabs {

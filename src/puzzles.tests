@@ -1,28 +1,11 @@
 import test_tabs { css }
-import server/scenarios { TestClient, becomes_true }
-import ./account { joined }
-import ./drawings { open_picture, take_steps }
+import server/scenarios { becomes_true }
 import ./main { play }
-import ./players { Party, new_party }
+import ./scenes/accounts { joined }
+import ./scenes/moves { Party, new_party, posted_by }
+import ./scenes/tabs { open_picture, take_steps }
 
 with scenarios
-
-// Each of these makes a hole in every corner of a sheet of 4 by 4.
-pub const corners_in_3: List<Step> = [:fold(:right, 2), :fold(:bottom, 2), :punch(0, 0)]
-pub const corners_in_4: List<Step> = [:punch(0, 0), :punch(3, 0), :fold(:left, 2), :punch(1, 3)]
-
-// Returns the id of a new puzzle of 4 by 4.
-pub fn posted_by(
-  setter: TestClient,
-  round_id: Str,
-  steps: List<Step> = corners_in_4,
-  title: state.NewTitle = "Corners",
-  allowance: Int? = none,
-) -> Text {
-  setter.send(
-    Server.puzzles.post(round_id, Design { size: 4, color: :sky, steps, allowance }, title)
-  )
-}
 
 test "a setter posts a puzzle, and its holes appear for the others" with test_tabs {
   play(() => {

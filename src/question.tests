@@ -1,12 +1,12 @@
 // What may happen around the host's question about closing, against a plain model.
 import test_tabs { BrowserTab, css }
 import server/scenarios { TestClient, wait }
-import ./account { joined }
-import ./allowances { method_a }
 import ./main { play }
-import ./players { code_of }
-import ./puzzles { posted_by }
-import ./rounds { started_by }
+import ./players
+import ./rounds
+import ./scenes/accounts { joined }
+import ./scenes/moves { code_of, posted_by, started_by }
+import ./scenes/samples { method_a }
 
 with scenarios, test_tabs
 

@@ -1,12 +1,12 @@
 import test_tabs { css }
 import server/scenarios { becomes_true, wait }
-import ./account { joined }
-import ./attempts { one_punch }
-import ./closing { close }
-import ./drawings { folded_picture, numbering, open_picture }
+import ./attempts
 import ./main { play }
-import ./players { Party, new_party }
-import ./puzzles { corners_in_3, corners_in_4, posted_by }
+import ./players
+import ./scenes/accounts { joined }
+import ./scenes/moves { Party, close, new_party, posted_by }
+import ./scenes/samples { corners_in_3, corners_in_4, one_punch }
+import ./scenes/tabs { folded_picture, numbering, open_picture }
 
 with scenarios, test_tabs
 

@@ -1,18 +1,11 @@
 import test_tabs { css }
-import server/scenarios { TestClient, anonymous, kill }
-import ./account { joined, signed_in }
+import server/scenarios { anonymous, kill }
 import ./main { play }
+import ./scenes/accounts { joined, signed_in }
+import ./scenes/moves { started_by }
+import ./scenes/tabs { kind_button }
 
 with scenarios
-
-// Starts a round that allows three attempts, and returns its id.
-pub fn started_by(
-  host: TestClient,
-  title: state.NewTitle = "Friday folds",
-  kind: RoundKind = :classic,
-) -> Text {
-  host.send(Server.rounds.start(Settings { title, attempt_limit: 3, kind }))
-}
 
 test "a host starts a round, once its settings make sense" with test_tabs {
   play(() => {
@@ -30,8 +23,6 @@ test "a host starts a round, once its settings make sense" with test_tabs {
     expect tab.texts(css(".players .name")) == ["ann"]
   })
 }
-
-pub fn kind_button(kind: RoundKind) -> Text { css("input[name=kind][value={kind.name}]") }
 
 test "the form explains both kinds, and starts on Challenge each time" with test_tabs {
   play(() => {

@@ -1,27 +1,19 @@
 import test_tabs { BrowserTab, css }
 import server/scenarios { TestClient, becomes_true, kill, main_host, start, wait }
 import ../share/round_kind { RoundKind }
-import ./account { joined, joined_as, signed_in }
-import ./allowances { method_a, method_c, method_m }
 import ./attempts
-import ./closing { close }
 import ./main { play }
 import ./people
-import ./players { Party, code_of, player_id }
-import ./puzzles { posted_by }
+import ./players
+import ./puzzles
 import ./results
-import ./rounds { Settings, kind_button, started_by }
+import ./rounds
+import ./scenes/accounts { joined, joined_as, signed_in }
+import ./scenes/moves { Party, close, code_of, played_again, player_id, posted_by, started_by }
+import ./scenes/samples { method_a, method_c, method_m }
+import ./scenes/tabs { kind_button }
 
 with scenarios
-
-pub fn played_again(
-  host: TestClient,
-  round_id: Str,
-  title: state.NewTitle,
-  kind: RoundKind = :classic,
-) -> Text {
-  host.send(Server.rounds.start_next(round_id, Settings { title, attempt_limit: 3, kind }))
-}
 
 fn join(player: TestClient, host: TestClient, round_id: Str) {
   _ = player.send(Server.players.join(code_of(host, round_id)))

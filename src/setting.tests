@@ -1,10 +1,10 @@
 // Choosing an allowance, on the screen for setting a Challenge puzzle.
 import test_tabs { BrowserTab, css }
 import server/scenarios
-import ./account { joined }
-import ./drawings { take_steps }
 import ./main { play }
-import ./rounds { started_by }
+import ./scenes/accounts { joined }
+import ./scenes/moves { started_by }
+import ./scenes/tabs { take_steps }
 
 with scenarios, test_tabs
 

@@ -1,11 +1,11 @@
 import test_tabs { css }
 import server/scenarios
-import ./attempts { one_punch }
-import ./closing { close }
+import ./attempts
 import ./main { play }
-import ./players { Party, new_party }
-import ./puzzles { corners_in_3, corners_in_4, posted_by }
+import ./players
 import ./results
+import ./scenes/moves { Party, close, new_party, posted_by }
+import ./scenes/samples { corners_in_3, corners_in_4, one_punch }
 
 with scenarios, test_tabs
 

@@ -1,11 +1,11 @@
 import tasks
 import test_tabs { css }
-import server/scenarios { TestClient, checkpoint, kill, move_clock, start, stored_rows }
-import ./account { joined }
-import ./closing { close }
+import server/scenarios { checkpoint, kill, move_clock, start, stored_rows }
 import ./main { play }
-import ./players { code_of }
-import ./rounds { Settings, started_by }
+import ./players
+import ./rounds { Settings }
+import ./scenes/accounts { joined }
+import ./scenes/moves { close, code_of, started_by }
 
 with scenarios
 

@@ -3,13 +3,12 @@ import test_tabs { BrowserTab, css }
 import server/scenarios { TestClient }
 import ../share/method { Step }
 import ../share/round_kind { RoundKind }
-import ./account { joined }
-import ./allowances { method_a, method_b, method_c, method_d, method_m }
 import ./attempts
-import ./closing { close }
 import ./main { play }
-import ./players { Party, code_of, new_party, player_id }
-import ./puzzles { posted_by }
+import ./players
+import ./scenes/accounts { joined }
+import ./scenes/moves { Party, close, code_of, new_party, player_id, posted_by }
+import ./scenes/samples { method_a, method_b, method_c, method_d, method_m }
 
 with scenarios, test_tabs
 

@@ -1,10 +1,10 @@
 // Folding and punching, on the screen for setting a puzzle.
 import test_tabs { BrowserTab, css }
 import server/scenarios
-import ./account { joined }
-import ./drawings { folded_picture, numbering, open_picture, take_steps }
 import ./main { play }
-import ./rounds { started_by }
+import ./scenes/accounts { joined }
+import ./scenes/moves { started_by }
+import ./scenes/tabs { folded_picture, numbering, open_picture, take_steps }
 
 with scenarios, test_tabs
 

@@ -1,5 +1,6 @@
-// Helpers that read the page's drawings back, by where each part has been put.
+// Helpers that work a tab, and read its drawings back by where each part has been put.
 import test_tabs { BrowserTab, css }
+import ../../share/round_kind { RoundKind }
 
 // Gives an opened sheet of 4 by 4 as in "o..?/..../..../x...". An "o" is a hole, a "?" is one
 // that's marked as missing, and an "x" is one that's marked as extra.
@@ -39,3 +40,5 @@ fn picture(symbol_at: fn(Int, Int) -> Text) -> Text {
 pub fn take_steps(tab: BrowserTab, labels: [Str]) {
   for label in labels { tab.click(label) }
 }
+
+pub fn kind_button(kind: RoundKind) -> Text { css("input[name=kind][value={kind.name}]") }
