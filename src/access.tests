@@ -15,7 +15,7 @@ import ./scenes/moves {
   Party, close, code_of, new_party, played_again, player_id, posted_by, started_by,
 }
 import ./scenes/samples {
-  corners_in_3, corners_in_4, method_a, method_b, method_d, method_m, one_punch,
+  corners_in_3, corners_in_4, miss, two_punch_corners_in_3, two_punch_corners_in_4,
 }
 
 // This fails if a user can see or change what's another's, or use what's only for staff. It finds
@@ -128,8 +128,10 @@ test "nobody can tell whether someone who has left made an attempt" with scenari
 
 test "an allowance doesn't tell which of the methods that fit it was the setter's" with scenarios {
   set_time_limit(5m)
-  (first, second) =
-    (Design { size: 4, color: :sky, steps: method_a, allowance: 2 }, each(method_b, method_d))
+  (first, second) = (
+    Design { size: 4, color: :sky, steps: corners_in_3, allowance: 2 },
+    each(two_punch_corners_in_3, two_punch_corners_in_4),
+  )
   two_worlds.run(play, worlds => {
     _ = invited("di")  // so that choosing a password is tried too
     Party { ann, bo, cy, round_id } = new_party(kind: :challenge)
@@ -141,8 +143,10 @@ test "an allowance doesn't tell which of the methods that fit it was the setter'
         Server.puzzles.post(round_id, Design { ..first, steps: second }, "Corners")
       ),
     )
-    bo.send(Server.attempts.make(bo.send(Server.puzzles.list(round_id))[0].id, method_b))
-    _ = posted_by(bo, round_id, steps: method_a, allowance: 1)
+    bo.send(
+      Server.attempts.make(bo.send(Server.puzzles.list(round_id))[0].id, two_punch_corners_in_3)
+    )
+    _ = posted_by(bo, round_id, steps: corners_in_3, allowance: 1)
   })
 }
 
@@ -153,15 +157,18 @@ test "a Challenge setter can't tell that anyone has tried, even by removing them
     worlds => {
       _ = invited("di")  // so that choosing a password is tried too
       Party { ann, bo, cy, round_id } = new_party(kind: :challenge)
-      id = posted_by(ann, round_id, steps: method_a, allowance: 2)
+      id = posted_by(ann, round_id, steps: corners_in_3, allowance: 2)
       _ = worlds.secretly(owner: bo, outsiders: [ann], () => {
-        cy.send(Server.attempts.make(id, method_m))
-        bo.post_call(Server.attempts.make(id, method_b))
+        cy.send(Server.attempts.make(id, miss))
+        bo.post_call(Server.attempts.make(id, two_punch_corners_in_3))
       })
 
       ann.send(Server.players.remove(round_id, player_id(cy, round_id)))
       ann.send(
-        Server.attempts.make(posted_by(bo, round_id, steps: method_a, allowance: 1), method_a)
+        Server.attempts.make(
+          posted_by(bo, round_id, steps: corners_in_3, allowance: 1),
+          corners_in_3,
+        )
       )
     },
     except: [closing_route],
@@ -264,5 +271,5 @@ fn play_two_rounds(host: TestClient, friend: TestClient, other: TestClient, name
   _ = friend.send(Server.players.join(code_of(host, next)))
   host.send(Server.players.remove(next, player_id(friend, next)))
   _ = friend.send(Server.players.join(code_of(host, next)))
-  friend.send(Server.attempts.make(posted_by(host, next, title: "{name}'s new"), one_punch(0)))
+  friend.send(Server.attempts.make(posted_by(host, next, title: "{name}'s new"), miss))
 }

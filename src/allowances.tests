@@ -9,7 +9,7 @@ import ./puzzles
 import ./rounds { Settings }
 import ./scenes/accounts { joined }
 import ./scenes/moves { Party, close, code_of, new_party, posted_by }
-import ./scenes/samples { method_a, method_b, method_c, method_m }
+import ./scenes/samples { corners_in_3, flat_corners, one_punch, two_punch_corners_in_3 }
 import ./scenes/tabs { folded_picture, take_steps }
 
 with scenarios
@@ -27,21 +27,23 @@ fn refusal(party: Party, steps: List<Step>, allowance: Int?) -> Text {
 test "a missing or unfit allowance is refused with the reason, and uses up no puzzle" {
   play(() => {
     party = new_party(kind: :challenge)
-    expect refusal(party, method_a, none) == "Choose how many punches to allow."
+    expect refusal(party, corners_in_3, none) == "Choose how many punches to allow."
     for too_few in [Int.min_value(), 0] {
-      expect refusal(party, method_a, too_few)
+      expect refusal(party, corners_in_3, too_few)
         == "Allow at least 1 punch, as your own method needs."
     }
 
-    expect refusal(party, method_b, 1) == "Allow at least 2 punches, as your own method needs."
-    expect refusal(party, method_a, 4)
+    expect refusal(party, two_punch_corners_in_3, 1)
+      == "Allow at least 2 punches, as your own method needs."
+    expect refusal(party, corners_in_3, 4)
       == "Allow fewer than 4 punches, or the holes could be made without a fold."
     for too_many in [7, Int.max_value()] {
-      expect refusal(party, method_a + [Step.punch(0, 0)], too_many) == "Allow at most 6 punches."
+      expect refusal(party, corners_in_3 + [Step.punch(0, 0)], too_many)
+        == "Allow at most 6 punches."
     }
 
     for allowance in 1..=3 {
-      _ = posted_by(party.ann, party.round_id, steps: method_a, allowance: allowance)
+      _ = posted_by(party.ann, party.round_id, steps: corners_in_3, allowance: allowance)
     }
 
     kill()
@@ -54,7 +56,7 @@ test "a method that makes one hole for each punch can't be posted, even if it ha
   play(() => {
     party = new_party(kind: :challenge)
     one_hole: List<Step> = [:fold(:left, 1), :punch(2, 0)]
-    steps = each(method_c, method_m, one_hole)
+    steps = each(flat_corners, one_punch(0), one_hole)
     why = "Fold so that a punch makes more than one hole."
     expect refusal(party, steps, none) == why
     for allowance in 0..=7 { expect refusal(party, steps, allowance) == why }
@@ -75,7 +77,7 @@ test "one punch that makes two holes can only have an allowance of 1" {
 
 test "a Classic puzzle takes no allowance" {
   play(() => {
-    expect refusal(new_party(), method_a, 2) == "A puzzle in a Classic round has no allowance."
+    expect refusal(new_party(), corners_in_3, 2) == "A puzzle in a Classic round has no allowance."
   })
 }
 
@@ -90,7 +92,7 @@ test "a solver is held to the allowance, and a refusal doesn't cost their only a
     }))
 
     _ = bo.send(Server.players.join(code_of(ann, round_id)))
-    id = posted_by(ann, round_id, steps: method_a, allowance: 2)
+    id = posted_by(ann, round_id, steps: corners_in_3, allowance: 2)
     tab = bo.open_tab("/puzzles/{id}")
     expect tab.is_visible("Up to 2 punches") and tab.is_visible("0 of 6 folds · 0 of 2 punches")
 
@@ -104,19 +106,20 @@ test "a solver is held to the allowance, and a refusal doesn't cost their only a
     tab.click("Fold 1 row from the top")
     expect tab.is_visible("2 of 6 folds · 2 of 2 punches")
 
-    expect bo.send(Server.attempts.make(id, method_c)) fails e
+    expect bo.send(Server.attempts.make(id, flat_corners)) fails e
       and e.message == "This puzzle allows only 2 punches."
     take_steps(tab, ["Undo", "Unfold it"])
     expect tab.texts(css("dialog h2")) == ["Exact match"]
-    expect bo.send(Server.puzzles.desk(id)).own_methods.map(it => copy it.steps) == [method_b]
+    expect bo.send(Server.puzzles.desk(id)).own_methods.map(it => copy it.steps)
+      == [two_punch_corners_in_3]
   })
 }
 
 test "an allowance of one punch is the reason given, even for more than any method may have" {
   play(() => {
     Party { ann, bo, round_id, .. } = new_party(kind: :challenge)
-    id = posted_by(ann, round_id, steps: method_a, allowance: 1)
-    for steps in [method_b, method_c + method_c] {
+    id = posted_by(ann, round_id, steps: corners_in_3, allowance: 1)
+    for steps in [two_punch_corners_in_3, flat_corners + flat_corners] {
       expect bo.send(Server.attempts.make(id, steps)) fails e
         and e.message == "This puzzle allows only 1 punch."
     }
@@ -129,8 +132,8 @@ test "a puzzle's tile and screen show its allowance, to its setter too, and afte
     with test_tabs {
   play(() => {
     Party { ann, bo, round_id, .. } = new_party(kind: :challenge)
-    _ = posted_by(ann, round_id, steps: method_a, title: "Hard", allowance: 1)
-    _ = posted_by(ann, round_id, steps: method_a, title: "Easy", allowance: 3)
+    _ = posted_by(ann, round_id, steps: corners_in_3, title: "Hard", allowance: 1)
+    _ = posted_by(ann, round_id, steps: corners_in_3, title: "Easy", allowance: 3)
     if each(false, true) { close(ann, round_id) }
     for player in [copy ann, copy bo] {
       tab = player.open_tab("/rounds/{round_id}")
@@ -144,7 +147,7 @@ test "a puzzle's tile and screen show its allowance, to its setter too, and afte
 test "a Classic puzzle shows no allowance, and can be copied onto the flat sheet" with test_tabs {
   play(() => {
     Party { ann, bo, round_id, .. } = new_party()
-    bo.send(Server.attempts.make(posted_by(ann, round_id, steps: method_a), method_c))
+    bo.send(Server.attempts.make(posted_by(ann, round_id, steps: corners_in_3), flat_corners))
     tab = bo.open_tab("/rounds/{round_id}")
     expect tab.count(css(".allowance")) == 0 and tab.is_visible("Solved in 4 steps")
     tab.click("Corners")

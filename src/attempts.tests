@@ -6,7 +6,7 @@ import ./players
 import ./puzzles
 import ./scenes/accounts { joined }
 import ./scenes/moves { Party, code_of, new_party, posted_by }
-import ./scenes/samples { corners_in_3, corners_in_4, one_punch }
+import ./scenes/samples { corners_in_3, corners_in_4, miss, one_punch }
 import ./scenes/tabs { folded_picture, open_picture, take_steps }
 
 with scenarios
@@ -40,7 +40,7 @@ test "starting from an earlier attempt can be undone" with test_tabs {
   play(() => {
     Party { ann, bo, round_id, .. } = new_party()
     id = posted_by(ann, round_id)
-    bo.send(Server.attempts.make(id, one_punch(0)))
+    bo.send(Server.attempts.make(id, miss))
     tab = bo.open_tab("/puzzles/{id}")
     take_steps(tab, ["Fold 1 row from the top", "Punch column 4, row 1"])
     take_steps(tab, ["Attempt 1", "Start from these steps", "Undo"])
@@ -69,7 +69,7 @@ test "a method that isn't the setter's counts, and a player's shortest is the on
     Party { ann, bo, round_id, .. } = new_party()
     id = posted_by(ann, round_id)
     bo.send(Server.attempts.make(id, corners_in_4))
-    bo.send(Server.attempts.make(id, one_punch(0)))
+    bo.send(Server.attempts.make(id, miss))
     tab = bo.open_tab("/puzzles/{id}")
     take_steps(tab, [
       "Fold 2 rows from the top",
@@ -145,9 +145,8 @@ test "illegal or repeated steps cost no attempt" {
   play(() => {
     Party { ann, bo, round_id, .. } = new_party()
     id = posted_by(ann, round_id)
-    bo.send(Server.attempts.make(id, one_punch(0)))
-    expect bo.send(Server.attempts.make(id, one_punch(0))) fails e
-      and e.message.contains("already tried")
+    bo.send(Server.attempts.make(id, miss))
+    expect bo.send(Server.attempts.make(id, miss)) fails e and e.message.contains("already tried")
     expect bo.send(Server.attempts.make(id, one_punch(4))) fails e
       and e.message == "A punch has to land on the folded sheet."
     expect attempts_made(bo, id) == 1

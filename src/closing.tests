@@ -14,7 +14,7 @@ import ./scenes/accounts { joined }
 import ./scenes/moves {
   Party, close, close_as_shown, code_of, new_party, player_id, posted_by, started_by,
 }
-import ./scenes/samples { corners_in_3, method_a }
+import ./scenes/samples { corners_in_3 }
 import ./scenes/tabs { kind_button }
 
 with scenarios
@@ -40,7 +40,7 @@ test "a host who watched everything happen closes the round at the first try" wi
     round_id = started_by(ann)
     (tab, joining) =
       (ann.open_tab("/rounds/{round_id}"), Server.players.join(code_of(ann, round_id)))
-    _ = posted_by(bo, bo.send(joining), steps: method_a)
+    _ = posted_by(bo, bo.send(joining), steps: corners_in_3)
     bo.send(Server.players.set_done(round_id, true))
     cy.send(Server.players.leave(cy.send(joining)))
     wait(each(3s, 1m))

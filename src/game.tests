@@ -12,7 +12,7 @@ import ./results
 import ./rounds
 import ./turnout { Turnout }
 import ./scenes/moves { close, code_of, new_party, player_id, posted_by }
-import ./scenes/samples { corners_in_3, corners_in_4, one_punch }
+import ./scenes/samples { corners_in_4, mirrored_corners_in_3, one_punch }
 
 with scenarios
 
@@ -30,7 +30,7 @@ table Way | holes: Str      | hole_count: Int | punches: Int {
 
 fn Way.steps(self) -> List<Step> {
   match self {
-    :short => corners_in_3
+    :short => mirrored_corners_in_3
     :long => corners_in_4
     :first => one_punch(0)
     :second => one_punch(1)

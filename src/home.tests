@@ -3,7 +3,7 @@ import server/scenarios
 import ./attempts
 import ./main { play }
 import ./scenes/moves { Party, close, new_party, posted_by }
-import ./scenes/samples { corners_in_3, one_punch }
+import ./scenes/samples { corners_in_3, miss, one_punch }
 import ./scenes/tabs { open_picture }
 
 with scenarios, test_tabs
@@ -13,7 +13,7 @@ test "a round's card counts the puzzles that can still be solved, and shows the 
     Party { ann, bo, cy, round_id } = new_party()
     _ = posted_by(bo, round_id)
     bo.send(Server.attempts.make(posted_by(ann, round_id), corners_in_3))
-    bo.send(Server.attempts.make(posted_by(ann, round_id), one_punch(0)))
+    bo.send(Server.attempts.make(posted_by(ann, round_id), miss))
     used_up = posted_by(ann, round_id)
     for x in 0..3 { bo.send(Server.attempts.make(used_up, one_punch(x))) }
     _ = posted_by(cy, round_id, steps: one_punch(1))

@@ -9,7 +9,7 @@ import ./results
 import ./rounds
 import ./scenes/accounts { joined }
 import ./scenes/moves { Party, code_of, new_party, posted_by, started_by }
-import ./scenes/samples { corners_in_3, one_punch }
+import ./scenes/samples { corners_in_3, miss }
 
 with scenarios, test_tabs
 
@@ -78,7 +78,7 @@ test "someone who leaves a full round keeps their seat, until the host removes t
     (ed, old_link) = (joined("ed"), Server.players.join(code_of(ann, round_id)))
     for i in 3..30 { _ = joined("p{i}").send(old_link) }
     puzzle_id = posted_by(ann, round_id)
-    bo.send(Server.attempts.make(puzzle_id, one_punch(0)))
+    bo.send(Server.attempts.make(puzzle_id, miss))
     bo.send(Server.players.leave(round_id))
     expect ed.send(old_link) fails e and e.message == "This round is full."
 

@@ -6,7 +6,7 @@ import ./main { play }
 import ./players
 import ./scenes/accounts { joined, joined_as, signed_in }
 import ./scenes/moves { close, code_of, posted_by, started_by }
-import ./scenes/samples { method_a }
+import ./scenes/samples { corners_in_3 }
 
 with scenarios
 
@@ -101,10 +101,10 @@ test "the longest names wrap on a phone, in a revealed puzzle and a closed round
     (name, title) = ("W".repeat(100), "W".repeat(60))
     (host, bo) = (joined_as(name, "host"), joined("Bo"))
     round_id = started_by(host, title, kind: :challenge)
-    id = posted_by(host, round_id, steps: method_a, title: title, allowance: 1)
+    id = posted_by(host, round_id, steps: corners_in_3, title: title, allowance: 1)
     code = code_of(host, round_id)
     _ = bo.send(Server.players.join(code))
-    bo.send(Server.attempts.make(id, method_a))
+    bo.send(Server.attempts.make(id, corners_in_3))
     close(host, round_id)
     expect_fit_on_phone(
       bo.open_tab("/puzzles/{id}"),

@@ -6,7 +6,7 @@ import ./players
 import ./rounds
 import ./scenes/accounts { joined }
 import ./scenes/moves { code_of, posted_by, started_by }
-import ./scenes/samples { method_a }
+import ./scenes/samples { corners_in_3 }
 
 with scenarios, test_tabs
 
@@ -25,7 +25,7 @@ fn Table.act(edit self, guest: Guest, deed: Deed) -> Bool {
   match deed {
     :joins => _ = client.send(Server.players.join(@code))
     :leaves => client.send(Server.players.leave(@round_id))
-    :posts => _ = posted_by(client, @round_id, steps: method_a)
+    :posts => _ = posted_by(client, @round_id, steps: corners_in_3)
     :finishes | :resumes => client.send(Server.players.set_done(@round_id, deed is :finishes))
   }
 

@@ -5,7 +5,7 @@ import ./main { play }
 import ./players
 import ./scenes/accounts { joined }
 import ./scenes/moves { Party, close, new_party, posted_by }
-import ./scenes/samples { corners_in_3, corners_in_4, one_punch }
+import ./scenes/samples { corners_in_4, mirrored_corners_in_3, one_punch }
 import ./scenes/tabs { folded_picture, numbering, open_picture }
 
 with scenarios, test_tabs
@@ -14,7 +14,7 @@ with scenarios, test_tabs
 fn played_puzzle(party: Party) -> Text {
   id = posted_by(party.ann, party.round_id)
   party.bo.send(Server.attempts.make(id, one_punch(1)))
-  party.bo.send(Server.attempts.make(id, corners_in_3))
+  party.bo.send(Server.attempts.make(id, mirrored_corners_in_3))
   party.cy.send(Server.attempts.make(id, corners_in_4))
   id
 }

@@ -10,7 +10,7 @@ import ./results
 import ./rounds
 import ./scenes/accounts { joined, joined_as, signed_in }
 import ./scenes/moves { Party, close, code_of, played_again, player_id, posted_by, started_by }
-import ./scenes/samples { method_a, method_c, method_m }
+import ./scenes/samples { corners_in_3, flat_corners, miss }
 import ./scenes/tabs { kind_button }
 
 with scenarios
@@ -25,9 +25,9 @@ fn week_1() -> Party {
   round_id = started_by(ann, "Week 1")
   join(bo, ann, round_id)
   join(cy, ann, round_id)
-  id = posted_by(ann, round_id, steps: method_a)
-  bo.send(Server.attempts.make(id, method_c))
-  cy.send(Server.attempts.make(id, method_m))
+  id = posted_by(ann, round_id, steps: corners_in_3)
+  bo.send(Server.attempts.make(id, flat_corners))
+  cy.send(Server.attempts.make(id, miss))
   Party { ann, bo, cy, round_id }
 }
 
@@ -146,12 +146,12 @@ fn take_part(guest: TestClient, part: Part, host: TestClient, round_id: Str, all
   guest.send(Server.players.set_done(round_id, true))
   hosts_puzzle = copy guest.send(Server.puzzles.list(round_id))[0].id
   if part is :sets_and_misses {
-    _ = posted_by(guest, round_id, steps: method_a, allowance: allowance)
+    _ = posted_by(guest, round_id, steps: corners_in_3, allowance: allowance)
   }
 
   if part is not :leaves {
     guest.send(
-      Server.attempts.make(hosts_puzzle, if part is :sets_and_misses { method_m } else { method_a })
+      Server.attempts.make(hosts_puzzle, if part is :sets_and_misses { miss } else { corners_in_3 })
     )
   }
 
@@ -181,7 +181,7 @@ test "any series adds up as a plain model says, for each of its players" (weeks:
       }
 
       allowance: Int? = if week.kind is :challenge { 1 } else { none }
-      _ = posted_by(ann, id, steps: method_a, allowance: allowance)
+      _ = posted_by(ann, id, steps: corners_in_3, allowance: allowance)
       var was_in = names_in(ann, id)
       for (name, guest, part) in [("Bo", copy bo, week.bo), ("Cy", copy cy, week.cy)] {
         if part is :sits_out { continue }
@@ -248,9 +248,9 @@ test "the score runs on through four weeks, and a later round changes no earlier
 
     // An open round's points go in when it closes, on everyone's screen.
     second = ann.send(Server.rounds.show(first)).next_id else panic("she has played again")
-    bos = posted_by(bo, second, steps: method_a, allowance: 1)
-    cy.send(Server.attempts.make(bos, method_a))
-    ann.send(Server.attempts.make(bos, method_m))
+    bos = posted_by(bo, second, steps: corners_in_3, allowance: 1)
+    cy.send(Server.attempts.make(bos, corners_in_3))
+    ann.send(Server.attempts.make(bos, miss))
     cys_tab = cy.open_tab("/rounds/{second}")
     wait(1s)
     expect shown(cys_tab) == ["After 1 round, since Week 1", "1 Ann 3", "2 Bo 2", "3 Cy 0"]
@@ -265,7 +265,7 @@ test "the score runs on through four weeks, and a later round changes no earlier
     // Cy drops out, and keeps his line.
     third = played_again(ann, second, "Week 3", kind: :challenge)
     cy.send(Server.players.leave(third))
-    bo.send(Server.attempts.make(posted_by(ann, third, steps: method_a, allowance: 1), method_m))
+    bo.send(Server.attempts.make(posted_by(ann, third, steps: corners_in_3, allowance: 1), miss))
     close(ann, third)
     rows: List<Text> = ["1 Bo 5", "2 Ann 4", "3 Cy 3"]
     expect points(ann, third) == ["Ann 1", "Bo 0"]
@@ -275,7 +275,7 @@ test "the score runs on through four weeks, and a later round changes no earlier
     // A round of its own is no part of the series.
     extra = started_by(ann, "Extra")
     join(bo, ann, extra)
-    _ = posted_by(ann, extra, steps: method_a)
+    _ = posted_by(ann, extra, steps: corners_in_3)
     close(ann, extra)
     expect points(ann, extra) == ["Ann 3", "Bo 0"] and shown_at(tab, extra).is_empty()
     expect shown_at(tab, third) == ["After 3 rounds, since Week 1"] + rows
@@ -295,8 +295,8 @@ test "two accounts with one name have a line each" with test_tabs {
   play(() => {
     ann = joined("Ann")
     first = started_by(ann)
-    id = posted_by(ann, first, steps: method_a)
-    for (address, steps) in [("bo1", method_a), ("bo2", method_c)] {
+    id = posted_by(ann, first, steps: corners_in_3)
+    for (address, steps) in [("bo1", corners_in_3), ("bo2", flat_corners)] {
       bo = joined_as("Bo", address)
       join(bo, ann, first)
       bo.send(Server.attempts.make(id, steps))
@@ -337,7 +337,7 @@ fn week_2() -> (TestClient, TestClient, Text) {
   first = started_by(ann, "Week 1")
   join(bo, ann, first)
   second = won_and_played_again(ann, first, "Week 2")
-  _ = posted_by(ann, second, steps: method_a)
+  _ = posted_by(ann, second, steps: corners_in_3)
   (ann, bo, second)
 }
 

@@ -4,6 +4,7 @@ import server/scenarios
 import ./main { play }
 import ./scenes/accounts { joined }
 import ./scenes/moves { started_by }
+import ./scenes/samples { presses_for_corners_in_3 }
 import ./scenes/tabs { take_steps }
 
 with scenarios, test_tabs
@@ -22,16 +23,10 @@ fn new_sheet() -> BrowserTab {
 fn offered(tab: BrowserTab) -> Text { tab.texts(css(".allowances button")).join(" ") }
 fn chosen(tab: BrowserTab) -> List<Text> { tab.texts(css(".allowances [aria-pressed=true]")) }
 
-const method_a: List<Str> = [
-  "Fold 2 columns from the left",
-  "Fold 2 rows from the top",
-  "Punch column 2, row 2",
-]
-
 test "a setter is offered the allowances that fit, and a choice that stops fitting is cleared" {
   play(() => {
     tab = new_sheet()
-    take_steps(tab, method_a)
+    take_steps(tab, presses_for_corners_in_3)
     expect offered(tab) == "1 2 3" and chosen(tab).is_empty() and tab.is_disabled(send)
     expect tab.has_text(css(".allowances"), "Fewer is harder.")
     tab.click("1 punch")
@@ -47,7 +42,7 @@ test "a setter is offered the allowances that fit, and a choice that stops fitti
 test "a choice that still fits is kept, and is the one that's posted" {
   play(() => {
     tab = new_sheet()
-    take_steps(tab, method_a)
+    take_steps(tab, presses_for_corners_in_3)
     take_steps(tab, ["Up to 3 punches", "Punch column 1, row 1"])
     expect chosen(tab) == ["3"]
     tab.click(send)

@@ -8,7 +8,9 @@ import ./main { play }
 import ./players
 import ./scenes/accounts { joined }
 import ./scenes/moves { Party, close, code_of, new_party, player_id, posted_by }
-import ./scenes/samples { method_a, method_b, method_c, method_d, method_m }
+import ./scenes/samples {
+  corners_in_3, flat_corners, miss, two_punch_corners_in_3, two_punch_corners_in_4,
+}
 
 with scenarios, test_tabs
 
@@ -37,10 +39,10 @@ test "a setter gets 2 if some match and another never does, even one who was rem
     Party { ann, bo, cy, round_id } = new_party(kind: :challenge)
     (di, joining) = (joined("di"), Server.players.join(code_of(ann, round_id)))
     _ = (di.send(joining), joined("ed").send(joining))
-    id = posted_by(ann, round_id, steps: method_a, allowance: 2)
-    hand_in(bo, id, method_b)
-    hand_in(cy, id, method_d)
-    hand_in(di, id, method_m)
+    id = posted_by(ann, round_id, steps: corners_in_3, allowance: 2)
+    hand_in(bo, id, two_punch_corners_in_3)
+    hand_in(cy, id, two_punch_corners_in_4)
+    hand_in(di, id, miss)
     ann.send(Server.players.remove(round_id, player_id(di, round_id)))
 
     tab = after_closing(ann, round_id)
@@ -62,10 +64,10 @@ test "a setter gets 2 if some match and another never does, even one who was rem
 test "a setter gets 1 if everyone who tried matched in the end, and a refused attempt isn't a try" {
   play(() => {
     Party { ann, bo, cy, round_id } = new_party(kind: :challenge)
-    id = posted_by(ann, round_id, steps: method_d, allowance: 2)
-    hand_in(bo, id, method_m)
-    hand_in(bo, id, method_a)
-    expect hand_in(cy, id, method_c) fails e and e.kind is :invalid
+    id = posted_by(ann, round_id, steps: two_punch_corners_in_4, allowance: 2)
+    hand_in(bo, id, miss)
+    hand_in(bo, id, corners_in_3)
+    expect hand_in(cy, id, flat_corners) fails e and e.kind is :invalid
 
     tab = after_closing(ann, round_id)
     expect standings(tab) == [
@@ -80,9 +82,9 @@ test "a setter gets 1 if everyone who tried matched in the end, and a refused at
 test "a setter gets only the point for the shortest if nobody matched, or nobody tried" {
   play(() => {
     Party { ann, bo, round_id, .. } = new_party(kind: :challenge)
-    id = posted_by(ann, round_id, steps: method_d, allowance: 2)
+    id = posted_by(ann, round_id, steps: two_punch_corners_in_4, allowance: 2)
     tried = each(0, 1)
-    if tried == 1 { hand_in(bo, id, method_m) }
+    if tried == 1 { hand_in(bo, id, miss) }
 
     tab = after_closing(ann, round_id)
     expect standings(tab) == [
@@ -97,12 +99,12 @@ test "a setter gets only the point for the shortest if nobody matched, or nobody
 test "points for setting add up, even for a setter who has left, and two matches are one solver" {
   play(() => {
     Party { ann, bo, cy, round_id } = new_party(kind: :challenge)
-    first = posted_by(bo, round_id, steps: method_d, title: "First", allowance: 2)
-    second = posted_by(bo, round_id, steps: method_d, allowance: 2)
-    hand_in(bo, posted_by(ann, round_id, steps: method_a, allowance: 2), method_d)
-    for steps in [method_a, method_b] { hand_in(ann, first, steps) }
-    hand_in(cy, first, method_m)
-    hand_in(cy, second, method_d)
+    first = posted_by(bo, round_id, steps: two_punch_corners_in_4, title: "First", allowance: 2)
+    second = posted_by(bo, round_id, steps: two_punch_corners_in_4, allowance: 2)
+    hand_in(bo, posted_by(ann, round_id, steps: corners_in_3, allowance: 2), two_punch_corners_in_4)
+    for steps in [corners_in_3, two_punch_corners_in_3] { hand_in(ann, first, steps) }
+    hand_in(cy, first, miss)
+    hand_in(cy, second, two_punch_corners_in_4)
     bo.send(Server.players.leave(round_id))
 
     tab = after_closing(ann, round_id)
@@ -120,7 +122,11 @@ test "a puzzle says how many tried it only once it's revealed, and never in a Cl
     kind = each(RoundKind.challenge, RoundKind.classic)
     allowance: Int? = if kind is :challenge { 2 } else { none }
     Party { ann, bo, round_id, .. } = new_party(kind: kind)
-    hand_in(bo, posted_by(ann, round_id, steps: method_a, allowance: allowance), method_b)
+    hand_in(
+      bo,
+      posted_by(ann, round_id, steps: corners_in_3, allowance: allowance),
+      two_punch_corners_in_3,
+    )
     expect turnout_at(ann.open_tab("/rounds/{round_id}"), "Corners").is_empty()
     expect turnout_at(after_closing(ann, round_id), "Corners").is_empty() == (kind is :classic)
   })

@@ -1,15 +1,34 @@
 // Sample methods, for a sheet of 4 by 4.
 import ../../share/method { Step }
 
-// Each of these makes a hole in every corner of a sheet of 4 by 4.
-pub const corners_in_3: List<Step> = [:fold(:right, 2), :fold(:bottom, 2), :punch(0, 0)]
+// ## Ways to make a hole in each corner
+// The number that ends a name counts the steps.
+
+// These take two folds and one punch.
+pub const corners_in_3: List<Step> = [:fold(:left, 2), :fold(:top, 2), :punch(1, 1)]
+pub const mirrored_corners_in_3: List<Step> = [:fold(:right, 2), :fold(:bottom, 2), :punch(0, 0)]
+
+// What a player presses to take the first of those.
+pub const presses_for_corners_in_3: List<Str> = [
+  "Fold 2 columns from the left",
+  "Fold 2 rows from the top",
+  "Punch column 2, row 2",
+]
+
+pub const two_punch_corners_in_3: List<Step> = [:fold(:left, 2), :punch(1, 0), :punch(1, 3)]
+
+pub const two_punch_corners_in_4: List<Step> = [
+  :fold(:left, 2), :punch(1, 0), :fold(:top, 2), :punch(1, 1),
+]
+
+// This takes three punches.
 pub const corners_in_4: List<Step> = [:punch(0, 0), :punch(3, 0), :fold(:left, 2), :punch(1, 3)]
 
-// Methods A to D each make the four corner holes of a sheet of 4 by 4, and M misses them.
-pub const method_a: List<Step> = [:fold(:left, 2), :fold(:top, 2), :punch(1, 1)]
-pub const method_b: List<Step> = [:fold(:left, 2), :punch(1, 0), :punch(1, 3)]
-pub const method_c: List<Step> = [:punch(0, 0), :punch(3, 0), :punch(0, 3), :punch(3, 3)]
-pub const method_d: List<Step> = [:fold(:left, 2), :punch(1, 0), :fold(:top, 2), :punch(1, 1)]
-pub const method_m: List<Step> = [:punch(0, 0)]
+// This takes four punches and no fold, so no allowance lets it in.
+pub const flat_corners: List<Step> = [:punch(0, 0), :punch(3, 0), :punch(0, 3), :punch(3, 3)]
+
+// ## Ways to miss them
 
 pub fn one_punch(x: Int, y: Int = 0) -> List<Step> { [:punch(x, y)] }
+
+pub const miss: List<Step> = one_punch(0)
