@@ -8,11 +8,10 @@ import ./people
 import ./players
 import ./puzzles { Design }
 import ./results
-import ./rounds { Settings }
 import ./series
 import ./scenes/accounts { invited, joined, signed_in }
 import ./scenes/moves {
-  Party, close, code_of, new_party, played_again, player_id, posted_by, started_by,
+  Party, close, hand_in, join_round, new_party, played_again, player_id, posted_by, started_by,
 }
 import ./scenes/samples {
   corners_in_3, corners_in_4, miss, two_punch_corners_in_3, two_punch_corners_in_4,
@@ -75,7 +74,7 @@ test "nobody else can tell how a puzzle was made, or in how many steps" with sce
       )
 
       // In one world these are the setter's very steps, and that mustn't show.
-      cy.send(Server.attempts.make(cy.send(Server.puzzles.list(round_id))[0].id, corners_in_3))
+      hand_in(cy, cy.send(Server.puzzles.list(round_id))[0].id, corners_in_3)
       _ = posted_by(ann, round_id, steps: corners_in_3)
     },
     except: [closing_route],
@@ -92,8 +91,7 @@ test "nobody else can tell that an attempt was made, even the host who set the p
       Party { ann, bo, cy, round_id: earlier_id } = new_party()
       _ = posted_by(ann, earlier_id)
       close(ann, earlier_id)
-      round_id =
-        ann.send(Server.rounds.start_next(earlier_id, Settings { title: "Next", attempt_limit: 3 }))
+      round_id = played_again(ann, earlier_id)
       attempting = Server.attempts.make(posted_by(ann, round_id), corners_in_3)
       _ = worlds.secretly(
         owner: bo,
@@ -143,9 +141,7 @@ test "an allowance doesn't tell which of the methods that fit it was the setter'
         Server.puzzles.post(round_id, Design { ..first, steps: second }, "Corners")
       ),
     )
-    bo.send(
-      Server.attempts.make(bo.send(Server.puzzles.list(round_id))[0].id, two_punch_corners_in_3)
-    )
+    hand_in(bo, bo.send(Server.puzzles.list(round_id))[0].id, two_punch_corners_in_3)
     _ = posted_by(bo, round_id, steps: corners_in_3, allowance: 1)
   })
 }
@@ -159,17 +155,12 @@ test "a Challenge setter can't tell that anyone has tried, even by removing them
       Party { ann, bo, cy, round_id } = new_party(kind: :challenge)
       id = posted_by(ann, round_id, steps: corners_in_3, allowance: 2)
       _ = worlds.secretly(owner: bo, outsiders: [ann], () => {
-        cy.send(Server.attempts.make(id, miss))
+        hand_in(cy, id, miss)
         bo.post_call(Server.attempts.make(id, two_punch_corners_in_3))
       })
 
       ann.send(Server.players.remove(round_id, player_id(cy, round_id)))
-      ann.send(
-        Server.attempts.make(
-          posted_by(bo, round_id, steps: corners_in_3, allowance: 1),
-          corners_in_3,
-        )
-      )
+      hand_in(ann, posted_by(bo, round_id, steps: corners_in_3, allowance: 1), corners_in_3)
     },
     except: [closing_route],
   )
@@ -186,10 +177,10 @@ test "a running score tells a newcomer, or someone who was removed, nothing of a
     _ = worlds.secretly(owner: bo, outsiders: [cy, ed], () => bo.post_call(attempting))
     close(ann, first)
     second = played_again(ann, first, "Second")
-    for guest in [copy cy, copy ed] { _ = guest.send(Server.players.join(code_of(ann, second))) }
+    for guest in [copy cy, copy ed] { join_round(guest, ann, second) }
     close(ann, second)
     third = played_again(ann, second, "Third")
-    cy.send(Server.attempts.make(posted_by(ed, third), corners_in_3))
+    hand_in(cy, posted_by(ed, third), corners_in_3)
     _ = posted_by(cy, third)
   })
 }
@@ -249,27 +240,23 @@ fn set_up_users(name: Str) -> Customer {
 fn play_two_rounds(host: TestClient, friend: TestClient, other: TestClient, name: Str) {
   first = started_by(host, "{name}'s first", kind: :challenge)
   for guest in [copy friend, copy other] {
-    _ = guest.send(Server.players.join(code_of(host, first)))
+    join_round(guest, host, first)
     guest.send(Server.players.set_done(first, true))
   }
 
   revealed = posted_by(host, first, title: "{name}'s old", allowance: 3)
-  friend.send(Server.attempts.make(revealed, corners_in_3))
+  hand_in(friend, revealed, corners_in_3)
   close(host, first)
 
   // These show nothing for the open round's puzzle, so the test needs an example that does.
   _ = host.send(Server.results.methods(revealed))
   _ = host.send(Server.results.final_turnout(revealed))
 
-  next = host.send(Server.rounds.start_next(first, Settings {
-    title: "{name}'s next",
-    attempt_limit: 10,
-  }))
-
+  next = played_again(host, first, "{name}'s next", attempt_limit: 10)
   _ = host.send(Server.series.running_score(next))  // The first round has none.
   friend.send(Server.players.leave(next))
-  _ = friend.send(Server.players.join(code_of(host, next)))
+  join_round(friend, host, next)
   host.send(Server.players.remove(next, player_id(friend, next)))
-  _ = friend.send(Server.players.join(code_of(host, next)))
-  friend.send(Server.attempts.make(posted_by(host, next, title: "{name}'s new"), miss))
+  join_round(friend, host, next)
+  hand_in(friend, posted_by(host, next, title: "{name}'s new"), miss)
 }

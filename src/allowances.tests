@@ -2,13 +2,10 @@
 import test_tabs { css }
 import server/scenarios { kill, start }
 import ../share/method { Step }
-import ./attempts
 import ./main { play }
-import ./players
 import ./puzzles
-import ./rounds { Settings }
 import ./scenes/accounts { joined }
-import ./scenes/moves { Party, close, code_of, new_party, posted_by }
+import ./scenes/moves { Party, close, hand_in, join_round, new_party, posted_by, started_by }
 import ./scenes/samples { corners_in_3, flat_corners, one_punch, two_punch_corners_in_3 }
 import ./scenes/tabs { folded_picture, take_steps }
 
@@ -85,13 +82,8 @@ test "a solver is held to the allowance, and a refusal doesn't cost their only a
     with test_tabs {
   play(() => {
     (ann, bo) = (joined("ann"), joined("bo"))
-    round_id = ann.send(Server.rounds.start(Settings {
-      title: "One go",
-      attempt_limit: 1,
-      kind: :challenge,
-    }))
-
-    _ = bo.send(Server.players.join(code_of(ann, round_id)))
+    round_id = started_by(ann, kind: :challenge, attempt_limit: 1)
+    join_round(bo, ann, round_id)
     id = posted_by(ann, round_id, steps: corners_in_3, allowance: 2)
     tab = bo.open_tab("/puzzles/{id}")
     expect tab.is_visible("Up to 2 punches") and tab.is_visible("0 of 6 folds · 0 of 2 punches")
@@ -106,7 +98,7 @@ test "a solver is held to the allowance, and a refusal doesn't cost their only a
     tab.click("Fold 1 row from the top")
     expect tab.is_visible("2 of 6 folds · 2 of 2 punches")
 
-    expect bo.send(Server.attempts.make(id, flat_corners)) fails e
+    expect hand_in(bo, id, flat_corners) fails e
       and e.message == "This puzzle allows only 2 punches."
     take_steps(tab, ["Undo", "Unfold it"])
     expect tab.texts(css("dialog h2")) == ["Exact match"]
@@ -120,8 +112,7 @@ test "an allowance of one punch is the reason given, even for more than any meth
     Party { ann, bo, round_id, .. } = new_party(kind: :challenge)
     id = posted_by(ann, round_id, steps: corners_in_3, allowance: 1)
     for steps in [two_punch_corners_in_3, flat_corners + flat_corners] {
-      expect bo.send(Server.attempts.make(id, steps)) fails e
-        and e.message == "This puzzle allows only 1 punch."
+      expect hand_in(bo, id, steps) fails e and e.message == "This puzzle allows only 1 punch."
     }
 
     expect bo.send(Server.puzzles.desk(id)).own_methods.is_empty()
@@ -147,7 +138,7 @@ test "a puzzle's tile and screen show its allowance, to its setter too, and afte
 test "a Classic puzzle shows no allowance, and can be copied onto the flat sheet" with test_tabs {
   play(() => {
     Party { ann, bo, round_id, .. } = new_party()
-    bo.send(Server.attempts.make(posted_by(ann, round_id, steps: corners_in_3), flat_corners))
+    hand_in(bo, posted_by(ann, round_id, steps: corners_in_3), flat_corners)
     tab = bo.open_tab("/rounds/{round_id}")
     expect tab.count(css(".allowance")) == 0 and tab.is_visible("Solved in 4 steps")
     tab.click("Corners")

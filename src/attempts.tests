@@ -5,7 +5,7 @@ import ./main { play }
 import ./players
 import ./puzzles
 import ./scenes/accounts { joined }
-import ./scenes/moves { Party, code_of, new_party, posted_by }
+import ./scenes/moves { Party, hand_in, join_round, new_party, posted_by }
 import ./scenes/samples { corners_in_3, corners_in_4, miss, one_punch }
 import ./scenes/tabs { folded_picture, open_picture, take_steps }
 
@@ -40,7 +40,7 @@ test "starting from an earlier attempt can be undone" with test_tabs {
   play(() => {
     Party { ann, bo, round_id, .. } = new_party()
     id = posted_by(ann, round_id)
-    bo.send(Server.attempts.make(id, miss))
+    hand_in(bo, id, miss)
     tab = bo.open_tab("/puzzles/{id}")
     take_steps(tab, ["Fold 1 row from the top", "Punch column 4, row 1"])
     take_steps(tab, ["Attempt 1", "Start from these steps", "Undo"])
@@ -68,8 +68,8 @@ test "a method that isn't the setter's counts, and a player's shortest is the on
   play(() => {
     Party { ann, bo, round_id, .. } = new_party()
     id = posted_by(ann, round_id)
-    bo.send(Server.attempts.make(id, corners_in_4))
-    bo.send(Server.attempts.make(id, miss))
+    hand_in(bo, id, corners_in_4)
+    hand_in(bo, id, miss)
     tab = bo.open_tab("/puzzles/{id}")
     take_steps(tab, [
       "Fold 2 rows from the top",
@@ -89,12 +89,12 @@ test "attempts run out, and neither a restart nor joining again brings them back
   play(() => {
     Party { ann, bo, round_id, .. } = new_party()
     id = posted_by(ann, round_id)
-    for x in 0..3 { bo.send(Server.attempts.make(id, one_punch(x))) }
+    for x in 0..3 { hand_in(bo, id, one_punch(x)) }
     bo.send(Server.players.leave(round_id))
     kill()
     start([])
-    _ = bo.send(Server.players.join(code_of(ann, round_id)))
-    expect bo.send(Server.attempts.make(id, corners_in_3)) fails e
+    join_round(bo, ann, round_id)
+    expect hand_in(bo, id, corners_in_3) fails e
       and e.message == "You've used all your attempts at this puzzle."
 
     tab = bo.open_tab("/puzzles/{id}")
@@ -136,7 +136,7 @@ test "an attempt is saved once, even if the server crashes or its disk fails" {
     id = posted_by(ann, round_id)
     same_call = bo.with_header("idempotency-key", "first-attempt")
     _ = simulate(() => same_call.post_call(Server.attempts.make(id, corners_in_3)))
-    same_call.send(Server.attempts.make(id, corners_in_3))
+    hand_in(same_call, id, corners_in_3)
     expect attempts_made(bo, id) == 1
   })
 }
@@ -145,9 +145,9 @@ test "illegal or repeated steps cost no attempt" {
   play(() => {
     Party { ann, bo, round_id, .. } = new_party()
     id = posted_by(ann, round_id)
-    bo.send(Server.attempts.make(id, miss))
-    expect bo.send(Server.attempts.make(id, miss)) fails e and e.message.contains("already tried")
-    expect bo.send(Server.attempts.make(id, one_punch(4))) fails e
+    hand_in(bo, id, miss)
+    expect hand_in(bo, id, miss) fails e and e.message.contains("already tried")
+    expect hand_in(bo, id, one_punch(4)) fails e
       and e.message == "A punch has to land on the folded sheet."
     expect attempts_made(bo, id) == 1
   })
@@ -157,9 +157,9 @@ test "neither its setter nor a stranger can attempt a puzzle" {
   play(() => {
     Party { ann, round_id, .. } = new_party()
     (id, stranger) = (posted_by(ann, round_id), joined("mal"))
-    expect ann.send(Server.attempts.make(id, corners_in_3)) fails e
+    expect hand_in(ann, id, corners_in_3) fails e
       and e.message == "You can't attempt your own puzzle."
-    expect stranger.send(Server.attempts.make(id, corners_in_3)) fails e and e.kind is :not_found
+    expect hand_in(stranger, id, corners_in_3) fails e and e.kind is :not_found
     expect stranger.send(Server.puzzles.desk(id)) fails e and e.kind is :not_found
   })
 }

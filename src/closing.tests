@@ -1,7 +1,7 @@
 import calls { Seen }
 import tasks
 import test_tabs { css }
-import server/scenarios { TestClient, wait }
+import server/scenarios { wait }
 import ../share/round_kind { RoundKind }
 import ./attempts
 import ./home
@@ -12,7 +12,8 @@ import ./results
 import ./rounds { Settings }
 import ./scenes/accounts { joined }
 import ./scenes/moves {
-  Party, close, close_as_shown, code_of, new_party, player_id, posted_by, started_by,
+  Party, close, close_as_shown, code_of, final_points, hand_in, join_round, new_party, played_again,
+  player_id, posted_by, started_by,
 }
 import ./scenes/samples { corners_in_3 }
 import ./scenes/tabs { kind_button }
@@ -38,19 +39,19 @@ test "a host who watched everything happen closes the round at the first try" wi
   play(() => {
     (ann, bo, cy) = (joined("Ann"), joined("Bo"), joined("Cy"))
     round_id = started_by(ann)
-    (tab, joining) =
-      (ann.open_tab("/rounds/{round_id}"), Server.players.join(code_of(ann, round_id)))
-    _ = posted_by(bo, bo.send(joining), steps: corners_in_3)
+    tab = ann.open_tab("/rounds/{round_id}")
+    join_round(bo, ann, round_id)
+    _ = posted_by(bo, round_id, steps: corners_in_3)
     bo.send(Server.players.set_done(round_id, true))
-    cy.send(Server.players.leave(cy.send(joining)))
+    join_round(cy, ann, round_id)
+    cy.send(Server.players.leave(round_id))
     wait(each(3s, 1m))
     expect tab.texts(css(".players .badge")) == ["Host", "Done", "Left"]
     tab.click("Close the round")
     expect tab.has_text(css("dialog"), "Nobody else is still playing.")
     tab.click("Close and reveal")
     expect tab.is_visible("Closed")
-    standings = ann.send(Server.results.final_standings(round_id))
-    expect standings.map(it => "{it.name} {it.points}") == ["Bo 3", "Ann 0"]
+    expect final_points(ann, round_id) == ["Bo 3", "Ann 0"]
   })
 }
 
@@ -66,10 +67,10 @@ test "a round isn't closed over a puzzle or a player that the host hasn't seen" 
   play(() => {
     Party { ann, bo, round_id, .. } = new_party()
     shown = ann.send(Server.rounds.show(round_id))
-    _ = if each(true, false) {
-      posted_by(bo, round_id)
+    if each(true, false) {
+      _ = posted_by(bo, round_id)
     } else {
-      joined("di").send(Server.players.join(code_of(ann, round_id)))
+      join_round(joined("di"), ann, round_id)
     }
 
     expect close_as_shown(ann, shown) fails e and e.code == "changed_elsewhere"
@@ -82,7 +83,7 @@ test "nor over a newcomer who has taken another's seat, even if they say that th
     Party { ann, bo, round_id, .. } = new_party()
     (di, shown) = (joined("di"), ann.send(Server.rounds.show(round_id)))
     bo.send(Server.players.leave(round_id))
-    _ = di.send(Server.players.join(code_of(ann, round_id)))
+    join_round(di, ann, round_id)
     di.send(Server.players.set_done(round_id, each(false, true)))
     expect close_as_shown(ann, shown) fails e and e.code == "changed_elsewhere"
   })
@@ -118,7 +119,7 @@ test "a closed round refuses every change, and says why" {
     (id, code) = (posted_by(ann, round_id), code_of(ann, round_id))
     close(ann, round_id)
     why = "This round has been closed."
-    expect bo.send(Server.attempts.make(id, corners_in_3)) fails e and e.message == why
+    expect hand_in(bo, id, corners_in_3) fails e and e.message == why
     expect posted_by(bo, round_id) fails e and e.message == why
     expect joined("di").send(Server.players.join(code)) fails e and e.message == why
     expect bo.send(Server.players.leave(round_id)) fails e and e.message == why
@@ -216,16 +217,15 @@ test "only the host starts a next round, after closing, and just once" {
   })
 }
 
-fn close_and_play_again(host: TestClient, round_id: Str) -> Text {
-  close(host, round_id)
-  host.send(Server.rounds.start_next(round_id, Settings { title: "Rematch", attempt_limit: 2 }))
-}
-
 test "a host can't pile up rounds on someone who joined just one" {
   play(() => {
     Party { ann, bo, round_id, .. } = new_party()
     var latest = round_id
-    for _ in 0..5 { latest = close_and_play_again(ann, latest) }
+    for _ in 0..5 {
+      close(ann, latest)
+      latest = played_again(ann, latest)
+    }
+
     expect bo.send(Server.home.my_rounds()).size == 2
     expect ann.send(Server.home.my_rounds()).size == 6
   })
@@ -234,10 +234,12 @@ test "a host can't pile up rounds on someone who joined just one" {
 test "opening a round's link again doesn't keep one's seat in the next, nor does a done that's undone" {
   play(() => {
     Party { ann, bo, cy, round_id: first } = new_party()
-    second = close_and_play_again(ann, first)
-    _ = cy.send(Server.players.join(code_of(ann, second)))
+    close(ann, first)
+    second = played_again(ann, first)
+    join_round(cy, ann, second)
     for is_done in [true, false] { bo.send(Server.players.set_done(second, is_done)) }
-    third = close_and_play_again(ann, second)
+    close(ann, second)
+    third = played_again(ann, second)
     expect ann.send(Server.rounds.show(third)).players.map(it => it.name) == ["ann"]
   })
 }
@@ -247,18 +249,20 @@ type Deed = attempt | post | say_done | join_again
 test "doing anything in a round keeps one's seat in the next, and sitting it out doesn't" {
   play(() => {
     Party { ann, bo, round_id: first, .. } = new_party()
-    second = close_and_play_again(ann, first)
+    close(ann, first)
+    second = played_again(ann, first)
     match each(Deed.attempt, Deed.post, Deed.say_done, Deed.join_again) {
-      :attempt => bo.send(Server.attempts.make(posted_by(ann, second), corners_in_3))
+      :attempt => hand_in(bo, posted_by(ann, second), corners_in_3)
       :post => _ = posted_by(bo, second)
       :say_done => bo.send(Server.players.set_done(second, true))
       :join_again => {
         bo.send(Server.players.leave(second))
-        _ = bo.send(Server.players.join(code_of(ann, second)))
+        join_round(bo, ann, second)
       }
     }
 
-    third = close_and_play_again(ann, second)
+    close(ann, second)
+    third = played_again(ann, second)
     expect ann.send(Server.rounds.show(third)).players.map(it => it.name) == ["ann", "bo"]
   })
 }

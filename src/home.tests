@@ -1,8 +1,7 @@
 import test_tabs { css }
 import server/scenarios
-import ./attempts
 import ./main { play }
-import ./scenes/moves { Party, close, new_party, posted_by }
+import ./scenes/moves { Party, close, hand_in, new_party, posted_by }
 import ./scenes/samples { corners_in_3, miss, one_punch }
 import ./scenes/tabs { open_picture }
 
@@ -12,10 +11,10 @@ test "a round's card counts the puzzles that can still be solved, and shows the 
   play(() => {
     Party { ann, bo, cy, round_id } = new_party()
     _ = posted_by(bo, round_id)
-    bo.send(Server.attempts.make(posted_by(ann, round_id), corners_in_3))
-    bo.send(Server.attempts.make(posted_by(ann, round_id), miss))
+    hand_in(bo, posted_by(ann, round_id), corners_in_3)
+    hand_in(bo, posted_by(ann, round_id), miss)
     used_up = posted_by(ann, round_id)
-    for x in 0..3 { bo.send(Server.attempts.make(used_up, one_punch(x))) }
+    for x in 0..3 { hand_in(bo, used_up, one_punch(x)) }
     _ = posted_by(cy, round_id, steps: one_punch(1))
 
     tab = bo.open_tab("/")

@@ -1,11 +1,9 @@
 import json
 import test_tabs { BrowserTab, css, open_tab }
 import server/scenarios { Reply, anonymous }
-import ./attempts
 import ./main { play }
-import ./players
 import ./scenes/accounts { joined, joined_as, signed_in }
-import ./scenes/moves { close, code_of, posted_by, started_by }
+import ./scenes/moves { close, code_of, hand_in, join_round, posted_by, started_by }
 import ./scenes/samples { corners_in_3 }
 
 with scenarios
@@ -103,8 +101,8 @@ test "the longest names wrap on a phone, in a revealed puzzle and a closed round
     round_id = started_by(host, title, kind: :challenge)
     id = posted_by(host, round_id, steps: corners_in_3, title: title, allowance: 1)
     code = code_of(host, round_id)
-    _ = bo.send(Server.players.join(code))
-    bo.send(Server.attempts.make(id, corners_in_3))
+    join_round(bo, host, round_id)
+    hand_in(bo, id, corners_in_3)
     close(host, round_id)
     expect_fit_on_phone(
       bo.open_tab("/puzzles/{id}"),

@@ -5,7 +5,7 @@ import ./main { play }
 import ./players
 import ./rounds
 import ./scenes/accounts { joined }
-import ./scenes/moves { code_of, posted_by, started_by }
+import ./scenes/moves { code_of, join_round, posted_by, started_by }
 import ./scenes/samples { corners_in_3 }
 
 with scenarios, test_tabs
@@ -105,7 +105,7 @@ test "a round isn't closed over a puzzle that its host's screen has yet to get" 
   play(() => {
     (ann, bo) = (joined("Ann"), joined("Bo"))
     round_id = started_by(ann)
-    _ = bo.send(Server.players.join(code_of(ann, round_id)))
+    join_round(bo, ann, round_id)
     tab = ann.open_tab("/rounds/{round_id}")
     tab.hide()
     wait(1m)

@@ -1,10 +1,9 @@
 import test_tabs { css }
 import server/scenarios { becomes_true, wait }
-import ./attempts
 import ./main { play }
 import ./players
 import ./scenes/accounts { joined }
-import ./scenes/moves { Party, close, new_party, posted_by }
+import ./scenes/moves { Party, close, hand_in, new_party, posted_by }
 import ./scenes/samples { corners_in_4, mirrored_corners_in_3, one_punch }
 import ./scenes/tabs { folded_picture, numbering, open_picture }
 
@@ -13,9 +12,9 @@ with scenarios, test_tabs
 // Ann sets a puzzle in four steps. Bo misses and then does it in three, and Cy does it in four.
 fn played_puzzle(party: Party) -> Text {
   id = posted_by(party.ann, party.round_id)
-  party.bo.send(Server.attempts.make(id, one_punch(1)))
-  party.bo.send(Server.attempts.make(id, mirrored_corners_in_3))
-  party.cy.send(Server.attempts.make(id, corners_in_4))
+  hand_in(party.bo, id, one_punch(1))
+  hand_in(party.bo, id, mirrored_corners_in_3)
+  hand_in(party.cy, id, corners_in_4)
   id
 }
 

@@ -1,7 +1,6 @@
 import test_tabs { BrowserTab, css }
 import server/scenarios { TestClient, becomes_true, kill, main_host, start, wait }
 import ../share/round_kind { RoundKind }
-import ./attempts
 import ./main { play }
 import ./people
 import ./players
@@ -9,25 +8,23 @@ import ./puzzles
 import ./results
 import ./rounds
 import ./scenes/accounts { joined, joined_as, signed_in }
-import ./scenes/moves { Party, close, code_of, played_again, player_id, posted_by, started_by }
+import ./scenes/moves {
+  Party, close, final_points, hand_in, join_round, played_again, player_id, posted_by, started_by,
+}
 import ./scenes/samples { corners_in_3, flat_corners, miss }
-import ./scenes/tabs { kind_button }
+import ./scenes/tabs { kind_button, shown_score }
 
 with scenarios
-
-fn join(player: TestClient, host: TestClient, round_id: Str) {
-  _ = player.send(Server.players.join(code_of(host, round_id)))
-}
 
 // Leaves "Week 1" open, with Ann on course for 3, Bo for 2 and Cy for 0.
 fn week_1() -> Party {
   (ann, bo, cy) = (joined("Ann"), joined("Bo"), joined("Cy"))
   round_id = started_by(ann, "Week 1")
-  join(bo, ann, round_id)
-  join(cy, ann, round_id)
+  join_round(bo, ann, round_id)
+  join_round(cy, ann, round_id)
   id = posted_by(ann, round_id, steps: corners_in_3)
-  bo.send(Server.attempts.make(id, flat_corners))
-  cy.send(Server.attempts.make(id, miss))
+  hand_in(bo, id, flat_corners)
+  hand_in(cy, id, miss)
   Party { ann, bo, cy, round_id }
 }
 
@@ -53,7 +50,7 @@ test "a newcomer's score starts with their own first round, and a stranger gets 
     cy.send(Server.players.leave(second))
     expect sent(cy, second) fails e and e.kind is :not_found
 
-    join(di, ann, second)
+    join_round(di, ann, second)
     expect sent(di, second) == "none"
     third = won_and_played_again(ann, second, "Week 3")
     expect sent(di, second) == "none"
@@ -75,7 +72,7 @@ test "someone who left a round or was removed gets nothing from it, not even the
     }
 
     third = won_and_played_again(ann, second, "Week 3")
-    join(cy, ann, third)
+    join_round(cy, ann, third)
     expect sent(cy, third) == "1 since Week 1: Ann 3, Bo 2, Cy 0"
     close(ann, third)
     expect sent(cy, third) == "2 since Week 1: Ann 3, Bo 2, Cy 0"
@@ -88,14 +85,14 @@ test "someone who wasn't carried over can't tell that a round was played without
     Party { ann, bo, cy, round_id: first } = week_1()
     close(ann, first)
     third = won_and_played_again(ann, played_again(ann, first, "Week 2"), "Week 3")
-    join(bo, ann, third)
+    join_round(bo, ann, third)
     expect sent(bo, third) == "2 since Week 1: Ann 6, Bo 2, Cy 0"
     bo.send(Server.players.leave(third))
 
     // Both sat out Week 2, and only Bo has had a seat in Week 3.
     fourth = won_and_played_again(ann, third, "Week 4")
-    join(bo, ann, fourth)
-    join(cy, ann, fourth)
+    join_round(bo, ann, fourth)
+    join_round(cy, ann, fourth)
     expect sent(bo, fourth) == "2 since Week 1: Ann 6, Bo 2, Cy 0"
     expect sent(cy, fourth) == "none"
     fifth = won_and_played_again(ann, fourth, "Week 5")
@@ -142,7 +139,7 @@ fn expected_score(series: [Played], name: Str, is_last_open: Bool) -> Text {
 }
 
 fn take_part(guest: TestClient, part: Part, host: TestClient, round_id: Str, allowance: Int?) {
-  join(guest, host, round_id)
+  join_round(guest, host, round_id)
   guest.send(Server.players.set_done(round_id, true))
   hosts_puzzle = copy guest.send(Server.puzzles.list(round_id))[0].id
   if part is :sets_and_misses {
@@ -150,9 +147,7 @@ fn take_part(guest: TestClient, part: Part, host: TestClient, round_id: Str, all
   }
 
   if part is not :leaves {
-    guest.send(
-      Server.attempts.make(hosts_puzzle, if part is :sets_and_misses { miss } else { corners_in_3 })
-    )
+    hand_in(guest, hosts_puzzle, if part is :sets_and_misses { miss } else { corners_in_3 })
   }
 
   if part is :leaves | :matches_and_leaves { guest.send(Server.players.leave(round_id)) }
@@ -214,19 +209,9 @@ test "any series adds up as a plain model says, for each of its players" (weeks:
 
 // ## The round's screen
 
-// The line under the heading, and then each row.
-fn shown(tab: BrowserTab) -> List<Text> {
-  tab.texts(css(".running-score p"))
-    + tab.texts(css(".running-score td")).chunks(3).map(row => row.join(" "))
-}
-
 fn shown_at(tab: BrowserTab, round_id: Str) -> List<Text> {
   tab.visit("/rounds/{round_id}")
-  shown(tab)
-}
-
-fn points(player: TestClient, round_id: Str) -> List<Text> {
-  player.send(Server.results.final_standings(round_id)).map(it => "{it.name} {it.points}")
+  shown_score(tab)
 }
 
 test "the score runs on through four weeks, and a later round changes no earlier table"
@@ -238,46 +223,47 @@ test "the score runs on through four weeks, and a later round changes no earlier
     expect not tab.is_visible("Running score")
     close(ann, first)
     expect becomes_true(5s, () => tab.is_visible("Ann wins the round"))
-    expect points(ann, first) == ["Ann 3", "Bo 2", "Cy 0"] and not tab.is_visible("Running score")
+    expect final_points(ann, first) == ["Ann 3", "Bo 2", "Cy 0"]
+      and not tab.is_visible("Running score")
     wait(1s)
     tab.click("Play again")
     tab.type("Round's name", "Week 2")
     tab.click(kind_button(:challenge))
     tab.click("Start the round")
-    expect shown(tab) == ["After 1 round, since Week 1", "1 Ann 3", "2 Bo 2", "3 Cy 0"]
+    expect shown_score(tab) == ["After 1 round, since Week 1", "1 Ann 3", "2 Bo 2", "3 Cy 0"]
 
     // An open round's points go in when it closes, on everyone's screen.
     second = ann.send(Server.rounds.show(first)).next_id else panic("she has played again")
     bos = posted_by(bo, second, steps: corners_in_3, allowance: 1)
-    cy.send(Server.attempts.make(bos, corners_in_3))
-    ann.send(Server.attempts.make(bos, miss))
+    hand_in(cy, bos, corners_in_3)
+    hand_in(ann, bos, miss)
     cys_tab = cy.open_tab("/rounds/{second}")
     wait(1s)
-    expect shown(cys_tab) == ["After 1 round, since Week 1", "1 Ann 3", "2 Bo 2", "3 Cy 0"]
+    expect shown_score(cys_tab) == ["After 1 round, since Week 1", "1 Ann 3", "2 Bo 2", "3 Cy 0"]
     tab.click("Close the round")
     tab.click("Close and reveal")
     after_2: List<Text> = ["After 2 rounds, since Week 1", "1 Bo 5", "2 Ann 3", "2 Cy 3"]
-    expect points(ann, second) == ["Bo 3", "Cy 3", "Ann 0"] and shown(tab) == after_2
+    expect final_points(ann, second) == ["Bo 3", "Cy 3", "Ann 0"] and shown_score(tab) == after_2
     expect tab.texts(css(".ranking h2")) == ["Bo and Cy share the win", "Running score"]
-    expect becomes_true(5s, () => shown(cys_tab) == after_2)
+    expect becomes_true(5s, () => shown_score(cys_tab) == after_2)
     cys_tab.close()
 
     // Cy drops out, and keeps his line.
     third = played_again(ann, second, "Week 3", kind: :challenge)
     cy.send(Server.players.leave(third))
-    bo.send(Server.attempts.make(posted_by(ann, third, steps: corners_in_3, allowance: 1), miss))
+    hand_in(bo, posted_by(ann, third, steps: corners_in_3, allowance: 1), miss)
     close(ann, third)
     rows: List<Text> = ["1 Bo 5", "2 Ann 4", "3 Cy 3"]
-    expect points(ann, third) == ["Ann 1", "Bo 0"]
+    expect final_points(ann, third) == ["Ann 1", "Bo 0"]
     expect shown_at(tab, third) == ["After 3 rounds, since Week 1"] + rows
     expect shown_at(tab, second) == after_2 and shown_at(tab, first).is_empty()
 
     // A round of its own is no part of the series.
     extra = started_by(ann, "Extra")
-    join(bo, ann, extra)
+    join_round(bo, ann, extra)
     _ = posted_by(ann, extra, steps: corners_in_3)
     close(ann, extra)
-    expect points(ann, extra) == ["Ann 3", "Bo 0"] and shown_at(tab, extra).is_empty()
+    expect final_points(ann, extra) == ["Ann 3", "Bo 0"] and shown_at(tab, extra).is_empty()
     expect shown_at(tab, third) == ["After 3 rounds, since Week 1"] + rows
 
     // A round with no puzzles still counts.
@@ -287,7 +273,7 @@ test "the score runs on through four weeks, and a later round changes no earlier
     kill()
     start([])
     tab.reload()
-    expect shown(tab) == ["After 4 rounds, since Week 1"] + rows
+    expect shown_score(tab) == ["After 4 rounds, since Week 1"] + rows
   })
 }
 
@@ -298,13 +284,13 @@ test "two accounts with one name have a line each" with test_tabs {
     id = posted_by(ann, first, steps: corners_in_3)
     for (address, steps) in [("bo1", corners_in_3), ("bo2", flat_corners)] {
       bo = joined_as("Bo", address)
-      join(bo, ann, first)
-      bo.send(Server.attempts.make(id, steps))
+      join_round(bo, ann, first)
+      hand_in(bo, id, steps)
     }
 
     close(ann, first)
     tab = ann.open_tab("/rounds/{played_again(ann, first, "Rematch")}")
-    expect shown(tab) == ["After 1 round, since Friday folds", "1 Ann 3", "1 Bo 3", "3 Bo 2"]
+    expect shown_score(tab) == ["After 1 round, since Friday folds", "1 Ann 3", "1 Bo 3", "3 Bo 2"]
   })
 }
 
@@ -318,14 +304,14 @@ test "the table follows a link to the next round, and a closing that came while 
     third = won_and_played_again(ann, second, "Week 3")
     tab = bo.open_tab("/rounds/{second}")
     tab.click("Go to the next round")
-    expect shown(tab) == ["After 2 rounds, since Week 1", "1 Ann 6", "2 Bo 2", "3 Cy 0"]
+    expect shown_score(tab) == ["After 2 rounds, since Week 1", "1 Ann 6", "2 Bo 2", "3 Cy 0"]
     tab.set_network(:offline)
     close(ann, third)
     wait(1m)
     tab.set_network(:ok)
-    expect becomes_true(1m, () => shown(tab).first() == "After 3 rounds, since Week 1")
+    expect becomes_true(1m, () => shown_score(tab).first() == "After 3 rounds, since Week 1")
     tab.back()
-    expect shown(tab)[0] == "After 2 rounds, since Week 1"
+    expect shown_score(tab)[0] == "After 2 rounds, since Week 1"
   })
 }
 
@@ -335,7 +321,7 @@ test "the table follows a link to the next round, and a closing that came while 
 fn week_2() -> (TestClient, TestClient, Text) {
   (ann, bo) = (joined("Ann"), joined("Bo"))
   first = started_by(ann, "Week 1")
-  join(bo, ann, first)
+  join_round(bo, ann, first)
   second = won_and_played_again(ann, first, "Week 2")
   _ = posted_by(ann, second, steps: corners_in_3)
   (ann, bo, second)
@@ -357,7 +343,7 @@ test "the table comes back by itself for someone who pressed Back while offline"
     wait(each(5s, 10m))
     tab.set_network(:ok)
     table: List<Text> = ["After 1 round, since Week 1", "1 Ann 3", "2 Bo 0"]
-    expect becomes_true(1m, () => shown(tab) == table and not has_complaint(tab))
+    expect becomes_true(1m, () => shown_score(tab) == table and not has_complaint(tab))
   })
 }
 
@@ -370,7 +356,7 @@ test "and for someone whose requests for it were lost as the round closed" with 
     wait(5s)
     tab.set_network(:ok)
     table: List<Text> = ["After 2 rounds, since Week 1", "1 Ann 6", "2 Bo 0"]
-    expect becomes_true(1m, () => shown(tab) == table and not has_complaint(tab))
+    expect becomes_true(1m, () => shown_score(tab) == table and not has_complaint(tab))
   })
 }
 

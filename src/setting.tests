@@ -2,30 +2,21 @@
 import test_tabs { BrowserTab, css }
 import server/scenarios
 import ./main { play }
-import ./scenes/accounts { joined }
-import ./scenes/moves { started_by }
 import ./scenes/samples { presses_for_corners_in_3 }
-import ./scenes/tabs { take_steps }
+import ./scenes/tabs { new_sheet, take_steps }
 
 with scenarios, test_tabs
 
 const needs_fold = "Fold so that a punch makes more than one hole."
 const send = "Send to the round"
 
-fn new_sheet() -> BrowserTab {
-  ann = joined("ann")
-  tab = ann.open_tab("/rounds/{started_by(ann, kind: :challenge)}/set")
-  tab.click("4 × 4")
-  tab.type("Puzzle's name", "Corners")
-  tab
-}
-
 fn offered(tab: BrowserTab) -> Text { tab.texts(css(".allowances button")).join(" ") }
 fn chosen(tab: BrowserTab) -> List<Text> { tab.texts(css(".allowances [aria-pressed=true]")) }
 
 test "a setter is offered the allowances that fit, and a choice that stops fitting is cleared" {
   play(() => {
-    tab = new_sheet()
+    tab = new_sheet(kind: :challenge)
+    tab.type("Puzzle's name", "Corners")
     take_steps(tab, presses_for_corners_in_3)
     expect offered(tab) == "1 2 3" and chosen(tab).is_empty() and tab.is_disabled(send)
     expect tab.has_text(css(".allowances"), "Fewer is harder.")
@@ -41,7 +32,8 @@ test "a setter is offered the allowances that fit, and a choice that stops fitti
 
 test "a choice that still fits is kept, and is the one that's posted" {
   play(() => {
-    tab = new_sheet()
+    tab = new_sheet(kind: :challenge)
+    tab.type("Puzzle's name", "Corners")
     take_steps(tab, presses_for_corners_in_3)
     take_steps(tab, ["Up to 3 punches", "Punch column 1, row 1"])
     expect chosen(tab) == ["3"]
@@ -52,7 +44,8 @@ test "a choice that still fits is kept, and is the one that's posted" {
 
 test "a setter is told to fold until a punch makes two holes, and then has to choose even so" {
   play(() => {
-    tab = new_sheet()
+    tab = new_sheet(kind: :challenge)
+    tab.type("Puzzle's name", "Corners")
     expect not tab.is_visible(needs_fold) and tab.is_disabled(send)
     if each(false, true) { tab.click("Fold 1 column from the left") }
     tab.click("Punch column 3, row 1")

@@ -1,11 +1,11 @@
 import test_tabs { css }
 import server/scenarios
-import ./attempts
 import ./main { play }
 import ./players
 import ./results
-import ./scenes/moves { Party, close, new_party, posted_by }
+import ./scenes/moves { Party, close, hand_in, new_party, posted_by }
 import ./scenes/samples { corners_in_3, corners_in_4, one_punch }
+import ./scenes/tabs { table_rows }
 
 with scenarios, test_tabs
 
@@ -13,18 +13,18 @@ test "the standings add up every puzzle, and keep a player who has left" {
   play(() => {
     Party { ann, bo, cy, round_id } = new_party()
     (anns, bos) = (posted_by(ann, round_id), posted_by(bo, round_id, steps: one_punch(2)))
-    cy.send(Server.attempts.make(anns, corners_in_4))
-    cy.send(Server.attempts.make(anns, corners_in_3))
-    cy.send(Server.attempts.make(bos, one_punch(2)))
-    bo.send(Server.attempts.make(anns, corners_in_4))
-    ann.send(Server.attempts.make(bos, one_punch(1)))
+    hand_in(cy, anns, corners_in_4)
+    hand_in(cy, anns, corners_in_3)
+    hand_in(cy, bos, one_punch(2))
+    hand_in(bo, anns, corners_in_4)
+    hand_in(ann, bos, one_punch(1))
     bo.send(Server.players.leave(round_id))
     expect ann.send(Server.results.final_standings(round_id)).is_empty()
 
     close(ann, round_id)
     tab = ann.open_tab("/rounds/{round_id}")
     expect tab.is_visible("cy wins the round")
-    expect tab.texts(css("tr:has(.place) td")).chunks(3).map(row => row.join(" ")) == [
+    expect table_rows(tab) == [
       "1 cy 2 matched · 2 shortest 6",
       "2 bo 2 matched · 1 shortest 5",
       "3 ann 1 matched · 0 shortest 2",
@@ -35,7 +35,7 @@ test "the standings add up every puzzle, and keep a player who has left" {
 test "equal totals share the win, and someone who did nothing is listed last" {
   play(() => {
     Party { ann, bo, cy, round_id } = new_party()
-    cy.send(Server.attempts.make(posted_by(bo, round_id), corners_in_4))
+    hand_in(cy, posted_by(bo, round_id), corners_in_4)
     close(ann, round_id)
     tab = ann.open_tab("/rounds/{round_id}")
     expect tab.is_visible("bo and cy share the win") and tab.texts(css(".place")) == ["1", "1", "3"]

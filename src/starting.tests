@@ -2,10 +2,9 @@ import tasks
 import test_tabs { css }
 import server/scenarios { checkpoint, kill, move_clock, start, stored_rows }
 import ./main { play }
-import ./players
 import ./rounds { Settings }
 import ./scenes/accounts { joined }
-import ./scenes/moves { close, code_of, started_by }
+import ./scenes/moves { close, join_round, started_by }
 
 with scenarios
 
@@ -33,7 +32,7 @@ test "a round counts against its host for 24 hours, even if it closes or the ser
     expect started_by(ann) fails e and e.message == too_many
     expect ann.send(again) fails e and e.message == too_many
     expect stored_rows("rounds") == saved
-    _ = ann.send(Server.players.join(code_of(bo, started_by(bo))))
+    join_round(ann, bo, started_by(bo))
 
     skip_to(nine + 24h)
     _ = ann.send(again)

@@ -1,31 +1,22 @@
 // Points for setting, in a Challenge round.
 import test_tabs { BrowserTab, css }
 import server/scenarios { TestClient }
-import ../share/method { Step }
 import ../share/round_kind { RoundKind }
-import ./attempts
 import ./main { play }
 import ./players
 import ./scenes/accounts { joined }
-import ./scenes/moves { Party, close, code_of, new_party, player_id, posted_by }
+import ./scenes/moves { Party, close, hand_in, join_round, new_party, player_id, posted_by }
 import ./scenes/samples {
   corners_in_3, flat_corners, miss, two_punch_corners_in_3, two_punch_corners_in_4,
 }
+import ./scenes/tabs { table_rows }
 
 with scenarios, test_tabs
-
-fn hand_in(player: TestClient, puzzle_id: Str, steps: List<Step>) {
-  player.send(Server.attempts.make(puzzle_id, steps))
-}
 
 // Closes the round, and opens its screen.
 fn after_closing(host: TestClient, round_id: Str) -> BrowserTab {
   close(host, round_id)
   host.open_tab("/rounds/{round_id}")
-}
-
-fn standings(tab: BrowserTab) -> List<Text> {
-  tab.texts(css("tr:has(.place) td")).chunks(3).map(row => row.join(" "))
 }
 
 // Goes from a round's screen to a puzzle's, and reads what that says of its solvers.
@@ -37,8 +28,9 @@ fn turnout_at(tab: BrowserTab, title: Str) -> List<Text> {
 test "a setter gets 2 if some match and another never does, even one who was removed" {
   play(() => {
     Party { ann, bo, cy, round_id } = new_party(kind: :challenge)
-    (di, joining) = (joined("di"), Server.players.join(code_of(ann, round_id)))
-    _ = (di.send(joining), joined("ed").send(joining))
+    di = joined("di")
+    join_round(di, ann, round_id)
+    join_round(joined("ed"), ann, round_id)
     id = posted_by(ann, round_id, steps: corners_in_3, allowance: 2)
     hand_in(bo, id, two_punch_corners_in_3)
     hand_in(cy, id, two_punch_corners_in_4)
@@ -46,7 +38,7 @@ test "a setter gets 2 if some match and another never does, even one who was rem
     ann.send(Server.players.remove(round_id, player_id(di, round_id)))
 
     tab = after_closing(ann, round_id)
-    expect standings(tab) == [
+    expect table_rows(tab) == [
       "1 ann 0 matched · 1 shortest · 2 for setting 3",
       "1 bo 1 matched · 1 shortest · 0 for setting 3",
       "3 cy 1 matched · 0 shortest · 0 for setting 2",
@@ -70,7 +62,7 @@ test "a setter gets 1 if everyone who tried matched in the end, and a refused at
     expect hand_in(cy, id, flat_corners) fails e and e.kind is :invalid
 
     tab = after_closing(ann, round_id)
-    expect standings(tab) == [
+    expect table_rows(tab) == [
       "1 bo 1 matched · 1 shortest · 0 for setting 3",
       "2 ann 0 matched · 0 shortest · 1 for setting 1",
       "3 cy 0 matched · 0 shortest · 0 for setting 0",
@@ -87,7 +79,7 @@ test "a setter gets only the point for the shortest if nobody matched, or nobody
     if tried == 1 { hand_in(bo, id, miss) }
 
     tab = after_closing(ann, round_id)
-    expect standings(tab) == [
+    expect table_rows(tab) == [
       "1 ann 0 matched · 1 shortest · 0 for setting 1",
       "2 bo 0 matched · 0 shortest · 0 for setting 0",
       "2 cy 0 matched · 0 shortest · 0 for setting 0",
@@ -108,7 +100,7 @@ test "points for setting add up, even for a setter who has left, and two matches
     bo.send(Server.players.leave(round_id))
 
     tab = after_closing(ann, round_id)
-    expect standings(tab) == [
+    expect table_rows(tab) == [
       "1 bo 1 matched · 1 shortest · 3 for setting 6",
       "2 ann 1 matched · 2 shortest · 1 for setting 5",
       "3 cy 1 matched · 1 shortest · 0 for setting 3",

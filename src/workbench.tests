@@ -2,22 +2,13 @@
 import test_tabs { BrowserTab, css }
 import server/scenarios
 import ./main { play }
-import ./scenes/accounts { joined }
-import ./scenes/moves { started_by }
-import ./scenes/tabs { folded_picture, numbering, open_picture, take_steps }
+import ./scenes/tabs { folded_picture, new_sheet, numbering, open_picture, take_steps }
 
 with scenarios, test_tabs
 
-fn new_sheet(size: Str) -> BrowserTab {
-  ann = joined("ann")
-  tab = ann.open_tab("/rounds/{started_by(ann)}/set")
-  tab.click(size)
-  tab
-}
-
 test "the diagram shows layers and holes, and the preview opens them out" {
   play(() => {
-    tab = new_sheet("4 × 4")
+    tab = new_sheet()
     take_steps(tab, ["Fold 1 column from the right", "Punch column 3, row 1"])
     expect folded_picture(tab) == "11o/112/112/112"
     take_steps(tab, ["Fold 1 row from the top", "Punch column 1, row 1"])
@@ -34,7 +25,7 @@ test "the diagram shows layers and holes, and the preview opens them out" {
 
 test "steps can be undone, redone and cleared" {
   play(() => {
-    tab = new_sheet("4 × 4")
+    tab = new_sheet()
     take_steps(tab, ["Fold 2 rows from the bottom", "Punch column 2, row 1", "Undo"])
     expect folded_picture(tab) == "2222/2222" and tab.is_disabled("8 × 8")
     take_steps(tab, ["Redo", "Clear"])
@@ -50,7 +41,7 @@ test "steps can be undone, redone and cleared" {
 
 test "a setter is asked before leaving their steps" {
   play(() => {
-    tab = new_sheet("4 × 4")
+    tab = new_sheet()
     take_steps(tab, ["Fold 2 rows from the bottom", "Rounds"])
     expect folded_picture(tab) == "2222/2222"
     if each(true, false) { tab.set_allowed(:dialogs, true) } else { tab.click("Clear") }
@@ -61,7 +52,7 @@ test "a setter is asked before leaving their steps" {
 
 test "no step is taken that the server would refuse" {
   play(() => {
-    tab = new_sheet("8 × 8")
+    tab = new_sheet(size: 8)
     for _ in 0..6 { tab.click("Fold 1 column from the left") }
     expect tab.count(css(".arrow")) == 0
     for _ in 0..2 { tab.press_in("Punch column 1, row 1", "enter") }
@@ -73,7 +64,7 @@ test "no step is taken that the server would refuse" {
 
 test "the arrow keys move over the sheet, and stop at its edge" {
   play(() => {
-    tab = new_sheet("4 × 4")
+    tab = new_sheet()
     tab.focus("Punch column 1, row 1")
     for key in ["up", "right", "right", "down", "enter"] { tab.press(key) }
     expect open_picture(tab, ".preview") == "..../..o./..../...."
@@ -82,7 +73,7 @@ test "the arrow keys move over the sheet, and stop at its edge" {
 
 test "squares and arrows are drawn where their labels say" {
   play(() => {
-    tab = new_sheet("4 × 4")
+    tab = new_sheet()
     (x, y) = center(tab, "Punch column 2, row 3")
     side = center(tab, "Punch column 3, row 3").0 - x
     expect side > 20.0 and is_at(tab, "Punch column 2, row 4", x, y + side)
@@ -99,7 +90,7 @@ test "squares and arrows are drawn where their labels say" {
 
 test "pointing at an arrow shades the flap that it would lift" {
   play(() => {
-    tab = new_sheet("4 × 4")
+    tab = new_sheet()
     tab.hover("Fold 1 column from the right")
     shade = tab.bounding_box(css(".arrow:hover + .aim"))
     corner = tab.bounding_box("Punch column 4, row 1")
@@ -109,7 +100,7 @@ test "pointing at an arrow shades the flap that it would lift" {
 
 test "a square is under its column's number and beside its row's, as the sheet is folded" {
   play(() => {
-    tab = new_sheet("8 × 8")
+    tab = new_sheet(size: 8)
     tab.resize(390, 800)
     tab.click("Fold 3 columns from the left")
     expect numbering(tab) == "12345 by 12345678"
@@ -128,7 +119,7 @@ test "a square is under its column's number and beside its row's, as the sheet i
 
 test "on a phone, the numbers are on the mat, and clear of the paper and the arrows" {
   play(() => {
-    tab = new_sheet("8 × 8")
+    tab = new_sheet(size: 8)
     tab.resize(each(320, 390), 800)
     expect_clear_numbers(tab)
     for fold in ["Fold 3 columns from the left", "Fold 1 row from the top"] {

@@ -1,6 +1,45 @@
-// Helpers that work a tab, and read its drawings back by where each part has been put.
+// Helpers that work a tab, and read its screen back.
 import test_tabs { BrowserTab, css }
+import ../../share/pattern { SheetSize }
 import ../../share/round_kind { RoundKind }
+import ./accounts { joined }
+import ./moves { started_by }
+
+// ## Working it
+
+pub fn take_steps(tab: BrowserTab, labels: [Str]) {
+  for label in labels { tab.click(label) }
+}
+
+pub fn kind_button(kind: RoundKind) -> Text { css("input[name=kind][value={kind.name}]") }
+
+// Opens the screen for setting a puzzle, in a new round of Ann's.
+pub fn new_sheet(size: SheetSize = 4, kind: RoundKind = :classic) -> BrowserTab {
+  ann = joined("ann")
+  tab = ann.open_tab("/rounds/{started_by(ann, kind: kind)}/set")
+  tab.click("{size} × {size}")
+  tab
+}
+
+// ## Lists and tables
+
+// Each row in the list of players, as its name and then its badges.
+pub fn listed_players(tab: BrowserTab) -> List<Text> {
+  tab.texts(css(".players :is(.name, .badge)"))
+}
+
+// Each row of the standings or of a running score, as its place, its player and its points.
+pub fn table_rows(tab: BrowserTab, within: Str = "main") -> List<Text> {
+  tab.texts(css("{within} td")).chunks(3).map(row => row.join(" "))
+}
+
+// The line under the running score's heading, and then each row.
+pub fn shown_score(tab: BrowserTab) -> List<Text> {
+  tab.texts(css(".running-score p")) + table_rows(tab, ".running-score")
+}
+
+// ## Drawings
+// These go by where each part has been put.
 
 // Gives an opened sheet of 4 by 4 as in "o..?/..../..../x...". An "o" is a hole, a "?" is one
 // that's marked as missing, and an "x" is one that's marked as extra.
@@ -36,9 +75,3 @@ fn picture(symbol_at: fn(Int, Int) -> Text) -> Text {
   rows = List.filled_by(4, y => List.filled_by(4, x => symbol_at(x, y)).join(""))
   rows.filter(row => not row.is_empty()).join("/")
 }
-
-pub fn take_steps(tab: BrowserTab, labels: [Str]) {
-  for label in labels { tab.click(label) }
-}
-
-pub fn kind_button(kind: RoundKind) -> Text { css("input[name=kind][value={kind.name}]") }
