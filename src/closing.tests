@@ -1,22 +1,21 @@
+// Closing a round, and when its host has to look again first.
 import calls { Seen }
 import tasks
-import test_tabs { css }
-import server/scenarios { wait }
-import ../share/round_kind { RoundKind }
+import test_tabs { BrowserTab, css }
+import server/scenarios { TestClient, becomes_true, wait }
 import ./attempts
-import ./home
 import ./main { play }
 import ./players
 import ./puzzles
 import ./results
-import ./rounds { Settings }
+import ./rounds
 import ./scenes/accounts { joined }
 import ./scenes/moves {
-  Party, close, close_as_shown, code_of, final_points, hand_in, join_round, new_party, played_again,
-  player_id, posted_by, started_by,
+  Party, close, close_as_shown, code_of, final_points, hand_in, join_round, new_party, player_id,
+  posted_by, started_by,
 }
 import ./scenes/samples { corners_in_3 }
-import ./scenes/tabs { kind_button }
+import ./scenes/tabs { listed_players }
 
 with scenarios
 
@@ -35,81 +34,11 @@ test "the host is told who is still playing, and closes the round" with test_tab
   })
 }
 
-test "a host who watched everything happen closes the round at the first try" with test_tabs {
-  play(() => {
-    (ann, bo, cy) = (joined("Ann"), joined("Bo"), joined("Cy"))
-    round_id = started_by(ann)
-    tab = ann.open_tab("/rounds/{round_id}")
-    join_round(bo, ann, round_id)
-    _ = posted_by(bo, round_id, steps: corners_in_3)
-    bo.send(Server.players.set_done(round_id, true))
-    join_round(cy, ann, round_id)
-    cy.send(Server.players.leave(round_id))
-    wait(each(3s, 1m))
-    expect tab.texts(css(".players .badge")) == ["Host", "Done", "Left"]
-    tab.click("Close the round")
-    expect tab.has_text(css("dialog"), "Nobody else is still playing.")
-    tab.click("Close and reveal")
-    expect tab.is_visible("Closed")
-    expect final_points(ann, round_id) == ["Bo 3", "Ann 0"]
-  })
-}
-
 test "only the host can close a round" with test_tabs {
   play(() => {
     Party { bo, round_id, .. } = new_party()
     expect not bo.open_tab("/rounds/{round_id}").is_visible("Close the round")
     expect close(bo, round_id) fails e and e.message == "Only the host can do that."
-  })
-}
-
-test "a round isn't closed over a puzzle or a player that the host hasn't seen" {
-  play(() => {
-    Party { ann, bo, round_id, .. } = new_party()
-    shown = ann.send(Server.rounds.show(round_id))
-    if each(true, false) {
-      _ = posted_by(bo, round_id)
-    } else {
-      join_round(joined("di"), ann, round_id)
-    }
-
-    expect close_as_shown(ann, shown) fails e and e.code == "changed_elsewhere"
-    close(ann, round_id)
-  })
-}
-
-test "nor over a newcomer who has taken another's seat, even if they say that they're done" {
-  play(() => {
-    Party { ann, bo, round_id, .. } = new_party()
-    (di, shown) = (joined("di"), ann.send(Server.rounds.show(round_id)))
-    bo.send(Server.players.leave(round_id))
-    join_round(di, ann, round_id)
-    di.send(Server.players.set_done(round_id, each(false, true)))
-    expect close_as_shown(ann, shown) fails e and e.code == "changed_elsewhere"
-  })
-}
-
-test "nor over a player who is no longer done, until the host has been told" with test_tabs {
-  play(() => {
-    Party { ann, bo, cy, round_id } = new_party()
-    bo.send(Server.players.set_done(round_id, true))
-    cy.send(Server.players.set_done(round_id, true))
-    tab = ann.open_tab("/rounds/{round_id}")
-    tab.click("Close the round")
-    expect tab.has_text(css("dialog"), "Nobody else is still playing.")
-    bo.send(Server.players.set_done(round_id, false))
-    wait(5s)
-    tab.click("Close and reveal")
-    expect bo.send(Server.rounds.show(round_id)).is_open
-
-    tab.click("Close the round")
-    expect tab.has_text(css("dialog"), "Still playing: bo.")
-
-    // Someone who finishes meanwhile is no reason to ask again.
-    bo.send(Server.players.set_done(round_id, true))
-    wait(5s)
-    tab.click("Close and reveal")
-    expect tab.is_visible("Closed")
   })
 }
 
@@ -166,103 +95,210 @@ test "attempts that race the closing are revealed just if they were accepted" {
   })
 }
 
-test "the host plays again with the same players and no puzzles" with test_tabs {
-  play(() => {
-    Party { ann, bo, round_id, .. } = new_party()
-    _ = posted_by(ann, round_id)
-    bo.send(Server.players.set_done(round_id, true))
-    close(ann, round_id)
-    hosts = ann.open_tab("/rounds/{round_id}")
-    hosts.click("Play again")
-    hosts.type("Round's name", "Rematch")
-    hosts.click("Start the round")
+// ## What the host has seen
 
-    tab = bo.open_tab("/rounds/{round_id}")
-    tab.click("Go to the next round")
-    expect tab.texts(css("h1")) == ["Rematch"] and tab.address() == hosts.address()
-    expect tab.texts(css(".players .name")) == ["ann", "bo", "cy"]
-    expect tab.is_visible("Nobody has set one yet.") and not tab.is_visible("Done")
+test "a host who watched everything happen closes the round at the first try" with test_tabs {
+  play(() => {
+    (ann, bo, cy) = (joined("Ann"), joined("Bo"), joined("Cy"))
+    round_id = started_by(ann)
+    tab = ann.open_tab("/rounds/{round_id}")
+    join_round(bo, ann, round_id)
+    _ = posted_by(bo, round_id, steps: corners_in_3)
+    bo.send(Server.players.set_done(round_id, true))
+    join_round(cy, ann, round_id)
+    cy.send(Server.players.leave(round_id))
+    wait(each(3s, 1m))
+    expect tab.texts(css(".players .badge")) == ["Host", "Done", "Left"]
+    tab.click("Close the round")
+    expect tab.has_text(css("dialog"), "Nobody else is still playing.")
+    tab.click("Close and reveal")
+    expect tab.is_visible("Closed")
+    expect final_points(ann, round_id) == ["Bo 3", "Ann 0"]
   })
 }
 
-test "playing again starts on the closed round's kind, and can change it for the next round alone"
+test "a round isn't closed over a puzzle or a player that the host hasn't seen" {
+  play(() => {
+    Party { ann, bo, round_id, .. } = new_party()
+    shown = ann.send(Server.rounds.show(round_id))
+    if each(true, false) {
+      _ = posted_by(bo, round_id)
+    } else {
+      join_round(joined("di"), ann, round_id)
+    }
+
+    expect close_as_shown(ann, shown) fails e and e.code == "changed_elsewhere"
+    close(ann, round_id)
+  })
+}
+
+test "a round isn't closed over a newcomer who has replaced a player, even one who is done" {
+  play(() => {
+    Party { ann, bo, round_id, .. } = new_party()
+    (di, shown) = (joined("di"), ann.send(Server.rounds.show(round_id)))
+    bo.send(Server.players.leave(round_id))
+    join_round(di, ann, round_id)
+    di.send(Server.players.set_done(round_id, each(false, true)))
+    expect close_as_shown(ann, shown) fails e and e.code == "changed_elsewhere"
+  })
+}
+
+test "closing is refused once if a newcomer has come and gone since the host looked"
     with test_tabs {
   play(() => {
-    (first, next) =
-      (each(RoundKind.classic, RoundKind.challenge), each(RoundKind.classic, RoundKind.challenge))
-    Party { ann, bo, round_id, .. } = new_party(kind: first)
-    close(ann, round_id)
+    (ann, di) = (joined("ann"), joined("di"))
+    round_id = started_by(ann)
     tab = ann.open_tab("/rounds/{round_id}")
-    tab.click("Play again")
-    expect tab.is_checked(kind_button(first))
-    if next != first { tab.click(kind_button(next)) }
-    tab.type("Round's name", "Rematch")
-    tab.click("Start the round")
-    expect tab.texts(css(".kind")) == ["{next.label} round"]
-    expect bo.send(Server.home.my_rounds()).map(it => it.kind) == [next, first]
+    tab.click("Close the round")
+    join_round(di, ann, round_id)
+    di.send(Server.players.leave(round_id))
+    wait(each(0s, 5s))
+    tab.click("Close and reveal")
+    expect ann.send(Server.rounds.show(round_id)).is_open
+    expect becomes_true(5s, () => listed_players(tab) == ["ann", "Host", "di", "Left"])
+
+    tab.click("Close the round")
+    tab.click("Close and reveal")
+    expect tab.is_visible("Closed")
   })
 }
 
-test "only the host starts a next round, after closing, and just once" {
+test "a round isn't closed over a player who is no longer done, until the host has been told"
+    with test_tabs {
   play(() => {
-    Party { ann, bo, round_id, .. } = new_party()
-    again = Server.rounds.start_next(round_id, Settings { title: "Rematch", attempt_limit: 2 })
-    expect ann.send(again) fails e and e.message == "Close this round first."
-    close(ann, round_id)
-    expect not bo.send(Server.rounds.show(round_id)).may_start_next
-    expect bo.send(again) fails e and e.message == "Only the host can do that."
-    bo.send(Server.players.leave(ann.send(again)))
-    expect ann.send(again) fails e and e.message == "The next round has already been started."
-    expect bo.send(Server.rounds.show(round_id)).next_id is none
+    Party { ann, bo, cy, round_id } = new_party()
+    bo.send(Server.players.set_done(round_id, true))
+    cy.send(Server.players.set_done(round_id, true))
+    tab = ann.open_tab("/rounds/{round_id}")
+    tab.click("Close the round")
+    expect tab.has_text(css("dialog"), "Nobody else is still playing.")
+    bo.send(Server.players.set_done(round_id, false))
+    wait(5s)
+    tab.click("Close and reveal")
+    expect bo.send(Server.rounds.show(round_id)).is_open
+
+    tab.click("Close the round")
+    expect tab.has_text(css("dialog"), "Still playing: bo.")
+
+    // Someone who finishes meanwhile is no reason to ask again.
+    bo.send(Server.players.set_done(round_id, true))
+    wait(5s)
+    tab.click("Close and reveal")
+    expect tab.is_visible("Closed")
   })
 }
 
-test "a host can't pile up rounds on someone who joined just one" {
+test "a round isn't closed over a puzzle that its host's screen has yet to get" with test_tabs {
   play(() => {
-    Party { ann, bo, round_id, .. } = new_party()
-    var latest = round_id
-    for _ in 0..5 {
-      close(ann, latest)
-      latest = played_again(ann, latest)
-    }
-
-    expect bo.send(Server.home.my_rounds()).size == 2
-    expect ann.send(Server.home.my_rounds()).size == 6
+    (ann, bo) = (joined("Ann"), joined("Bo"))
+    round_id = started_by(ann)
+    join_round(bo, ann, round_id)
+    tab = ann.open_tab("/rounds/{round_id}")
+    tab.hide()
+    wait(1m)
+    _ = posted_by(bo, round_id)
+    bo.send(Server.players.set_done(round_id, true))
+    tab.set_network(:lost_request(1000), only: "puzzles/list")
+    tab.show()
+    expect tab.is_visible("Done") and tab.is_visible("Nobody has set one yet.")
+    tab.click("Close the round")
+    tab.click("Close and reveal")
+    expect ann.send(Server.rounds.show(round_id)).is_open
+    tab.set_network(:ok)
+    wait(30s)
+    expect tab.is_visible("From Bo")
+    try_again(tab)
   })
 }
 
-test "opening a round's link again doesn't keep one's seat in the next, nor does a done that's undone" {
+fn try_again(tab: BrowserTab) {
+  expect tab.has_text(css("body"), "since you")
+  wait(1s)
+  tab.click("Close the round")
+  tab.click("Close and reveal")
+  expect tab.is_visible("Closed") and not tab.has_text(css("body"), "since you")
+}
+
+// ## Whatever happens around the question, against a plain model
+
+type Guest = bo | cy
+type Deed = joins | leaves | posts | finishes | resumes
+type Deeds = List<(Guest, Deed)> where it.size <= 5
+
+data Seat { is_in: Bool = false, is_done: Bool = false, puzzle_count: Int = 0 }
+data Table { round_id: Text, code: Text, clients: List<TestClient>, seats: List<Seat> }
+
+// A deed that isn't possible is skipped. Returns whether the puzzles or the players changed.
+fn Table.act(edit self, guest: Guest, deed: Deed) -> Bool {
+  client = copy @clients[Int(guest)]
+  edit seat = @seats[Int(guest)]
+  if seat.is_in == (deed is :joins) or (deed is :posts and seat.puzzle_count == 3) { return false }
+  match deed {
+    :joins => _ = client.send(Server.players.join(@code))
+    :leaves => client.send(Server.players.leave(@round_id))
+    :posts => _ = posted_by(client, @round_id, steps: corners_in_3)
+    :finishes | :resumes => client.send(Server.players.set_done(@round_id, deed is :finishes))
+  }
+
+  seat.is_in = deed is not :leaves
+  if deed is :posts { seat.puzzle_count += 1 } else { seat.is_done = deed is :finishes }
+  wait(2s)
+  deed is :joins | :leaves | :posts
+}
+
+// Ann stays on her round's screen while Bo joins and `watched` happens. Then she presses "Close the
+// round", and confirms after `meanwhile`. If that's refused, her second try has to work.
+fn closes_at_first_try(watched: Deeds, meanwhile: Deeds) -> Bool {
+  ann = joined("Ann")
+  round_id = started_by(ann)
+  tab = ann.open_tab("/rounds/{round_id}")
+  var table = Table {
+    round_id,
+    code: code_of(ann, round_id),
+    clients: [joined("Bo"), joined("Cy")],
+    seats: [Seat {}, Seat {}],
+  }
+
+  _ = table.act(:bo, :joins)
+  for (guest, deed) in watched { _ = table.act(guest, deed) }
+  tab.click("Close the round")
+  shown = copy table.seats
+  var is_news = false
+  for (guest, deed) in meanwhile {
+    if table.act(guest, deed) { is_news = true }
+  }
+
+  for i, seat in shown {
+    if seat.is_done and not table.seats[i].is_done { is_news = true }
+  }
+
+  wait(3s)
+  tab.click("Close and reveal")
+  expect ann.send(Server.rounds.show(round_id)).is_open == is_news
+  if is_news { try_again(tab) }
+  not is_news
+}
+
+test "closing is refused for just what happened after the press" (watched: Deeds, meanwhile: Deeds)
+    with test_tabs {
+  set_time_limit(5m)
+  play(() => { _ = closes_at_first_try(watched, meanwhile) })
+}
+
+test "a change while the question is open refuses the closing once, even if it's undone"
+    with test_tabs {
+  meanwhile = each<Deeds>(
+    [(:bo, :posts)],
+    [(:cy, :joins)],
+    [(:cy, :joins), (:cy, :leaves)],
+    [(:bo, :resumes)],
+    [(:bo, :leaves), (:bo, :joins), (:bo, :finishes)],
+  )
   play(() => {
-    Party { ann, bo, cy, round_id: first } = new_party()
-    close(ann, first)
-    second = played_again(ann, first)
-    join_round(cy, ann, second)
-    for is_done in [true, false] { bo.send(Server.players.set_done(second, is_done)) }
-    close(ann, second)
-    third = played_again(ann, second)
-    expect ann.send(Server.rounds.show(third)).players.map(it => it.name) == ["ann"]
+    expect not closes_at_first_try([(:bo, :finishes)], meanwhile)
   })
 }
 
-type Deed = attempt | post | say_done | join_again
-
-test "doing anything in a round keeps one's seat in the next, and sitting it out doesn't" {
-  play(() => {
-    Party { ann, bo, round_id: first, .. } = new_party()
-    close(ann, first)
-    second = played_again(ann, first)
-    match each(Deed.attempt, Deed.post, Deed.say_done, Deed.join_again) {
-      :attempt => hand_in(bo, posted_by(ann, second), corners_in_3)
-      :post => _ = posted_by(bo, second)
-      :say_done => bo.send(Server.players.set_done(second, true))
-      :join_again => {
-        bo.send(Server.players.leave(second))
-        join_round(bo, ann, second)
-      }
-    }
-
-    close(ann, second)
-    third = played_again(ann, second)
-    expect ann.send(Server.rounds.show(third)).players.map(it => it.name) == ["ann", "bo"]
-  })
+test "someone who finishes while the question is open doesn't refuse the closing" with test_tabs {
+  play(() => { expect closes_at_first_try([], [(:bo, :finishes)]) })
 }

@@ -1,3 +1,4 @@
+// Leaving a round, and being removed from one.
 import tasks
 import test_tabs { css }
 import server/scenarios { becomes_true, wait }
@@ -7,13 +8,25 @@ import ./puzzles
 import ./results
 import ./rounds
 import ./scenes/accounts { joined }
-import ./scenes/moves { Party, code_of, hand_in, join_round, new_party, posted_by, started_by }
+import ./scenes/moves {
+  Party, code_of, hand_in, join_round, new_party, player_id, posted_by, started_by,
+}
 import ./scenes/samples { corners_in_3, miss }
 import ./scenes/tabs { listed_players }
 
-with scenarios, test_tabs
+with scenarios
 
-test "those who leave stay on the list, and are otherwise outside the round" {
+test "a player leaves, and goes back to their rounds" with test_tabs {
+  play(() => {
+    Party { bo, round_id, .. } = new_party()
+    tab = bo.open_tab("/rounds/{round_id}")
+    tab.click("Leave this round")
+    tab.click("Leave")
+    expect tab.address() == "/" and tab.is_visible("No round is open")
+  })
+}
+
+test "those who leave stay on the list, and are otherwise outside the round" with test_tabs {
   play(() => {
     (ann, bo, cy) = (joined("ann"), joined("bo"), joined("cy"))
     round_id = started_by(ann)
@@ -50,26 +63,8 @@ test "those who leave stay on the list, and are otherwise outside the round" {
   })
 }
 
-test "closing is refused once if a newcomer has come and gone since the host looked" {
-  play(() => {
-    (ann, di) = (joined("ann"), joined("di"))
-    round_id = started_by(ann)
-    tab = ann.open_tab("/rounds/{round_id}")
-    tab.click("Close the round")
-    join_round(di, ann, round_id)
-    di.send(Server.players.leave(round_id))
-    wait(each(0s, 5s))
-    tab.click("Close and reveal")
-    expect ann.send(Server.rounds.show(round_id)).is_open
-    expect becomes_true(5s, () => listed_players(tab) == ["ann", "Host", "di", "Left"])
-
-    tab.click("Close the round")
-    tab.click("Close and reveal")
-    expect tab.is_visible("Closed")
-  })
-}
-
-test "someone who leaves a full round keeps their seat, until the host removes them" {
+test "someone who leaves a full round keeps their seat, until the host removes them"
+    with test_tabs {
   set_time_limit(2m)
   play(() => {
     Party { ann, bo, round_id, .. } = new_party()
@@ -107,5 +102,73 @@ test "newcomers who race a leaver's return can't take that seat, or share the la
     statuses =
       simulate(only: [], () => tasks.map_index(3, i => racers[i].post_call(joining).status()))
     expect statuses == [200, 409, 200] or statuses == [409, 200, 200]
+  })
+}
+
+// ## Removal
+
+test "a player who is removed loses the round, and their link stops working" with test_tabs {
+  play(() => {
+    Party { ann, bo, round_id, .. } = new_party()
+    (tab, old_code) = (ann.open_tab("/rounds/{round_id}"), code_of(ann, round_id))
+    tab.click("Remove bo")
+    tab.click("Remove")
+    expect tab.texts(css(".players .name")) == ["ann", "cy"]
+    expect bo.send(Server.rounds.show(round_id)) fails e and e.kind is :not_found
+    expect bo.send(Server.players.set_done(round_id, true)) fails e and e.kind is :not_found
+    expect bo.send(Server.players.join(old_code)) fails e and e.message.contains("Ask the host")
+  })
+}
+
+test "a player can't dodge their removal by leaving first" with test_tabs {
+  play(() => {
+    Party { ann, bo, round_id, .. } = new_party()
+    (tab, old_code) = (ann.open_tab("/rounds/{round_id}"), code_of(ann, round_id))
+    tab.click("Remove bo")
+    bo.send(Server.players.leave(round_id))
+    wait(each(0s, 5s))
+    tab.click("Remove")
+    expect tab.count(css("dialog")) == 0
+    expect bo.send(Server.players.join(old_code)) fails e and e.kind is :not_found
+  })
+}
+
+test "the host can shut out someone who comes and goes, without removing them" with test_tabs {
+  play(() => {
+    Party { ann, round_id, .. } = new_party()
+    (mal, old_code) = (joined("mal"), code_of(ann, round_id))
+    mal.send(Server.players.leave(mal.send(Server.players.join(old_code))))
+    tab = ann.open_tab("/rounds/{round_id}")
+    tab.click("Replace the link")
+    tab.click("Replace")
+    expect mal.send(Server.players.join(old_code)) fails e and e.kind is :not_found
+    expect tab.value("Invitation link").ends_with("/join/{code_of(ann, round_id)}")
+    expect tab.texts(css(".players .name")) == ["ann", "bo", "cy", "mal"]
+  })
+}
+
+test "only the host removes a player, and the host has to stay" {
+  play(() => {
+    Party { ann, bo, cy, round_id } = new_party()
+    expect bo.send(Server.players.remove(round_id, player_id(cy, round_id))) fails e
+      and e.message == "Only the host can do that."
+    expect ann.send(Server.players.remove(round_id, player_id(ann, round_id))) fails e
+      and e.kind is :forbidden
+    expect ann.send(Server.players.leave(round_id)) fails e and e.kind is :forbidden
+  })
+}
+
+test "a player who races their own removal with the old link ends up outside" {
+  set_time_limit(2m)
+  play(() => {
+    Party { ann, bo, round_id, .. } = new_party()
+    joining = Server.players.join(code_of(ann, round_id))
+    removing = Server.players.remove(round_id, player_id(bo, round_id))
+    replies = simulate(only: [], () => {
+      tasks.map_index(3, i => if i == 1 { ann.post_call(removing) } else { bo.post_call(joining) })
+    })
+
+    expect replies[1].status() == 200 and replies.all(reply => reply.status() is 200 | 404)
+    expect bo.send(Server.rounds.show(round_id)) fails e and e.kind is :not_found
   })
 }
