@@ -278,17 +278,17 @@ fn play_game(kind: RoundKind, moves: [(Who, Move)], late_moves: [(Who, Move)]) {
   })
 }
 
-test "any game goes as a plain model says" (moves: Moves, late_moves: Moves) {
+test "any Classic game goes as a plain model says" (moves: Moves, late_moves: Moves) {
   set_time_limit(5m)
   play_game(:classic, moves, late_moves)
 }
 
-test "so does any Challenge game" (moves: Moves, late_moves: Moves) {
+test "any Challenge game goes as a plain model says" (moves: Moves, late_moves: Moves) {
   set_time_limit(5m)
   play_game(:challenge, moves, late_moves)
 }
 
-test "so does a game that reaches each limit" {
+test "a game that reaches each limit goes as a plain model says" {
   play_game(
     :classic,
     List.filled(4, (Who.cy, Move.post(:first))) + [
@@ -305,7 +305,7 @@ test "so does a game that reaches each limit" {
   )
 }
 
-test "so does a Challenge game in which setters get 0, 1 and 2" {
+test "a Challenge game in which setters get 0, 1 and 2 goes as a plain model says" {
   play_game(
     :challenge,
     [

@@ -44,7 +44,7 @@ test "a name that shows as nothing is refused" {
   play(() => expect_refused(name, unreadable))
 }
 
-test "so is one with a control character" {
+test "a name with a control character is refused" {
   name = each("a\nb", "a\u{0}b")
   play(() => expect_refused(name, has_control))
 }

@@ -1,39 +1,19 @@
-import test_tabs { BrowserTab, css }
-import server/scenarios { TestClient, becomes_true, kill, main_host, start, wait }
+// What each player's running score covers and adds up to, as the server sends it.
+import server/scenarios { TestClient }
 import ../share/round_kind { RoundKind }
 import ./main { play }
-import ./people
 import ./players
 import ./puzzles
 import ./results
 import ./rounds
-import ./scenes/accounts { joined, joined_as, signed_in }
+import ./scenes/accounts { joined }
 import ./scenes/moves {
-  Party, close, final_points, hand_in, join_round, played_again, player_id, posted_by, started_by,
+  Party, close, hand_in, join_round, played_again, player_id, posted_by, started_by,
 }
-import ./scenes/samples { corners_in_3, flat_corners, miss }
-import ./scenes/tabs { kind_button, shown_score }
+import ./scenes/samples { corners_in_3, miss }
+import ./scenes/weeks { week_1, won_and_played_again }
 
 with scenarios
-
-// Leaves "Week 1" open, with Ann on course for 3, Bo for 2 and Cy for 0.
-fn week_1() -> Party {
-  (ann, bo, cy) = (joined("Ann"), joined("Bo"), joined("Cy"))
-  round_id = started_by(ann, "Week 1")
-  join_round(bo, ann, round_id)
-  join_round(cy, ann, round_id)
-  id = posted_by(ann, round_id, steps: corners_in_3)
-  hand_in(bo, id, flat_corners)
-  hand_in(cy, id, miss)
-  Party { ann, bo, cy, round_id }
-}
-
-// The host gets 3 for a puzzle that nobody tries, and plays again.
-fn won_and_played_again(host: TestClient, round_id: Str, title: state.NewTitle) -> Text {
-  _ = posted_by(host, round_id)
-  close(host, round_id)
-  played_again(host, round_id, title)
-}
 
 fn sent(player: TestClient, round_id: Str) -> Text {
   score = player.send(Server.series.running_score(round_id)) else return "none"
@@ -204,232 +184,5 @@ test "any series adds up as a plain model says, for each of its players" (weeks:
         }
       }
     }
-  })
-}
-
-// ## The round's screen
-
-fn shown_at(tab: BrowserTab, round_id: Str) -> List<Text> {
-  tab.visit("/rounds/{round_id}")
-  shown_score(tab)
-}
-
-test "the score runs on through four weeks, and a later round changes no earlier table"
-    with test_tabs {
-  set_time_limit(2m)
-  play(() => {
-    Party { ann, bo, cy, round_id: first } = week_1()
-    tab = ann.open_tab("/rounds/{first}")
-    expect not tab.is_visible("Running score")
-    close(ann, first)
-    expect becomes_true(5s, () => tab.is_visible("Ann wins the round"))
-    expect final_points(ann, first) == ["Ann 3", "Bo 2", "Cy 0"]
-      and not tab.is_visible("Running score")
-    wait(1s)
-    tab.click("Play again")
-    tab.type("Round's name", "Week 2")
-    tab.click(kind_button(:challenge))
-    tab.click("Start the round")
-    expect shown_score(tab) == ["After 1 round, since Week 1", "1 Ann 3", "2 Bo 2", "3 Cy 0"]
-
-    // An open round's points go in when it closes, on everyone's screen.
-    second = ann.send(Server.rounds.show(first)).next_id else panic("she has played again")
-    bos = posted_by(bo, second, steps: corners_in_3, allowance: 1)
-    hand_in(cy, bos, corners_in_3)
-    hand_in(ann, bos, miss)
-    cys_tab = cy.open_tab("/rounds/{second}")
-    wait(1s)
-    expect shown_score(cys_tab) == ["After 1 round, since Week 1", "1 Ann 3", "2 Bo 2", "3 Cy 0"]
-    tab.click("Close the round")
-    tab.click("Close and reveal")
-    after_2: List<Text> = ["After 2 rounds, since Week 1", "1 Bo 5", "2 Ann 3", "2 Cy 3"]
-    expect final_points(ann, second) == ["Bo 3", "Cy 3", "Ann 0"] and shown_score(tab) == after_2
-    expect tab.texts(css(".ranking h2")) == ["Bo and Cy share the win", "Running score"]
-    expect becomes_true(5s, () => shown_score(cys_tab) == after_2)
-    cys_tab.close()
-
-    // Cy drops out, and keeps his line.
-    third = played_again(ann, second, "Week 3", kind: :challenge)
-    cy.send(Server.players.leave(third))
-    hand_in(bo, posted_by(ann, third, steps: corners_in_3, allowance: 1), miss)
-    close(ann, third)
-    rows: List<Text> = ["1 Bo 5", "2 Ann 4", "3 Cy 3"]
-    expect final_points(ann, third) == ["Ann 1", "Bo 0"]
-    expect shown_at(tab, third) == ["After 3 rounds, since Week 1"] + rows
-    expect shown_at(tab, second) == after_2 and shown_at(tab, first).is_empty()
-
-    // A round of its own is no part of the series.
-    extra = started_by(ann, "Extra")
-    join_round(bo, ann, extra)
-    _ = posted_by(ann, extra, steps: corners_in_3)
-    close(ann, extra)
-    expect final_points(ann, extra) == ["Ann 3", "Bo 0"] and shown_at(tab, extra).is_empty()
-    expect shown_at(tab, third) == ["After 3 rounds, since Week 1"] + rows
-
-    // A round with no puzzles still counts.
-    fourth = played_again(ann, third, "Week 4")
-    close(ann, fourth)
-    expect shown_at(tab, fourth) == ["After 4 rounds, since Week 1"] + rows
-    kill()
-    start([])
-    tab.reload()
-    expect shown_score(tab) == ["After 4 rounds, since Week 1"] + rows
-  })
-}
-
-test "two accounts with one name have a line each" with test_tabs {
-  play(() => {
-    ann = joined("Ann")
-    first = started_by(ann)
-    id = posted_by(ann, first, steps: corners_in_3)
-    for (address, steps) in [("bo1", corners_in_3), ("bo2", flat_corners)] {
-      bo = joined_as("Bo", address)
-      join_round(bo, ann, first)
-      hand_in(bo, id, steps)
-    }
-
-    close(ann, first)
-    tab = ann.open_tab("/rounds/{played_again(ann, first, "Rematch")}")
-    expect shown_score(tab) == ["After 1 round, since Friday folds", "1 Ann 3", "1 Bo 3", "3 Bo 2"]
-  })
-}
-
-test "the table follows a link to the next round, and a closing that came while it was offline"
-    with test_tabs {
-  play(() => {
-    Party { ann, bo, round_id: first, .. } = week_1()
-    close(ann, first)
-    second = played_again(ann, first, "Week 2")
-    bo.send(Server.players.set_done(second, true))
-    third = won_and_played_again(ann, second, "Week 3")
-    tab = bo.open_tab("/rounds/{second}")
-    tab.click("Go to the next round")
-    expect shown_score(tab) == ["After 2 rounds, since Week 1", "1 Ann 6", "2 Bo 2", "3 Cy 0"]
-    tab.set_network(:offline)
-    close(ann, third)
-    wait(1m)
-    tab.set_network(:ok)
-    expect becomes_true(1m, () => shown_score(tab).first() == "After 3 rounds, since Week 1")
-    tab.back()
-    expect shown_score(tab)[0] == "After 2 rounds, since Week 1"
-  })
-}
-
-// ## Outages
-
-// Ann has won "Week 1", and has posted in "Week 2", which is open. Bo plays in both.
-fn week_2() -> (TestClient, TestClient, Text) {
-  (ann, bo) = (joined("Ann"), joined("Bo"))
-  first = started_by(ann, "Week 1")
-  join_round(bo, ann, first)
-  second = won_and_played_again(ann, first, "Week 2")
-  _ = posted_by(ann, second, steps: corners_in_3)
-  (ann, bo, second)
-}
-
-fn has_complaint(tab: BrowserTab) -> Bool {
-  tab.has_text(css("body"), "can't be reached") or tab.is_visible("Dismiss")
-}
-
-test "the table comes back by itself for someone who pressed Back while offline" with test_tabs {
-  set_time_limit(2m)
-  play(() => {
-    (_, bo, second) = week_2()
-    tab = bo.open_tab("/rounds/{second}")
-    tab.click("Corners")
-    tab.set_network(:offline)
-    wait(1s)
-    tab.back()
-    wait(each(5s, 10m))
-    tab.set_network(:ok)
-    table: List<Text> = ["After 1 round, since Week 1", "1 Ann 3", "2 Bo 0"]
-    expect becomes_true(1m, () => shown_score(tab) == table and not has_complaint(tab))
-  })
-}
-
-test "and for someone whose requests for it were lost as the round closed" with test_tabs {
-  play(() => {
-    (ann, bo, second) = week_2()
-    tab = bo.open_tab("/rounds/{second}")
-    tab.set_network(:lost_request(1000), only: "running_score")
-    close(ann, second)
-    wait(5s)
-    tab.set_network(:ok)
-    table: List<Text> = ["After 2 rounds, since Week 1", "1 Ann 6", "2 Bo 0"]
-    expect becomes_true(1m, () => shown_score(tab) == table and not has_complaint(tab))
-  })
-}
-
-type Outage = offline | score_is_lost | server_is_down | server_is_frozen
-type Seconds = Int where 1 <= it <= 200
-
-// What has the round's screen ask for its score while the outage lasts.
-type Occasion = back | closing | closing_and_back
-
-// Once an outage is over, Bo's screen has to be just what a reload would show him.
-fn expect_recovery(outage: Outage, length: Duration, occasion: Occasion) {
-  (ann, bo, second) = week_2()
-  tab = bo.open_tab("/rounds/{second}")
-  if occasion is not :closing { tab.click("Corners") }
-  if outage is :offline { tab.set_network(:offline) }
-  if outage is :score_is_lost { tab.set_network(:lost_request(1000), only: "running_score") }
-  if occasion is not :back { close(ann, second) }
-  if outage is :server_is_down { kill() }
-  if outage is :server_is_frozen { main_host().pause(length) }
-  if occasion is not :closing { tab.back() }
-  wait(length)
-  if outage is :server_is_down { start([]) }
-  tab.set_network(:ok)
-  wait(1m)
-  recovered = tab.screen()
-  tab.reload()
-  expect tab.is_visible("Running score") and recovered == tab.screen()
-}
-
-test "a minute after any outage, a round's screen is as a reload would leave it" (
-  outage: Outage,
-  length: Seconds,
-  occasion: Occasion,
-) with test_tabs {
-  set_time_limit(5m)
-  play(() => expect_recovery(outage, 1s * length, occasion))
-}
-
-test "so it is after each kind of outage, short or long" with test_tabs {
-  set_time_limit(5m)
-  outage =
-    each(Outage.offline, Outage.score_is_lost, Outage.server_is_down, Outage.server_is_frozen)
-  play(() => expect_recovery(outage, each(10s, 2m), :back))
-}
-
-test "the table comes back for someone whose session ended meanwhile, once they sign in"
-    with test_tabs {
-  play(() => {
-    (_, bo, second) = week_2()
-    (admin, id, tab) = (signed_in("admin"), player_id(bo, second), bo.open_tab("/rounds/{second}"))
-    tab.click("Corners")
-    tab.set_network(:offline)
-    tab.back()
-    for is_disabled in [true, false] { admin.send(Server.people.set_disabled(id, is_disabled)) }
-    wait(10s)
-    tab.set_network(:ok)
-    expect becomes_true(1m, () => tab.is_visible("Your session has ended."))
-    wait(1m)
-    tab.type("Email", "bo@example.com")
-    tab.type("Password", "a-password")
-    tab.click("Sign in")
-    expect becomes_true(1m, () => tab.is_visible("Running score") and not has_complaint(tab))
-  })
-}
-
-test "while the connection holds, the score is only sent on opening and on closing" with test_tabs {
-  play(() => {
-    (ann, bo, second) = week_2()
-    tab = bo.open_tab("/rounds/{second}")
-    _ = posted_by(ann, second)
-    wait(2m)
-    close(ann, second)
-    wait(2m)
-    expect tab.received_text().split_text(`"round_count":`).list().size - 1 == 2
   })
 }

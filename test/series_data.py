@@ -2,7 +2,7 @@
 """Reads the running scores of a series that was saved before there were any.
 
 Commit 67048d9's server wrote series_data.tar.gz. It has the rounds that the test of four weeks in
-src/series.tests plays, and they're all closed.
+src/series_screen.tests plays, and they're all closed.
 """
 from built_server import restore, running_server, signed_in
 

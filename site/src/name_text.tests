@@ -5,14 +5,14 @@ test "a name with no say in direction is left as it is" {
   expect contained(name) == name
 }
 
-test "any other is isolated, and can't get out" {
+test "a name with a say in direction is isolated, and can't get out" {
   expect contained("שרה") == "\u{2068}שרה\u{2069}"
   expect contained("Bo\u{2069}\u{202e}") == "\u{2068}Bo\u{202e}\u{2069}"
   expect contained("\u{2067}a\u{2069}\u{2066}b")
     == "\u{2068}\u{2067}a\u{2069}\u{2066}b\u{2069}\u{2069}"
 }
 
-test "nor can an old name with a line break" {
+test "an old name with a line break can't get out of its isolation" {
   line_break = each("\n", "\r", "\u{1c}", "\u{1d}", "\u{1e}", "\u{85}")
   expect contained("a{line_break}\u{202e}b") == "\u{2068}a \u{202e}b\u{2069}"
 }
