@@ -1,15 +1,19 @@
-// Posting and attempting the puzzles of a Challenge round.
-import test_tabs { css }
+// The allowances of a Challenge round's puzzles, for their setters and their solvers.
+import test_tabs { BrowserTab, css }
 import server/scenarios { kill, start }
 import ../share/method { Step }
 import ./main { play }
 import ./puzzles
 import ./scenes/accounts { joined }
 import ./scenes/moves { Party, close, hand_in, join_round, new_party, posted_by, started_by }
-import ./scenes/samples { corners_in_3, flat_corners, one_punch, two_punch_corners_in_3 }
-import ./scenes/tabs { folded_picture, take_steps }
+import ./scenes/samples {
+  corners_in_3, flat_corners, one_punch, presses_for_corners_in_3, two_punch_corners_in_3,
+}
+import ./scenes/tabs { folded_picture, new_sheet, take_steps }
 
 with scenarios
+
+const needs_fold = "Fold so that a punch makes more than one hole."
 
 // Says why the server won't post these steps with this allowance.
 fn refusal(party: Party, steps: List<Step>, allowance: Int?) -> Text {
@@ -54,9 +58,8 @@ test "a method that makes one hole for each punch can't be posted, even if it ha
     party = new_party(kind: :challenge)
     one_hole: List<Step> = [:fold(:left, 1), :punch(2, 0)]
     steps = each(flat_corners, one_punch(0), one_hole)
-    why = "Fold so that a punch makes more than one hole."
-    expect refusal(party, steps, none) == why
-    for allowance in 0..=7 { expect refusal(party, steps, allowance) == why }
+    expect refusal(party, steps, none) == needs_fold
+    for allowance in 0..=7 { expect refusal(party, steps, allowance) == needs_fold }
   })
 }
 
@@ -143,5 +146,59 @@ test "a Classic puzzle shows no allowance, and can be copied onto the flat sheet
     expect tab.count(css(".allowance")) == 0 and tab.is_visible("Solved in 4 steps")
     tab.click("Corners")
     expect tab.count(css(".allowance")) == 0 and tab.is_visible("0 of 6 folds · 0 of 6 punches")
+  })
+}
+
+// ## Choosing one, on the screen for setting a puzzle
+
+const send = "Send to the round"
+
+fn offered(tab: BrowserTab) -> Text { tab.texts(css(".allowances button")).join(" ") }
+fn chosen(tab: BrowserTab) -> List<Text> { tab.texts(css(".allowances [aria-pressed=true]")) }
+
+test "a setter is offered the allowances that fit, and a choice that stops fitting is cleared"
+    with test_tabs {
+  play(() => {
+    tab = new_sheet(kind: :challenge)
+    tab.type("Puzzle's name", "Corners")
+    take_steps(tab, presses_for_corners_in_3)
+    expect offered(tab) == "1 2 3" and chosen(tab).is_empty() and tab.is_disabled(send)
+    expect tab.has_text(css(".allowances"), "Fewer is harder.")
+    tab.click("1 punch")
+    expect chosen(tab) == ["1"] and tab.is_enabled(send)
+
+    tab.click("Punch column 1, row 1")
+    expect offered(tab) == "2 3 4 5 6" and chosen(tab).is_empty() and tab.is_disabled(send)
+    tab.click("Undo")
+    expect offered(tab) == "1 2 3" and chosen(tab).is_empty()
+  })
+}
+
+test "a choice that still fits is kept, and is the one that's posted" with test_tabs {
+  play(() => {
+    tab = new_sheet(kind: :challenge)
+    tab.type("Puzzle's name", "Corners")
+    take_steps(tab, presses_for_corners_in_3)
+    take_steps(tab, ["Up to 3 punches", "Punch column 1, row 1"])
+    expect chosen(tab) == ["3"]
+    tab.click(send)
+    expect tab.texts(css(".tile .allowance")) == ["Up to 3 punches"]
+  })
+}
+
+test "a setter is told to fold until a punch makes two holes, and then has to choose even so"
+    with test_tabs {
+  play(() => {
+    tab = new_sheet(kind: :challenge)
+    tab.type("Puzzle's name", "Corners")
+    expect not tab.is_visible(needs_fold) and tab.is_disabled(send)
+    if each(false, true) { tab.click("Fold 1 column from the left") }
+    tab.click("Punch column 3, row 1")
+    expect tab.is_visible(needs_fold) and offered(tab) == "" and tab.is_disabled(send)
+
+    take_steps(tab, ["Clear", "Fold 2 columns from the left", "Punch column 2, row 1"])
+    expect not tab.is_visible(needs_fold) and offered(tab) == "1" and chosen(tab).is_empty()
+    take_steps(tab, ["1 punch", "Clear", "Undo"])
+    expect chosen(tab).is_empty() and tab.is_disabled(send)
   })
 }

@@ -1,11 +1,20 @@
 import test_tabs { css }
 import server/scenarios
 import ./main { play }
-import ./scenes/moves { Party, close, hand_in, new_party, posted_by }
+import ./scenes/accounts { joined }
+import ./scenes/moves { Party, close, hand_in, new_party, posted_by, started_by }
 import ./scenes/samples { corners_in_3, miss, one_punch }
 import ./scenes/tabs { open_picture }
 
 with scenarios, test_tabs
+
+test "the first screen lists only one's own rounds, newest first" {
+  play(() => {
+    (ann, bo) = (joined("ann"), joined("bo"))
+    _ = (started_by(ann, "First"), started_by(bo, "Bo's"), started_by(ann, "Second"))
+    expect ann.open_tab("/").texts(css(".tile h3")) == ["Second", "First"]
+  })
+}
 
 test "a round's card counts the puzzles that can still be solved, and shows the newest" {
   play(() => {

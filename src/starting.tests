@@ -1,12 +1,52 @@
+// Starting a round.
 import tasks
 import test_tabs { css }
 import server/scenarios { checkpoint, kill, move_clock, start, stored_rows }
+import ../share/round_kind { RoundKind }
 import ./main { play }
 import ./rounds { Settings }
 import ./scenes/accounts { joined }
 import ./scenes/moves { close, join_round, started_by }
+import ./scenes/tabs { kind_button }
 
 with scenarios
+
+test "a host starts a round, once its settings make sense" with test_tabs {
+  play(() => {
+    tab = joined("ann").open_tab("/")
+    expect tab.is_visible("No round is open")
+    tab.click("Host a round")
+    tab.type("Round's name", "Friday folds")
+    tab.type("Attempts at each puzzle", "11")
+    tab.click("Start the round")
+    expect tab.is_visible("Allow from 1 to 10 attempts.")
+    tab.type("Attempts at each puzzle", "5")
+    tab.click("Start the round")
+    expect tab.texts(css("h1")) == ["Friday folds"]
+    expect tab.is_visible("Hosted by ann · 5 attempts at each puzzle")
+    expect tab.texts(css(".players .name")) == ["ann"]
+  })
+}
+
+test "the form explains both kinds, and starts on Challenge each time" with test_tabs {
+  play(() => {
+    tab = joined("ann").open_tab("/")
+    tab.click("Host a round")
+    expect tab.texts(css("dialog label:has([name=kind]) small")).size == 2
+    tab.click(kind_button(:classic))
+    tab.click("Cancel")
+
+    tab.click("Host a round")
+    expect tab.is_checked(kind_button(:challenge))
+    kind = each(RoundKind.classic, RoundKind.challenge)
+    if kind is :classic { tab.click(kind_button(kind)) }
+    tab.type("Round's name", "Friday folds")
+    tab.click("Start the round")
+    expect tab.texts(css(".kind")) == ["{kind.label} round"]
+  })
+}
+
+// ## The limit of 20 in 24 hours
 
 const too_many = "You've started 20 rounds in the last 24 hours. Try again later."
 const settings = Settings { title: "Rematch", attempt_limit: 2 }
