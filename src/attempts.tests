@@ -5,8 +5,8 @@ import ./main { play }
 import ./players
 import ./puzzles
 import ./scenes/accounts { joined }
-import ./scenes/moves { Party, hand_in, join_round, new_party, posted_by }
-import ./scenes/samples { corners_in_3, corners_in_4, miss, one_punch }
+import ./scenes/moves { Party, hand_in, join_round, new_party, posted_by, started_by }
+import ./scenes/samples { corners_in_3, corners_in_4, miss, one_punch, presses_for_corners_in_3 }
 import ./scenes/tabs { folded_picture, open_picture, take_steps }
 
 with scenarios
@@ -82,6 +82,21 @@ test "a method that isn't the setter's counts, and a player's shortest is the on
     expect tab.is_visible("You've solved this in 3 steps.")
     tab.click("Friday folds")
     expect tab.texts(css(".tile .badge")) == ["Solved in 3 steps"]
+  })
+}
+
+test "a player who matches is asked for a shorter method only if they have an attempt left"
+    with test_tabs {
+  (attempt_limit, words) =
+    each((2, "That took 3 steps. Could it be done in fewer?"), (1, "That took 3 steps."))
+  play(() => {
+    (ann, bo) = (joined("Ann"), joined("Bo"))
+    round_id = started_by(ann, attempt_limit: attempt_limit)
+    join_round(bo, ann, round_id)
+    tab = bo.open_tab("/puzzles/{posted_by(ann, round_id, steps: corners_in_3)}")
+    take_steps(tab, presses_for_corners_in_3)
+    tab.click("Unfold it")
+    expect tab.texts(css("dialog hgroup > *")) == ["Exact match", words]
   })
 }
 

@@ -15,7 +15,7 @@ import ./scenes/moves {
   posted_by, started_by,
 }
 import ./scenes/samples { corners_in_3 }
-import ./scenes/tabs { listed_players }
+import ./scenes/tabs { listed_players, take_steps }
 
 with scenarios
 
@@ -208,6 +208,44 @@ test "a round isn't closed over a puzzle that its host's screen has yet to get" 
     wait(30s)
     expect tab.is_visible("From Bo")
     try_again(tab)
+  })
+}
+
+test "a host who cancels the question isn't told of a change, and closes at the next try"
+    with test_tabs {
+  play(() => {
+    (ann, bo) = (joined("Ann"), joined("Bo"))
+    round_id = started_by(ann)
+    join_round(bo, ann, round_id)
+    tab = ann.open_tab("/rounds/{round_id}")
+    tab.click("Close the round")
+    _ = posted_by(bo, round_id, steps: corners_in_3)
+    wait(3s)
+    tab.click("Cancel")
+    expect ann.send(Server.rounds.show(round_id)).is_open
+    expect not tab.has_text(css("body"), "changed")
+
+    take_steps(tab, ["Close the round", "Close and reveal"])
+    expect tab.is_visible("Closed") and final_points(ann, round_id) == ["Bo 3", "Ann 0"]
+  })
+}
+
+test "a player who was shown as still playing can't hold up the closing by their switch"
+    with test_tabs {
+  play(() => {
+    (ann, bo) = (joined("Ann"), joined("Bo"))
+    round_id = started_by(ann)
+    join_round(bo, ann, round_id)
+    tab = ann.open_tab("/rounds/{round_id}")
+    tab.click("Close the round")
+    expect tab.has_text(css("dialog"), "Still playing: Bo.")
+    for is_done in [true, false] {
+      bo.send(Server.players.set_done(round_id, is_done))
+      wait(3s)
+    }
+
+    tab.click("Close and reveal")
+    expect tab.is_visible("Closed")
   })
 }
 

@@ -9,7 +9,7 @@ import ./results
 import ./rounds
 import ./scenes/accounts { joined }
 import ./scenes/moves {
-  Party, code_of, hand_in, join_round, new_party, player_id, posted_by, started_by,
+  Party, close, code_of, hand_in, join_round, new_party, player_id, posted_by, started_by,
 }
 import ./scenes/samples { corners_in_3, miss }
 import ./scenes/tabs { listed_players }
@@ -155,6 +155,24 @@ test "only the host removes a player, and the host has to stay" {
     expect ann.send(Server.players.remove(round_id, player_id(ann, round_id))) fails e
       and e.kind is :forbidden
     expect ann.send(Server.players.leave(round_id)) fails e and e.kind is :forbidden
+  })
+}
+
+test "a host can neither leave nor be removed, and each refusal says why" {
+  play(() => {
+    Party { ann, bo, round_id, .. } = new_party()
+    leaving = Server.players.leave(round_id)
+    removing = Server.players.remove(round_id, player_id(ann, round_id))
+    code = code_of(ann, round_id)
+    expect ann.send(leaving) fails e and e.message == "A host can't leave their own round."
+    expect ann.send(removing) fails e and e.message == "A host can't leave their own round."
+    expect bo.send(removing) fails e and e.message == "Only the host can do that."
+    expect code_of(ann, round_id) == code
+
+    close(ann, round_id)
+    expect ann.send(leaving) fails e and e.message == "This round has been closed."
+    expect ann.send(removing) fails e and e.message == "This round has been closed."
+    expect bo.send(removing) fails e and e.message == "Only the host can do that."
   })
 }
 

@@ -5,7 +5,7 @@ import server/scenarios { becomes_true, wait }
 import ./main { play }
 import ./rounds
 import ./scenes/accounts { join_by_form, joined }
-import ./scenes/moves { Party, code_of, new_party, started_by }
+import ./scenes/moves { Party, close, code_of, join_round, new_party, started_by }
 
 with scenarios
 
@@ -36,6 +36,25 @@ test "a wrong code finds nothing, and joining twice changes nothing" {
     before = bo.send(Server.rounds.show(round_id))
     expect bo.send(Server.players.join(code_of(ann, round_id))) == round_id
     expect bo.send(Server.rounds.show(round_id)) == before and before.invitation is none
+  })
+}
+
+test "a closed round's link leads its players to it, and lets nobody else in" with test_tabs {
+  play(() => {
+    (ann, bo, di) = (joined("Ann"), joined("Bo"), joined("Di"))
+    round_id = started_by(ann)
+    code = code_of(ann, round_id)
+    join_round(bo, ann, round_id)
+    close(ann, round_id)
+
+    bos = bo.open_tab("/join/{code}")
+    expect bos.is_visible("You're in this round.")
+    bos.click("Go to the round")
+    expect bos.address() == "/rounds/{round_id}" and bo.send(Server.players.join(code)) == round_id
+
+    dis = di.open_tab("/join/{code}")
+    expect dis.is_visible("This round has been closed. Ask Ann for the next one's link.")
+    expect not dis.is_visible("Join the round")
   })
 }
 

@@ -118,6 +118,8 @@ test "the running score follows a link to the next round, and a closing that cam
   })
 }
 
+// ## When it's asked for, and where it goes
+
 test "while the connection holds, the running score is only sent on opening and on closing" {
   play(() => {
     (ann, bo, second) = week_2()
@@ -127,5 +129,62 @@ test "while the connection holds, the running score is only sent on opening and 
     close(ann, second)
     wait(2m)
     expect tab.received_text().split_text(`"round_count":`).list().size - 1 == 2
+  })
+}
+
+// Ann has posted in "Week 1". Bo and Cy have matched her puzzle, and Di has missed it.
+fn week_1_of_four() -> Party {
+  (ann, bo, cy, di) = (joined("Ann"), joined("Bo"), joined("Cy"), joined("Di"))
+  round_id = started_by(ann, "Week 1")
+  for guest in [copy bo, copy cy, copy di] { join_round(guest, ann, round_id) }
+  id = posted_by(ann, round_id, steps: corners_in_3)
+  hand_in(bo, id, corners_in_3)
+  hand_in(cy, id, corners_in_3)
+  hand_in(di, id, miss)
+  Party { ann, bo, cy, round_id }
+}
+
+test "a first round has no running score, and its screen asks only on opening and on closing" {
+  play(() => {
+    Party { ann, bo, cy, round_id } = week_1_of_four()
+    tab = bo.open_tab("/rounds/{round_id}")
+    wait(30s)
+    cy.send(Server.players.set_done(round_id, true))
+    wait(30s)
+    expect empty_scores_sent(tab) == 1
+    close(ann, round_id)
+    wait(1m)
+    expect empty_scores_sent(tab) == 2 and not tab.is_visible("Running score")
+    expect tab.is_visible("3 players share the win")
+    expect tab.texts(css(".place")) == ["1", "1", "1", "4"]
+  })
+}
+
+// Of all that a round's screen asks for, only a running score can get the reply `null`.
+fn empty_scores_sent(tab: BrowserTab) -> Int {
+  tab.received_text().lines().count(it => it == "null")
+}
+
+test "closing moves the running score from below the tiles to above them, and updates both" {
+  play(() => {
+    Party { ann, bo, round_id: first, .. } = week_1_of_four()
+    close(ann, first)
+    second = played_again(ann, first, "Week 2")
+    anns = List.filled_by(3, _ => posted_by(ann, second, steps: corners_in_3))
+    _ = posted_by(bo, second, steps: corners_in_3)
+    hand_in(bo, anns[0], corners_in_3)
+    hand_in(bo, anns[1], miss)
+
+    tab = bo.open_tab("/rounds/{second}")
+    badges = css(".tile .badge")
+    expect tab.texts(badges) == ["Solved in 3 steps", "2 attempts left", "New", "Yours"]
+    expect tab.count(css(".puzzle-cards ~ .running-score")) == 1
+
+    close(ann, second)
+    wait(5s)
+    expect tab.texts(badges) == ["Solved in 3 steps", "Not solved", "Not tried", "Yours"]
+    expect tab.count(css(".standings + .running-score ~ .puzzle-cards")) == 1
+    expect shown_score(tab)
+      == ["After 2 rounds, since Week 1", "1 Ann 12", "2 Bo 9", "3 Cy 3", "4 Di 0"]
   })
 }
