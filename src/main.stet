@@ -13,6 +13,7 @@ import server/http
 import server/private_rows
 import server/saved_state
 import ./access
+import ./closing_proof       // so that it is proved
 import ./invitation_secrecy  // so that it is proved
 import ./mutation_secrecy    // so that it is proved
 import ./people

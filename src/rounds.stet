@@ -1,4 +1,7 @@
-// Starting a round, closing it, and looking at one.
+// Looking at a round. Starting one and closing it are parts of this module, since a call's address
+// has its module's name.
+part rounds_starting, rounds_closing
+
 import calls { Seen }
 import unicode
 import server/backend { Tx, User }
@@ -10,184 +13,6 @@ import ./game_spec {
   started_in_last_day,
 }
 import ./state { Player, Players, Round, State }
-
-// A page from before there were kinds names none, and only knows how to play Classic.
-pub data Settings {
-  title: state.NewTitle,
-  attempt_limit: state.AttemptLimit,
-  kind: RoundKind = :classic,
-}
-
-spec fn has_started(db: State, host_id: Str, id: Str, settings: Settings) -> Bool {
-  hosts(db, host_id, id)
-    and is_open(db, id)
-    and db.rounds.row(id)?.title == settings.title
-    and db.rounds.row(id)?.attempt_limit == settings.attempt_limit
-    and db.rounds.row(id)?.kind == settings.kind
-}
-
-// Returns the new round's id.
-export mutation start(user: User, edit db: State, edit tx: Tx, settings: Settings) -> Text {
-  claim succeeds == (started_in_last_day(old db, user.id, tx.now) < 20)
-  claim if succeeds { has_started(db, user.id, result, settings) } else { identical(db, old db) }
-  claim if succeeds { other_rounds_stay(old db, db, result) }
-
-  add_round(edit db, edit tx, user, settings, [user.id], none)
-}
-
-// Starts a round with those who chose to play in a closed one, and returns its id. That's only
-// allowed once, so someone who leaves the new round can't be brought back again and again.
-export mutation start_next(
-  user: User,
-  edit db: State,
-  edit tx: Tx,
-  previous_id: Text,
-  settings: Settings,
-) -> Text {
-  claim succeeds
-    == (hosts(old db, user.id, previous_id)
-      and not is_open(old db, previous_id)
-      and started_in_last_day(old db, user.id, tx.now) < 20
-      and every id: Text { (old db).rounds.row(id)?.previous_id != previous_id })
-  claim if succeeds { has_started(db, user.id, result, settings) } else { identical(db, old db) }
-  claim if succeeds { other_rounds_stay(old db, db, result) }
-  claim if succeeds {
-    every id: Text {
-      if is_willing(old db, id, previous_id) { plays_in(db, id, result) }
-    }
-  }
-
-  _ = access.round(db, user, previous_id, :start_next)
-  if db.next_round_id(previous_id) is not none {
-    fail calls.forbidden("The next round has already been started.")
-  }
-
-  player_ids = carried_over(db, user.id, previous_id)
-  add_round(edit db, edit tx, user, settings, player_ids, previous_id)
-}
-
-pub fn carried_over(db: State, host_id: Str, round_id: Str) -> List<Text> {
-  claim result == state.player_ids(db.players, round_id)
-    .filter(id => id == host_id or is_willing(db, id, round_id))
-
-  state.player_ids(db.players, round_id)
-    .filter(id => id == host_id or db.chose_to_play(round_id, id))
-}
-
-fn add_round(
-  edit db: State,
-  edit tx: Tx,
-  host: User,
-  settings: Settings,
-  player_ids: [Text],
-  previous_id: Text?,
-) -> Text {
-  access.check_may_start(db, host, tx.now)
-  Settings { title, attempt_limit, kind } = settings
-  id = tx.new_id()
-  db.rounds.insert(id, Round(edit tx, host, title, attempt_limit, kind, previous_id))
-  add_players(edit db.players, id, player_ids)
-  id
-}
-
-// This takes just the one table, so that a proof can tell that its loop reads no secret.
-fn add_players(edit players: Players, round_id: Str, player_ids: [Text]) {
-  for done, player_id in player_ids {
-    invariant every i in 0..done { players.row((round_id, player_ids[i])) is not none }
-    invariant every key: (Text, Text) {
-      key.0 == round_id or players.row(key) == (old players).row(key)
-    }
-
-    players.insert((round_id, player_id), Player())
-  }
-}
-
-// What a host goes by when they close a round.
-pub data Lineup {
-  round_id: Text,
-  player_ids: List<Text>,
-  leaver_ids: List<Text>,
-  puzzle_count: Int,
-}
-
-fn lineup(db: State, round_id: Str) -> Lineup {
-  Lineup {
-    round_id,
-    player_ids: state.player_ids(db.players, round_id),
-    leaver_ids: state.leaver_ids(db.leavers, round_id),
-    puzzle_count: db.puzzles.count_by(it => it.round, round_id),
-  }
-}
-
-fn finished(players: Players, round_id: Str) -> List<Text> {
-  claim every id: Text {
-    result.has(id) == (players.row((round_id, id))?.is_done == true)
-  }
-
-  state.player_ids(players, round_id).filter(id => players.get((round_id, id))?.is_done == true)
-}
-
-fn is_playing_on(db: State, player_id: Str, round_id: Str) -> Bool {
-  db.players.get((round_id, player_id)) is some(player) and not player.is_done
-}
-
-// `done_ids` is who the host was told had finished. It isn't part of the lineup, since someone who
-// finishes meanwhile is no reason to refuse.
-export mutation close(
-  user: User,
-  edit db: State,
-  edit tx: Tx,
-  seen: Seen<Lineup>,
-  done_ids: List<Text>,
-) {
-  spec round_id = seen.value.round_id
-  claim succeeds
-    == (hosts(old db, user.id, round_id)
-      and is_open(old db, round_id)
-      and seen.value.player_ids == state.player_ids((old db).players, round_id)
-      and seen.value.leaver_ids == state.leaver_ids((old db).leavers, round_id)
-      and seen.value.puzzle_count == (old db).puzzles.count_by(it => it.round, round_id)
-      and every id in done_ids { not is_still_playing(old db, id, round_id) })
-
-  claim if succeeds { not is_open(db, round_id) }
-  claim db.rounds.differs_only_at((old db).rounds, round_id)
-  claim identical(db, State { ..old db, rounds: db.rounds })
-
-  id = seen.value.round_id
-  var round = access.round(db, user, id, :host)
-  seen.check_unchanged(
-    lineup(db, id),
-    message: "The puzzles or players have changed since you looked.",
-  )
-  if done_ids.any(it => is_playing_on(db, it, id)) {
-    fail calls.invalid("Someone has gone back to playing since you looked.")
-  }
-
-  round.closed_at = tx.now
-  db.rounds.put(id, round)
-}
-
-// The host looks at the round as it was `earlier`, and anything at all may happen before they close
-// it. Nothing calls this.
-pub fn closing_is_informed(user: User, earlier: State, edit db: State, edit tx: Tx, id: Text) {
-  // Nothing is revealed to a player whom the host hasn't seen.
-  claim every who: Text {
-    if succeeds and plays_in(old db, who, id) { plays_in(earlier, who, id) }
-  }
-
-  // Nobody has had a seat, even for a moment, whom the host wasn't shown.
-  claim every who: Text {
-    if succeeds and has_seat(old db, who, id) { has_seat(earlier, who, id) }
-  }
-
-  // Nobody is cut short whom the host took to be done.
-  claim every who: Text {
-    if succeeds and is_still_playing(old db, who, id) { is_still_playing(earlier, who, id) }
-  }
-
-  shown = show(user, earlier, id)
-  close(user, edit db, edit tx, Seen.of(shown.lineup), shown.done_ids)
-}
 
 pub data ShownPlayer {
   key id: Text,
