@@ -2,12 +2,13 @@
 // secrecy.stet then shows that the queries don't. Nothing calls these functions.
 import calls { Seen }
 import server/backend { Tx, User }
+import ../share/closing_rule { Lineup }
 import ../share/method { Step }
 import ./attempts
 import ./game_spec { is_willing }
 import ./players
 import ./puzzles { Design }
-import ./rounds { Lineup, Settings }
+import ./rounds { Settings }
 import ./secrecy { differ_only_in_methods, look_alike, outcome }
 import ./state { State, NewTitle }
 

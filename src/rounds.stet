@@ -5,6 +5,7 @@ part rounds_starting, rounds_closing
 import calls { Seen }
 import unicode
 import server/backend { Tx, User }
+import ../share/closing_rule { Lineup }
 import ../share/round_kind { RoundKind }
 import ./access
 import ./account
@@ -69,6 +70,7 @@ export query show(user: User, db: State, id: Text) -> ShownRound {
   round = access.round(db, user, id, :look)
   may_host = access.may(user, round, :host)
   next_id = db.next_round_id(id)
+  done_ids = done_players(db.players, id)
   ShownRound {
     id,
     title: round.title,
@@ -77,8 +79,8 @@ export query show(user: User, db: State, id: Text) -> ShownRound {
     kind: round.kind,
     is_open: round.is_open(),
     lineup: lineup(db, id),
-    players: shown_players(db, user, id, round),
-    done_ids: finished(db.players, id),
+    players: shown_players(db, user, id, round, done_ids),
+    done_ids,
     puzzles_left: if round.is_open() { access.puzzles_left(db, user, id) } else { 0 },
     may_host,
     may_leave: access.may(user, round, :leave),
@@ -89,14 +91,20 @@ export query show(user: User, db: State, id: Text) -> ShownRound {
 }
 
 // The host comes first, and then the others by name.
-fn shown_players(db: State, user: User, round_id: Str, round: Round) -> List<ShownPlayer> {
+fn shown_players(
+  db: State,
+  user: User,
+  round_id: Str,
+  round: Round,
+  done_ids: [Text],
+) -> List<ShownPlayer> {
   ids = state.player_ids(db.players, round_id) + state.leaver_ids(db.leavers, round_id)
   players = ids.map(id => ShownPlayer {
     id,
     name: account.name_of(db, id),
     is_host: id == round.host_id,
     is_me: id == user.id,
-    is_done: db.players.get((round_id, id))?.is_done == true,
+    is_done: done_ids.has(id),
     has_left: not db.players.has((round_id, id)),
   })
 

@@ -1,37 +1,7 @@
-// Closing a round.
+// Closing a round. share/closing_rule.stet says when its host has to look again first.
 part of rounds
 
-// What a host goes by when they close a round.
-pub data Lineup {
-  round_id: Text,
-  player_ids: List<Text>,
-  leaver_ids: List<Text>,
-  puzzle_count: Int,
-}
-
-fn lineup(db: State, round_id: Str) -> Lineup {
-  Lineup {
-    round_id,
-    player_ids: state.player_ids(db.players, round_id),
-    leaver_ids: state.leaver_ids(db.leavers, round_id),
-    puzzle_count: db.puzzles.count_by(it => it.round, round_id),
-  }
-}
-
-fn finished(players: Players, round_id: Str) -> List<Text> {
-  claim every id: Text {
-    result.has(id) == (players.row((round_id, id))?.is_done == true)
-  }
-
-  state.player_ids(players, round_id).filter(id => players.get((round_id, id))?.is_done == true)
-}
-
-fn is_playing_on(db: State, player_id: Str, round_id: Str) -> Bool {
-  db.players.get((round_id, player_id)) is some(player) and not player.is_done
-}
-
-// `done_ids` is who the host was told had finished. It isn't part of the lineup, since someone who
-// finishes meanwhile is no reason to refuse.
+// `seen` and `done_ids` are what the host's screen showed them, out of what `show` sent it.
 export mutation close(
   user: User,
   edit db: State,
@@ -54,14 +24,24 @@ export mutation close(
 
   id = seen.value.round_id
   var round = access.round(db, user, id, :host)
-  seen.check_unchanged(
-    lineup(db, id),
-    message: "The puzzles or players have changed since you looked.",
-  )
-  if done_ids.any(it => is_playing_on(db, it, id)) {
-    fail calls.invalid("Someone has gone back to playing since you looked.")
-  }
-
+  closing_rule.check_on_server(seen, done_ids, lineup(db, id), done_players(db.players, id))
   round.closed_at = tx.now
   db.rounds.put(id, round)
+}
+
+fn lineup(db: State, round_id: Str) -> Lineup {
+  Lineup {
+    round_id,
+    player_ids: state.player_ids(db.players, round_id),
+    leaver_ids: state.leaver_ids(db.leavers, round_id),
+    puzzle_count: db.puzzles.count_by(it => it.round, round_id),
+  }
+}
+
+fn done_players(players: Players, round_id: Str) -> List<Text> {
+  claim every id: Text {
+    result.has(id) == (players.row((round_id, id))?.is_done == true)
+  }
+
+  state.player_ids(players, round_id).filter(id => players.get((round_id, id))?.is_done == true)
 }

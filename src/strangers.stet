@@ -3,13 +3,14 @@
 import calls { CallError, Seen }
 import error
 import server/backend { Tx, User }
+import ../share/closing_rule { Lineup }
 import ../share/method { Step }
 import ./attempts
 import ./game_spec { plays_in, sees_puzzle }
 import ./players
 import ./puzzles { Design }
 import ./results
-import ./rounds { Lineup, Settings }
+import ./rounds { Settings }
 import ./series
 import ./state { State, NewTitle }
 

@@ -3,44 +3,34 @@ import calls { Seen }
 import icons { Icon }
 import router
 import widgets/dialog
-import ../../src/rounds { Lineup, ShownRound }
+import ../../share/closing_rule { Look }
+import ../../src/rounds { ShownRound }
 import ./name_text { contained }
 import ./round_form { RoundForm }
 
-// The host has looked at whatever their screen shows when they press this. Its puzzles come from a
-// query of their own, which may lag behind the round's, so `puzzle_count` is how many it shows.
-pub view CloseButton(round: ShownRound, puzzle_count: Int) {
-  live lineup = Lineup { ..round.lineup, puzzle_count }
-  var has_changed = false
+// share/closing_rule.stet says what a Look is for.
+pub view CloseButton(round: ShownRound, puzzles_drawn: Int) {
+  var look: Look? = none  // as of the latest press
 
-  // The server can't tell that a player has left and come back, but the page may have seen it.
-  task note_changes {
+  task watch_lineup {
     restart on round.lineup
 
-    @has_changed = true
+    if edit @look is some(look) { look.note_new_lineup() }
   }
 
-  <button
-    on.click={
-      // The round may change while the dialog is open, but its words don't.
-      // allow(unchecked-edit): A host watches their round fill up, and needn't be told that it has.
-      (seen, done_ids) = (Seen.of(@lineup), copy round.done_ids)
-      @has_changed = false
-      if await dialog.confirm(
-        "Close this round?",
-        detail: warning(round),
-        accept: "Close and reveal",
-      ) {
-        if @has_changed {
-          fail calls.invalid("The puzzles or players have changed since you looked.")
-        }
+  fn ask_and_close() {
+    @look = Look(round.lineup, round.done_ids, puzzles_drawn)
+    is_sure =
+      await dialog.confirm("Close this round?", detail: warning(round), accept: "Close and reveal")
+    if is_sure and @look is some(look) {
+      look.check_on_page()
 
-        await Server.rounds.close(seen, done_ids)
-      }
+      // allow(unchecked-edit): A host watches their round fill up, and needn't be told that it has.
+      await Server.rounds.close(Seen.of(look.lineup), look.done_ids)
     }
-  >
-    <Icon name={icons.eye}/>"Close the round"
-  </button>
+  }
+
+  <button on.click={await ask_and_close()}><Icon name={icons.eye}/>"Close the round"</button>
 }
 
 fn warning(round: ShownRound) -> Text {

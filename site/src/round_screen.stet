@@ -27,12 +27,14 @@ view RoundScreen(id: Text) at "/rounds/{id}" in Layout {
     </hgroup>
     if not @round.is_open { <span class="badge">"Closed"</span> }
     if @round.may_host {
-      <CloseButton round={@round} puzzle_count={@posted.size}/>
+      <CloseButton round={@round} puzzles_drawn={@posted.size}/>
     }
     <NextRoundButton round={@round}/>
   </header>
   <div class="with-sidebar">
     <div class="stack">
+      // RunningScoreCard is placed twice on purpose. A card fetches the score once, as it appears.
+      // Closing the round replaces the lower card with the upper one, which fetches the new score.
       if not @round.is_open {
         if @posted.is_empty() {
           <p class="empty">"This round closed before anyone set a puzzle."</p>

@@ -6,7 +6,7 @@ import ./name_text { contained }
 import ./revealed { Place }
 
 // A live query would add up the whole series again after each save on the server. The score only
-// changes when the round closes, and the round's screen draws this anew then.
+// changes when the round closes, and RoundScreen draws this in another place then.
 pub view RunningScoreCard(round_id: Text) {
   var score: RunningScore? = none
 
