@@ -78,8 +78,8 @@ pub fn own_series(db: State, user: User, round_id: Str) -> List<Text> {
     invariant 0 <= end <= ids.size and every i in 0..end { not lost_touch(db, user.id, ids, i) }
 
     // Whoever chose to play was carried over, even if they've since been removed.
-    sat_out = is_player(db, user, ids[end]) and not db.chose_to_play(ids[end], user.id)
-    if end > 0 and sat_out and not db.has_seat(ids[end - 1], user.id) { break }
+    sat_out = is_player(db, user, ids[end]) and not db.chose_to_play(user.id, ids[end])
+    if end > 0 and sat_out and not db.has_seat(user.id, ids[end - 1]) { break }
     end += 1
   }
 

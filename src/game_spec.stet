@@ -1,7 +1,11 @@
 // The words in which the server's claims are written. None of this runs.
 //
 // These read the rows directly, and call nothing in access.stet, or a slip there would change a
-// claim along with the code.
+// claim along with the code. Where State has a method of the same name, it's the code for the same
+// idea, and claims to give the same answer.
+//
+// Here and in the code, a function that asks about a person in a round takes the person first.
+// Only a table's key has the round first, so that a round's rows are together.
 import server/private_rows
 import ../share/method { Method }
 import ./state { Round, State }
@@ -19,6 +23,7 @@ pub spec fn hosts(db: State, user_id: Str, round_id: Str) -> Bool {
   plays_in(db, user_id, round_id) and db.rounds.row(round_id)?.host_id == user_id
 }
 
+// Whether someone is a round's player, and doesn't have "done" on.
 pub spec fn is_still_playing(db: State, user_id: Str, round_id: Str) -> Bool {
   db.players.row((round_id, user_id))?.is_done == false
 }
@@ -37,7 +42,7 @@ pub spec fn is_recent(round: Round, user_id: Str, now: Moment) -> Bool {
 }
 
 // Whether a round's player has done something there that only they could do.
-pub spec fn is_willing(db: State, user_id: Str, round_id: Str) -> Bool {
+pub spec fn chose_to_play(db: State, user_id: Str, round_id: Str) -> Bool {
   player = db.players.row((round_id, user_id)) else return false
   player.came_by_link() or player.is_done or any puzzle_id: Text {
     db.puzzles.row(puzzle_id)?.round_id == round_id

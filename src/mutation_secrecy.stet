@@ -5,7 +5,7 @@ import server/backend { Tx, User }
 import ../share/closing_rule { Lineup }
 import ../share/method { Step }
 import ./attempts
-import ./game_spec { is_willing }
+import ./game_spec { chose_to_play }
 import ./players
 import ./puzzles { Design }
 import ./rounds { Settings }
@@ -105,7 +105,7 @@ proof fn same_carried_over(one: State, other: State, host_id: Text, id: Text) {
   }
 
   if differ_only_in_methods(one, other) and one.is_closed(id) {
-    prove every who: Text { is_willing(one, who, id) == is_willing(other, who, id) }
+    prove every who: Text { chose_to_play(one, who, id) == chose_to_play(other, who, id) }
   }
 }
 

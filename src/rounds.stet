@@ -10,7 +10,7 @@ import ../share/round_kind { RoundKind }
 import ./access
 import ./account
 import ./game_spec {
-  has_seat, hosts, is_open, is_still_playing, is_willing, other_rounds_stay, plays_in,
+  chose_to_play, has_seat, hosts, is_open, is_still_playing, other_rounds_stay, plays_in,
   started_in_last_day,
 }
 import ./state { Player, Players, Round, State }

@@ -43,7 +43,7 @@ export mutation start_next(
   claim if succeeds { other_rounds_stay(old db, db, result) }
   claim if succeeds {
     every id: Text {
-      if is_willing(old db, id, previous_id) { plays_in(db, id, result) }
+      if chose_to_play(old db, id, previous_id) { plays_in(db, id, result) }
     }
   }
 
@@ -58,10 +58,10 @@ export mutation start_next(
 
 pub fn carried_over(db: State, host_id: Str, round_id: Str) -> List<Text> {
   claim result == state.player_ids(db.players, round_id)
-    .filter(id => id == host_id or is_willing(db, id, round_id))
+    .filter(id => id == host_id or chose_to_play(db, id, round_id))
 
   state.player_ids(db.players, round_id)
-    .filter(id => id == host_id or db.chose_to_play(round_id, id))
+    .filter(id => id == host_id or db.chose_to_play(id, round_id))
 }
 
 fn add_round(

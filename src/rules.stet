@@ -73,11 +73,11 @@ pub State is saved_state.Stored {
     )
     proved require kept_invited
 
-    kept_willing = tx.keeps_rule(
+    kept_choice = tx.keeps_rule(
       "a host only carries over someone who chose to play, and can't choose for them",
-      carried_players_were_willing(before, after, tx.user_id),
+      carried_players_chose_to_play(before, after, tx.user_id),
     )
-    proved require kept_willing
+    proved require kept_choice
 
     kept_sequel = tx.keeps_rule(
       "a next round follows a closed one that had the same host",
@@ -209,7 +209,7 @@ fn all_changed_seats(before: State, after: State, rule: fn(Text, Text) -> Bool) 
 // Otherwise someone could come, use their attempts and go, and the host would never know.
 fn seats_stay_taken(before: State, after: State, caller_id: Str) -> Bool {
   all_changed_seats(before, after, (round_id, user_id) => {
-    after.has_seat(round_id, user_id) or after.rounds.get(round_id)?.host_id == caller_id
+    after.has_seat(user_id, round_id) or after.rounds.get(round_id)?.host_id == caller_id
   })
 }
 
@@ -241,13 +241,13 @@ fn newcomers_are_invited(before: State, after: State, caller_id: Str) -> Bool {
 
 // Otherwise a host could put any number of rounds on someone's first screen, and close each before
 // they could leave it.
-fn carried_players_were_willing(before: State, after: State, caller_id: Str) -> Bool {
+fn carried_players_chose_to_play(before: State, after: State, caller_id: Str) -> Bool {
   after.players.all_changes(before.players, (key, _, new_player) => {
     (round_id, user_id) = key
     player = new_player else return true
     if user_id == caller_id { return true }
     previous_id = after.rounds.get(round_id)?.previous_id else return false
-    player.joined_by is none and before.chose_to_play(previous_id, user_id)
+    player.joined_by is none and before.chose_to_play(user_id, previous_id)
   })
 }
 
@@ -275,7 +275,7 @@ fn host_stays(before: State, after: State) -> Bool {
 
 fn removal_replaces_invitation(before: State, after: State) -> Bool {
   all_changed_seats(before, after, (round_id, user_id) => {
-    after.has_seat(round_id, user_id)
+    after.has_seat(user_id, round_id)
       or after.rounds.get(round_id)?.invitation != before.rounds.get(round_id)?.invitation
   })
 }
@@ -289,7 +289,7 @@ fn round_has_room(before: State, after: State) -> Bool {
 
 // ## Puzzles and methods
 
-fn State.is_playing(self, round_id: Str, user_id: Str) -> Bool {
+fn State.plays_in_open_round(self, user_id: Str, round_id: Str) -> Bool {
   @players.has((round_id, user_id))
     and @rounds.get(round_id) is some(round)
     and round.closed_at is none
@@ -306,7 +306,7 @@ fn puzzle_is_by_player(before: State, after: State, caller_id: Str) -> Bool {
     old_puzzle is none
       and new_puzzle is some(puzzle)
       and puzzle.setter_id == caller_id
-      and before.is_playing(puzzle.round_id, caller_id)
+      and before.plays_in_open_round(caller_id, puzzle.round_id)
   })
 }
 
@@ -346,7 +346,7 @@ fn method_is_by_player(before: State, after: State, caller_id: Str) -> Bool {
     user_id == caller_id
       and row?.owner == user_id
       and after.puzzles.get(puzzle_id) is some(puzzle)
-      and before.is_playing(puzzle.round_id, user_id)
+      and before.plays_in_open_round(user_id, puzzle.round_id)
   })
 }
 

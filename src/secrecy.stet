@@ -5,7 +5,7 @@
 // compares the replies or refusals. Add one along with any new query about the game.
 import server/backend { User }
 import ./access { own_series }
-import ./game_spec { author_ids, is_revealed_to, is_willing, methods_by_author, plays_in }
+import ./game_spec { author_ids, chose_to_play, is_revealed_to, methods_by_author, plays_in }
 import ./home
 import ./players
 import ./puzzles
@@ -143,7 +143,7 @@ proof fn same_series(one: State, other: State, user: User, round_id: Text) {
   if look_alike(one, other, user.id) and own_series(one, user, round_id) returns own {
     ids = state.series_ids(one.rounds, round_id)
     prove every id: Text {
-      is_willing(one, user.id, id) == is_willing(other, user.id, id)
+      chose_to_play(one, user.id, id) == chose_to_play(other, user.id, id)
     }
 
     prove every i: Int {

@@ -1,5 +1,5 @@
 // What a running score has to be, given the saved rows. None of this runs.
-import ./game_spec { has_seat, is_open, is_willing, plays_in }
+import ./game_spec { chose_to_play, has_seat, is_open, plays_in }
 import ./results_spec { earned, took_part }
 import ./state { Rounds, State }
 
@@ -14,7 +14,7 @@ pub spec fn is_series(rounds: Rounds, round_id: Str, ids: [Text]) -> Bool {
 pub spec fn lost_touch(db: State, user_id: Str, series: [Text], i: Int) -> Bool {
   0 < i < series.size
     and plays_in(db, user_id, series[i])
-    and not is_willing(db, user_id, series[i])
+    and not chose_to_play(db, user_id, series[i])
     and not has_seat(db, user_id, series[i - 1])
 }
 

@@ -183,7 +183,7 @@ pub fn State.is_closed(self, round_id: Str) -> Bool {
   @rounds.get(round_id) is some(round) and not round.is_open()
 }
 
-pub fn State.has_seat(self, round_id: Str, user_id: Str) -> Bool {
+pub fn State.has_seat(self, user_id: Str, round_id: Str) -> Bool {
   claim result == game_spec.has_seat(self, user_id, round_id)
 
   @players.has((round_id, user_id)) or @leavers.has((round_id, user_id))
@@ -262,8 +262,8 @@ pub fn State.puzzles_in(self, round_id: Str) -> List<(Text, Puzzle)> {
 }
 
 // This tells who has made an attempt, so it's a secret while the round is open.
-pub fn State.chose_to_play(self, round_id: Str, user_id: Str) -> Bool {
-  claim result == game_spec.is_willing(self, user_id, round_id)
+pub fn State.chose_to_play(self, user_id: Str, round_id: Str) -> Bool {
+  claim result == game_spec.chose_to_play(self, user_id, round_id)
 
   player = @players.get((round_id, user_id)) else return false
   player.came_by_link()
