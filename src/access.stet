@@ -9,9 +9,10 @@ import ./game_spec { author_ids, handed_in, is_revealed_to, plays_in }
 import ./series_spec { lost_touch, own_part, reach }
 import ./state { Puzzle, Round, State }
 
-pub type Action = look | play | leave | host | start_next
+pub type Action = look | join | play | leave | host | start_next
 
-// Says why one of a round's players may not do something. The first row that matches wins.
+// Says why one of a round's players may not do something, or why someone who has its link may not
+// join. The first row that matches wins.
 table refusal(action: Action, is_host: Bool, is_open: Bool) -> Str? {
   :look                | _     | _     => none
   :host or :start_next | false | _     => "Only the host can do that."
@@ -35,14 +36,25 @@ pub fn is_player(db: State, user: User, round_id: Str) -> Bool {
 pub fn round(db: State, user: User, id: Str, action: Action) -> Round {
   if not is_player(db, user, id) { fail not_yours() }
   saved = db.rounds.get(id) else fail not_yours()
-  if refusal(action, saved.host_id == user.id, saved.is_open()) is some(reason) {
-    fail calls.forbidden(reason)
-  }
-
+  check_may(user.id, saved, action)
   saved
 }
 
+fn check_may(user_id: Str, saved: Round, action: Action) {
+  if refusal(action, saved.host_id == user_id, saved.is_open()) is some(reason) {
+    fail calls.forbidden(reason)
+  }
+}
+
 fn not_yours() -> calls.CallError { calls.not_found("That isn't in any of your rounds.") }
+
+// This is for someone who has the round's link, and isn't in it.
+pub fn check_may_join(user: User, invited_to: Round) { check_may(user.id, invited_to, :join) }
+
+// A host may remove anyone who could leave.
+pub fn check_may_remove(db: State, user: User, player_id: Str, round_id: Str) {
+  check_may(player_id, round(db, user, round_id, :host), :leave)
+}
 
 pub fn check_may_start(db: State, user: User, now: Moment) {
   if db.recent_round_count(user.id, now) >= max_daily_rounds {

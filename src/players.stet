@@ -1,5 +1,4 @@
 // Joining a round by its invitation link, and leaving it.
-import calls
 import server/backend { Tx, User }
 import ./access
 import ./account
@@ -41,7 +40,7 @@ export mutation join(user: User, edit db: State, code: Text) -> Text {
 
   (id, round) = access.invited_round(db, code)
   if access.is_player(db, user, id) { return id }
-  if not round.is_open() { fail calls.forbidden("This round has been closed.") }
+  access.check_may_join(user, round)
   db.leavers.remove((id, user.id))
   db.players.insert((id, user.id), Player.invited(code))
   id
@@ -75,8 +74,7 @@ export mutation remove(user: User, edit db: State, edit tx: Tx, round_id: Text, 
   claim db.rounds.differs_only_at((old db).rounds, round_id)
   claim only_seat_changed(State { ..old db, rounds: db.rounds }, db, player_id, round_id)
 
-  round = access.round(db, user, round_id, :host)
-  if player_id == round.host_id { fail calls.forbidden("A host can't leave their own round.") }
+  access.check_may_remove(db, user, player_id, round_id)
   db.players.remove((round_id, player_id))
   db.leavers.remove((round_id, player_id))
   replace_link(user, edit db, edit tx, round_id)
