@@ -4,16 +4,15 @@
 // Each makes the same call in two States that differ only in what the user may not know, and
 // compares the replies or refusals. Add one along with any new query about the game.
 import server/backend { User }
-import ./access { own_series }
-import ./game_spec { author_ids, chose_to_play, is_revealed_to, methods_by_author, plays_in }
+import ./game_spec { author_ids, is_revealed_to, methods_by_author }
 import ./home
 import ./players
 import ./puzzles
 import ./results
 import ./results_spec { saved_entries }
 import ./rounds
-import ./series { all_lines, lines_in }
-import ./series_spec { lost_touch, own_part }
+import ./series
+import ./series_lemmas { have_same_history, have_same_standings, same_score }
 import ./state { AttemptLimit, Puzzle, State }
 
 // A table that's added later counts as public.
@@ -109,7 +108,11 @@ pub fn kept_by_running_score(one: State, other: State, user: User, id: Text) -> 
     fails nothing {
   claim result
 
-  proof same_series(one, other, user, id)
+  proof if look_alike(one, other, user.id) {
+    methods_leave_series_alone(one, other, user)
+    same_score(one, other, user, id)
+  }
+
   is_kept(one, other, user, db => series.running_score(user, db, id))
 }
 
@@ -126,52 +129,10 @@ proof fn same_puzzles(one: State, other: State, user_id: Text) {
   }
 }
 
-proof fn same_series(one: State, other: State, user: User, round_id: Text) {
-  claim if look_alike(one, other, user.id)
-      and own_series(one, user, round_id) returns own
-      and own_series(other, user, round_id) returns others {
-    own == others
-  }
-
-  claim if look_alike(one, other, user.id)
-      and own_series(one, user, round_id) returns own
-      and all_lines(one, user, own) returns first
-      and all_lines(other, user, own) returns second {
-    first == second
-  }
-
-  if look_alike(one, other, user.id) and own_series(one, user, round_id) returns own {
-    ids = state.series_ids(one.rounds, round_id)
-    prove every id: Text {
-      chose_to_play(one, user.id, id) == chose_to_play(other, user.id, id)
-    }
-
-    prove every i: Int {
-      lost_touch(one, user.id, ids, i) == lost_touch(other, user.id, ids, i)
-    }
-
-    prove own_part(one, user.id, ids) == own_part(other, user.id, ids)
-    same_lines(one, other, user, own)
-  }
-}
-
-proof fn same_lines(one: State, other: State, user: User, ids: List<Text>) {
+proof fn methods_leave_series_alone(one: State, other: State, user: User) {
   require look_alike(one, other, user.id)
-  require every id in ids { plays_in(one, user.id, id) }
-  claim if all_lines(one, user, ids) returns first and all_lines(other, user, ids) returns second {
-    first == second
-  }
-
-  if all_lines(one, user, ids) returns _ and all_lines(other, user, ids) returns _ {
-    prove every id in ids { lines_in(one, user, id) == lines_in(other, user, id) } by {
-      same_standings(one, other, user, id)
-    }
-  }
-}
-
-proof fn same_standings(one: State, other: State, user: User, round_id: Text) {
-  require look_alike(one, other, user.id) and plays_in(one, user.id, round_id)
-  claim lines_in(one, user, round_id) == lines_in(other, user, round_id)
+  claim have_same_history(one, other, user.id)
+  claim have_same_standings(one, other, user)
 
   same_revealed(one, other, user.id)
 }
