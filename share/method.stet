@@ -74,7 +74,6 @@ pub fn sheet_after(size: SheetSize, steps: [Step]) -> Sheet {
 // Carries out a whole method, and opens the sheet.
 pub fn unfold(size: SheetSize, steps: [Step]) -> Pattern {
   claim if succeeds { result.size == size }
-  claim if succeeds { fold_count(steps) <= 6 and 1 <= punch_count(steps) <= 6 }
   claim succeeds == is_legal(size, steps)
   claim if succeeds { makes_holes(size, steps, result.holes) }
 

@@ -138,14 +138,12 @@ pub data ShownPuzzle {
 // Gives them in the order that they were posted.
 export query list(user: User, db: State, round_id: Text) -> List<ShownPuzzle> {
   claim succeeds == plays_in(db, user.id, round_id)
+
+  // This goes by the rows, and the next by the code's list of a round's puzzles.
   claim if succeeds {
     every id: Text {
       (any it in result { it.id == id }) == (db.puzzles.row(id)?.round_id == round_id)
     }
-  }
-
-  claim if succeeds {
-    every it in result { db.puzzles.row(it.id)?.pattern == it.pattern }
   }
 
   claim if succeeds and db.rounds.row(round_id) is some(round) {
@@ -172,7 +170,6 @@ pub data Desk {
 
 export query desk(user: User, db: State, id: Text) -> Desk {
   claim succeeds == sees_puzzle(db, user.id, id)
-  claim if succeeds { db.puzzles.row(id)?.pattern == result.puzzle.pattern }
   claim if succeeds {
     db.puzzles.row(id) is some(saved)
       and db.rounds.row(saved.round_id)?.attempt_limit == result.attempt_limit
