@@ -18,8 +18,7 @@ import ./scenes/samples {
 }
 
 // This fails if a user can see or change what's another's, or use what's only for staff. It finds
-// each export by itself, so keep it when you replace the example. If the app is meant to share
-// something, list that here.
+// each export by itself, so only what's meant to be shared is listed here.
 test "each route keeps users apart" with scenarios {
   set_time_limit(5m)
   access_test.run(play, set_up_users, [
