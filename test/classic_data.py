@@ -2,23 +2,12 @@
 """Plays on from data that was saved before rounds had kinds, and then restarts the server.
 
 Commit 011eb71's server wrote classic_data.tar.gz. Ann hosts the rounds "Closed" and "Open". In each
-she has posted A, and Bo has handed in C. Cy has joined the open one.
+she has posted CORNERS_IN_3, and Bo has handed in FLAT_CORNERS. Cy has joined the open one.
 """
 from built_server import restore, running_server, signed_in
-
-A = [{"fold": ["left", 2]}, {"fold": ["top", 2]}, {"punch": [1, 1]}]
-C = [{"punch": corner} for corner in ([0, 0], [3, 0], [0, 3], [3, 3])]
-M = [{"punch": [0, 0]}]
-
-
-def post(setter, round_id, steps, status=200, **more):
-    design = dict(size=4, color="sky", steps=steps, **more)
-    return setter.call("puzzles/post", status=status, round_id=round_id, design=design, title="New")
-
-
-def points(player, round_id):
-    standings = player.call("results/final_standings", round_id=round_id)
-    return [(it["name"], it["points"]) for it in standings]
+from game import (
+    CORNERS_IN_3, FLAT_CORNERS, MISS, close, final_points, hand_in, join_round, played_again, posted_by, started_by,
+)
 
 
 def rounds_of(player):
@@ -33,25 +22,24 @@ def play():
     ann, bo, cy = [signed_in(f"{name}@example.com") for name in ("ann", "bo", "cy")]
     open_id, closed_id = [card["id"] for card in bo.call("home/my_rounds")]
     assert rounds_of(bo) == {"Open": ("classic", [None]), "Closed": ("classic", [None])}
-    assert points(bo, closed_id) == [("Ann", 3), ("Bo", 2)]
+    assert final_points(bo, closed_id) == [("Ann", 3), ("Bo", 2)]
 
     [puzzle] = cy.call("puzzles/list", round_id=open_id)
-    cy.call("attempts/make", puzzle_id=puzzle["id"], steps=C)
+    hand_in(cy, puzzle["id"], FLAT_CORNERS)
     assert cy.call("puzzles/list", round_id=open_id)[0]["progress"] == {"solved": 4}
-    post(bo, open_id, M)
+    posted_by(bo, open_id, MISS)
 
-    # These are the very calls that the last release took.
-    new_id = ann.call("rounds/start", settings=dict(title="New", attempt_limit=3))
-    bo.call("players/join", code=ann.call("rounds/show", id=new_id)["invitation"])
-    bo.call("attempts/make", puzzle_id=post(ann, new_id, A), steps=C)
-    ann.call("rounds/close", seen=ann.call("rounds/show", id=new_id)["lineup"], done_ids=[])
-    assert points(bo, new_id) == [("Ann", 3), ("Bo", 2)]
+    # These are the very calls that a page from then makes, with no kind and no allowance.
+    new_id = started_by(ann, "New")
+    join_round(bo, ann, new_id)
+    hand_in(bo, posted_by(ann, new_id, CORNERS_IN_3), FLAT_CORNERS)
+    close(ann, new_id)
+    assert final_points(bo, new_id) == [("Ann", 3), ("Bo", 2)]
 
-    settings = dict(title="Next", attempt_limit=3, kind="challenge")
-    next_id = ann.call("rounds/start_next", previous_id=closed_id, settings=settings)
+    next_id = played_again(ann, closed_id, "Next", kind="challenge")
     assert [it["name"] for it in bo.call("rounds/show", id=next_id)["players"]] == ["Ann", "Bo"]
-    post(bo, next_id, A, status=400)
-    post(bo, next_id, A, allowance=2)
+    posted_by(bo, next_id, CORNERS_IN_3, status=400)
+    posted_by(bo, next_id, CORNERS_IN_3, allowance=2)
     return closed_id
 
 
@@ -60,7 +48,7 @@ with running_server():
     closed_id = play()
 with running_server():
     bo = signed_in("bo@example.com")
-    assert points(bo, closed_id) == [("Ann", 3), ("Bo", 2)]
+    assert final_points(bo, closed_id) == [("Ann", 3), ("Bo", 2)]
     assert rounds_of(bo) == {
         "Next": ("challenge", [2]),
         "New": ("classic", [None]),

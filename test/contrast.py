@@ -6,6 +6,7 @@ import random
 
 from built_server import joined, let_play_go_first, running_server
 from chromium import running_browser
+from game import close, hand_in, join_round, posted_by, started_by
 
 PAPERS = ["Butter", "Coral", "Rose", "Lilac", "Sky", "Mint"]
 TWO_HOLES = "o..." "...." "..o." "...."
@@ -93,9 +94,9 @@ def check_swatches(tab, chosen):
 let_play_go_first()
 with running_server(), running_browser() as browser:
     ann, bo = joined("Ann", "ann@example.com"), joined("Bo", "bo@example.com")
-    round_id = ann.call("rounds/start", settings=dict(title="Week 1", attempt_limit=3))
-    bo.call("players/join", code=ann.call("rounds/show", id=round_id)["invitation"])
-    puzzle_id = ann.call("puzzles/post", round_id=round_id, design=dict(size=4, color="sky", steps=STEPS), title="Lace")
+    round_id = started_by(ann, "Week 1")
+    join_round(bo, ann, round_id)
+    puzzle_id = posted_by(ann, round_id, STEPS)
     setting, puzzle = f"/rounds/{round_id}/set", f"/puzzles/{puzzle_id}"
 
     for path in ["/practice", setting, puzzle]:
@@ -117,8 +118,8 @@ with running_server(), running_browser() as browser:
         tab.visit(puzzle)
         assert set(described_marks(tab)) == set("o*.")
         check_screen(tab)
-        bo.call("attempts/make", puzzle_id=puzzle_id, steps=[{"punch": [0, 0]}, {"punch": [2, 2]}])
-        ann.call("rounds/close", seen=ann.call("rounds/show", id=round_id)["lineup"], done_ids=[])
+        hand_in(bo, puzzle_id, [{"punch": [0, 0]}, {"punch": [2, 2]}])
+        close(ann, round_id)
         tab.wait_for(".revealed")
         check_screen(tab)
         tab.click("Bo\nAttempt 1 · 1 missing, 1 extra", until=".legend")

@@ -7,8 +7,8 @@ import unicodedata
 
 from built_server import joined, let_play_go_first, running_server, signed_in
 from chromium import running_browser
+from game import CORNERS_IN_3, close, code_of, hand_in, join_round, played_again, posted_by, started_by
 
-A = [{"fold": ["left", 2]}, {"fold": ["top", 2]}, {"punch": [1, 1]}]
 HEBREW = "שרה לוי!"
 
 member_names = []
@@ -42,28 +42,19 @@ def check_drawn(tab, selector, expected):
     assert drawn == expected.replace(" ", ""), (drawn, expected)
 
 
-def start_round(host, title, kind="classic"):
-    round_id = host.call("rounds/start", settings=dict(title=title, attempt_limit=3, kind=kind))
-    return round_id, host.call("rounds/show", id=round_id)["invitation"]
-
-
 def member(name):
     member_names.append(name)
     return joined(name, f"p{len(member_names)}@example.com")
 
 
-def close(host, round_id):
-    host.call("rounds/close", seen=host.call("rounds/show", id=round_id)["lineup"], done_ids=[])
-
-
 def screens(browser, name, width):
     """Plays two rounds in which everything has this name, and yields a tab at each screen and question that shows it."""
     host, guest, outsider, title = member(name), member(name), member("Cy"), name[:60]
-    first, code = start_round(host, title, "challenge")
-    guest.call("players/join", code=code)
-    design = dict(size=4, color="sky", steps=A)
-    puzzle_id = host.call("puzzles/post", round_id=first, design=dict(design, allowance=1), title=title)
-    guest.call("attempts/make", puzzle_id=puzzle_id, steps=A)
+    first = started_by(host, title, kind="challenge")
+    code = code_of(host, first)
+    join_round(guest, host, first)
+    puzzle_id = posted_by(host, first, CORNERS_IN_3, title, allowance=1)
+    hand_in(guest, puzzle_id, CORNERS_IN_3)
     with browser.tab(host, width) as hosts, browser.tab(guest, width) as guests, browser.tab(outsider, width) as outsiders:
         for path in ["/", "/account", f"/rounds/{first}/set", f"/puzzles/{puzzle_id}", f"/rounds/{first}"]:
             yield hosts.visit(path)
@@ -78,9 +69,9 @@ def screens(browser, name, width):
         yield outsiders.visit(f"/join/{code}")
 
         # They share this one's win, and it has a running score.
-        second = host.call("rounds/start_next", previous_id=first, settings=dict(title=title, attempt_limit=3))
+        second = played_again(host, first, title)
         for player in [host, guest]:
-            player.call("puzzles/post", round_id=second, design=design, title=title)
+            posted_by(player, second, CORNERS_IN_3, title)
         close(host, second)
         yield guests.visit(f"/rounds/{second}").wait_for(".running-score")
 
@@ -128,7 +119,7 @@ def drawn_name(chance):
 
 def check_hebrew_host(browser):
     sarah = member("שרה")
-    round_id, _ = start_round(sarah, "Week 1")
+    round_id = started_by(sarah, "Week 1")
     with browser.tab(sarah) as tab:
         tab.visit(f"/rounds/{round_id}")
         check_drawn(tab, "main hgroup p", f"Hosted by {'שרה'[::-1]} · 3 attempts at each puzzle")
@@ -138,10 +129,10 @@ def check_reversing_winner(browser):
     ann, cy = member("Ann"), member("Cy")
     for name in ["Bo\u202e", "Bo\u2069\u202e"]:
         bo = member(name)
-        round_id, code = start_round(ann, "Week 1")
+        round_id = started_by(ann, "Week 1")
         for player in [cy, bo]:
-            player.call("players/join", code=code)
-        bo.call("puzzles/post", round_id=round_id, design=dict(size=4, color="sky", steps=A), title="Corners")
+            join_round(player, ann, round_id)
+        posted_by(bo, round_id, CORNERS_IN_3, "Corners")
         assert bo.call("account/my_name") == name
         with browser.tab(ann) as tab:
             tab.visit(f"/rounds/{round_id}")
@@ -161,9 +152,9 @@ def check_directions(browser):
     # The closing warning has a full round's names in one sentence. Two nest deeper than Unicode allows.
     chance, host = random.Random(1), member("Ann")
     guests = ["דן" + "\u2067" * 98, "Я" + "\u202b" * 70 + "\u2067\u202eЮ"] + [drawn_name(chance) for _ in range(27)]
-    round_id, code = start_round(host, "Week 1")
+    round_id = started_by(host, "Week 1")
     for name in guests:
-        member(name).call("players/join", code=code)
+        join_round(member(name), host, round_id)
     with browser.tab(host) as tab:
         check_order(tab.visit(f"/rounds/{round_id}").click("Close the round", until="dialog[open]"), guests)
     for tab in people_screen(browser, 1280):

@@ -5,9 +5,9 @@ Commit eb0624a's server wrote old_data.tar.gz. Ann hosts a round named U+3164, a
 named "a", a line break, "b". bo@example.com, who is named U+3164, has joined. Cy has joined and left.
 """
 from built_server import restore, running_server, signed_in
+from game import close, final_points, hand_in, played_again, started_by
 
 BLANK = "\u3164"
-SETTINGS = dict(title="Rematch", attempt_limit=3)
 
 
 def names_in(shown):
@@ -19,22 +19,21 @@ def play():
     [card] = bo.call("home/my_rounds")
     [puzzle] = bo.call("puzzles/list", round_id=card["id"])
     assert (card["title"], puzzle["title"]) == (BLANK, "a\nb")
-    bo.call("attempts/make", puzzle_id=puzzle["id"], steps=[{"punch": [0, 0]}])
+    hand_in(bo, puzzle["id"], [{"punch": [0, 0]}])
 
     shown = ann.call("rounds/show", id=card["id"])
     assert names_in(shown) == [("Ann", False), (BLANK, False)]
     assert ann.call("players/invitation", code=shown["invitation"])["title"] == BLANK
-    ann.call("rounds/close", seen=shown["lineup"], done_ids=shown["done_ids"])
-    standings = bo.call("results/final_standings", round_id=card["id"])
-    assert [(it["name"], it["points"]) for it in standings] == [("Ann", 3), (BLANK, 3)]
+    close(ann, card["id"])
+    assert final_points(bo, card["id"]) == [("Ann", 3), (BLANK, 3)]
 
-    next_id = ann.call("rounds/start_next", previous_id=card["id"], settings=SETTINGS)
+    next_id = played_again(ann, card["id"], "Rematch")
     assert names_in(bo.call("rounds/show", id=next_id)) == names_in(shown)
 
     # The old round isn't one of her 20.
     for _ in range(19):
-        ann.call("rounds/start", settings=SETTINGS)
-    ann.call("rounds/start", status=403, settings=SETTINGS)
+        started_by(ann, "Rematch")
+    started_by(ann, "Rematch", status=403)
 
 
 restore("old_data.tar.gz")
