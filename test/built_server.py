@@ -14,8 +14,12 @@ LOG = Path("server.log")
 
 
 def let_play_go_first():
-    """The scripts all start at once. On a busy machine, play.sh tries to delete Chromium's profile while
-    Chromium is still writing to it, and fails."""
+    """Call this first in any script that keeps the machine busy, by Chromium or by many players at once.
+
+    The scripts all start together. On a busy machine, play.sh tries to delete Chromium's profile while
+    Chromium is still writing to it, and fails. It can stand one busy script beside it, and that's
+    largest_round.py, which has the most to do. The data_before_*.py scripts are too light to matter.
+    """
     time.sleep(20)
 
 

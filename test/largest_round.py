@@ -27,6 +27,7 @@ def play(players, latecomer, round_id, kind):
     assert len(host.call("results/methods", puzzle_id=puzzle_id)) == 1 + 29 * 10
 
 
+# This is the one busy script that starts at once. `let_play_go_first` says why the others wait.
 with running_server():
     *players, latecomer = [joined(f"Player {n}", f"p{n}@example.com") for n in range(31)]
     first_id = started_by(players[0], "Everyone", attempt_limit=10, kind="classic")

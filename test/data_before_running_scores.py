@@ -1,8 +1,8 @@
 #!/usr/bin/env python3
 """Reads the running scores of a series that was saved before there were any.
 
-Commit 67048d9's server wrote series_data.tar.gz. It has the rounds that the test of four weeks in
-src/series_screen.tests plays, and they're all closed.
+Commit 67048d9's server wrote data_before_running_scores.tar.gz. It has the rounds that the test of four
+weeks in src/series_screen.tests plays, and they're all closed.
 """
 from built_server import restore, running_server, signed_in
 
@@ -20,7 +20,7 @@ def scores_of(player):
     return scores
 
 
-restore("series_data.tar.gz")
+restore("data_before_running_scores.tar.gz")
 with running_server():
     assert scores_of(signed_in("ann@example.com")) == {
         "Week 1": None,

@@ -1,8 +1,8 @@
 #!/usr/bin/env python3
 """Plays on from data that was saved before rounds had kinds, and then restarts the server.
 
-Commit 011eb71's server wrote classic_data.tar.gz. Ann hosts the rounds "Closed" and "Open". In each
-she has posted CORNERS_IN_3, and Bo has handed in FLAT_CORNERS. Cy has joined the open one.
+Commit 011eb71's server wrote data_before_kinds.tar.gz. Ann hosts the rounds "Closed" and "Open".
+In each she has posted CORNERS_IN_3, and Bo has handed in FLAT_CORNERS. Cy has joined the open one.
 """
 from built_server import restore, running_server, signed_in
 from game import (
@@ -43,7 +43,7 @@ def play():
     return closed_id
 
 
-restore("classic_data.tar.gz")
+restore("data_before_kinds.tar.gz")
 with running_server():
     closed_id = play()
 with running_server():

@@ -1,8 +1,9 @@
 #!/usr/bin/env python3
 """Plays on from data that was saved before names had to be readable, leavers were listed or rounds were dated.
 
-Commit eb0624a's server wrote old_data.tar.gz. Ann hosts a round named U+3164, and has posted a puzzle
-named "a", a line break, "b". bo@example.com, who is named U+3164, has joined. Cy has joined and left.
+Commit eb0624a's server wrote data_before_readable_names.tar.gz. Ann hosts a round named U+3164, and has
+posted a puzzle named "a", a line break, "b". bo@example.com, who is named U+3164, has joined. Cy has joined
+and left.
 """
 from built_server import restore, running_server, signed_in
 from game import close, final_points, hand_in, played_again, started_by
@@ -36,6 +37,6 @@ def play():
     started_by(ann, "Rematch", status=403)
 
 
-restore("old_data.tar.gz")
+restore("data_before_readable_names.tar.gz")
 with running_server():
     play()
