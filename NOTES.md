@@ -38,7 +38,6 @@ These are the game's rules, by subject. **What's in bold must always hold.** The
 ## Results
 - **A matching method is never ranked below a longer one, and equally long ones share a place.** Attempts that miss are listed after the matches, and get no place.
 - **The standings list everyone who took part just once, and somebody comes first.** Someone who left or was removed took part only if they handed something in. Equal totals share a place.
-- Each puzzle gives 2 points to every solver who has a matching method, and 1 to whoever has a shortest one, the setter too. In a Classic round, a setter also gets 2 for matching their own puzzle. In a Challenge round they get points for setting instead: 0 if nobody else matched it, 1 if somebody did and so did everyone who tried, and 2 if somebody did and somebody else tried and never did.
 - Anyone with a saved attempt has tried a puzzle, even if they later left or were removed. Someone who missed and then matched has matched.
 - In a Challenge round's standings, "matched" counts only other people's puzzles, and each line gives the points for setting. Each revealed puzzle says how many tried it, how many matched it, and what its setter got for setting.
 
@@ -53,8 +52,8 @@ These are the game's rules, by subject. **What's in bold must always hold.** The
 - While the connection holds, it's only asked for when the screen opens and when the round closes. After an outage of any length, it appears by itself within a minute, and leaves no complaint on the screen. If the server refuses it as busy or leaves it unanswered twice running, while it answers other calls, the screen shows the error and stops asking.
 
 ## Names
-- **A new name for a round, a puzzle or a person can be read,** as README.md defines that.
-- **No name changes the order or the direction of anything around it, on any screen or in any question. A Hebrew or Arabic name reads right to left in itself.**
+- **A new name for a round, a puzzle or a person can be read. It has at least one character that isn't white space, U+2800 or one of Unicode's default-ignorable code points, and no control character (U+0000 to U+001F, U+007F to U+009F).** Any other is refused beside its field, with the reason. Nothing is done about names that look alike.
+- **No name changes the order or the direction of anything around it, on any screen or in any question. A Hebrew or Arabic name reads right to left in itself.** A name is saved and sent as it was typed, and the page puts Unicode's invisible isolate marks around it where that's needed.
 - **No name makes a screen or a question wider than a phone, at 390. It wraps.**
 
 ## Who sees and does what
