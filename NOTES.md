@@ -23,7 +23,7 @@ These are the game's rules, by subject. **What's in bold must always hold.** The
 - **A puzzle's holes are the ones that its setter's method makes, so every puzzle can be solved. Any legal method that makes exactly the same holes counts.** A pattern that's turned or mirrored is a different pattern.
 - **Nobody attempts their own puzzle, or gets more attempts than the round allows, even by leaving and coming back.** An illegal method, or one that the player has already tried, is refused and costs no attempt. After a match, they may use the rest to look for a shorter method. Nothing stops them from working it out with real paper, or on the screen for setting a puzzle.
 - **A puzzle or an attempt is never changed or taken back.** Those of someone who has left or been removed are revealed with the rest.
-- Steps that haven't been handed in, and attempts at the practice puzzles, last only while their screen is open, and aren't kept on the device. The browser asks before a link, Back or a reload would lose such steps.
+- Steps that haven't been handed in, and attempts at the practice puzzles, last only while their screen is open, and aren't kept on the device. The browser asks before a link, Back or a reload would lose such steps, but not before choosing another practice puzzle does.
 
 ## Allowances
 - **Each Challenge puzzle has an allowance, which is the most punches that a method for it may use, and never changes. A Classic puzzle has none.** A puzzle's tile and screen show it, as "Up to 2 punches" or "1 punch".
@@ -37,7 +37,7 @@ These are the game's rules, by subject. **What's in bold must always hold.** The
 
 ## Results
 - **A matching method is never ranked below a longer one, and equally long ones share a place.** Attempts that miss are listed after the matches, and get no place.
-- **The standings list everyone who took part just once, and somebody comes first.** Someone who left or was removed took part only if they handed something in. Equal totals share a place.
+- **The standings list everyone who took part just once, and somebody comes first.** Someone who left or was removed took part only if they handed something in. Equal totals share a place, and go by name, with capitals first.
 - Anyone with a saved attempt has tried a puzzle, even if they later left or were removed. Someone who missed and then matched has matched.
 - In a Challenge round's standings, "matched" counts only other people's puzzles, and each line gives the points for setting. Each revealed puzzle says how many tried it, how many matched it, and what its setter got for setting.
 
